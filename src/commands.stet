@@ -1,0 +1,12 @@
+// Carries out the requests that edit the rota. Nothing here waits.
+import ./protocol { Update }
+import ./rota { Rota }
+
+// Returns the lines that come before the reply's "ok".
+pub fn update(edit rota: Rota, request: Update) -> Text {
+  match request {
+    :worker(name, skills) => rota.set_skills(name, skills)
+  }
+
+  ""
+}

@@ -1,0 +1,32 @@
+// Parses a line into a request. README.md lists the commands.
+import ./names { Name, Skill, WorkerId }
+import ./rejection { Rejection }
+
+pub type Request = update(Update)
+
+// A request that edits the rota.
+pub type Update = worker(name: WorkerId, skills: List<Skill>)
+
+pub fn parse(line: [u8]) -> Request {
+  text = line.utf8() else fail Rejection.unknown_command
+  match text.words().list()[..] {
+    ["worker", name, skills] => :update(:worker(parse_name(name), parse_skills(skills)))
+    [word, ..] if is_command(word) => fail Rejection.bad_arguments
+    else => fail Rejection.unknown_command
+  }
+}
+
+fn is_command(word: Str) -> Bool { word is "worker" }
+
+fn parse_name(word: Str) -> Name { Name.of(word) else fail Rejection.bad_arguments }
+
+const max_skills = 32
+
+// Skills are separated by commas, and "-" stands for none.
+fn parse_skills(word: Str) -> List<Skill> {
+  if word == "-" { return [] }
+  var skills = List<Skill>()
+  for part in word.split(',') { skills.push_unique(parse_name(part)) }
+  if skills.size > max_skills { fail Rejection.full }
+  skills
+}

@@ -1,0 +1,23 @@
+// What's saved, and the one way to change it.
+import server/rules
+import server/saved_state
+import server/store
+import ./rejection { Rejection }
+import ./rota { Rota }
+
+pub type State { pub rota: Rota = Rota() }
+pub State is store.Tables
+
+pub const database = saved_state.Database<State>.new()
+
+pub State is saved_state.Stored {
+  fn rules(_before: State, _after: State, edit _tx: saved_state.Tx) {}
+}
+
+// Runs `apply` on a draft of the rota, with the time, and waits until its edits are on disk. If it
+// fails, they're discarded. Changes run one after another, so each sees all the earlier ones.
+pub fn change<T: Copy + Owned>(
+  apply: pure fn(edit Rota, Moment) -> T fails Rejection uses nothing,
+) -> T {
+  database.change(rules.no_caller(), (state, tx) => apply(edit state.rota, tx.now))
+}

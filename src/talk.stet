@@ -1,0 +1,51 @@
+// Handles one connection. A change gets its reply only once it's on disk.
+import error
+import net
+import server/listener
+import ./commands
+import ./protocol
+import ./rejection { Rejection }
+import ./state
+import ./wording
+
+const max_line_size = 4_096
+
+pub const options: listener.Options = listener.Options { shutdown_timeout: 4s }
+
+pub fn handle_connection(edit connection: listener.Connection) {
+  loop {
+    connection.mark_idle()  // A shutdown doesn't wait for a connection that is between requests.
+    line = connection.read_line(max_line_size)
+    reply = respond(line) catch e {
+      match e {
+        // The client may be speaking another protocol, so its later lines mustn't run as commands.
+        Rejection(:unknown_command) => return connection.send("error unknown_command\n")
+        Rejection(reason) => "error {wording.rejection(reason)}\n"
+        error.Error(failure) => {
+          Log.line("can't save a change: {failure}")
+          if failure.had_no_effect() { "error not_saved\n" } else { "error maybe_saved\n" }
+        }
+      }
+    }
+
+    connection.send(reply)
+    connection.flush()  // The next request may wait for the disk.
+  }
+}
+
+fn respond(line: [u8]) -> Text {
+  rows = match protocol.parse(line) {
+    :update(request) => state.change((rota, _) => commands.update(edit rota, request))
+  }
+
+  "{rows}ok\n"
+}
+
+pub fn send_goodbye(socket: net.Conn, reason: listener.EndReason) {
+  match reason {
+    :full => _ = Net.write(socket, "bye full\n")
+    :draining => _ = Net.write(socket, "bye stopping\n")
+    :too_long => _ = Net.write(socket, "bye too_long\n")
+    :idle | :stopped(_) | :closed | :aborted => {}
+  }
+}
