@@ -1,15 +1,17 @@
-// These tests run the real main on a simulated network, disk and clock.
-import server/scenarios { power_loss, set_disk_fault, start, stored_rows, write_bytes }
+// Connections, signing in and saving.
+import server/scenarios { set_disk_fault, write_bytes }
+import ./scenes { send, with_server }
 
 with scenarios
 
-fn with_server(scenario: fn()) {
-  scenarios.run(main, settings: ["--listen", "127.0.0.1:8090"], scenario)
-}
-
-// Sends a line on the named connection, which stays open, and returns what arrives.
-fn send(connection: Str, line: Str) -> Text {
-  write_bytes(connection, "{line}\n", 1s).bytes().utf8_lossy().trim_end()
+test "nothing is run for a client that hasn't signed in" {
+  with_server(() => {
+    for (greeting, refusal) in [("worker ann -", "hello_first"), ("hello guess", "bad_token")] {
+      reply = write_bytes(refusal, "{greeting}\nworker ann -\n", 1s)
+      expect reply.bytes() == "error {refusal}\n"
+      expect reply.is_closed()
+    }
+  })
 }
 
 test "a worker is confirmed only once they're saved" {

@@ -7,6 +7,12 @@ pub type Request = update(Update)
 // A request that edits the rota.
 pub type Update = worker(name: WorkerId, skills: List<Skill>)
 
+// Returns the token in a connection's first line.
+pub fn parse_greeting(line: [u8]) -> Text? {
+  ["hello", token] = (try line.utf8()).words().list() else return none
+  token
+}
+
 pub fn parse(line: [u8]) -> Request {
   text = line.utf8() else fail Rejection.unknown_command
   match text.words().list()[..] {

@@ -1,6 +1,8 @@
 // Handles one connection. A change gets its reply only once it's on disk.
 import error
 import net
+import server/auth_throttle
+import server/config
 import server/listener
 import ./commands
 import ./protocol
@@ -12,7 +14,20 @@ const max_line_size = 4_096
 
 pub const options: listener.Options = listener.Options { shutdown_timeout: 4s }
 
-pub fn handle_connection(edit connection: listener.Connection) {
+pub fn handle_connection(edit connection: listener.Connection, tokens: config.Tokens) {
+  connection.mark_idle()
+  greeting = connection.read_line(max_line_size)
+  token = protocol.parse_greeting(greeting) else return connection.send("error hello_first\n")
+  match auth_throttle.verify_token_text(connection.socket, token, tokens) {
+    :valid(_) => connection.send("ok\n")
+    :invalid => return connection.send("error bad_token\n")
+    :try_later => return connection.send("error try_later\n")
+  }
+
+  serve_coordinator(edit connection)
+}
+
+fn serve_coordinator(edit connection: listener.Connection) {
   loop {
     connection.mark_idle()  // A shutdown doesn't wait for a connection that is between requests.
     line = connection.read_line(max_line_size)

@@ -1,0 +1,21 @@
+// Helpers for the tests that run the real main on a simulated network, disk and clock.
+import server/scenarios { write_bytes }
+import ./main
+
+const token = "0123456789abcdef0123456789abcdef"
+
+// Starts the server, on 2027-03-01 just after 09:00 UTC, and signs in the connection "desk".
+pub fn with_server(scenario: fn()) {
+  settings: [Str] = ["--listen", "127.0.0.1:8090", "TOKENS=office:{token}"]
+  scenarios.run(main.main, settings: settings, () => {
+    sign_in("desk")
+    scenario()
+  })
+}
+
+pub fn sign_in(connection: Str) { expect send(connection, "hello {token}") == "ok" }
+
+// Sends a line on the named connection, which stays open, and returns what arrives.
+pub fn send(connection: Str, line: Str) -> Text {
+  write_bytes(connection, "{line}\n", 1s).bytes().utf8_lossy().trim_end()
+}
