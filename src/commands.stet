@@ -6,6 +6,8 @@ import ./rota { Rota }
 pub fn update(edit rota: Rota, request: Update) -> Text {
   match request {
     :worker(name, skills) => rota.set_skills(name, skills)
+    :shift(name, span) => rota.add_shift(name, span)
+    :off(name, span) => rota.remove_shift(name, span)
   }
 
   ""

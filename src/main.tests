@@ -1,6 +1,6 @@
 // Connections, signing in and saving.
-import server/scenarios { set_disk_fault, write_bytes }
-import ./scenes { send, with_server }
+import server/scenarios { power_loss, set_disk_fault, start, write_bytes }
+import ./scenes { send, sign_in, today, with_server }
 
 with scenarios
 
@@ -20,6 +20,13 @@ test "a worker is confirmed only once they're saved" {
     expect send("desk", "worker b:o -") == "error bad_arguments"
     set_disk_fault(:full)
     expect send("desk", "worker bo -") == "error not_saved"
+
+    set_disk_fault(:ok)
+    power_loss()
+    start([])
+    sign_in("later")
+    expect send("later", "shift ann {today("09:00-17:00")}") == "ok"
+    expect send("later", "shift bo {today("09:00-17:00")}") == "error no_worker bo"
   })
 }
 

@@ -1,11 +1,16 @@
 // Parses a line into a request. README.md lists the commands.
+import time
 import ./names { Name, Skill, WorkerId }
 import ./rejection { Rejection }
+import ./spans { Span }
 
 pub type Request = update(Update)
 
 // A request that edits the rota.
-pub type Update = worker(name: WorkerId, skills: List<Skill>)
+pub type Update =
+  | worker(name: WorkerId, skills: List<Skill>)
+  | shift(name: WorkerId, span: Span)
+  | off(name: WorkerId, span: Span)
 
 // Returns the token in a connection's first line.
 pub fn parse_greeting(line: [u8]) -> Text? {
@@ -17,12 +22,14 @@ pub fn parse(line: [u8]) -> Request {
   text = line.utf8() else fail Rejection.unknown_command
   match text.words().list()[..] {
     ["worker", name, skills] => :update(:worker(parse_name(name), parse_skills(skills)))
+    ["shift", name, start, end] => :update(:shift(parse_name(name), parse_span(start, end)))
+    ["off", name, start, end] => :update(:off(parse_name(name), parse_span(start, end)))
     [word, ..] if is_command(word) => fail Rejection.bad_arguments
     else => fail Rejection.unknown_command
   }
 }
 
-fn is_command(word: Str) -> Bool { word is "worker" }
+fn is_command(word: Str) -> Bool { word is "worker" | "shift" | "off" }
 
 fn parse_name(word: Str) -> Name { Name.of(word) else fail Rejection.bad_arguments }
 
@@ -35,4 +42,17 @@ fn parse_skills(word: Str) -> List<Skill> {
   for part in word.split(',') { skills.push_unique(parse_name(part)) }
   if skills.size > max_skills { fail Rejection.full }
   skills
+}
+
+fn parse_span(start_word: Str, end_word: Str) -> Span {
+  start = parse_time(start_word)
+  end = parse_time(end_word)
+  if start >= end { fail Rejection.bad_arguments }
+  Span { start, end }
+}
+
+fn parse_time(word: Str) -> Moment {
+  moment = time.parse(word) else fail Rejection.bad_arguments
+  if moment.round_down(1m) != moment { fail Rejection.bad_arguments }
+  moment
 }

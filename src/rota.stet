@@ -3,9 +3,11 @@
 import server/store
 import ./names { Skill, WorkerId }
 import ./rejection { Rejection }
+import ./spans { Span }
 import ./workers { Worker }
 
 const max_workers = 1_000
+const max_spans = 1_000  // for each worker
 
 pub type Rota {
   pub readonly workers: store.Table<WorkerId, Worker> = store.Table(max_rows: max_workers),
@@ -17,8 +19,30 @@ pub fn Rota.new() -> Rota { Rota {} }
 
 // ## Workers
 
+pub fn Rota.worker(self, name: WorkerId) -> Worker {
+  @workers.get(name) else fail Rejection.no_worker(name)
+}
+
 // Adds the worker if they're new.
 pub fn Rota.set_skills(edit self, name: WorkerId, skills: List<Skill>) {
   if not @workers.has(name) and @workers.size() >= max_workers { fail Rejection.full }
-  @workers.put(name, Worker { skills })
+  worker = @workers.get(name) else Worker {}
+  @put_worker(name, Worker { ..worker, skills })
+}
+
+pub fn Rota.add_shift(edit self, name: WorkerId, span: Span) {
+  var worker = @worker(name)
+  worker.shifts.add(span)
+  @put_worker(name, worker)
+}
+
+pub fn Rota.remove_shift(edit self, name: WorkerId, span: Span) {
+  var worker = @worker(name)
+  worker.shifts.remove(span)
+  @put_worker(name, worker)
+}
+
+fn Rota.put_worker(edit self, name: WorkerId, worker: Worker) {
+  if worker.shifts.spans.size > max_spans { fail Rejection.full }
+  @workers.put(name, worker)
 }

@@ -19,3 +19,8 @@ pub fn sign_in(connection: Str) { expect send(connection, "hello {token}") == "o
 pub fn send(connection: Str, line: Str) -> Text {
   write_bytes(connection, "{line}\n", 1s).bytes().utf8_lossy().trim_end()
 }
+
+// The two words for a span of the server's first day, given as in "10:00-11:30".
+pub fn today(times: Str) -> Text {
+  times.split('-').map(time => "2027-03-01T{time}:00Z").join(" ")
+}

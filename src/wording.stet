@@ -5,6 +5,7 @@ pub fn rejection(reason: Rejection) -> Text {
   match reason {
     :unknown_command => "unknown_command"
     :bad_arguments => "bad_arguments"
+    :no_worker(name) => "no_worker {name}"
     :full => "full"
   }
 }

@@ -1,0 +1,15 @@
+fn shift_between(start: Str, end: Str) -> Request { parse("shift ann {start} {end}") }
+
+test "times in different zones name the same moment" {
+  expect shift_between("2027-03-28T00:30:00+00:00", "2027-03-28T03:00:00+01:00")
+    == shift_between("2027-03-28T00:30:00Z", "2027-03-28T02:00:00Z")
+}
+
+test "a span has to be whole minutes with a zone, and end after it starts" {
+  end = each("2027-03-01T10:00:00Z", "2027-03-01T09:00:00Z", "2027-03-01T11:00:30Z", "11:00")
+  expect shift_between("2027-03-01T10:00:00Z", end) fails :bad_arguments
+}
+
+test "any line is parsed or rejected" (line: List<u8>) {
+  _ = parse(line) catch _ { return }
+}
