@@ -8,6 +8,7 @@ pub fn update(edit rota: Rota, request: Update) -> Text {
     :worker(name, skills) => rota.set_skills(name, skills)
     :shift(name, span) => rota.add_shift(name, span)
     :off(name, span) => rota.remove_shift(name, span)
+    :travel(a, b, minutes) => rota.set_travel(a, b, minutes)
   }
 
   ""

@@ -3,6 +3,8 @@
 pub type Name = Text where is_name(it)
 
 pub type WorkerId = Name
+pub type VisitId = Name
+pub type Place = Name
 pub type Skill = Name
 
 fn is_name(text: Str) -> Bool {

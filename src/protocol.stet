@@ -1,7 +1,8 @@
 // Parses a line into a request. README.md lists the commands.
 import time
-import ./names { Name, Skill, WorkerId }
+import ./names { Name, Place, Skill, WorkerId }
 import ./rejection { Rejection }
+import ./routes { Minutes }
 import ./spans { Span }
 
 pub type Request = update(Update)
@@ -11,6 +12,7 @@ pub type Update =
   | worker(name: WorkerId, skills: List<Skill>)
   | shift(name: WorkerId, span: Span)
   | off(name: WorkerId, span: Span)
+  | travel(a: Place, b: Place, minutes: Minutes)
 
 // Returns the token in a connection's first line.
 pub fn parse_greeting(line: [u8]) -> Text? {
@@ -24,12 +26,14 @@ pub fn parse(line: [u8]) -> Request {
     ["worker", name, skills] => :update(:worker(parse_name(name), parse_skills(skills)))
     ["shift", name, start, end] => :update(:shift(parse_name(name), parse_span(start, end)))
     ["off", name, start, end] => :update(:off(parse_name(name), parse_span(start, end)))
+    ["travel", a, b, minutes] =>
+      :update(:travel(parse_name(a), parse_name(b), parse_minutes(minutes)))
     [word, ..] if is_command(word) => fail Rejection.bad_arguments
     else => fail Rejection.unknown_command
   }
 }
 
-fn is_command(word: Str) -> Bool { word is "worker" | "shift" | "off" }
+fn is_command(word: Str) -> Bool { word is "worker" | "shift" | "off" | "travel" }
 
 fn parse_name(word: Str) -> Name { Name.of(word) else fail Rejection.bad_arguments }
 
@@ -55,4 +59,9 @@ fn parse_time(word: Str) -> Moment {
   moment = time.parse(word) else fail Rejection.bad_arguments
   if moment.round_down(1m) != moment { fail Rejection.bad_arguments }
   moment
+}
+
+fn parse_minutes(word: Str) -> Minutes {
+  number = word.parse_digits(10) else fail Rejection.bad_arguments
+  Minutes.of(number) else fail Rejection.bad_arguments
 }

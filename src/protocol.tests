@@ -13,3 +13,8 @@ test "a span has to be whole minutes with a zone, and end after it starts" {
 test "any line is parsed or rejected" (line: List<u8>) {
   _ = parse(line) catch _ { return }
 }
+
+test "a travel time is from 0 to 240 minutes" {
+  expect parse("travel a b 240") == :update(:travel("a", "b", 240))
+  expect parse("travel a b {each("241", "-1", "1.5")}") fails :bad_arguments
+}

@@ -1,8 +1,9 @@
 // The rota: who works, and what they can do. Other modules change it only through these methods. A
 // method that fails may have made some of its edits, which the store then discards.
 import server/store
-import ./names { Skill, WorkerId }
+import ./names { Place, Skill, WorkerId }
 import ./rejection { Rejection }
+import ./routes { Minutes, Routes }
 import ./spans { Span }
 import ./workers { Worker }
 
@@ -11,6 +12,7 @@ const max_spans = 1_000  // for each worker
 
 pub type Rota {
   pub readonly workers: store.Table<WorkerId, Worker> = store.Table(max_rows: max_workers),
+  pub readonly routes: Routes = Routes(),
 }
 
 pub Rota is store.Tables
@@ -45,4 +47,10 @@ pub fn Rota.remove_shift(edit self, name: WorkerId, span: Span) {
 fn Rota.put_worker(edit self, name: WorkerId, worker: Worker) {
   if worker.shifts.spans.size > max_spans { fail Rejection.full }
   @workers.put(name, worker)
+}
+
+// ## Travel
+
+pub fn Rota.set_travel(edit self, a: Place, b: Place, minutes: Minutes) {
+  @routes.set(a, b, minutes)
 }

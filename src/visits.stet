@@ -1,0 +1,20 @@
+// A visit, and what can keep a worker from taking one.
+import ./names { Place, Skill, VisitId }
+import ./spans { Span }
+
+pub const max_visit_length = 24h
+
+pub type VisitSpan = Span where it.end - it.start <= max_visit_length
+
+pub data Visit { id: VisitId, place: Place, span: VisitSpan, skills: List<Skill> }
+
+// Why one person can't make both of two visits.
+pub type ClashKind =
+  | overlap
+  | travel    // There's too little time between them.
+  | no_route  // There might be, since nobody has said how long the journey takes.
+
+// One of a worker's own visits, which is in the way of another.
+pub data Clash { visit: Visit, kind: ClashKind }
+
+pub type Obstacle = lacks(Skill) | off_shift | clashes(List<Clash>)
