@@ -9,6 +9,13 @@ pub fn update(edit rota: Rota, request: Update) -> Text {
     :shift(name, span) => rota.add_shift(name, span)
     :off(name, span) => rota.remove_shift(name, span)
     :travel(a, b, minutes) => rota.set_travel(a, b, minutes)
+    :visit(visit, worker) => {
+      rota.add_visit(visit)
+      if worker is some(name) { rota.assign(visit.id, name) }
+    }
+    :assign(id, worker) => rota.assign(id, worker)
+    :release(id) => rota.release(id)
+    :drop(id) => rota.drop_visit(id)
   }
 
   ""

@@ -1,6 +1,7 @@
-// Connections, signing in and saving.
+// Connections, signing in, and keeping the rota.
+import tasks
 import server/scenarios { power_loss, set_disk_fault, start, write_bytes }
-import ./scenes { send, sign_in, today, with_server }
+import ./scenes { accept, add_worker, send, sign_in, today, with_server }
 
 with scenarios
 
@@ -35,5 +36,62 @@ test "a line that isn't a command closes the connection, and the lines after it 
     reply = write_bytes("desk", "dance\nworker ann -\n", 1s)
     expect reply.bytes() == "error unknown_command\n"
     expect reply.is_closed()
+  })
+}
+
+test "a visit is only given to someone who can make it, or else isn't added" {
+  with_server(() => {
+    add_worker("ann", "meds")
+    accept("travel north south 20")
+    accept("visit a north {today("10:00-11:00")} meds ann")
+    for (place, times, skills, why) in [
+      ("north", "12:00-13:00", "meds,hoist", "lacks hoist"),
+      ("north", "19:30-20:01", "-", "off_shift"),
+      ("north", "10:59-12:00", "-", "clashes a:overlap"),
+      ("south", "11:19-12:00", "-", "clashes a:travel"),
+      ("east", "14:00-15:00", "-", "clashes a:no_route"),
+    ] {
+      expect send("desk", "visit b {place} {today(times)} {skills} ann")
+        == "error unfit ann b {why}"
+    }
+
+    accept("visit b south {today("11:20-12:00")} - ann")
+    expect send("desk", "visit b south {today("15:00-16:00")} -") == "error exists b"
+    expect send("desk", "assign b ann") == "error covered b ann"
+  })
+}
+
+test "releasing or dropping a visit frees its worker" {
+  with_server(() => {
+    add_worker("ann")
+    accept("visit a north {today("10:00-11:00")} - ann")
+    accept("{each("release", "drop")} a")
+    accept("visit b north {today("10:00-11:00")} - ann")
+    expect send("desk", "drop c") == "error no_visit c"
+  })
+}
+
+test "a visit that lasts all day clashes with one at either end of it" {
+  with_server(() => {
+    accept("worker ann -")
+    accept("shift ann 2027-03-02T00:00:00Z 2027-03-05T00:00:00Z")
+    accept("visit long north 2027-03-03T00:00:00Z 2027-03-04T00:00:00Z - ann")
+    times =
+      each("2027-03-02T20:00:00Z 2027-03-02T20:01:00Z", "2027-03-04T03:59:00Z 2027-03-04T05:00:00Z")
+    expect send("desk", "visit b east {times} - ann") == "error unfit ann b clashes long:no_route"
+    expect send("desk", "visit b east 2027-03-03T00:00:00Z 2027-03-04T00:01:00Z -")
+      == "error bad_arguments"
+  })
+}
+
+test "when two coordinators give one worker clashing visits at once, only one succeeds" {
+  with_server(() => {
+    add_worker("ann")
+    for name in ["a", "b"] { sign_in(name) }
+    replies = simulate(only: [], () => {
+      tasks.map(["a", "b"], name => send(name, "visit {name} north {today("10:00-11:00")} - ann"))
+    })
+
+    expect replies.count(reply => reply == "ok") == 1
   })
 }

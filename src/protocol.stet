@@ -1,9 +1,10 @@
 // Parses a line into a request. README.md lists the commands.
 import time
-import ./names { Name, Place, Skill, WorkerId }
+import ./names { Name, Place, Skill, VisitId, WorkerId }
 import ./rejection { Rejection }
 import ./routes { Minutes }
 import ./spans { Span }
+import ./visits { Visit, VisitSpan }
 
 pub type Request = update(Update)
 
@@ -13,6 +14,10 @@ pub type Update =
   | shift(name: WorkerId, span: Span)
   | off(name: WorkerId, span: Span)
   | travel(a: Place, b: Place, minutes: Minutes)
+  | visit(visit: Visit, worker: WorkerId?)
+  | assign(id: VisitId, worker: WorkerId)
+  | release(id: VisitId)
+  | drop(id: VisitId)
 
 // Returns the token in a connection's first line.
 pub fn parse_greeting(line: [u8]) -> Text? {
@@ -28,12 +33,21 @@ pub fn parse(line: [u8]) -> Request {
     ["off", name, start, end] => :update(:off(parse_name(name), parse_span(start, end)))
     ["travel", a, b, minutes] =>
       :update(:travel(parse_name(a), parse_name(b), parse_minutes(minutes)))
+    ["visit", id, place, start, end, skills] =>
+      :update(:visit(parse_visit(id, place, start, end, skills), none))
+    ["visit", id, place, start, end, skills, worker] =>
+      :update(:visit(parse_visit(id, place, start, end, skills), parse_name(worker)))
+    ["assign", id, worker] => :update(:assign(parse_name(id), parse_name(worker)))
+    ["release", id] => :update(:release(parse_name(id)))
+    ["drop", id] => :update(:drop(parse_name(id)))
     [word, ..] if is_command(word) => fail Rejection.bad_arguments
     else => fail Rejection.unknown_command
   }
 }
 
-fn is_command(word: Str) -> Bool { word is "worker" | "shift" | "off" | "travel" }
+fn is_command(word: Str) -> Bool {
+  word is "worker" | "shift" | "off" | "travel" | "visit" | "assign" | "release" | "drop"
+}
 
 fn parse_name(word: Str) -> Name { Name.of(word) else fail Rejection.bad_arguments }
 
@@ -46,6 +60,11 @@ fn parse_skills(word: Str) -> List<Skill> {
   for part in word.split(',') { skills.push_unique(parse_name(part)) }
   if skills.size > max_skills { fail Rejection.full }
   skills
+}
+
+fn parse_visit(id: Str, place: Str, start: Str, end: Str, skills: Str) -> Visit {
+  span = VisitSpan.of(parse_span(start, end)) else fail Rejection.bad_arguments
+  Visit { id: parse_name(id), place: parse_name(place), span, skills: parse_skills(skills) }
 }
 
 fn parse_span(start_word: Str, end_word: Str) -> Span {

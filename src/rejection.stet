@@ -1,8 +1,13 @@
 // Why a request was rejected. A rejected request changes nothing.
-import ./names { WorkerId }
+import ./names { VisitId, WorkerId }
+import ./visits { Obstacle }
 
 pub type Rejection =
   | unknown_command
   | bad_arguments
   | no_worker(WorkerId)
+  | no_visit(VisitId)
+  | exists(VisitId)
+  | covered(visit: VisitId, by: WorkerId)
+  | unfit(worker: WorkerId, visit: VisitId, obstacle: Obstacle)
   | full  // The request would go over one of the server's limits.

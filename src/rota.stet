@@ -1,23 +1,127 @@
-// The rota: who works, and what they can do. Other modules change it only through these methods. A
-// method that fails may have made some of its edits, which the store then discards.
+// The rota: who works when, and who makes each visit. Other modules change it only through these
+// methods. One that fails may have made some of its edits, which the store then discards.
 import server/store
-import ./names { Place, Skill, WorkerId }
+import ./bookings { Booking, Bookings }
+import ./names { Place, Skill, VisitId, WorkerId }
 import ./rejection { Rejection }
-import ./routes { Minutes, Routes }
+import ./routes { max_travel, Minutes, Routes }
 import ./spans { Span }
+import ./visits { max_visit_length, Obstacle, Visit }
 import ./workers { Worker }
 
 const max_workers = 1_000
+const max_visits = 1_000_000
 const max_spans = 1_000  // for each worker
 
 pub type Rota {
   pub readonly workers: store.Table<WorkerId, Worker> = store.Table(max_rows: max_workers),
+  pub readonly bookings: Bookings = store.Table(max_rows: max_visits),
   pub readonly routes: Routes = Routes(),
 }
 
 pub Rota is store.Tables
 
 pub fn Rota.new() -> Rota { Rota {} }
+
+// ## Who can make a visit
+
+// The worker suits the visit, and can make it as well as each of their others.
+pub spec fn Rota.can_make(self, name: WorkerId, visit: Visit) -> Bool {
+  has_time = every id: VisitId {
+    if id != visit.id and @bookings.row(id) is some(other) and other.cover == :by(name) {
+      @routes.allows_both(visit, other.visit(id))
+    }
+  }
+
+  @workers.row(name) is some(worker) and worker.suits(visit) and has_time
+}
+
+// Returns why the worker can't make this visit, if they can't.
+pub fn Rota.obstacle(self, name: WorkerId, visit: Visit) -> Obstacle? {
+  claim if succeeds and result is none { @can_make(name, visit) }
+
+  if @worker(name).obstacle(visit) is some(obstacle) { return obstacle }
+  clashes = @routes.clashes(visit, @round_near(name, visit.span))
+  if clashes.is_empty() { none } else { :clashes(clashes) }
+}
+
+fn Rota.check_can_make(self, name: WorkerId, visit: Visit) {
+  if @obstacle(name, visit) is some(obstacle) { fail Rejection.unfit(name, visit.id, obstacle) }
+}
+
+// Returns the worker's visits that are near enough to clash with one during `span`.
+pub fn Rota.round_near(self, name: WorkerId, span: Span) -> List<Visit> {
+  @round(name, Span { start: span.start - max_travel, end: span.end + max_travel })
+}
+
+// Returns the worker's visits that overlap `span`, in order.
+pub fn Rota.round(self, name: WorkerId, span: Span) -> List<Visit> {
+  claim every id: VisitId {
+    if @bookings.row(id) is some(booking)
+        and booking.cover == :by(name)
+        and booking.span.overlaps(span) {
+      result.has(booking.visit(id))
+    }
+  }
+
+  ids = @ending_between(name, span.start, span.end + max_visit_length)
+  ids.map(id => @listed(id)).filter(visit => visit.span.overlaps(span))
+}
+
+fn Rota.ending_between(self, name: WorkerId, first: Moment, last: Moment) -> List<VisitId> {
+  claim every id: VisitId {
+    if @bookings.row(id) is some(booking)
+        and booking.cover == :by(name)
+        and first <= booking.span.end <= last {
+      result.has(id)
+    }
+  }
+
+  @bookings.all_by(it => it.worker).from((name, first)).through((name, last)).keys()
+}
+
+// Returns a visit that an index has listed.
+fn Rota.listed(self, id: VisitId) -> Visit {
+  booking = @bookings.get(id) else panic("an index lists only rows that exist")
+  booking.visit(id)
+}
+
+// ## Visits
+
+pub fn Rota.booking(self, id: VisitId) -> Booking {
+  @bookings.get(id) else fail Rejection.no_visit(id)
+}
+
+// A visit starts out uncovered.
+pub fn Rota.add_visit(edit self, visit: Visit) {
+  if @bookings.has(visit.id) { fail Rejection.exists(visit.id) }
+  if @bookings.size() >= max_visits { fail Rejection.full }
+  Visit { id, place, span, skills } = visit
+  @bookings.insert(id, Booking { place, span, skills, cover: :uncovered })
+}
+
+// Gives an uncovered visit to a worker. Nothing else gives anyone a visit.
+pub fn Rota.assign(edit self, id: VisitId, name: WorkerId) {
+  claim if succeeds {
+    (old self).bookings.row(id) is some(booking) and (old self).can_make(name, booking.visit(id))
+  }
+
+  booking = @booking(id)
+  if booking.cover is :by(worker) { fail Rejection.covered(id, worker) }
+  @check_can_make(name, booking.visit(id))
+  @bookings.put(id, Booking { ..booking, cover: :by(name) })
+}
+
+// Takes a visit from its worker, if it has one.
+pub fn Rota.release(edit self, id: VisitId) {
+  booking = @booking(id)
+  if booking.cover is :by(_) { @bookings.put(id, Booking { ..booking, cover: :uncovered }) }
+}
+
+pub fn Rota.drop_visit(edit self, id: VisitId) {
+  if not @bookings.has(id) { fail Rejection.no_visit(id) }
+  @bookings.remove(id)
+}
 
 // ## Workers
 

@@ -24,3 +24,12 @@ pub fn send(connection: Str, line: Str) -> Text {
 pub fn today(times: Str) -> Text {
   times.split('-').map(time => "2027-03-01T{time}:00Z").join(" ")
 }
+
+// Sends a line that has to be accepted.
+pub fn accept(line: Str) { expect send("desk", line) == "ok" }
+
+// Adds a worker who is on shift from 08:00 to 20:00.
+pub fn add_worker(name: Str, skills: Str = "-") {
+  accept("worker {name} {skills}")
+  accept("shift {name} {today("08:00-20:00")}")
+}

@@ -1,5 +1,27 @@
 // One worker, and what they can be asked to do.
 import ./names { Skill }
 import ./spans { Hours }
+import ./visits { Obstacle, Visit }
 
 pub data Worker { skills: List<Skill> = [], shifts: Hours = Hours {} }
+
+pub spec fn Worker.suits(self, visit: Visit) -> Bool {
+  has_skills = every skill in visit.skills { @skills.has(skill) }
+  is_at_work = any shift in @shifts.spans {
+    shift.start <= visit.span.start and visit.span.end <= shift.end
+  }
+
+  has_skills and is_at_work
+}
+
+// Returns what would keep the worker from this visit even if they had no others.
+pub fn Worker.obstacle(self, visit: Visit) -> Obstacle? {
+  claim (result is none) == @suits(visit)
+
+  for skill in visit.skills {
+    if not @skills.has(skill) { return :lacks(skill) }
+  }
+
+  if not @shifts.contains(visit.span) { return :off_shift }
+  none
+}

@@ -1,0 +1,29 @@
+// A visit's row in the rota, and the ways to look one up.
+import server/store
+import ./names { Place, Skill, VisitId, WorkerId }
+import ./visits { Visit, VisitSpan }
+
+pub type Cover = uncovered | by(WorkerId)
+
+pub data Booking { place: Place, span: VisitSpan, skills: List<Skill>, cover: Cover }
+
+pub fn Booking.visit(self, id: VisitId) -> Visit {
+  Visit { id, place: @place, span: @span, skills: @skills }
+}
+
+// Each index has the visit's end, so that those which are over can be skipped.
+pub data BookingIndexes {
+  worker: store.Index<(WorkerId, Moment)>,  // covered visits
+  place: store.Index<(Place, Moment)>,      // covered visits
+}
+
+pub BookingIndexes is store.Indexes<VisitId, Booking> {
+  fn add_keys(edit self, _id: VisitId, booking: Booking) {
+    if booking.cover is :by(worker) {
+      @worker.add((worker, booking.span.end))
+      @place.add((booking.place, booking.span.end))
+    }
+  }
+}
+
+pub type Bookings = store.Table<VisitId, Booking, store.InMemory, BookingIndexes>
