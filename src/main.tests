@@ -1,6 +1,6 @@
 // Connections, signing in, and keeping the rota.
 import tasks
-import server/scenarios { power_loss, set_disk_fault, start, write_bytes }
+import server/scenarios { move_clock, power_loss, set_disk_fault, start, write_bytes }
 import ./scenes { accept, add_worker, send, sign_in, today, with_server }
 
 with scenarios
@@ -93,5 +93,40 @@ test "when two coordinators give one worker clashing visits at once, only one su
     })
 
     expect replies.count(reply => reply == "ok") == 1
+  })
+}
+
+test "sickness uncovers just the visits that it overlaps, and lasts until the worker is well" {
+  with_server(() => {
+    add_worker("ann", "meds")
+    accept("visit a north {today("10:00-11:00")} - ann")
+    accept("visit b north {today("11:00-12:00")} meds ann")
+    accept("visit c north {today("13:00-14:00")} - ann")
+    expect send("desk", "sick ann {today("11:00-13:00")}")
+      == "visit b north {today("11:00-12:00")} meds\nok"
+
+    accept("shift ann {today("08:00-20:00")}")
+    expect send("desk", "assign b ann") == "error unfit ann b sick"
+    accept("well ann {today("11:00-12:00")}")
+    accept("assign b ann")
+  })
+}
+
+test "no change may leave a worker with a visit that they can't make, unless it's over" {
+  with_server(() => {
+    add_worker("ann", "meds")
+    accept("travel north south 20")
+    accept("visit a north {today("08:00-09:00")} meds ann")
+    accept("visit b south {today("09:30-10:00")} meds ann")
+    accept("travel north south 30")
+    changes = [
+      ("worker ann hoist", "lacks meds"),
+      ("off ann {today("08:00-09:31")}", "off_shift"),
+      ("travel north south 31", "clashes a:travel"),
+    ]
+    for (line, why) in changes { expect send("desk", line) == "error unfit ann b {why}" }
+
+    move_clock(1h)
+    for (line, _) in changes { accept(line) }
   })
 }

@@ -13,6 +13,8 @@ pub type Update =
   | worker(name: WorkerId, skills: List<Skill>)
   | shift(name: WorkerId, span: Span)
   | off(name: WorkerId, span: Span)
+  | sick(name: WorkerId, span: Span)
+  | well(name: WorkerId, span: Span)
   | travel(a: Place, b: Place, minutes: Minutes)
   | visit(visit: Visit, worker: WorkerId?)
   | assign(id: VisitId, worker: WorkerId)
@@ -31,6 +33,8 @@ pub fn parse(line: [u8]) -> Request {
     ["worker", name, skills] => :update(:worker(parse_name(name), parse_skills(skills)))
     ["shift", name, start, end] => :update(:shift(parse_name(name), parse_span(start, end)))
     ["off", name, start, end] => :update(:off(parse_name(name), parse_span(start, end)))
+    ["sick", name, start, end] => :update(:sick(parse_name(name), parse_span(start, end)))
+    ["well", name, start, end] => :update(:well(parse_name(name), parse_span(start, end)))
     ["travel", a, b, minutes] =>
       :update(:travel(parse_name(a), parse_name(b), parse_minutes(minutes)))
     ["visit", id, place, start, end, skills] =>
@@ -46,7 +50,8 @@ pub fn parse(line: [u8]) -> Request {
 }
 
 fn is_command(word: Str) -> Bool {
-  word is "worker" | "shift" | "off" | "travel" | "visit" | "assign" | "release" | "drop"
+  word is "worker" | "shift" | "off" | "sick" | "well" | "travel" | "visit" | "assign" | "release"
+    | "drop"
 }
 
 fn parse_name(word: Str) -> Name { Name.of(word) else fail Rejection.bad_arguments }

@@ -11,7 +11,7 @@ import ./workers { Worker }
 
 const max_workers = 1_000
 const max_visits = 1_000_000
-const max_spans = 1_000  // for each worker
+const max_spans = 1_000  // of shifts, and of sickness, for each worker
 
 pub type Rota {
   pub readonly workers: store.Table<WorkerId, Worker> = store.Table(max_rows: max_workers),
@@ -130,31 +130,77 @@ pub fn Rota.worker(self, name: WorkerId) -> Worker {
 }
 
 // Adds the worker if they're new.
-pub fn Rota.set_skills(edit self, name: WorkerId, skills: List<Skill>) {
-  if not @workers.has(name) and @workers.size() >= max_workers { fail Rejection.full }
+pub fn Rota.set_skills(edit self, name: WorkerId, skills: List<Skill>, now: Moment) {
   worker = @workers.get(name) else Worker {}
-  @put_worker(name, Worker { ..worker, skills })
+  @put_worker(name, Worker { ..worker, skills }, now)
 }
 
-pub fn Rota.add_shift(edit self, name: WorkerId, span: Span) {
+pub fn Rota.add_shift(edit self, name: WorkerId, span: Span, now: Moment) {
   var worker = @worker(name)
   worker.shifts.add(span)
-  @put_worker(name, worker)
+  @put_worker(name, worker, now)
 }
 
-pub fn Rota.remove_shift(edit self, name: WorkerId, span: Span) {
+pub fn Rota.remove_shift(edit self, name: WorkerId, span: Span, now: Moment) {
   var worker = @worker(name)
   worker.shifts.remove(span)
-  @put_worker(name, worker)
+  @put_worker(name, worker, now)
 }
 
-fn Rota.put_worker(edit self, name: WorkerId, worker: Worker) {
-  if worker.shifts.spans.size > max_spans { fail Rejection.full }
+// Takes from the worker each visit that overlaps `span`, and returns those.
+pub fn Rota.report_sick(edit self, name: WorkerId, span: Span, now: Moment) -> List<Visit> {
+  var worker = @worker(name)
+  worker.sick.add(span)
+  missed = @round(name, span)
+  for visit in missed { @release(visit.id) }
+  @put_worker(name, worker, now)
+  missed
+}
+
+pub fn Rota.report_well(edit self, name: WorkerId, span: Span, now: Moment) {
+  var worker = @worker(name)
+  worker.sick.remove(span)
+  @put_worker(name, worker, now)
+}
+
+// Fails if the worker would no longer suit one of their visits that isn't over.
+fn Rota.put_worker(edit self, name: WorkerId, worker: Worker, now: Moment) {
+  if not @workers.has(name) and @workers.size() >= max_workers { fail Rejection.full }
+  if worker.shifts.spans.size > max_spans or worker.sick.spans.size > max_spans {
+    fail Rejection.full
+  }
+
+  for id in @unfinished_by(name, now) {
+    if worker.obstacle(@listed(id)) is some(obstacle) { fail Rejection.unfit(name, id, obstacle) }
+  }
+
   @workers.put(name, worker)
+}
+
+fn Rota.unfinished_by(self, name: WorkerId, now: Moment) -> List<VisitId> {
+  @bookings.all_by(it => it.worker).under(name).after((name, now)).keys()
 }
 
 // ## Travel
 
-pub fn Rota.set_travel(edit self, a: Place, b: Place, minutes: Minutes) {
+// Fails if that would leave someone too little time to reach or leave a visit that isn't over.
+pub fn Rota.set_travel(edit self, a: Place, b: Place, minutes: Minutes, now: Moment) {
+  is_slower = 1m * minutes > @routes.time(a, b)
   @routes.set(a, b, minutes)
+  if is_slower {
+    @check_visits_at(a, now)
+    if b != a { @check_visits_at(b, now) }
+  }
+}
+
+fn Rota.check_visits_at(self, place: Place, now: Moment) {
+  for id in @unfinished_at(place, now) {
+    booking = @booking(id)
+    if booking.cover is :by(name) { @check_can_make(name, booking.visit(id)) }
+  }
+}
+
+// Returns the covered visits at a place that end after `now`.
+fn Rota.unfinished_at(self, place: Place, now: Moment) -> List<VisitId> {
+  @bookings.all_by(it => it.place).under(place).after((place, now)).keys()
 }

@@ -50,7 +50,7 @@ fn serve_coordinator(edit connection: listener.Connection) {
 
 fn respond(line: [u8]) -> Text {
   rows = match protocol.parse(line) {
-    :update(request) => state.change((rota, _) => commands.update(edit rota, request))
+    :update(request) => state.change((rota, now) => commands.update(edit rota, request, now))
   }
 
   "{rows}ok\n"

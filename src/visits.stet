@@ -17,4 +17,4 @@ pub type ClashKind =
 // One of a worker's own visits, which is in the way of another.
 pub data Clash { visit: Visit, kind: ClashKind }
 
-pub type Obstacle = lacks(Skill) | off_shift | clashes(List<Clash>)
+pub type Obstacle = sick | lacks(Skill) | off_shift | clashes(List<Clash>)

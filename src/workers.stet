@@ -3,7 +3,7 @@ import ./names { Skill }
 import ./spans { Hours }
 import ./visits { Obstacle, Visit }
 
-pub data Worker { skills: List<Skill> = [], shifts: Hours = Hours {} }
+pub data Worker { skills: List<Skill> = [], shifts: Hours = Hours {}, sick: Hours = Hours {} }
 
 pub spec fn Worker.suits(self, visit: Visit) -> Bool {
   has_skills = every skill in visit.skills { @skills.has(skill) }
@@ -11,13 +11,18 @@ pub spec fn Worker.suits(self, visit: Visit) -> Bool {
     shift.start <= visit.span.start and visit.span.end <= shift.end
   }
 
-  has_skills and is_at_work
+  is_well = every spell in @sick.spans {
+    spell.end <= visit.span.start or visit.span.end <= spell.start
+  }
+
+  has_skills and is_at_work and is_well
 }
 
 // Returns what would keep the worker from this visit even if they had no others.
 pub fn Worker.obstacle(self, visit: Visit) -> Obstacle? {
   claim (result is none) == @suits(visit)
 
+  if @sick.overlaps(visit.span) { return :sick }
   for skill in visit.skills {
     if not @skills.has(skill) { return :lacks(skill) }
   }
