@@ -14,14 +14,18 @@ pub fn Booking.visit(self, id: VisitId) -> Visit {
 // Each index has the visit's end, so that those which are over can be skipped.
 pub data BookingIndexes {
   worker: store.Index<(WorkerId, Moment)>,  // covered visits
+  gap: store.Index<Moment>,                 // uncovered visits
   place: store.Index<(Place, Moment)>,      // covered visits
 }
 
 pub BookingIndexes is store.Indexes<VisitId, Booking> {
   fn add_keys(edit self, _id: VisitId, booking: Booking) {
-    if booking.cover is :by(worker) {
-      @worker.add((worker, booking.span.end))
-      @place.add((booking.place, booking.span.end))
+    match booking.cover {
+      :uncovered => @gap.add(booking.span.end)
+      :by(worker) => {
+        @worker.add((worker, booking.span.end))
+        @place.add((booking.place, booking.span.end))
+      }
     }
   }
 }

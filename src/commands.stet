@@ -1,7 +1,27 @@
-// Carries out the requests that edit the rota. Nothing here waits.
-import ./protocol { Update }
+// Carries out the requests that read or edit the rota. Nothing here waits.
+import ./names { WorkerId }
+import ./protocol { Query, Update }
+import ./rejection { Rejection }
 import ./rota { Rota }
+import ./visits { Visit }
 import ./wording
+
+const max_listing_size = 10_000
+
+// Returns the lines that come before the reply's "ok".
+pub fn query(rota: Rota, request: Query) -> Text {
+  match request {
+    :show(id) => {
+      booking = rota.booking(id)
+      wording.booking(booking.visit(id), if booking.cover is :by(name) { name } else { none })
+    }
+    :round(name, span) => {
+      _ = rota.worker(name)
+      listing(rota.round(name, span), name)
+    }
+    :gaps(span) => listing(rota.gaps(span), none)
+  }
+}
 
 // Returns the lines that come before the reply's "ok".
 pub fn update(edit rota: Rota, request: Update, now: Moment) -> Text {
@@ -9,7 +29,7 @@ pub fn update(edit rota: Rota, request: Update, now: Moment) -> Text {
     :worker(name, skills) => rota.set_skills(name, skills, now)
     :shift(name, span) => rota.add_shift(name, span, now)
     :off(name, span) => rota.remove_shift(name, span, now)
-    :sick(name, span) => return wording.listing(rota.report_sick(name, span, now))
+    :sick(name, span) => return listing(rota.report_sick(name, span, now), none)
     :well(name, span) => rota.report_well(name, span, now)
     :travel(a, b, minutes) => rota.set_travel(a, b, minutes, now)
     :visit(visit, worker) => {
@@ -22,4 +42,9 @@ pub fn update(edit rota: Rota, request: Update, now: Moment) -> Text {
   }
 
   ""
+}
+
+fn listing(visits: [Visit], worker: WorkerId?) -> Text {
+  if visits.size > max_listing_size { fail Rejection.too_many }
+  visits.map(visit => wording.booking(visit, worker)).join("")
 }

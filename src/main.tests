@@ -130,3 +130,21 @@ test "no change may leave a worker with a visit that they can't make, unless it'
     for (line, _) in changes { accept(line) }
   })
 }
+
+test "rounds and gaps list the visits that overlap a span, in order" {
+  with_server(() => {
+    add_worker("ann")
+    late = "visit a north {today("14:00-15:00")} - ann"
+    early = "visit b north {today("10:00-11:00")} - ann"
+    short_gap = "visit c north {today("11:00-11:30")} meds,hoist"
+    long_gap = "visit d north {today("10:00-19:00")} -"
+    for line in [late, early, short_gap, long_gap] { accept(line) }
+
+    expect send("desk", "round ann {today("10:59-14:01")}") == "{early}\n{late}\nok"
+    expect send("desk", "round ann {today("11:00-14:00")}") == "ok"
+    expect send("desk", "round bo {today("11:00-14:00")}") == "error no_worker bo"
+    expect send("desk", "gaps {today("09:00-12:00")}") == "{long_gap}\n{short_gap}\nok"
+    expect send("desk", "gaps {today("11:30-12:00")}") == "{long_gap}\nok"
+    expect send("desk", "show a") == "{late}\nok"
+  })
+}

@@ -6,7 +6,10 @@ import ./routes { Minutes }
 import ./spans { Span }
 import ./visits { Visit, VisitSpan }
 
-pub type Request = update(Update)
+pub type Request = query(Query) | update(Update)
+
+// A request that only reads.
+pub type Query = show(id: VisitId) | round(name: WorkerId, span: Span) | gaps(span: Span)
 
 // A request that edits the rota.
 pub type Update =
@@ -44,6 +47,9 @@ pub fn parse(line: [u8]) -> Request {
     ["assign", id, worker] => :update(:assign(parse_name(id), parse_name(worker)))
     ["release", id] => :update(:release(parse_name(id)))
     ["drop", id] => :update(:drop(parse_name(id)))
+    ["show", id] => :query(:show(parse_name(id)))
+    ["round", name, start, end] => :query(:round(parse_name(name), parse_span(start, end)))
+    ["gaps", start, end] => :query(:gaps(parse_span(start, end)))
     [word, ..] if is_command(word) => fail Rejection.bad_arguments
     else => fail Rejection.unknown_command
   }
@@ -51,7 +57,7 @@ pub fn parse(line: [u8]) -> Request {
 
 fn is_command(word: Str) -> Bool {
   word is "worker" | "shift" | "off" | "sick" | "well" | "travel" | "visit" | "assign" | "release"
-    | "drop"
+    | "drop" | "show" | "round" | "gaps"
 }
 
 fn parse_name(word: Str) -> Name { Name.of(word) else fail Rejection.bad_arguments }

@@ -10,4 +10,5 @@ pub type Rejection =
   | exists(VisitId)
   | covered(visit: VisitId, by: WorkerId)
   | unfit(worker: WorkerId, visit: VisitId, obstacle: Obstacle)
-  | full  // The request would go over one of the server's limits.
+  | too_many  // The reply would list too many visits, so ask about a shorter time.
+  | full      // The request would go over one of the server's limits.

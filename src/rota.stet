@@ -92,6 +92,13 @@ pub fn Rota.booking(self, id: VisitId) -> Booking {
   @bookings.get(id) else fail Rejection.no_visit(id)
 }
 
+// Returns the uncovered visits that overlap `span`, in the order that they start.
+pub fn Rota.gaps(self, span: Span) -> List<Visit> {
+  ids = @bookings.all_by(it => it.gap).from(span.start).through(span.end + max_visit_length).keys()
+  found = ids.map(id => @listed(id)).filter(visit => visit.span.overlaps(span))
+  found.sorted_by(visit => visit.span.start)
+}
+
 // A visit starts out uncovered.
 pub fn Rota.add_visit(edit self, visit: Visit) {
   if @bookings.has(visit.id) { fail Rejection.exists(visit.id) }

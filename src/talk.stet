@@ -7,7 +7,7 @@ import server/listener
 import ./commands
 import ./protocol
 import ./rejection { Rejection }
-import ./state
+import ./state { database }
 import ./wording
 
 const max_line_size = 4_096
@@ -50,6 +50,7 @@ fn serve_coordinator(edit connection: listener.Connection) {
 
 fn respond(line: [u8]) -> Text {
   rows = match protocol.parse(line) {
+    :query(request) => commands.query(database.state().rota, request)
     :update(request) => state.change((rota, now) => commands.update(edit rota, request, now))
   }
 

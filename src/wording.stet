@@ -1,5 +1,6 @@
 // The words that the server sends. README.md explains them.
 import time
+import ./names { WorkerId }
 import ./rejection { Rejection }
 import ./visits { Obstacle, Visit }
 
@@ -12,6 +13,7 @@ pub fn rejection(reason: Rejection) -> Text {
     :exists(id) => "exists {id}"
     :covered(id, worker) => "covered {id} {worker}"
     :unfit(worker, id, why) => "unfit {worker} {id} {obstacle(why)}"
+    :too_many => "too_many"
     :full => "full"
   }
 }
@@ -25,10 +27,11 @@ fn obstacle(why: Obstacle) -> Text {
   }
 }
 
-// A line for each visit.
-pub fn listing(visits: [Visit]) -> Text { visits.map(it => "visit {visit(it)}\n").join("") }
+// The line is the command that would add this visit as it is now.
+pub fn booking(it: Visit, worker: WorkerId?) -> Text {
+  if worker is some(name) { "visit {visit(it)} {name}\n" } else { "visit {visit(it)}\n" }
+}
 
-// The words are those that the `visit` command takes.
 fn visit(it: Visit) -> Text {
   skills = if it.skills.is_empty() { "-" } else { it.skills.join(",") }
   "{it.id} {it.place} {time.Timestamp.of(it.span.start)} {time.Timestamp.of(it.span.end)} {skills}"
