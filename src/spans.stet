@@ -19,6 +19,11 @@ pub fn Hours.contains(self, span: Span) -> Bool { @spans.any(each => each.contai
 
 pub fn Hours.overlaps(self, span: Span) -> Bool { @spans.any(each => each.overlaps(span)) }
 
+// Keeps just the spans that overlap `span`.
+pub fn Hours.during(self, span: Span) -> Hours {
+  Hours { spans: @spans.filter(each => each.overlaps(span)) }
+}
+
 pub fn Hours.add(edit self, span: Span) {
   var joined = span, apart = List<Span>()
   for each in @spans {

@@ -8,6 +8,8 @@ pub type VisitSpan = Span where it.end - it.start <= max_visit_length
 
 pub data Visit { id: VisitId, place: Place, span: VisitSpan, skills: List<Skill> }
 
+pub fn Visit.has_begun(self, now: Moment) -> Bool { @span.start <= now }
+
 // Why one person can't make both of two visits.
 pub type ClashKind =
   | overlap

@@ -1,6 +1,6 @@
 // One worker, and what they can be asked to do.
 import ./names { Skill }
-import ./spans { Hours }
+import ./spans { Hours, Span }
 import ./visits { Obstacle, Visit }
 
 pub data Worker { skills: List<Skill> = [], shifts: Hours = Hours {}, sick: Hours = Hours {} }
@@ -29,4 +29,9 @@ pub fn Worker.obstacle(self, visit: Visit) -> Obstacle? {
 
   if not @shifts.contains(visit.span) { return :off_shift }
   none
+}
+
+// Returns a smaller copy, which has the same obstacles for any visit within `span`.
+pub fn Worker.during(self, span: Span) -> Worker {
+  Worker { skills: @skills, shifts: @shifts.during(span), sick: @sick.during(span) }
 }

@@ -1,0 +1,19 @@
+// A chain of handovers, which covers one visit.
+import ./names { WorkerId }
+import ./visits { Visit }
+
+// One colleague's part in a chain, and so all that they're asked to agree to.
+pub data Handover { worker: WorkerId, takes: Visit, passes: Visit? }
+
+// The first colleague takes the uncovered visit. Each of the others takes what the one before
+// passes on, and the last passes on nothing. Nobody appears twice.
+pub data Chain { handovers: List<Handover> }
+  where handovers.size > 0
+    and handovers[handovers.size - 1].passes is none
+    and (every i in 1..handovers.size { handovers[i - 1].passes == handovers[i].takes })
+    and (every i in 0..handovers.size {
+      every j in 0..i { handovers[i].worker != handovers[j].worker }
+    })
+
+// The visit that the chain covers.
+pub fn Chain.gap(self) -> Visit { @handovers[0].takes }
