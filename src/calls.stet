@@ -1,0 +1,88 @@
+// One call's record of whom it has asked, and what they said. It asks one colleague at a time, in
+// the order of the chain, so nobody is troubled about a visit that won't be passed on.
+import ./chains { Chain, Handover }
+import ./names { VisitId, WorkerId }
+import ./visits { Visit }
+
+// The rota never gives out a number twice, so an old answer can't match a new call's question.
+pub type CallNumber = distinct Int
+
+pub data QuestionId { call: CallNumber, number: Int }
+pub data Question { id: QuestionId, handover: Handover }
+
+pub type Answer = yes | no
+
+pub data Refusal { worker: WorkerId, visit: VisitId }
+
+pub type Call {
+  pub readonly number: CallNumber,
+  pub readonly gap: Visit,
+  pub readonly chain: Chain? = none,        // the one that's being tried
+  pub readonly question: Question? = none,  // the one that's waiting for an answer
+  pub readonly consents: List<Handover> = [],
+  pub readonly refusals: List<Refusal> = [],
+  questions_asked: Int = 0,
+}
+  // Only `answer` records a consent.
+  claim every method except [answer] { @consents == old @consents }
+
+pub fn Call.new(number: CallNumber, gap: Visit) -> Call {
+  claim result.consents.is_empty()
+
+  Call { number, gap }
+}
+
+// Makes this the chain that's being tried, and asks the first colleague who has yet to agree. A
+// consent or an open question carries over from an earlier chain if the handover is just the same.
+pub fn Call.try_chain(edit self, chain: Chain) {
+  @chain = chain
+  handover = chain.handovers.first_where(it => not @consents.has(it)) else {
+    @question = none
+    return
+  }
+
+  if @question?.handover == handover { return }
+  @questions_asked += 1
+  @question = Question { id: QuestionId { call: @number, number: @questions_asked }, handover }
+}
+
+// Returns false, and does nothing, unless that question is waiting for an answer.
+pub fn Call.answer(edit self, id: QuestionId, answer: Answer) -> Bool {
+  claim result == (old @question is some(question) and question.id == id)
+  claim if not result { identical(self, old self) }
+
+  // A yes is consent to just what was asked, and nothing else is consent.
+  claim if result and answer is :yes and old @question is some(question) {
+    @consents == old @consents + [question.handover]
+  } else {
+    @consents == old @consents
+  }
+
+  if @question?.id != id { return false }
+  handover = @question.take()?.handover else panic("the question was just seen")
+  match answer {
+    :yes => @consents.push(handover)
+    :no => {
+      @refusals.push(Refusal { worker: handover.worker, visit: handover.takes.id })
+      @chain = none
+    }
+  }
+
+  true
+}
+
+// A chain that everyone in it has agreed to. The rota accepts no other, and only `agreement` below
+// can make one.
+pub check Agreement { pub call: CallNumber, pub chain: Chain }
+
+pub fn Call.agreement(self) -> Agreement? {
+  claim match @chain {
+    some(chain) if chain.handovers.all(handover => @consents.has(handover)) =>
+      result is some(agreed) and agreed.call == @number and agreed.chain == chain
+    else => result is none
+  }
+
+  chain = try @chain
+  if chain.handovers.any(handover => not @consents.has(handover)) { return none }
+  Agreement { call: @number, chain }
+}
