@@ -1,9 +1,13 @@
 // A visit's row in the rota, and the ways to look one up.
 import server/store
+import ./calls { CallNumber }
 import ./names { Place, Skill, VisitId, WorkerId }
 import ./visits { Visit, VisitSpan }
 
-pub type Cover = uncovered | by(WorkerId)
+pub type Cover =
+  | uncovered
+  | sought(CallNumber)  // It's uncovered, and this call may cover it if it's still open.
+  | by(WorkerId)
 
 pub data Booking { place: Place, span: VisitSpan, skills: List<Skill>, cover: Cover }
 
@@ -21,7 +25,7 @@ pub data BookingIndexes {
 pub BookingIndexes is store.Indexes<VisitId, Booking> {
   fn add_keys(edit self, _id: VisitId, booking: Booking) {
     match booking.cover {
-      :uncovered => @gap.add(booking.span.end)
+      :uncovered | :sought(_) => @gap.add(booking.span.end)
       :by(worker) => {
         @worker.add((worker, booking.span.end))
         @place.add((booking.place, booking.span.end))

@@ -1,7 +1,11 @@
 // The rota: who works when, and who makes each visit. Other modules change it only through these
 // methods. One that fails may have made some of its edits, which the store then discards.
+part covering
+
 import server/store
 import ./bookings { Booking, Bookings }
+import ./calls { Agreement, CallNumber }
+import ./chains { Chain, Handover }
 import ./names { Place, Skill, VisitId, WorkerId }
 import ./rejection { Rejection }
 import ./routes { max_travel, Minutes, Routes }
@@ -17,6 +21,7 @@ pub type Rota {
   pub readonly workers: store.Table<WorkerId, Worker> = store.Table(max_rows: max_workers),
   pub readonly bookings: Bookings = store.Table(max_rows: max_visits),
   pub readonly routes: Routes = Routes(),
+  calls_opened: Int = 0,
 }
 
 pub Rota is store.Tables
@@ -92,6 +97,12 @@ pub fn Rota.booking(self, id: VisitId) -> Booking {
   @bookings.get(id) else fail Rejection.no_visit(id)
 }
 
+fn Rota.uncovered_booking(self, id: VisitId) -> Booking {
+  booking = @booking(id)
+  if booking.cover is :by(worker) { fail Rejection.covered(id, worker) }
+  booking
+}
+
 // Returns the uncovered visits that overlap `span`, in the order that they start.
 pub fn Rota.gaps(self, span: Span) -> List<Visit> {
   ids = @bookings.all_by(it => it.gap).from(span.start).through(span.end + max_visit_length).keys()
@@ -113,8 +124,7 @@ pub fn Rota.assign(edit self, id: VisitId, name: WorkerId) {
     (old self).bookings.row(id) is some(booking) and (old self).can_make(name, booking.visit(id))
   }
 
-  booking = @booking(id)
-  if booking.cover is :by(worker) { fail Rejection.covered(id, worker) }
+  booking = @uncovered_booking(id)
   @check_can_make(name, booking.visit(id))
   @bookings.put(id, Booking { ..booking, cover: :by(name) })
 }

@@ -13,6 +13,7 @@ pub fn rejection(reason: Rejection) -> Text {
     :exists(id) => "exists {id}"
     :covered(id, worker) => "covered {id} {worker}"
     :unfit(worker, id, why) => "unfit {worker} {id} {obstacle(why)}"
+    :outdated => "outdated"
     :too_many => "too_many"
     :full => "full"
   }

@@ -1,0 +1,75 @@
+import ./calls { Call }
+import ./samples { at, book, span, team, visit }
+import ./search
+
+// Only Bo can take the gap, and Cy is free to take Bo's own visit.
+fn short_staffed() -> Rota {
+  var rota = team([("bo", "meds"), ("cy", "hoist")])
+  book(edit rota, visit("b1", "north", "10:30-11:30"), "bo")
+  rota.add_visit(visit("gap", "north", "10:00-11:00", ["meds"]))
+  rota
+}
+
+// Opens a call for the gap, and has everyone in its chain say yes.
+fn agreed_call(edit rota: Rota) -> Call {
+  var call = Call(rota.open_call("gap"), rota.listed("gap"))
+  chain = search.find_chain(rota, call.gap, search.Wishes {}, at("09:00")) else panic("no chain")
+  for _ in chain.handovers {
+    call.try_chain(chain)
+    expect call.answer(call.question?.id else panic("nobody was asked"), :yes)
+  }
+
+  call
+}
+
+fn finish(edit rota: Rota, call: Call, now: Str = "09:00") {
+  rota.hand_over(call.agreement() else panic("not everyone has agreed"), at(now))
+}
+
+test "a chain moves each of its visits, once" {
+  var rota = short_staffed()
+  call = agreed_call(edit rota)
+  finish(edit rota, call)
+  expect rota.booking("gap").cover == :by("bo") and rota.booking("b1").cover == :by("cy")
+  expect finish(edit rota, call) fails :outdated
+  expect rota.cancel_call("gap") fails :covered("gap", "bo")
+}
+
+type Upset =
+  | canceled
+  | replaced
+  | gap_added_again
+  | passed_visit_moved
+  | passed_visit_released
+  | last_falls_sick
+  | last_takes_another
+  | first_takes_another
+
+test "a chain is refused if the rota has changed under it" {
+  var rota = short_staffed()
+  call = agreed_call(edit rota)
+  match each(Upset.all) {
+    :canceled => rota.cancel_call("gap")
+    :replaced => _ = rota.open_call("gap")
+    :gap_added_again => {
+      rota.drop_visit("gap")
+      rota.add_visit(call.gap)
+    }
+    :passed_visit_moved => {
+      rota.drop_visit("b1")
+      book(edit rota, visit("b1", "north", "10:30-12:30"), "bo")
+    }
+    :passed_visit_released => rota.release("b1")
+    :last_falls_sick => _ = rota.report_sick("cy", span("11:00-12:00"), at("09:00"))
+    :last_takes_another => book(edit rota, visit("c1", "east", "12:00-13:00"), "cy")
+    :first_takes_another => book(edit rota, visit("b2", "north", "09:30-10:30"), "bo")
+  }
+
+  expect finish(edit rota, call) fails :outdated
+}
+
+test "a chain is refused once one of its visits has begun" {
+  var rota = short_staffed()
+  call = agreed_call(edit rota)
+  expect finish(edit rota, call, now: "10:00") fails :outdated
+}
