@@ -1,12 +1,17 @@
 // Parses a line into a request. README.md lists the commands.
 import time
+import ./calls { Answer, CallNumber, QuestionId }
 import ./names { Name, Place, Skill, VisitId, WorkerId }
 import ./rejection { Rejection }
 import ./routes { Minutes }
 import ./spans { Span }
 import ./visits { Visit, VisitSpan }
 
-pub type Request = query(Query) | update(Update)
+pub type Request =
+  | query(Query)
+  | update(Update)
+  | cover(id: VisitId)
+  | answer(question: QuestionId, answer: Answer)
 
 // A request that only reads.
 pub type Query = show(id: VisitId) | round(name: WorkerId, span: Span) | gaps(span: Span)
@@ -50,6 +55,9 @@ pub fn parse(line: [u8]) -> Request {
     ["show", id] => :query(:show(parse_name(id)))
     ["round", name, start, end] => :query(:round(parse_name(name), parse_span(start, end)))
     ["gaps", start, end] => :query(:gaps(parse_span(start, end)))
+    ["cover", id] => :cover(parse_name(id))
+    ["yes", question] => :answer(parse_question_id(question), :yes)
+    ["no", question] => :answer(parse_question_id(question), :no)
     [word, ..] if is_command(word) => fail Rejection.bad_arguments
     else => fail Rejection.unknown_command
   }
@@ -57,7 +65,7 @@ pub fn parse(line: [u8]) -> Request {
 
 fn is_command(word: Str) -> Bool {
   word is "worker" | "shift" | "off" | "sick" | "well" | "travel" | "visit" | "assign" | "release"
-    | "drop" | "show" | "round" | "gaps"
+    | "drop" | "show" | "round" | "gaps" | "cover" | "yes" | "no"
 }
 
 fn parse_name(word: Str) -> Name { Name.of(word) else fail Rejection.bad_arguments }
@@ -92,6 +100,12 @@ fn parse_time(word: Str) -> Moment {
 }
 
 fn parse_minutes(word: Str) -> Minutes {
-  number = word.parse_digits(10) else fail Rejection.bad_arguments
-  Minutes.of(number) else fail Rejection.bad_arguments
+  Minutes.of(parse_number(word)) else fail Rejection.bad_arguments
 }
+
+fn parse_question_id(word: Str) -> QuestionId {
+  [call, number] = word.split('.').list() else fail Rejection.bad_arguments
+  QuestionId { call: CallNumber(parse_number(call)), number: parse_number(number) }
+}
+
+fn parse_number(word: Str) -> Int { word.parse_digits(10) else fail Rejection.bad_arguments }

@@ -10,6 +10,8 @@ pub type Rejection =
   | exists(VisitId)
   | covered(visit: VisitId, by: WorkerId)
   | unfit(worker: WorkerId, visit: VisitId, obstacle: Obstacle)
-  | outdated  // A call is over, or its chain no longer fits the rota.
-  | too_many  // The reply would list too many visits, so ask about a shorter time.
-  | full      // The request would go over one of the server's limits.
+  | already_open(VisitId)
+  | not_asking  // The question has been answered or withdrawn, or was never asked here.
+  | outdated    // A call is over, or its chain no longer fits the rota.
+  | too_many    // The reply would list too many visits, so ask about a shorter time.
+  | full        // The request would go over one of the server's limits.

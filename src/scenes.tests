@@ -1,5 +1,5 @@
 // Helpers for the tests that run the real main on a simulated network, disk and clock.
-import server/scenarios { write_bytes }
+import server/scenarios { close, write_bytes }
 import ./main
 
 const token = "0123456789abcdef0123456789abcdef"
@@ -32,4 +32,12 @@ pub fn accept(line: Str) { expect send("desk", line) == "ok" }
 pub fn add_worker(name: Str, skills: Str = "-") {
   accept("worker {name} {skills}")
   accept("shift {name} {today("08:00-20:00")}")
+}
+
+// Returns the worker who has a visit, or "nobody".
+pub fn worker_of(id: Str) -> Text {
+  sign_in("reader")
+  words = send("reader", "show {id}").lines()[0].words().list()
+  close("reader")
+  words.get(6) else "nobody"
 }

@@ -5,6 +5,7 @@ import server/auth_throttle
 import server/config
 import server/listener
 import ./commands
+import ./desk { Desk }
 import ./protocol
 import ./rejection { Rejection }
 import ./state { database }
@@ -28,10 +29,14 @@ pub fn handle_connection(edit connection: listener.Connection, tokens: config.To
 }
 
 fn serve_coordinator(edit connection: listener.Connection) {
+  connection.idle_timeout = forever  // Answers can be slow. TCP keepalive drops a dead client.
+  var desk = Desk()
   loop {
+    for gap in desk.gaps() { tell(edit connection, desk.advance(gap)) }
+
     connection.mark_idle()  // A shutdown doesn't wait for a connection that is between requests.
     line = connection.read_line(max_line_size)
-    reply = respond(line) catch e {
+    reply = respond(edit desk, line) catch e {
       match e {
         // The client may be speaking another protocol, so its later lines mustn't run as commands.
         Rejection(:unknown_command) => return connection.send("error unknown_command\n")
@@ -43,15 +48,24 @@ fn serve_coordinator(edit connection: listener.Connection) {
       }
     }
 
-    connection.send(reply)
-    connection.flush()  // The next request may wait for the disk.
+    tell(edit connection, reply)
   }
 }
 
-fn respond(line: [u8]) -> Text {
-  rows = match protocol.parse(line) {
-    :query(request) => commands.query(database.state().rota, request)
-    :update(request) => state.change((rota, now) => commands.update(edit rota, request, now))
+// Sends at once, since what comes next may wait for a search or for the disk.
+fn tell(edit connection: listener.Connection, lines: Str) {
+  if lines.is_empty() { return }
+  connection.send(lines)
+  connection.flush()
+}
+
+fn respond(edit desk: Desk, line: [u8]) -> Text {
+  var rows = ""
+  match protocol.parse(line) {
+    :query(request) => rows = commands.query(database.state().rota, request)
+    :update(request) => rows = state.change((rota, now) => commands.update(edit rota, request, now))
+    :cover(id) => desk.open(id)
+    :answer(question, answer) => desk.answer(question, answer)
   }
 
   "{rows}ok\n"

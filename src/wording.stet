@@ -1,6 +1,8 @@
 // The words that the server sends. README.md explains them.
 import time
-import ./names { WorkerId }
+import ./calls { Question, QuestionId }
+import ./endings { Ending }
+import ./names { VisitId, WorkerId }
 import ./rejection { Rejection }
 import ./visits { Obstacle, Visit }
 
@@ -13,6 +15,8 @@ pub fn rejection(reason: Rejection) -> Text {
     :exists(id) => "exists {id}"
     :covered(id, worker) => "covered {id} {worker}"
     :unfit(worker, id, why) => "unfit {worker} {id} {obstacle(why)}"
+    :already_open(id) => "already_open {id}"
+    :not_asking => "not_asking"
     :outdated => "outdated"
     :too_many => "too_many"
     :full => "full"
@@ -36,4 +40,46 @@ pub fn booking(it: Visit, worker: WorkerId?) -> Text {
 fn visit(it: Visit) -> Text {
   skills = if it.skills.is_empty() { "-" } else { it.skills.join(",") }
   "{it.id} {it.place} {time.Timestamp.of(it.span.start)} {time.Timestamp.of(it.span.end)} {skills}"
+}
+
+// ## Calls
+
+// The lines that tell the coordinator how a call's open question has changed.
+pub fn questions(gap: VisitId, before: Question?, after: Question?) -> Text {
+  if before?.id == after?.id { return "" }
+  var lines = ""
+  if before is some(question) { lines.add("withdraw {gap} {question_id(question.id)}\n") }
+  if after is some(Question { id, handover }) {
+    lines.add("ask {gap} {question_id(id)} {handover.worker} takes {visit(handover.takes)}")
+    if handover.passes is some(passed) { lines.add(" passes {visit(passed)}") }
+    lines.add("\n")
+  }
+
+  lines
+}
+
+fn question_id(id: QuestionId) -> Text { "{Int(id.call)}.{id.number}" }
+
+pub fn ending(gap: VisitId, how: Ending) -> Text {
+  var lines = ""
+  outcome = match how {
+    :covered(chain) => "covered " + chain.handovers.map(it => "{it.worker}:{it.takes.id}").join(" ")
+    :stuck(refusals, obstacles) => {
+      for refusal in refusals {
+        lines.add("obstacle {gap} {refusal.worker} refused {refusal.visit}\n")
+      }
+
+      for (worker, why) in obstacles { lines.add("obstacle {gap} {worker} {obstacle(why)}\n") }
+      "stuck"
+    }
+    :begun => "begun"
+    :canceled => "canceled"
+    :replaced => "replaced"
+    :assigned(worker) => "assigned {worker}"
+    :dropped => "dropped"
+    :not_saved => "not_saved"
+    :maybe_saved => "maybe_saved"
+  }
+
+  "{lines}end {gap} {outcome}\n"
 }

@@ -1,0 +1,109 @@
+// One connection's open calls, and the work that moves each toward its end. No call waits here for
+// an answer, so they all go on side by side.
+import cores
+import error
+import server/listener
+import ./calls { Answer, Call, Question, QuestionId }
+import ./chains { Chain }
+import ./endings { Ending }
+import ./names { VisitId, WorkerId }
+import ./rejection { Rejection }
+import ./rota { Rota }
+import ./search
+import ./state { database }
+import ./wording
+
+const max_open_calls = 200
+
+pub type Desk { calls: Map<VisitId, Call> = Map() }
+
+pub fn Desk.new() -> Desk { Desk {} }
+
+// The visits that have an open call, oldest call first.
+pub fn Desk.gaps(self) -> List<VisitId> { @calls.keys() }
+
+pub fn Desk.open(edit self, id: VisitId) {
+  if @calls.has(id) { fail Rejection.already_open(id) }
+  if @calls.size >= max_open_calls { fail Rejection.full }
+  @calls[id] = state.change((rota, _) => Call(rota.open_call(id), rota.booking(id).visit(id)))
+}
+
+pub fn Desk.answer(edit self, id: QuestionId, answer: Answer) {
+  for _, edit call in @calls {
+    if call.answer(id, answer) { return }
+  }
+
+  fail Rejection.not_asking
+}
+
+// Takes a call as far as it can go without another answer. Returns the lines that say what changed.
+pub fn Desk.advance(edit self, id: VisitId) -> Text {
+  asked = copy @calls[id].question
+  if @work_on(id) is some(ending) {
+    @calls.retain((other, _) => other != id)
+    return wording.questions(id, asked, none) + wording.ending(id, ending)
+  }
+
+  wording.questions(id, asked, @calls[id].question)
+}
+
+// Returns how the call ended, or none once it's waiting for an answer.
+fn Desk.work_on(edit self, id: VisitId) -> Ending? {
+  loop {
+    saved = database.state()
+    now = Clock.now()
+    if endings.overtaken(saved.rota, @calls[id], now) is some(ending) { return ending }
+    chain = usable_chain(saved.rota, @calls[id], now)
+      else match look_for_chain(saved.rota, @calls[id], @busy_except(id), now) {
+        :found(found) => found
+        :ended(ending) => return ending
+      }
+
+    @calls[id].try_chain(chain)
+    agreement = @calls[id].agreement() else return none
+    state.change((rota, time) => rota.hand_over(agreement, time)) catch e {
+      match e {
+        Rejection(_) => continue  // Another change came first, so look at the rota again.
+        error.Error(failure) => {
+          Log.line("can't save a chain: {failure}")
+          return if failure.had_no_effect() { :not_saved } else { :maybe_saved }
+        }
+      }
+    }
+
+    return :covered(agreement.chain)
+  }
+}
+
+// Returns the chain that the call is trying, if that could still take effect.
+fn usable_chain(rota: Rota, call: Call, now: Moment) -> Chain? {
+  if call.chain is some(chain) and rota.permits(chain, now) { chain } else { none }
+}
+
+// Returns the colleagues who are in the other calls' chains.
+fn Desk.busy_except(self, id: VisitId) -> Set<WorkerId> {
+  var busy = Set<WorkerId>()
+  for other, call in @calls {
+    if other != id and call.chain is some(chain) {
+      for handover in chain.handovers { busy.add(handover.worker) }
+    }
+  }
+
+  busy
+}
+
+type Finding = found(Chain) | ended(Ending)
+
+// Other connections are served while this runs.
+fn look_for_chain(rota: Rota, call: Call, busy: Set<WorkerId>, now: Moment) -> Finding {
+  wishes = search.Wishes {
+    refused: Set.of(call.refusals.map(refusal => (refusal.worker, refusal.visit))),
+    willing: Set.of(call.consents.map(handover => handover.worker)),
+    busy,
+  }
+
+  cores.compute(() => {
+    if search.find_chain(rota, call.gap, wishes, now) is some(chain) { return Finding.found(chain) }
+    Finding.ended(endings.stuck(rota, call))
+  }) else fail listener.EndReason.aborted
+}

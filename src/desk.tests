@@ -1,0 +1,124 @@
+// Calls, from end to end.
+import tasks
+import server/scenarios { power_loss, set_disk_fault, start }
+import ./scenes { accept, add_worker, send, sign_in, today, with_server, worker_of }
+
+with scenarios
+
+fn gap() -> Text { "gap north {today("10:00-11:00")} meds" }
+
+fn b1() -> Text { "b1 south {today("11:10-12:00")} hoist" }
+
+// Ann is sick. Only Bo can take her visit, and then can't reach b1, which Cy or Di could take.
+fn with_gap(scenario: fn()) {
+  with_server(() => {
+    for (name, skills) in [
+      ("ann", "meds"),
+      ("bo", "meds,hoist"),
+      ("cy", "hoist"),
+      ("di", "hoist"),
+    ] {
+      add_worker(name, skills)
+    }
+
+    accept("travel north south 20")
+    accept("visit {gap()} ann")
+    accept("visit {b1()} bo")
+    expect send("desk", "sick ann {today("08:00-20:00")}") == "visit {gap()}\nok"
+    scenario()
+  })
+}
+
+// Takes the call as far as its last question, which is 1.2.
+fn reach_last_question() {
+  expect send("desk", "cover gap") == "ok\nask gap 1.1 bo takes {gap()} passes {b1()}"
+  expect send("desk", "yes 1.1") == "ok\nask gap 1.2 cy takes {b1()}"
+}
+
+fn is_untouched() -> Bool { worker_of("gap") == "nobody" and worker_of("b1") == "bo" }
+
+test "a refusal starts another search, and nothing changes until everyone has agreed" {
+  with_gap(() => {
+    reach_last_question()
+    expect send("desk", "cover gap") == "error already_open gap"
+    expect send("desk", "no 1.2") == "ok\nask gap 1.3 di takes {b1()}"
+    expect send("desk", "yes 1.2") == "error not_asking"
+    expect is_untouched()
+
+    expect send("desk", "yes 1.3") == "ok\nend gap covered bo:gap di:b1"
+    expect worker_of("gap") == "bo" and worker_of("b1") == "di"
+    expect send("desk", "cover gap") == "error covered gap bo"
+  })
+}
+
+test "a call that runs out of chains ends with what's in each worker's way" {
+  with_gap(() => {
+    reach_last_question()
+    _ = send("desk", "no 1.2")
+    expect send("desk", "no 1.3") == """
+      ok
+      obstacle gap cy refused b1
+      obstacle gap di refused b1
+      obstacle gap ann sick
+      obstacle gap bo clashes b1:travel
+      obstacle gap cy lacks meds
+      obstacle gap di lacks meds
+      end gap stuck
+      """
+    expect is_untouched()
+  })
+}
+
+test "calls go on side by side, and ask different colleagues where they can" {
+  with_gap(() => {
+    reach_last_question()
+    other = "other east {today("18:00-19:00")} hoist"
+    accept("visit {other}")
+    expect send("desk", "cover other") == "ok\nask other 2.1 di takes {other}"
+    expect send("desk", "yes 2.1") == "ok\nend other covered di:other"
+    expect send("desk", "yes 1.2") == "ok\nend gap covered bo:gap cy:b1"
+  })
+}
+
+test "when two chains that need the same colleague finish together, only one takes effect" {
+  with_gap(() => {
+    accept("off di {today("08:00-20:00")}")
+    reach_last_question()
+    other = "other north {today("12:10-13:00")} hoist"  // It's ten minutes after b1, and 20 away.
+    accept("off bo {today("12:00-20:00")}")
+    accept("visit {other}")
+    sign_in("second")
+    expect send("second", "cover other") == "ok\nask other 2.1 cy takes {other}"
+
+    answers = [("desk", "yes 1.2"), ("second", "yes 2.1")]
+    replies = simulate(only: [], () => tasks.map(answers, ((name, line)) => send(name, line)))
+    expect replies.count(reply => reply.contains(" covered ")) == 1
+    expect replies.count(reply => reply.ends_with(" stuck")) == 1
+    workers = ["gap", "b1", "other"].map(id => worker_of(id)).join(" ")
+    expect workers == if replies[0].contains(" covered ") { "bo cy nobody" } else { "nobody bo cy" }
+  })
+}
+
+test "a chain that can't be saved changes nothing, and its call says so" {
+  with_gap(() => {
+    reach_last_question()
+    set_disk_fault(:full)
+    expect send("desk", "yes 1.2") == "ok\nend gap not_saved"
+    expect is_untouched()
+  })
+}
+
+// This runs many times, with a crash, a power loss or a disk fault at each write and sync in turn.
+test "whatever fails, a chain takes effect whole or not at all, and a confirmed one is kept" {
+  with_gap(() => {
+    reach_last_question()
+    reply = simulate(() => send("desk", "yes 1.2"))
+    power_loss()
+    start([])
+
+    is_whole = worker_of("gap") == "bo" and worker_of("b1") == "cy"
+    if reply.contains("end gap covered") { expect is_whole }
+    if reply.contains("end gap not_saved") { expect is_untouched() }
+    expect is_whole or is_untouched()
+  })
+}

@@ -1,0 +1,40 @@
+// The ways in which a call ends.
+import ./calls { Call, Refusal }
+import ./chains { Chain }
+import ./names { WorkerId }
+import ./rota { Rota }
+import ./visits { Obstacle }
+
+pub type Ending =
+  | covered(Chain)
+  | stuck(refusals: List<Refusal>, obstacles: List<(WorkerId, Obstacle)>)
+  | begun
+  | canceled
+  | replaced  // A newer call was opened for the visit.
+  | assigned(WorkerId)
+  | dropped
+  | not_saved
+  | maybe_saved
+
+// Returns the ending of a call that events have overtaken.
+pub fn overtaken(rota: Rota, call: Call, now: Moment) -> Ending? {
+  booking = rota.bookings.get(call.gap.id) else return :dropped
+  match booking.cover {
+    :by(worker) => :assigned(worker)
+    :uncovered => :canceled
+    :sought(number) if number != call.number => :replaced
+    :sought(_) => if call.gap.has_begun(now) { :begun } else { none }
+  }
+}
+
+// The ending of a call that has no chain left to try. Every worker has either refused the visit or
+// has an obstacle, since otherwise they'd be a chain by themselves.
+pub fn stuck(rota: Rota, call: Call) -> Ending {
+  var obstacles = List<(WorkerId, Obstacle)>()
+  for name in rota.workers.all().keys() {
+    obstacle = rota.obstacle(name, call.gap) catch _ { panic("the worker was just listed") }
+    if obstacle is some(why) { obstacles.push((name, why)) }
+  }
+
+  :stuck(call.refusals, obstacles)
+}
