@@ -21,10 +21,16 @@ pub type Call {
   pub readonly question: Question? = none,  // the one that's waiting for an answer
   pub readonly consents: List<Handover> = [],
   pub readonly refusals: List<Refusal> = [],
+  pub readonly is_canceled: Bool = false,
   questions_asked: Int = 0,
 }
   // Only `answer` records a consent.
   claim every method except [answer] { @consents == old @consents }
+
+  // A cancellation is final.
+  claim every method {
+    if old @is_canceled { @is_canceled }
+  }
 
 pub fn Call.new(number: CallNumber, gap: Visit) -> Call {
   claim result.consents.is_empty()
@@ -71,17 +77,24 @@ pub fn Call.answer(edit self, id: QuestionId, answer: Answer) -> Bool {
   true
 }
 
+pub fn Call.cancel(edit self) {
+  claim @is_canceled
+
+  @is_canceled = true
+}
+
 // A chain that everyone in it has agreed to. The rota accepts no other, and only `agreement` below
 // can make one.
 pub check Agreement { pub call: CallNumber, pub chain: Chain }
 
 pub fn Call.agreement(self) -> Agreement? {
   claim match @chain {
-    some(chain) if chain.handovers.all(handover => @consents.has(handover)) =>
+    some(chain) if not @is_canceled and chain.handovers.all(handover => @consents.has(handover)) =>
       result is some(agreed) and agreed.call == @number and agreed.chain == chain
     else => result is none
   }
 
+  if @is_canceled { return none }
   chain = try @chain
   if chain.handovers.any(handover => not @consents.has(handover)) { return none }
   Agreement { call: @number, chain }

@@ -28,6 +28,13 @@ pub fn Desk.open(edit self, id: VisitId) {
   @calls[id] = state.change((rota, _) => Call(rota.open_call(id), rota.booking(id).visit(id)))
 }
 
+// Cancels the visit's call, whichever connection it's on. One on this connection ends even if the
+// change can't be saved, because no other connection could finish it.
+pub fn Desk.cancel(edit self, id: VisitId) {
+  if edit @calls.get(id) is some(call) { call.cancel() }
+  state.change((rota, _) => rota.cancel_call(id))
+}
+
 pub fn Desk.answer(edit self, id: QuestionId, answer: Answer) {
   for _, edit call in @calls {
     if call.answer(id, answer) { return }

@@ -1,6 +1,6 @@
 // Calls, from end to end.
 import tasks
-import server/scenarios { power_loss, set_disk_fault, start }
+import server/scenarios { close, kill, power_loss, set_disk_fault, start }
 import ./scenes { accept, add_worker, send, sign_in, today, with_server, worker_of }
 
 with scenarios
@@ -120,5 +120,63 @@ test "whatever fails, a chain takes effect whole or not at all, and a confirmed 
     if reply.contains("end gap covered") { expect is_whole }
     if reply.contains("end gap not_saved") { expect is_untouched() }
     expect is_whole or is_untouched()
+  })
+}
+
+// ## Canceling
+
+test "consent that arrives after a cancellation changes nothing, even in a new call" {
+  with_gap(() => {
+    reach_last_question()
+    expect send("desk", "cancel gap\nyes 1.2")
+      == "ok\nwithdraw gap 1.2\nend gap canceled\nerror not_asking"
+    expect send("desk", "cover gap") == "ok\nask gap 2.1 bo takes {gap()} passes {b1()}"
+    expect send("desk", "yes 1.1\nyes 1.2") == "error not_asking\nerror not_asking"
+    expect is_untouched()
+  })
+}
+
+test "a cancellation holds even if it can't be saved" {
+  with_gap(() => {
+    reach_last_question()
+    set_disk_fault(:full)
+    expect send("desk", "cancel gap") == "error not_saved\nwithdraw gap 1.2\nend gap canceled"
+    set_disk_fault(:ok)
+    expect send("desk", "yes 1.2") == "error not_asking"
+    expect is_untouched()
+  })
+}
+
+test "when a cancellation races the last consent, both coordinators hear the same winner" {
+  with_gap(() => {
+    reach_last_question()
+    sign_in("second")
+    (consented, canceled) = simulate(only: [], () => {
+      tasks.all(() => send("desk", "yes 1.2"), () => send("second", "cancel gap"))
+    })
+
+    if canceled == "ok" {
+      expect consented.contains("end gap canceled") and is_untouched()
+    } else {
+      expect canceled == "error covered gap bo"
+      expect consented == "ok\nend gap covered bo:gap cy:b1"
+    }
+  })
+}
+
+test "a call ends with its connection, and its questions can't be answered on a new one" {
+  with_gap(() => {
+    reach_last_question()
+    if each(true, false) {
+      close("desk")
+    } else {
+      kill()
+      start([])
+    }
+
+    sign_in("again")
+    expect send("again", "cover gap") == "ok\nask gap 2.1 bo takes {gap()} passes {b1()}"
+    expect send("again", "yes 1.1\nyes 1.2") == "error not_asking\nerror not_asking"
+    expect is_untouched()
   })
 }

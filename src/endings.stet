@@ -23,6 +23,7 @@ pub fn overtaken(rota: Rota, call: Call, now: Moment) -> Ending? {
     :by(worker) => :assigned(worker)
     :uncovered => :canceled
     :sought(number) if number != call.number => :replaced
+    :sought(_) if call.is_canceled => :canceled
     :sought(_) => if call.gap.has_begun(now) { :begun } else { none }
   }
 }

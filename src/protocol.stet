@@ -11,6 +11,7 @@ pub type Request =
   | query(Query)
   | update(Update)
   | cover(id: VisitId)
+  | cancel(id: VisitId)
   | answer(question: QuestionId, answer: Answer)
 
 // A request that only reads.
@@ -56,6 +57,7 @@ pub fn parse(line: [u8]) -> Request {
     ["round", name, start, end] => :query(:round(parse_name(name), parse_span(start, end)))
     ["gaps", start, end] => :query(:gaps(parse_span(start, end)))
     ["cover", id] => :cover(parse_name(id))
+    ["cancel", id] => :cancel(parse_name(id))
     ["yes", question] => :answer(parse_question_id(question), :yes)
     ["no", question] => :answer(parse_question_id(question), :no)
     [word, ..] if is_command(word) => fail Rejection.bad_arguments
@@ -65,7 +67,7 @@ pub fn parse(line: [u8]) -> Request {
 
 fn is_command(word: Str) -> Bool {
   word is "worker" | "shift" | "off" | "sick" | "well" | "travel" | "visit" | "assign" | "release"
-    | "drop" | "show" | "round" | "gaps" | "cover" | "yes" | "no"
+    | "drop" | "show" | "round" | "gaps" | "cover" | "cancel" | "yes" | "no"
 }
 
 fn parse_name(word: Str) -> Name { Name.of(word) else fail Rejection.bad_arguments }

@@ -65,6 +65,7 @@ fn respond(edit desk: Desk, line: [u8]) -> Text {
     :query(request) => rows = commands.query(database.state().rota, request)
     :update(request) => rows = state.change((rota, now) => commands.update(edit rota, request, now))
     :cover(id) => desk.open(id)
+    :cancel(id) => desk.cancel(id)
     :answer(question, answer) => desk.answer(question, answer)
   }
 
