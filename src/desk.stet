@@ -43,6 +43,13 @@ pub fn Desk.answer(edit self, id: QuestionId, answer: Answer) {
   fail Rejection.not_asking
 }
 
+// Whether each call can go on waiting for its answer, with the rota as it is.
+pub fn Desk.is_current(self, rota: Rota, now: Moment) -> Bool {
+  @calls.all((_, call) => {
+    endings.overtaken(rota, call, now) is none and usable_chain(rota, call, now) is not none
+  })
+}
+
 // Takes a call as far as it can go without another answer. Returns the lines that say what changed.
 pub fn Desk.advance(edit self, id: VisitId) -> Text {
   asked = copy @calls[id].question

@@ -1,7 +1,7 @@
 // Calls, from end to end.
 import tasks
 import server/scenarios { close, kill, power_loss, set_disk_fault, start }
-import ./scenes { accept, add_worker, send, sign_in, today, with_server, worker_of }
+import ./scenes { accept, add_worker, receive, send, sign_in, today, with_server, worker_of }
 
 with scenarios
 
@@ -178,5 +178,55 @@ test "a call ends with its connection, and its questions can't be answered on a 
     expect send("again", "cover gap") == "ok\nask gap 2.1 bo takes {gap()} passes {b1()}"
     expect send("again", "yes 1.1\nyes 1.2") == "error not_asking\nerror not_asking"
     expect is_untouched()
+  })
+}
+
+// ## Changes during a call
+
+test "a question is withdrawn as soon as another coordinator spoils its chain" {
+  with_gap(() => {
+    reach_last_question()
+    sign_in("second")
+    change = each(
+      "sick cy {today("11:00-12:00")}",
+      "worker cy -",
+      "visit c1 east {today("12:00-13:00")} - cy",
+    )
+    expect send("second", change) == "ok"
+    expect receive("desk") == "withdraw gap 1.2\nask gap 1.3 di takes {b1()}"
+  })
+}
+
+test "a colleague who no longer needs to pass a visit on is asked again" {
+  with_gap(() => {
+    reach_last_question()
+    sign_in("second")
+    expect send("second", each("travel north south 10", "drop b1")) == "ok"
+    expect receive("desk") == "withdraw gap 1.2\nask gap 1.3 bo takes {gap()}"
+  })
+}
+
+test "a change that leaves the chain alone leaves its question open" {
+  with_gap(() => {
+    reach_last_question()
+    accept("visit c1 south {today("12:00-13:00")} - cy")
+    expect send("desk", "yes 1.2") == "ok\nend gap covered bo:gap cy:b1"
+  })
+}
+
+test "a call ends as soon as another coordinator deals with its visit" {
+  with_gap(() => {
+    add_worker("ed")
+    reach_last_question()
+    sign_in("second")
+    (lines, ending) = each(
+      ("cancel gap", "canceled"),
+      ("cover gap", "replaced"),
+      ("drop gap", "dropped"),
+      ("worker ed meds\nassign gap ed", "assigned ed"),
+    )
+    expect send("second", lines).starts_with("ok")
+    expect receive("desk") == "withdraw gap 1.2\nend gap {ending}"
+    expect send("desk", "yes 1.2") == "error not_asking"
   })
 }

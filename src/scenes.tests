@@ -20,6 +20,11 @@ pub fn send(connection: Str, line: Str) -> Text {
   write_bytes(connection, "{line}\n", 1s).bytes().utf8_lossy().trim_end()
 }
 
+// Returns what the server has sent unasked.
+pub fn receive(connection: Str) -> Text {
+  write_bytes(connection, "", 1s).bytes().utf8_lossy().trim_end()
+}
+
 // The two words for a span of the server's first day, given as in "10:00-11:30".
 pub fn today(times: Str) -> Text {
   times.split('-').map(time => "2027-03-01T{time}:00Z").join(" ")

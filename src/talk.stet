@@ -34,8 +34,7 @@ fn serve_coordinator(edit connection: listener.Connection) {
   loop {
     for gap in desk.gaps() { tell(edit connection, desk.advance(gap)) }
 
-    connection.mark_idle()  // A shutdown doesn't wait for a connection that is between requests.
-    line = connection.read_line(max_line_size)
+    line = next_line(edit connection, desk) else continue
     reply = respond(edit desk, line) catch e {
       match e {
         // The client may be speaking another protocol, so its later lines mustn't run as commands.
@@ -50,6 +49,17 @@ fn serve_coordinator(edit connection: listener.Connection) {
 
     tell(edit connection, reply)
   }
+}
+
+// Waits for a request. Returns none instead if a call needs attention first.
+fn next_line(edit connection: listener.Connection, desk: Desk) -> List<u8>? {
+  now = Clock.now()
+  news = database.watch(saved => not desk.is_current(saved.rota, now)) catch _ {
+    fail listener.EndReason.aborted
+  }
+
+  connection.mark_idle()  // A shutdown doesn't wait for a connection that is between requests.
+  connection.read_line_or(max_line_size, news.key, () => news.is_due())
 }
 
 // Sends at once, since what comes next may wait for a search or for the disk.
