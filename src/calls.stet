@@ -8,11 +8,11 @@ import ./visits { Visit }
 pub type CallNumber = distinct Int
 
 pub data QuestionId { call: CallNumber, number: Int }
-pub data Question { id: QuestionId, handover: Handover }
+pub data Question { id: QuestionId, handover: Handover, deadline: Moment }
 
-pub type Answer = yes | no
+pub type Answer = yes | no | silence
 
-pub data Refusal { worker: WorkerId, visit: VisitId }
+pub data Refusal { worker: WorkerId, visit: VisitId, was_silent: Bool }
 
 pub type Call {
   pub readonly number: CallNumber,
@@ -40,7 +40,7 @@ pub fn Call.new(number: CallNumber, gap: Visit) -> Call {
 
 // Makes this the chain that's being tried, and asks the first colleague who has yet to agree. A
 // consent or an open question carries over from an earlier chain if the handover is just the same.
-pub fn Call.try_chain(edit self, chain: Chain) {
+pub fn Call.try_chain(edit self, chain: Chain, deadline: Moment) {
   @chain = chain
   handover = chain.handovers.first_where(it => not @consents.has(it)) else {
     @question = none
@@ -49,7 +49,8 @@ pub fn Call.try_chain(edit self, chain: Chain) {
 
   if @question?.handover == handover { return }
   @questions_asked += 1
-  @question = Question { id: QuestionId { call: @number, number: @questions_asked }, handover }
+  id = QuestionId { call: @number, number: @questions_asked }
+  @question = Question { id, handover, deadline }
 }
 
 // Returns false, and does nothing, unless that question is waiting for an answer.
@@ -68,13 +69,22 @@ pub fn Call.answer(edit self, id: QuestionId, answer: Answer) -> Bool {
   handover = @question.take()?.handover else panic("the question was just seen")
   match answer {
     :yes => @consents.push(handover)
-    :no => {
-      @refusals.push(Refusal { worker: handover.worker, visit: handover.takes.id })
+    :no | :silence => {
+      was_silent = answer is :silence
+      @refusals.push(Refusal { worker: handover.worker, visit: handover.takes.id, was_silent })
       @chain = none
     }
   }
 
   true
+}
+
+// Returns when the call will next need attention if nothing else happens: its question runs out of
+// time, or a visit in its chain begins.
+pub fn Call.due(self) -> Moment? {
+  var due = try @question?.deadline
+  for handover in (try @chain).handovers { due = min(due, handover.takes.span.start) }
+  due
 }
 
 pub fn Call.cancel(edit self) {

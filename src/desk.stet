@@ -15,9 +15,9 @@ import ./wording
 
 const max_open_calls = 200
 
-pub type Desk { calls: Map<VisitId, Call> = Map() }
+pub type Desk { answer_within: Duration, calls: Map<VisitId, Call> = Map() }
 
-pub fn Desk.new() -> Desk { Desk {} }
+pub fn Desk.new(answer_within: Duration) -> Desk { Desk { answer_within } }
 
 // The visits that have an open call, oldest call first.
 pub fn Desk.gaps(self) -> List<VisitId> { @calls.keys() }
@@ -50,9 +50,16 @@ pub fn Desk.is_current(self, rota: Rota, now: Moment) -> Bool {
   })
 }
 
+// When the passing of time alone will next change a call.
+pub fn Desk.due(self) -> Moment? { @calls.filter_map((_, call) => call.due()).min() }
+
 // Takes a call as far as it can go without another answer. Returns the lines that say what changed.
 pub fn Desk.advance(edit self, id: VisitId) -> Text {
   asked = copy @calls[id].question
+  if asked is some(question) and question.deadline <= Clock.now() {
+    _ = @calls[id].answer(question.id, :silence)
+  }
+
   if @work_on(id) is some(ending) {
     @calls.retain((other, _) => other != id)
     return wording.questions(id, asked, none) + wording.ending(id, ending)
@@ -73,7 +80,7 @@ fn Desk.work_on(edit self, id: VisitId) -> Ending? {
         :ended(ending) => return ending
       }
 
-    @calls[id].try_chain(chain)
+    @calls[id].try_chain(chain, deadline: Clock.now() + @answer_within)
     agreement = @calls[id].agreement() else return none
     state.change((rota, time) => rota.hand_over(agreement, time)) catch e {
       match e {

@@ -1,6 +1,8 @@
 // Calls, from end to end.
 import tasks
-import server/scenarios { close, kill, power_loss, set_disk_fault, start }
+import server/scenarios {
+  close, kill, move_clock, power_loss, set_disk_fault, start, wait, write_bytes,
+}
 import ./scenes { accept, add_worker, receive, send, sign_in, today, with_server, worker_of }
 
 with scenarios
@@ -228,5 +230,44 @@ test "a call ends as soon as another coordinator deals with its visit" {
     expect send("second", lines).starts_with("ok")
     expect receive("desk") == "withdraw gap 1.2\nend gap {ending}"
     expect send("desk", "yes 1.2") == "error not_asking"
+  })
+}
+
+// ## Time
+
+test "ten minutes of silence count as a refusal, and a later consent changes nothing" {
+  with_gap(() => {
+    accept("worker di -")
+    reach_last_question()
+    wait(9m + 55s)
+    expect receive("desk") == ""
+    wait(5s)
+    lines = receive("desk")
+    expect lines.starts_with("withdraw gap 1.2\nobstacle gap cy silent b1\n")
+    expect lines.ends_with("end gap stuck")
+    expect send("desk", "yes 1.2") == "error not_asking"
+    expect is_untouched()
+  })
+}
+
+test "a call ends when its visit begins" {
+  with_gap(() => {
+    move_clock(58m)
+    reach_last_question()
+    wait(2m)
+    expect receive("desk") == "withdraw gap 1.2\nend gap begun"
+    expect send("desk", "cover gap") == "ok\nend gap begun"
+    expect is_untouched()
+  })
+}
+
+test "half a line doesn't hold up a call" {
+  with_gap(() => {
+    reach_last_question()
+    sign_in("second")
+    expect write_bytes("desk", "yes 1", 1s).bytes() == ""
+    expect send("second", "worker cy -") == "ok"
+    expect receive("desk") == "withdraw gap 1.2\nask gap 1.3 di takes {b1()}"
+    expect send("desk", ".3") == "ok\nend gap covered bo:gap di:b1"
   })
 }

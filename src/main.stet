@@ -1,4 +1,4 @@
-// TOKENS=NAME:TOKEN,... sickday --listen HOST:PORT [--data DIR]
+// TOKENS=NAME:TOKEN,... sickday --listen HOST:PORT [--data DIR] [--answer-within 10m]
 //
 // Finds chains of handovers to cover home care visits. README.md describes the protocol.
 import cli
@@ -11,18 +11,22 @@ import server/saved_state
 import ./state { database }
 import ./talk
 
+type Patience = Duration where it >= 1s
+
 data Options is cli.Cli {
-  listen: net.Address,  // where coordinators connect
-  data: cli.File?,      // the folder that holds the rota (data by default)
+  listen: net.Address,            // where coordinators connect
+  data: cli.File?,                // the folder that holds the rota (data by default)
+  answer_within: Patience = 10m,  // how long a colleague has before silence counts as a refusal
 }
 
-fn run_listener(address: net.Address, tokens: config.Tokens) {
+fn run_listener(options: Options, tokens: config.Tokens) {
+  address = options.listen
   has_listened = listener.serve(
     address.host,
     address.port,
     talk.options,
     port => Console.line("listening on {address.line_with_port(port)}"),
-    connection => talk.handle_connection(edit connection, tokens),
+    connection => talk.handle_connection(edit connection, tokens, options.answer_within),
     talk.send_goodbye,
   )
   if not has_listened { tasks.quit(1) }
@@ -36,6 +40,6 @@ fn main() {
   tokens = config.tokens_from_env("TOKENS")
   data: Path = options.data?.path() else "data"
   with saved_state.Store = database.open_in(data, saved_state.Options {}) {
-    database.upkeep().run(() => run_listener(options.listen, tokens))
+    database.upkeep().run(() => run_listener(options, tokens))
   }
 }

@@ -1,7 +1,9 @@
 // Connections, signing in, and keeping the rota.
 import tasks
-import server/scenarios { move_clock, power_loss, set_disk_fault, start, write_bytes }
-import ./scenes { accept, add_worker, send, sign_in, today, with_server }
+import server/scenarios {
+  checkpoint, move_clock, power_loss, send_sigterm, set_disk_fault, start, wait, write_bytes,
+}
+import ./scenes { accept, add_worker, receive, send, sign_in, today, with_server }
 
 with scenarios
 
@@ -36,6 +38,25 @@ test "a line that isn't a command closes the connection, and the lines after it 
     reply = write_bytes("desk", "dance\nworker ann -\n", 1s)
     expect reply.bytes() == "error unknown_command\n"
     expect reply.is_closed()
+  })
+}
+
+test "a line that's too long closes the connection" {
+  with_server(() => {
+    reply = write_bytes("desk", "x".repeat(5_000) + each("", "\n"), 1s)
+    expect reply.bytes() == "bye too_long\n"
+    expect reply.is_closed()
+  })
+}
+
+test "a coordinator stays connected through a quiet hour, and is told of a shutdown" {
+  with_server(() => {
+    wait(1h)
+    accept("worker ann -")
+    since = checkpoint()
+    send_sigterm()
+    expect receive("desk") == "bye stopping"
+    expect since.exit_codes() == [0]
   })
 }
 

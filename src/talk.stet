@@ -13,9 +13,16 @@ import ./wording
 
 const max_line_size = 4_096
 
-pub const options: listener.Options = listener.Options { shutdown_timeout: 4s }
+pub const options: listener.Options = listener.Options {
+  request_read_timeout: 30s,
+  shutdown_timeout: 4s,
+}
 
-pub fn handle_connection(edit connection: listener.Connection, tokens: config.Tokens) {
+pub fn handle_connection(
+  edit connection: listener.Connection,
+  tokens: config.Tokens,
+  answer_within: Duration,
+) {
   connection.mark_idle()
   greeting = connection.read_line(max_line_size)
   token = protocol.parse_greeting(greeting) else return connection.send("error hello_first\n")
@@ -25,12 +32,11 @@ pub fn handle_connection(edit connection: listener.Connection, tokens: config.To
     :try_later => return connection.send("error try_later\n")
   }
 
-  serve_coordinator(edit connection)
+  serve_coordinator(edit connection, answer_within)
 }
 
-fn serve_coordinator(edit connection: listener.Connection) {
-  connection.idle_timeout = forever  // Answers can be slow. TCP keepalive drops a dead client.
-  var desk = Desk()
+fn serve_coordinator(edit connection: listener.Connection, answer_within: Duration) {
+  var desk = Desk(answer_within)
   loop {
     for gap in desk.gaps() { tell(edit connection, desk.advance(gap)) }
 
@@ -51,15 +57,30 @@ fn serve_coordinator(edit connection: listener.Connection) {
   }
 }
 
-// Waits for a request. Returns none instead if a call needs attention first.
+// Waits for a request. Returns none instead if a call may need attention first.
 fn next_line(edit connection: listener.Connection, desk: Desk) -> List<u8>? {
+  connection.mark_idle()  // A shutdown doesn't wait for a connection that is between requests.
+  if not can_read_line(connection) { wait_for_news(edit connection, desk) }
+
+  // Waiting for the rest of a line would hold up the calls.
+  if can_read_line(connection) { connection.read_line(max_line_size) } else { none }
+}
+
+// Whether a whole line has arrived, or enough to show that it's too long.
+fn can_read_line(connection: listener.Connection) -> Bool {
+  connection.buffered().has('\n') or connection.buffered_size() > max_line_size + "\r".size
+}
+
+// Waits for more input, for a change to the rota that affects a call, or for a call's deadline.
+fn wait_for_news(edit connection: listener.Connection, desk: Desk) {
   now = Clock.now()
   news = database.watch(saved => not desk.is_current(saved.rota, now)) catch _ {
     fail listener.EndReason.aborted
   }
 
-  connection.mark_idle()  // A shutdown doesn't wait for a connection that is between requests.
-  connection.read_line_or(max_line_size, news.key, () => news.is_due())
+  // A coordinator may be silent for any length of time. TCP keepalive drops one that's gone.
+  timeout = if desk.due() is some(due) { max(due - now, 0s) } else { forever }
+  _ = connection.wait_for_more_input_or(news.key, timeout, () => news.is_due())
 }
 
 // Sends at once, since what comes next may wait for a search or for the disk.

@@ -49,7 +49,7 @@ pub fn questions(gap: VisitId, before: Question?, after: Question?) -> Text {
   if before?.id == after?.id { return "" }
   var lines = ""
   if before is some(question) { lines.add("withdraw {gap} {question_id(question.id)}\n") }
-  if after is some(Question { id, handover }) {
+  if after is some(Question { id, handover, .. }) {
     lines.add("ask {gap} {question_id(id)} {handover.worker} takes {visit(handover.takes)}")
     if handover.passes is some(passed) { lines.add(" passes {visit(passed)}") }
     lines.add("\n")
@@ -66,7 +66,8 @@ pub fn ending(gap: VisitId, how: Ending) -> Text {
     :covered(chain) => "covered " + chain.handovers.map(it => "{it.worker}:{it.takes.id}").join(" ")
     :stuck(refusals, obstacles) => {
       for refusal in refusals {
-        lines.add("obstacle {gap} {refusal.worker} refused {refusal.visit}\n")
+        word = if refusal.was_silent { "silent" } else { "refused" }
+        lines.add("obstacle {gap} {refusal.worker} {word} {refusal.visit}\n")
       }
 
       for (worker, why) in obstacles { lines.add("obstacle {gap} {worker} {obstacle(why)}\n") }
