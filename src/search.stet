@@ -90,6 +90,7 @@ fn extend_all(
   var longer = List<Lead>(), passed = Set<VisitId>()
   for lead in leads {
     for colleague in colleagues {
+      if colleague.offers_nothing_new(lead.open, passed) { continue }
       if not lead.may_ask(colleague, wishes) { continue }
       [clash] = routes.clashes(lead.open, colleague.round) else continue
       if clash.visit.has_begun(now) or not passed.add(clash.visit.id) { continue }
@@ -99,6 +100,13 @@ fn extend_all(
   }
 
   longer
+}
+
+// Whether overlaps alone show that taking `visit` can't lead anywhere new. This saves looking up
+// travel times, which would otherwise be most of a long search's work.
+fn Colleague.offers_nothing_new(self, visit: Visit, passed: Set<VisitId>) -> Bool {
+  @round.count(own => own.span.overlaps(visit.span)) > 1
+    or @round.any(own => own.span.overlaps(visit.span) and passed.has(own.id))
 }
 
 fn Lead.may_ask(self, colleague: Colleague, wishes: Wishes) -> Bool {
