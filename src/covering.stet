@@ -4,6 +4,8 @@ part of rota
 
 // Any earlier call for the visit is over from now on.
 pub fn Rota.open_call(edit self, id: VisitId) -> CallNumber {
+  claim if succeeds { @is_as_workable_as(old self) }
+
   // Each call has a higher number than any before it.
   claim if succeeds {
     Int(result) == @calls_opened and @calls_opened == old @calls_opened + 1
@@ -18,6 +20,7 @@ pub fn Rota.open_call(edit self, id: VisitId) -> CallNumber {
 
 // Afterward the visit is uncovered and has no call, whether or not it had one.
 pub fn Rota.cancel_call(edit self, id: VisitId) {
+  claim if succeeds { @is_as_workable_as(old self) }
   claim if succeeds { @bookings.row(id)?.cover == :uncovered }
 
   booking = @uncovered_booking(id)
@@ -44,6 +47,8 @@ fn Rota.permits_handover(self, handover: Handover, now: Moment) -> Bool {
 // Makes all of a chain's handovers. Other calls and coordinators may have changed the rota while
 // its colleagues were being asked, so this relies on nothing that the search saw.
 pub fn Rota.hand_over(edit self, agreement: Agreement, now: Moment) {
+  claim if succeeds { @is_as_workable_as(old self) }
+
   chain = agreement.chain
   if @bookings.get(chain.gap().id)?.cover != :sought(agreement.call) { fail Rejection.outdated }
   if not @permits(chain, now) { fail Rejection.outdated }

@@ -41,6 +41,26 @@ pub spec fn Rota.can_make(self, name: WorkerId, visit: Visit) -> Bool {
   @workers.row(name) is some(worker) and worker.suits(visit) and has_time
 }
 
+// Everyone can make each of their visits that isn't over.
+pub spec fn Rota.is_workable(self, now: Moment) -> Bool {
+  every id: VisitId {
+    if @bookings.row(id) is some(booking)
+        and booking.cover is :by(name)
+        and booking.span.end > now {
+      @can_make(name, booking.visit(id))
+    }
+  }
+}
+
+// For an edit that keeps a workable rota so, whatever the time is.
+spec fn Rota.is_as_workable_as(self, before: Rota) -> Bool {
+  every now: Moment {
+    if before.is_workable(now) { @is_workable(now) }
+  }
+}
+
+pub proof fn a_new_rota_is_workable(now: Moment) { claim Rota().is_workable(now) }
+
 // Returns why the worker can't make this visit, if they can't.
 pub fn Rota.obstacle(self, name: WorkerId, visit: Visit) -> Obstacle? {
   claim if succeeds and result is none { @can_make(name, visit) }
@@ -112,6 +132,8 @@ pub fn Rota.gaps(self, span: Span) -> List<Visit> {
 
 // A visit starts out uncovered.
 pub fn Rota.add_visit(edit self, visit: Visit) {
+  claim if succeeds { @is_as_workable_as(old self) }
+
   if @bookings.has(visit.id) { fail Rejection.exists(visit.id) }
   if @bookings.size() >= max_visits { fail Rejection.full }
   Visit { id, place, span, skills } = visit
@@ -120,6 +142,7 @@ pub fn Rota.add_visit(edit self, visit: Visit) {
 
 // Gives an uncovered visit to a worker. Nothing else gives anyone a visit.
 pub fn Rota.assign(edit self, id: VisitId, name: WorkerId) {
+  claim if succeeds { @is_as_workable_as(old self) }
   claim if succeeds {
     (old self).bookings.row(id) is some(booking) and (old self).can_make(name, booking.visit(id))
   }
@@ -131,11 +154,15 @@ pub fn Rota.assign(edit self, id: VisitId, name: WorkerId) {
 
 // Takes a visit from its worker, if it has one.
 pub fn Rota.release(edit self, id: VisitId) {
+  claim if succeeds { @is_as_workable_as(old self) }
+
   booking = @booking(id)
   if booking.cover is :by(_) { @bookings.put(id, Booking { ..booking, cover: :uncovered }) }
 }
 
 pub fn Rota.drop_visit(edit self, id: VisitId) {
+  claim if succeeds { @is_as_workable_as(old self) }
+
   if not @bookings.has(id) { fail Rejection.no_visit(id) }
   @bookings.remove(id)
 }
@@ -166,6 +193,8 @@ pub fn Rota.remove_shift(edit self, name: WorkerId, span: Span, now: Moment) {
 
 // Takes from the worker each visit that overlaps `span`, and returns those.
 pub fn Rota.report_sick(edit self, name: WorkerId, span: Span, now: Moment) -> List<Visit> {
+  claim if succeeds and (old self).is_workable(now) { @is_workable(now) }
+
   var worker = @worker(name)
   worker.sick.add(span)
   missed = @round(name, span)
@@ -182,6 +211,8 @@ pub fn Rota.report_well(edit self, name: WorkerId, span: Span, now: Moment) {
 
 // Fails if the worker would no longer suit one of their visits that isn't over.
 fn Rota.put_worker(edit self, name: WorkerId, worker: Worker, now: Moment) {
+  claim if succeeds and (old self).is_workable(now) { @is_workable(now) }
+
   if not @workers.has(name) and @workers.size() >= max_workers { fail Rejection.full }
   if worker.shifts.spans.size > max_spans or worker.sick.spans.size > max_spans {
     fail Rejection.full
@@ -195,6 +226,14 @@ fn Rota.put_worker(edit self, name: WorkerId, worker: Worker, now: Moment) {
 }
 
 fn Rota.unfinished_by(self, name: WorkerId, now: Moment) -> List<VisitId> {
+  claim every id: VisitId {
+    if @bookings.row(id) is some(booking)
+        and booking.cover == :by(name)
+        and booking.span.end > now {
+      result.has(id)
+    }
+  }
+
   @bookings.all_by(it => it.worker).under(name).after((name, now)).keys()
 }
 
@@ -202,6 +241,8 @@ fn Rota.unfinished_by(self, name: WorkerId, now: Moment) -> List<VisitId> {
 
 // Fails if that would leave someone too little time to reach or leave a visit that isn't over.
 pub fn Rota.set_travel(edit self, a: Place, b: Place, minutes: Minutes, now: Moment) {
+  claim if succeeds and (old self).is_workable(now) { @is_workable(now) }
+
   is_slower = 1m * minutes > @routes.time(a, b)
   @routes.set(a, b, minutes)
   if is_slower {
@@ -211,6 +252,17 @@ pub fn Rota.set_travel(edit self, a: Place, b: Place, minutes: Minutes, now: Mom
 }
 
 fn Rota.check_visits_at(self, place: Place, now: Moment) {
+  claim if succeeds {
+    every id: VisitId {
+      if @bookings.row(id) is some(booking)
+          and booking.cover is :by(name)
+          and booking.place == place
+          and booking.span.end > now {
+        @can_make(name, booking.visit(id))
+      }
+    }
+  }
+
   for id in @unfinished_at(place, now) {
     booking = @booking(id)
     if booking.cover is :by(name) { @check_can_make(name, booking.visit(id)) }
@@ -219,5 +271,14 @@ fn Rota.check_visits_at(self, place: Place, now: Moment) {
 
 // Returns the covered visits at a place that end after `now`.
 fn Rota.unfinished_at(self, place: Place, now: Moment) -> List<VisitId> {
+  claim every id: VisitId {
+    if @bookings.row(id) is some(booking)
+        and booking.cover is :by(_)
+        and booking.place == place
+        and booking.span.end > now {
+      result.has(id)
+    }
+  }
+
   @bookings.all_by(it => it.place).under(place).after((place, now)).keys()
 }

@@ -11,12 +11,15 @@ pub State is store.Tables
 pub const database = saved_state.Database<State>.new()
 
 pub State is saved_state.Stored {
-  fn rules(_before: State, _after: State, edit _tx: saved_state.Tx) {}
+  fn rules(before: State, after: State, edit tx: saved_state.Tx) {
+    // No change leaves anyone with a visit that they can't make.
+    proved require if before.rota.is_workable(tx.now) { after.rota.is_workable(tx.now) }
+  }
 }
 
 // Runs `apply` on a draft of the rota, with the time, and waits until its edits are on disk. If it
 // fails, they're discarded. Changes run one after another, so each sees all the earlier ones.
-pub fn change<T: Copy + Owned>(
+pub inline fn change<T: Copy + Owned>(
   apply: pure fn(edit Rota, Moment) -> T fails Rejection uses nothing,
 ) -> T {
   database.change(rules.no_caller(), (state, tx) => apply(edit state.rota, tx.now))
