@@ -2,6 +2,18 @@
 // canceling a call and finishing it are changes to the same row, and only one of them can be first.
 part of rota
 
+spec fn Rota.cover_of(self, id: VisitId) -> Cover? { @bookings.row(id)?.cover }
+
+// A visit only ever starts waiting on a call with a new number, so one that has been canceled or
+// replaced never gets its visit back.
+pub spec fn Rota.revives_no_call(self, before: Rota) -> Bool {
+  @calls_opened >= before.calls_opened and every id: VisitId {
+    if @cover_of(id) is some(:sought(call)) {
+      before.cover_of(id) == :sought(call) or Int(call) > before.calls_opened
+    }
+  }
+}
+
 // Any earlier call for the visit is over from now on.
 pub fn Rota.open_call(edit self, id: VisitId) -> CallNumber {
   claim if succeeds { @is_as_workable_as(old self) }
@@ -21,18 +33,32 @@ pub fn Rota.open_call(edit self, id: VisitId) -> CallNumber {
 // Afterward the visit is uncovered and has no call, whether or not it had one.
 pub fn Rota.cancel_call(edit self, id: VisitId) {
   claim if succeeds { @is_as_workable_as(old self) }
-  claim if succeeds { @bookings.row(id)?.cover == :uncovered }
+  claim if succeeds { @cover_of(id) == :uncovered }
 
   booking = @uncovered_booking(id)
   @bookings.put(id, Booking { ..booking, cover: :uncovered })
 }
 
+// The visit to be taken is just as the handover describes it, and the one to be passed on is the
+// worker's own.
+spec fn Rota.offers(self, handover: Handover) -> Bool {
+  is_as_described = @bookings.row(handover.takes.id)?.visit(handover.takes.id) == handover.takes
+  is_as_described
+    and if handover.passes is some(passed) { @cover_of(passed.id) == :by(handover.worker) }
+}
+
 // Whether the chain could take effect now, just as it was put to those in it.
 pub fn Rota.permits(self, chain: Chain, now: Moment) -> Bool {
+  claim if result {
+    every handover in chain.handovers { @offers(handover) }
+  }
+
   chain.handovers.all(handover => @permits_handover(handover, now))
 }
 
 fn Rota.permits_handover(self, handover: Handover, now: Moment) -> Bool {
+  claim if result { @offers(handover) }
+
   visit = handover.takes
   if visit.has_begun(now) or @bookings.get(visit.id)?.visit(visit.id) != visit { return false }
   worker = @workers.get(handover.worker) else return false
@@ -49,10 +75,54 @@ fn Rota.permits_handover(self, handover: Handover, now: Moment) -> Bool {
 pub fn Rota.hand_over(edit self, agreement: Agreement, now: Moment) {
   claim if succeeds { @is_as_workable_as(old self) }
 
+  spec handovers = agreement.chain.handovers
+
+  // Only the call that the visit is waiting on can cover it.
+  claim if succeeds {
+    (old self).cover_of(agreement.chain.gap().id) == :sought(agreement.call)
+  }
+
+  // The chain takes effect whole: everyone in it has the visit that they agreed to take.
+  claim if succeeds {
+    every handover in handovers {
+      @cover_of(handover.takes.id) == :by(handover.worker)
+        and @bookings.row(handover.takes.id)?.visit(handover.takes.id) == handover.takes
+    }
+  }
+
+  // No other visit changes.
+  claim if succeeds {
+    every id: VisitId {
+      @bookings.row(id) == (old self).bookings.row(id) or handovers.any(it => it.takes.id == id)
+    }
+  }
+
+  // No visit is left uncovered, and nobody loses one that they didn't agree to pass on.
+  claim if succeeds {
+    every id: VisitId {
+      if (old self).cover_of(id) is some(:by(name)) {
+        @cover_of(id) is some(:by(_))
+          and (@cover_of(id) == :by(name)
+            or handovers.any(it => it.worker == name and it.passes?.id == id))
+      }
+    }
+  }
+
   chain = agreement.chain
   if @bookings.get(chain.gap().id)?.cover != :sought(agreement.call) { fail Rejection.outdated }
   if not @permits(chain, now) { fail Rejection.outdated }
-  for handover in chain.handovers {
+  for done, handover in chain.handovers {
+    invariant @is_as_workable_as(old self)
+    invariant every id: VisitId {
+      @bookings.row(id)?.visit(id) == (old self).bookings.row(id)?.visit(id)
+    }
+
+    invariant every i in 0..done { @cover_of(handovers[i].takes.id) == :by(handovers[i].worker) }
+    invariant every id: VisitId {
+      @bookings.row(id) == (old self).bookings.row(id)
+        or any i in 0..min(done + 1, handovers.size) { handovers[i].takes.id == id }
+    }
+
     if handover.passes is some(passed) { @release(passed.id) }
     @assign(handover.takes.id, handover.worker)
   }

@@ -3,7 +3,7 @@
 part covering
 
 import server/store
-import ./bookings { Booking, Bookings }
+import ./bookings { Booking, Bookings, Cover }
 import ./calls { Agreement, CallNumber }
 import ./chains { Chain, Handover }
 import ./names { Place, Skill, VisitId, WorkerId }
@@ -89,6 +89,8 @@ pub fn Rota.round(self, name: WorkerId, span: Span) -> List<Visit> {
     }
   }
 
+  claim every visit in result { @cover_of(visit.id) == :by(name) }
+
   ids = @ending_between(name, span.start, span.end + max_visit_length)
   ids.map(id => @listed(id)).filter(visit => visit.span.overlaps(span))
 }
@@ -102,7 +104,14 @@ fn Rota.ending_between(self, name: WorkerId, first: Moment, last: Moment) -> Lis
     }
   }
 
-  @bookings.all_by(it => it.worker).from((name, first)).through((name, last)).keys()
+  claim every id in result { @cover_of(id) == :by(name) }
+
+  ids = @bookings.all_by(it => it.worker).from((name, first)).through((name, last)).keys()
+  prove every id in ids {
+    @bookings.row(id) is some(booking) and booking.cover is :by(worker) and name <= worker <= name
+  }
+
+  ids
 }
 
 // Returns a visit that an index has listed.
@@ -194,11 +203,17 @@ pub fn Rota.remove_shift(edit self, name: WorkerId, span: Span, now: Moment) {
 // Takes from the worker each visit that overlaps `span`, and returns those.
 pub fn Rota.report_sick(edit self, name: WorkerId, span: Span, now: Moment) -> List<Visit> {
   claim if succeeds and (old self).is_workable(now) { @is_workable(now) }
+  claim @revives_no_call(old self)
 
   var worker = @worker(name)
   worker.sick.add(span)
   missed = @round(name, span)
-  for visit in missed { @release(visit.id) }
+  for visit in missed {
+    invariant @revives_no_call(old self)
+
+    @release(visit.id)
+  }
+
   @put_worker(name, worker, now)
   missed
 }

@@ -26,6 +26,8 @@ fn key(a: Place, b: Place) -> (Place, Place) {
 }
 
 pub fn Routes.set(edit self, a: Place, b: Place, minutes: Minutes) {
+  claim if succeeds { @time(a, b) == 1m * minutes and @time(b, a) == 1m * minutes }
+
   if not @minutes.has(key(a, b)) and @minutes.size() >= max_routes { fail Rejection.full }
   @minutes.put(key(a, b), minutes)
 }
@@ -72,6 +74,8 @@ fn Routes.travel_clash(self, first: Visit, second: Visit) -> ClashKind? {
 pub fn Routes.clashes(self, visit: Visit, round: [Visit]) -> List<Clash> {
   claim result.is_empty()
     == every other in round { other.id == visit.id or @allows_both(visit, other) }
+
+  claim every clash in result { round.has(clash.visit) }
 
   var found = List<Clash>()
   for other in round {
