@@ -27,6 +27,7 @@ pub fn query(rota: Rota, request: Query) -> Text {
 pub fn update(edit rota: Rota, request: Update, now: Moment) -> Text {
   match request {
     :worker(name, skills) => rota.set_skills(name, skills, now)
+    :dismiss(name) => rota.dismiss(name, now)
     :shift(name, span) => rota.add_shift(name, span, now)
     :off(name, span) => rota.remove_shift(name, span, now)
     :sick(name, span) => return listing(rota.report_sick(name, span, now), none)

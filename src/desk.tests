@@ -192,6 +192,7 @@ test "a question is withdrawn as soon as another coordinator spoils its chain" {
     change = each(
       "sick cy {today("11:00-12:00")}",
       "worker cy -",
+      "dismiss cy",
       "visit c1 east {today("12:00-13:00")} - cy",
     )
     expect send("second", change) == "ok"

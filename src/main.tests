@@ -169,3 +169,14 @@ test "rounds and gaps list the visits that overlap a span, in order" {
     expect send("desk", "show a") == "{late}\nok"
   })
 }
+
+test "a worker can leave once their visits are over" {
+  with_server(() => {
+    add_worker("ann")
+    accept("visit a north {today("09:00-10:00")} - ann")
+    expect send("desk", "dismiss ann") == "error covered a ann"
+    move_clock(1h)
+    accept("dismiss ann")
+    expect send("desk", "dismiss ann") == "error no_worker ann"
+  })
+}

@@ -20,6 +20,7 @@ pub type Query = show(id: VisitId) | round(name: WorkerId, span: Span) | gaps(sp
 // A request that edits the rota.
 pub type Update =
   | worker(name: WorkerId, skills: List<Skill>)
+  | dismiss(name: WorkerId)
   | shift(name: WorkerId, span: Span)
   | off(name: WorkerId, span: Span)
   | sick(name: WorkerId, span: Span)
@@ -40,6 +41,7 @@ pub fn parse(line: [u8]) -> Request {
   text = line.utf8() else fail Rejection.unknown_command
   match text.words().list()[..] {
     ["worker", name, skills] => :update(:worker(parse_name(name), parse_skills(skills)))
+    ["dismiss", name] => :update(:dismiss(parse_name(name)))
     ["shift", name, start, end] => :update(:shift(parse_name(name), parse_span(start, end)))
     ["off", name, start, end] => :update(:off(parse_name(name), parse_span(start, end)))
     ["sick", name, start, end] => :update(:sick(parse_name(name), parse_span(start, end)))
@@ -66,8 +68,8 @@ pub fn parse(line: [u8]) -> Request {
 }
 
 fn is_command(word: Str) -> Bool {
-  word is "worker" | "shift" | "off" | "sick" | "well" | "travel" | "visit" | "assign" | "release"
-    | "drop" | "show" | "round" | "gaps" | "cover" | "cancel" | "yes" | "no"
+  word is "worker" | "dismiss" | "shift" | "off" | "sick" | "well" | "travel" | "visit" | "assign"
+    | "release" | "drop" | "show" | "round" | "gaps" | "cover" | "cancel" | "yes" | "no"
 }
 
 fn parse_name(word: Str) -> Name { Name.of(word) else fail Rejection.bad_arguments }

@@ -224,6 +224,13 @@ pub fn Rota.report_well(edit self, name: WorkerId, span: Span, now: Moment) {
   @put_worker(name, worker, now)
 }
 
+// Fails if the worker has a visit that isn't over. Those that are over keep the worker's name.
+pub fn Rota.dismiss(edit self, name: WorkerId, now: Moment) {
+  if not @workers.has(name) { fail Rejection.no_worker(name) }
+  if @unfinished_by(name, now).first() is some(id) { fail Rejection.covered(id, name) }
+  @workers.remove(name)
+}
+
 // Fails if the worker would no longer suit one of their visits that isn't over.
 fn Rota.put_worker(edit self, name: WorkerId, worker: Worker, now: Moment) {
   claim if succeeds and (old self).is_workable(now) { @is_workable(now) }

@@ -73,3 +73,12 @@ test "a chain is refused once one of its visits has begun" {
   call = agreed_call(edit rota)
   expect finish(edit rota, call, now: "10:00") fails :outdated
 }
+
+test "a full rota has room for a new worker once another leaves" {
+  var rota = Rota()
+  for i in 0..1_000 { rota.set_skills("w{i}", [], at("09:00")) }
+  expect rota.set_skills("new", [], at("09:00")) fails :full
+  rota.set_skills("w0", ["meds"], at("09:00"))
+  rota.dismiss("w0", at("09:00"))
+  rota.set_skills("new", [], at("09:00"))
+}
