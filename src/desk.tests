@@ -92,6 +92,8 @@ test "when two chains that need the same colleague finish together, only one tak
     sign_in("second")
     expect send("second", "cover other") == "ok\nask other 2.1 cy takes {other}"
 
+    // On a slow disk, the second chain is turned down before the first can be read back.
+    set_disk_fault(each(:ok, :slow(20ms)))
     answers = [("desk", "yes 1.2"), ("second", "yes 2.1")]
     replies = simulate(only: [], () => tasks.map(answers, ((name, line)) => send(name, line)))
     expect replies.count(reply => reply.contains(" covered ")) == 1
@@ -270,5 +272,31 @@ test "half a line doesn't hold up a call" {
     expect send("second", "worker cy -") == "ok"
     expect receive("desk") == "withdraw gap 1.2\nask gap 1.3 di takes {b1()}"
     expect send("desk", ".3") == "ok\nend gap covered bo:gap di:b1"
+  })
+}
+
+test "the time to answer can be set" {
+  with_gap(() => {
+    kill()
+    start(["--listen", "127.0.0.1:8090", "--answer-within", "30s"])
+    close("desk")
+    sign_in("desk")
+    reach_last_question()
+    wait(30s)
+    expect receive("desk") == "withdraw gap 1.2\nask gap 1.3 di takes {b1()}"
+  })
+}
+
+test "a connection can have 200 calls open" {
+  with_server(() => {
+    add_worker("bo")
+    for i in 0..=200 { accept("visit v{i} north {today("18:00-19:00")} -") }
+    lines = send("desk", List.filled_by(201, i => "cover v{i}").join("\n")).lines()
+    expect lines.count(line => line.starts_with("ask ")) == 200 and lines.last() == "error full"
+
+    // Bo can take only one, and the rest end as soon as he has.
+    endings = send("desk", "yes 100.1").lines().filter(line => line.starts_with("end "))
+    expect endings.size == 200 and endings.count(line => line.ends_with(" stuck")) == 199
+    expect worker_of("v99") == "bo"
   })
 }

@@ -62,7 +62,12 @@ test "the search finds a shortest chain whenever trying every way does" {
     var refused = Set<(WorkerId, VisitId)>()
     for _ in 0..12 { refused.add(("w{rng.below(6)}", "v{rng.below(16)}")) }
     for gap in day.jobs.filter(job => job.carer is none) {
-      handovers = find_chain(rota, gap.visit(), Wishes { refused }, at("07:00"))?.handovers else []
+      chain = find_chain(rota, gap.visit(), Wishes { refused }, at("07:00"))
+
+      // A call would go round in circles if the rota turned down a chain that was just found.
+      if chain is some(found) { expect rota.permits(found, at("07:00")) }
+
+      handovers = chain?.handovers else []
       shortest = [1, 2, 3].first_where(size => day.has_chain(gap.id, size, refused)) else 0
       expect handovers.size == shortest
       found_by_size[shortest] += 1
