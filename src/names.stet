@@ -8,5 +8,7 @@ pub type Place = Name
 pub type Skill = Name
 
 fn is_name(text: Str) -> Bool {
-  1 <= text.size <= 64 and text.bytes.all(c => c is 'a'..='z' | 'A'..='Z' | '0'..='9' | '-' | '_')
+  1 <= text.size <= 64
+    and text != "-"  // That stands for an empty list of skills.
+    and text.bytes.all(c => c is 'a'..='z' | 'A'..='Z' | '0'..='9' | '-' | '_')
 }

@@ -18,3 +18,8 @@ test "a travel time is from 0 to 240 minutes" {
   expect parse("travel a b 240") == :update(:travel("a", "b", 240))
   expect parse("travel a b {each("241", "-1", "1.5")}") fails :bad_arguments
 }
+
+test "a dash stands for no skills, and can't be the name of one" {
+  expect parse("worker ann -") == :update(:worker("ann", []))
+  expect parse("worker ann {each("-,-", "meds,", "a:b")}") fails :bad_arguments
+}
