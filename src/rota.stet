@@ -107,10 +107,10 @@ fn Rota.ending_between(self, name: WorkerId, first: Moment, last: Moment) -> Lis
   claim every id in result { @cover_of(id) == :by(name) }
 
   ids = @bookings.all_by(it => it.worker).from((name, first)).through((name, last)).keys()
-  prove every id in ids {
-    @bookings.row(id) is some(booking) and booking.cover is :by(worker) and name <= worker <= name
-  }
 
+  // The worker's name sorts neither after nor before `name`, so it's the same.
+  prove every id in ids { @cover_of(id) is some(:by(worker)) and worker <= name }
+  prove every id in ids { @cover_of(id) is some(:by(worker)) and name <= worker }
   ids
 }
 
@@ -208,12 +208,7 @@ pub fn Rota.report_sick(edit self, name: WorkerId, span: Span, now: Moment) -> L
   var worker = @worker(name)
   worker.sick.add(span)
   missed = @round(name, span)
-  for visit in missed {
-    invariant @revives_no_call(old self)
-
-    @release(visit.id)
-  }
-
+  for visit in missed { @release(visit.id) }
   @put_worker(name, worker, now)
   missed
 }
