@@ -13,3 +13,18 @@
 5. Consent that arrives after a cancellation changes nothing.
 6. A call ends with the agreed changes or the obstacles that remain, and doesn't give up while a short chain is left to try.
 7. A change that the server has confirmed survives a crash.
+
+## Other rules
+- An unknown travel time counts as four hours, the longest there can be. Two visits in one place need none, unless `travel` gives that place a time to itself.
+- The travel time has to fit between every two of a worker's visits, and not just neighbors, so that a round still works when a visit is taken out.
+- A visit has to be within its worker's shifts, but the journey to it doesn't. Shifts that touch count as one.
+- A chain never covers or moves a visit that has begun. `assign` can still give one to someone.
+- A change of skills, shifts or travel time is refused if it would spoil a visit that isn't over, so `release` that visit first. Sickness is never refused for that, and uncovers the visits that it overlaps, even past ones. `well` doesn't give them back.
+- The shortest chain is tried first. Among colleagues, those who have already said yes in this call come first, then those who aren't in another of the connection's chains, then those with the fewest visits near that time, and then it goes by name.
+- A call asks one colleague at a time, in the order of the chain.
+- A colleague who refuses a visit, or is silent, isn't offered that visit again in the same call. They may be offered another.
+- A yes stands for the rest of the call, for exactly the same handover. To take one back, cancel the call.
+- Being asked doesn't reserve a colleague. The first chain to finish gets them, and any call that this spoils searches again.
+- A call ends with its connection or a restart, and its answers are forgotten. Opening a call for the same visit on another connection replaces it.
+- `cancel` of an uncovered visit succeeds whether or not it has a call. A connection's own call ends even if the cancellation can't be saved.
+- Every coordinator may do everything.

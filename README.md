@@ -1,2 +1,89 @@
 # Covering a sick day
-A TCP server that finds chains of handovers to cover home care visits.
+A TCP server that finds cover for home care visits. A coordinator opens a *call* for each uncovered visit. The server looks for a short *chain*, in which one colleague takes the visit and passes a clashing one to the next. It calls back for each colleague's consent, and searches again after a refusal. The call ends with the agreed changes, or with the obstacles that remain.
+
+## Running it
+    stet build
+    TOKENS=office:0123456789abcdef0123456789abcdef tmp/main --listen 127.0.0.1:9000 --data data
+
+`TOKENS` lists `name:token` pairs for the coordinators, separated by commas. Make each token from 16 random bytes. There's no TLS, so use a tunnel to reach the server from another machine. `--answer-within 5m` changes how long a colleague has to answer, from ten minutes.
+
+Connect with `nc 127.0.0.1 9000`, and type the lines marked `>`. Every reply to the first ten is `ok`.
+
+    > hello 0123456789abcdef0123456789abcdef
+    > worker ann meds
+    > worker bo meds
+    > worker cy -
+    > shift ann 2030-03-01T08:00:00Z 2030-03-01T16:00:00Z
+    > shift bo 2030-03-01T08:00:00Z 2030-03-01T16:00:00Z
+    > shift cy 2030-03-01T08:00:00Z 2030-03-01T16:00:00Z
+    > travel north south 20
+    > visit pills north 2030-03-01T10:00:00Z 2030-03-01T11:00:00Z meds ann
+    > visit lunch south 2030-03-01T11:10:00Z 2030-03-01T12:00:00Z - bo
+    > sick ann 2030-03-01T00:00:00Z 2030-03-02T00:00:00Z
+    visit pills north 2030-03-01T10:00:00Z 2030-03-01T11:00:00Z meds
+    ok
+    > cover pills
+    ok
+    ask pills 1.1 bo takes pills north 2030-03-01T10:00:00Z 2030-03-01T11:00:00Z meds passes lunch south 2030-03-01T11:10:00Z 2030-03-01T12:00:00Z -
+    > yes 1.1
+    ok
+    ask pills 1.2 cy takes lunch south 2030-03-01T11:10:00Z 2030-03-01T12:00:00Z -
+    > yes 1.2
+    ok
+    end pills covered bo:pills cy:lunch
+
+## The protocol
+A request is one line of words. Replies come in order, and each ends with `ok` or `error WHY`. A change gets `ok` once it's on disk. The lines about calls can come before or after any reply, but never inside one.
+
+Names have up to 64 letters, digits, `-` and `_`. SKILLS is names separated by commas, or `-` for none. START and END are RFC 3339 times in whole minutes, with any offset, and come back in UTC.
+
+| Request | What it does |
+|-|-|
+| `hello TOKEN` | Signs in. It has to come first |
+| `worker NAME SKILLS`, `dismiss NAME` | Adds a worker or replaces their skills, or removes them |
+| `shift NAME START END`, `off NAME START END` | Adds that time to their shifts, or takes it out |
+| `sick NAME START END`, `well NAME START END` | Marks them sick, and lists the visits that this uncovers, or takes the mark off |
+| `travel PLACE PLACE MINUTES` | Sets the travel time, in both directions |
+| `visit ID PLACE START END SKILLS [WORKER]`, `drop ID` | Adds a visit, or removes it |
+| `assign ID WORKER`, `release ID` | Gives an uncovered visit to someone who can make it, without asking them, or uncovers it |
+| `show ID`, `round NAME START END`, `gaps START END` | Lists one visit, a worker's, or the uncovered ones, as `visit` lines |
+| `cover ID`, `cancel ID` | Opens a call for an uncovered visit, or cancels its call on any connection |
+| `yes QUESTION`, `no QUESTION` | Gives a colleague's answer |
+
+### Calls
+A call belongs to the connection that opened it, and these lines come there. GAP is the id of the call's visit, and VISIT is `ID PLACE START END SKILLS`.
+
+| Line | What it means |
+|-|-|
+| `ask GAP QUESTION WORKER takes VISIT [passes VISIT]` | Ask this colleague. Their yes changes nothing until the call ends as `covered` |
+| `withdraw GAP QUESTION` | That answer is no longer wanted |
+| `end GAP covered WORKER:ID …` | The chain has taken effect, and each of these workers has that visit |
+| `obstacle GAP WORKER WHY` lines, then `end GAP stuck` | No chain is left. WHY is `refused ID`, `silent ID` or an obstacle |
+| `end GAP canceled`, `replaced`, `begun`, `dropped` or `assigned WORKER` | It was canceled, another connection opened a call for the visit, or the visit began, was removed or was given to someone |
+| `end GAP not_saved` or `maybe_saved` | The disk failed. After `maybe_saved`, or a lost connection, `show` the visits that were asked about |
+
+An obstacle is `sick`, `lacks SKILL`, `off_shift` or `clashes ID:KIND …`, where KIND is `overlap`, `travel` or `no_route` (the travel time isn't known). A single clash means that no short chain could pass that visit on.
+
+### Errors and limits
+The errors are `bad_arguments`, `no_worker NAME`, `no_visit ID`, `exists ID`, `covered ID WORKER`, `unfit WORKER ID OBSTACLE`, `already_open ID`, `not_asking`, `too_many`, `full`, `not_saved` and `maybe_saved`. The connection closes after `hello_first`, `bad_token`, `try_later` or `unknown_command`, and after the server says `bye stopping`, `bye full` or `bye too_long`.
+
+The server holds 1,000 workers, a million visits and a million travel times. A worker can have 32 skills, 1,000 shifts and 1,000 spells of sickness. A visit can last 24 hours, and a journey four. A connection can have 200 calls open, a line 4,096 bytes, and a listing 10,000 visits. Nothing expires, so clear out the past with `drop`, `off` and `well`.
+
+With 1,000 workers and no room in anyone's day, a search takes about 0.1 s. Raising a travel time checks every coming visit at its two places, and holds up other changes for about a second for each 60,000 of them.
+
+## What's proved
+These take the store's word for its tables and indexes, and for discarding a change that fails.
+- Nobody is given a visit that overlaps another of theirs or leaves too little travel time, that they lack a skill for, that's outside their shifts, or that's while they're sick. No later change makes any of that so of a visit that isn't over. This covers every change that the server can make, in any order.
+- A chain can only take effect if its call holds a yes to each of its handovers. A call records a yes only for its open question, and for just what that asked.
+- When a chain takes effect, everyone in it has the visit that they agreed to take, and no other visit changes. No visit becomes uncovered, and nobody loses one that they didn't agree to pass on.
+- A chain can only take effect for the call that its visit is waiting on. A saved cancellation ends that wait, and no change gives the visit back to an earlier call.
+
+## What's only tested
+- That the search finds a shortest chain whenever there is one, which is compared with trying every way on random days. Also the obstacles that it reports, and that a chain which still fits is accepted.
+- That visits which have begun aren't moved, that silence counts as a refusal, and that questions are withdrawn.
+- That `shift`, `off`, `sick` and `well` record the right hours, that each line is read and written correctly, and signing in.
+- That a confirmed change survives a crash or a power loss, and that a chain is then whole or absent.
+- Races between connections, and 600 calls at once among 1,000 workers on the built server.
+
+## The code
+src/rota.stet and src/covering.stet hold every change to the rota, and src/search.stet proposes chains. src/calls.stet keeps one call's answers, src/desk.stet moves a connection's calls along, and src/talk.stet runs the connection.
