@@ -1,5 +1,5 @@
 // Carries out the requests that read or edit the rota. Nothing here waits.
-import ./names { WorkerId }
+import ./names { Place, Skill, WorkerId }
 import ./protocol { Query, Update }
 import ./rejection { Rejection }
 import ./rota { Rota }
@@ -25,6 +25,57 @@ pub fn query(rota: Rota, request: Query) -> Text {
 
 // Returns the lines that come before the reply's "ok".
 pub fn update(edit rota: Rota, request: Update, now: Moment) -> Text {
+  // A request records just the hours, skills or travel time that it gives, and keeps all the rest.
+  claim if succeeds {
+    every name: WorkerId {
+      every moment: Moment {
+        rota.is_on_shift(name, moment) == match request {
+          :shift(who, span) if who == name and span.has(moment) => true
+          :off(who, span) if who == name and span.has(moment) => false
+          :dismiss(who) if who == name => false
+          else => (old rota).is_on_shift(name, moment)
+        }
+      }
+    }
+  }
+
+  claim if succeeds {
+    every name: WorkerId {
+      every moment: Moment {
+        rota.is_sick(name, moment) == match request {
+          :sick(who, span) if who == name and span.has(moment) => true
+          :well(who, span) if who == name and span.has(moment) => false
+          :dismiss(who) if who == name => false
+          else => (old rota).is_sick(name, moment)
+        }
+      }
+    }
+  }
+
+  claim if succeeds {
+    every name: WorkerId {
+      every skill: Skill {
+        rota.has_skill(name, skill) == match request {
+          :worker(who, skills) if who == name => skills.has(skill)
+          :dismiss(who) if who == name => false
+          else => (old rota).has_skill(name, skill)
+        }
+      }
+    }
+  }
+
+  claim if succeeds {
+    every from: Place {
+      every to: Place {
+        rota.routes.time(from, to) == match request {
+          :travel(a, b, minutes) if (a == from and b == to) or (a == to and b == from) =>
+            1m * minutes
+          else => (old rota).routes.time(from, to)
+        }
+      }
+    }
+  }
+
   match request {
     :worker(name, skills) => rota.set_skills(name, skills, now)
     :dismiss(name) => rota.dismiss(name, now)

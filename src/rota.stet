@@ -59,7 +59,14 @@ spec fn Rota.is_as_workable_as(self, before: Rota) -> Bool {
   }
 }
 
-pub proof fn a_new_rota_is_workable(now: Moment) { claim Rota().is_workable(now) }
+// The rules for every change assume these of the rota before it.
+pub proof fn a_new_rota_is_valid(now: Moment) {
+  claim Rota().is_workable(now) and Rota().has_joined_up_shifts()
+}
+
+pub proof fn a_rota_stays_workable_as_time_passes(rota: Rota, now: Moment, later: Moment) {
+  claim if rota.is_workable(now) and now <= later { rota.is_workable(later) }
+}
 
 // Returns why the worker can't make this visit, if they can't.
 pub fn Rota.obstacle(self, name: WorkerId, visit: Visit) -> Obstacle? {
@@ -177,6 +184,25 @@ pub fn Rota.drop_visit(edit self, id: VisitId) {
 }
 
 // ## Workers
+
+pub spec fn Rota.has_skill(self, name: WorkerId, skill: Skill) -> Bool {
+  @workers.row(name) is some(worker) and worker.skills.has(skill)
+}
+
+pub spec fn Rota.is_on_shift(self, name: WorkerId, moment: Moment) -> Bool {
+  @workers.row(name) is some(worker) and worker.shifts.has(moment)
+}
+
+pub spec fn Rota.is_sick(self, name: WorkerId, moment: Moment) -> Bool {
+  @workers.row(name) is some(worker) and worker.sick.has(moment)
+}
+
+// Shifts that touch are saved as one, so a visit that runs across them isn't refused.
+pub spec fn Rota.has_joined_up_shifts(self) -> Bool {
+  every name: WorkerId {
+    if @workers.row(name) is some(worker) { worker.shifts.is_joined_up() }
+  }
+}
 
 pub fn Rota.worker(self, name: WorkerId) -> Worker {
   @workers.get(name) else fail Rejection.no_worker(name)

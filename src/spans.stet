@@ -3,6 +3,8 @@
 // A span includes its start but not its end, so one can begin as another ends.
 pub data Span { start: Moment, end: Moment } where start < end
 
+pub spec fn Span.has(self, moment: Moment) -> Bool { @start <= moment < @end }
+
 pub fn Span.overlaps(self, other: Span) -> Bool { @start < other.end and other.start < @end }
 
 pub fn Span.contains(self, other: Span) -> Bool { @start <= other.start and other.end <= @end }
@@ -15,9 +17,43 @@ pub fn Span.joined(self, other: Span) -> Span {
 // A set of times. `add` joins spans that touch, so a visit can run from one shift into the next.
 pub data Hours { spans: List<Span> = [] }
 
-pub fn Hours.contains(self, span: Span) -> Bool { @spans.any(each => each.contains(span)) }
+pub spec fn Hours.has(self, moment: Moment) -> Bool {
+  any each in @spans { each.has(moment) }
+}
 
-pub fn Hours.overlaps(self, span: Span) -> Bool { @spans.any(each => each.overlaps(span)) }
+// No two of the spans overlap or touch.
+pub spec fn Hours.is_joined_up(self) -> Bool {
+  every a in @spans {
+    every b in @spans { a == b or a.end < b.start or b.end < a.start }
+  }
+}
+
+pub fn Hours.contains(self, span: Span) -> Bool {
+  spec has_all = every moment: Moment {
+    if span.has(moment) { @has(moment) }
+  }
+
+  claim if result { has_all }
+  claim if has_all and @is_joined_up() { result }
+
+  prove if has_all { @has(span.start) }
+  prove every each in @spans {
+    if has_all and span.has(each.end) { @has(each.end) }
+  }
+
+  @spans.any(each => each.contains(span))
+}
+
+pub fn Hours.overlaps(self, span: Span) -> Bool {
+  claim result == any moment: Moment { span.has(moment) and @has(moment) }
+
+  prove every each in @spans {
+    first = max(each.start, span.start)
+    if each.overlaps(span) { span.has(first) and @has(first) }
+  }
+
+  @spans.any(each => each.overlaps(span))
+}
 
 // Keeps just the spans that overlap `span`.
 pub fn Hours.during(self, span: Span) -> Hours {
@@ -25,8 +61,29 @@ pub fn Hours.during(self, span: Span) -> Hours {
 }
 
 pub fn Hours.add(edit self, span: Span) {
+  claim every moment: Moment { @has(moment) == ((old self).has(moment) or span.has(moment)) }
+  claim if (old self).is_joined_up() { @is_joined_up() }
+
   var joined = span, apart = List<Span>()
-  for each in @spans {
+  for done, each in @spans {
+    invariant joined.contains(span)
+    invariant every moment: Moment {
+      (joined.has(moment) or any kept in apart { kept.has(moment) })
+        == (span.has(moment) or any i in 0..done { @spans[i].has(moment) })
+    }
+
+    invariant every kept in apart {
+      @spans.has(kept) and (kept.end < span.start or span.end < kept.start)
+    }
+
+    invariant if @is_joined_up() {
+      every other in @spans {
+        if other.end < span.start or span.end < other.start {
+          other.end < joined.start or joined.end < other.start
+        }
+      }
+    }
+
     if each.end < span.start or span.end < each.start {
       apart.push(each)
     } else {
@@ -39,8 +96,26 @@ pub fn Hours.add(edit self, span: Span) {
 }
 
 pub fn Hours.remove(edit self, span: Span) {
+  claim every moment: Moment {
+    @has(moment) == ((old self).has(moment) and not span.has(moment))
+  }
+
+  claim if (old self).is_joined_up() { @is_joined_up() }
+
   var left = List<Span>()
-  for each in @spans {
+  for done, each in @spans {
+    invariant every moment: Moment {
+      (any kept in left { kept.has(moment) })
+        == (not span.has(moment) and any i in 0..done { @spans[i].has(moment) })
+    }
+
+    invariant every kept in left {
+      any whole in @spans {
+        (kept.start == whole.start and kept.end == min(whole.end, span.start))
+          or (kept.start == max(whole.start, span.end) and kept.end == whole.end)
+      }
+    }
+
     if each.start < span.start {
       left.push(Span { start: each.start, end: min(each.end, span.start) })
     }

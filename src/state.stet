@@ -14,6 +14,7 @@ pub State is saved_state.Stored {
   fn rules(before: State, after: State, edit tx: saved_state.Tx) {
     // No change leaves anyone with a visit that they can't make.
     proved require if before.rota.is_workable(tx.now) { after.rota.is_workable(tx.now) }
+    proved require if before.rota.has_joined_up_shifts() { after.rota.has_joined_up_shifts() }
     proved require after.rota.revives_no_call(before.rota)
   }
 }

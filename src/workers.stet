@@ -22,6 +22,22 @@ pub spec fn Worker.suits(self, visit: Visit) -> Bool {
 pub fn Worker.obstacle(self, visit: Visit) -> Obstacle? {
   claim (result is none) == @suits(visit)
 
+  // However the hours are split into spans, nobody works a moment when they're off or sick.
+  claim if result is none {
+    every moment: Moment {
+      if visit.span.has(moment) { @shifts.has(moment) and not @sick.has(moment) }
+    }
+  }
+
+  // Nor is anyone said to be off or sick when they aren't.
+  claim if result == :sick {
+    any moment: Moment { visit.span.has(moment) and @sick.has(moment) }
+  }
+
+  claim if result == :off_shift and @shifts.is_joined_up() {
+    any moment: Moment { visit.span.has(moment) and not @shifts.has(moment) }
+  }
+
   if @sick.overlaps(visit.span) { return :sick }
   for skill in visit.skills {
     if not @skills.has(skill) { return :lacks(skill) }
