@@ -1,5 +1,5 @@
 // Carries out the requests that read or edit the rota. Nothing here waits.
-import ./names { Place, Skill, WorkerId }
+import ./names { Place, Skill, VisitId, WorkerId }
 import ./protocol { Query, Update }
 import ./rejection { Rejection }
 import ./rota { Rota }
@@ -25,6 +25,34 @@ pub fn query(rota: Rota, request: Query) -> Text {
 
 // Returns the lines that come before the reply's "ok".
 pub fn update(edit rota: Rota, request: Update, now: Moment) -> Text {
+  // A request changes only the visit that it names, or those that a worker's sickness overlaps.
+  claim if succeeds {
+    every id: VisitId {
+      rota.visit_of(id) == match request {
+        :visit(visit, _) if visit.id == id => some(visit)
+        :drop(named) if named == id => none
+        else => (old rota).visit_of(id)
+      }
+    }
+  }
+
+  claim if succeeds {
+    every id: VisitId {
+      was = (old rota).cover_of(id)
+      match request {
+        :visit(visit, worker) if visit.id == id => was is none and rota.worker_of(id) == worker
+        :assign(named, worker) if named == id =>
+          was is not some(:by(_)) and rota.worker_of(id) == worker
+        :release(named) | :drop(named) if named == id => rota.worker_of(id) is none
+        :sick(who, span)
+          if was == :by(who)
+            and (old rota).visit_of(id) is some(visit)
+            and visit.span.overlaps(span) => rota.cover_of(id) == :uncovered
+        else => rota.cover_of(id) == was
+      }
+    }
+  }
+
   // A request records just the hours, skills or travel time that it gives, and keeps all the rest.
   claim if succeeds {
     every name: WorkerId {

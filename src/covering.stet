@@ -2,7 +2,7 @@
 // canceling a call and finishing it are changes to the same row, and only one of them can be first.
 part of rota
 
-spec fn Rota.cover_of(self, id: VisitId) -> Cover? { @bookings.row(id)?.cover }
+pub spec fn Rota.cover_of(self, id: VisitId) -> Cover? { @bookings.row(id)?.cover }
 
 // A visit only ever starts waiting on a call with a new number, so one that has been canceled or
 // replaced never gets its visit back.
@@ -14,9 +14,23 @@ pub spec fn Rota.revives_no_call(self, before: Rota) -> Bool {
   }
 }
 
+// The visit had no worker, and no other visit, worker or travel time has changed.
+spec fn Rota.only_changes_call(self, before: Rota, id: VisitId) -> Bool {
+  before.worker_of(id) is none
+    and @visit_of(id) == before.visit_of(id)
+    and identical(self, Rota { ..before, bookings: @bookings, calls_opened: @calls_opened })
+    and every other: VisitId {
+      other == id or @bookings.row(other) == before.bookings.row(other)
+    }
+}
+
 // Any earlier call for the visit is over from now on.
 pub fn Rota.open_call(edit self, id: VisitId) -> CallNumber {
   claim if succeeds { @is_as_workable_as(old self) }
+
+  claim if succeeds {
+    @cover_of(id) == :sought(result) and @only_changes_call(old self, id)
+  }
 
   // Each call has a higher number than any before it.
   claim if succeeds {
@@ -33,7 +47,9 @@ pub fn Rota.open_call(edit self, id: VisitId) -> CallNumber {
 // Afterward the visit is uncovered and has no call, whether or not it had one.
 pub fn Rota.cancel_call(edit self, id: VisitId) {
   claim if succeeds { @is_as_workable_as(old self) }
-  claim if succeeds { @cover_of(id) == :uncovered }
+  claim if succeeds {
+    @cover_of(id) == :uncovered and @only_changes_call(old self, id)
+  }
 
   booking = @uncovered_booking(id)
   @bookings.put(id, Booking { ..booking, cover: :uncovered })
@@ -50,14 +66,14 @@ spec fn Rota.offers(self, handover: Handover) -> Bool {
 // Whether the chain could take effect now, just as it was put to those in it.
 pub fn Rota.permits(self, chain: Chain, now: Moment) -> Bool {
   claim if result {
-    every handover in chain.handovers { @offers(handover) }
+    every handover in chain.handovers { @offers(handover) and now < handover.takes.span.start }
   }
 
   chain.handovers.all(handover => @permits_handover(handover, now))
 }
 
 fn Rota.permits_handover(self, handover: Handover, now: Moment) -> Bool {
-  claim if result { @offers(handover) }
+  claim if result { @offers(handover) and now < handover.takes.span.start }
 
   visit = handover.takes
   if visit.has_begun(now) or @bookings.get(visit.id)?.visit(visit.id) != visit { return false }
@@ -108,6 +124,13 @@ pub fn Rota.hand_over(edit self, agreement: Agreement, now: Moment) {
     }
   }
 
+  // Each of them can make that visit, and it hasn't begun.
+  claim if succeeds {
+    every handover in handovers {
+      @can_make(handover.worker, handover.takes) and now < handover.takes.span.start
+    }
+  }
+
   chain = agreement.chain
   if @bookings.get(chain.gap().id)?.cover != :sought(agreement.call) { fail Rejection.outdated }
   if not @permits(chain, now) { fail Rejection.outdated }
@@ -118,6 +141,7 @@ pub fn Rota.hand_over(edit self, agreement: Agreement, now: Moment) {
     }
 
     invariant every i in 0..done { @cover_of(handovers[i].takes.id) == :by(handovers[i].worker) }
+    invariant every i in 0..done { @can_make(handovers[i].worker, handovers[i].takes) }
     invariant every id: VisitId {
       @bookings.row(id) == (old self).bookings.row(id)
         or any i in 0..min(done + 1, handovers.size) { handovers[i].takes.id == id }

@@ -1,6 +1,6 @@
 // The rota: who works when, and who makes each visit. Other modules change it only through these
 // methods. One that fails may have made some of its edits, which the store then discards.
-part covering
+part covering, keeping
 
 import server/store
 import ./bookings { Booking, Bookings, Cover }
@@ -96,7 +96,9 @@ pub fn Rota.round(self, name: WorkerId, span: Span) -> List<Visit> {
     }
   }
 
-  claim every visit in result { @cover_of(visit.id) == :by(name) }
+  claim every visit in result {
+    @cover_of(visit.id) == :by(name) and @visit_of(visit.id) == visit and visit.span.overlaps(span)
+  }
 
   ids = @ending_between(name, span.start, span.end + max_visit_length)
   ids.map(id => @listed(id)).filter(visit => visit.span.overlaps(span))
@@ -231,11 +233,45 @@ pub fn Rota.report_sick(edit self, name: WorkerId, span: Span, now: Moment) -> L
   claim if succeeds and (old self).is_workable(now) { @is_workable(now) }
   claim @revives_no_call(old self)
 
+  // It uncovers that worker's visits during the sickness, lists just those, and changes no other.
+  claim if succeeds {
+    every id: VisitId {
+      if (old self).bookings.row(id) is some(was)
+          and was.cover == :by(name)
+          and was.span.start < span.end
+          and span.start < was.span.end {
+        @bookings.row(id) == Booking { ..was, cover: :uncovered } and result.has(was.visit(id))
+      } else {
+        @bookings.row(id) == (old self).bookings.row(id) and not result.any(visit => visit.id == id)
+      }
+    }
+  }
+
+  claim if succeeds {
+    every visit in result { @is_lost_to_sickness(name, visit) }
+  }
+
   var worker = @worker(name)
   worker.sick.add(span)
   missed = @round(name, span)
-  for visit in missed { @release(visit.id) }
+  for done, visit in missed {
+    invariant every id: VisitId {
+      if (any i in 0..done { missed[i].id == id }) and (old self).bookings.row(id) is some(was) {
+        @bookings.row(id) == Booking { ..was, cover: :uncovered }
+      } else {
+        @bookings.row(id) == (old self).bookings.row(id)
+      }
+    }
+
+    @release(visit.id)
+  }
+
   @put_worker(name, worker, now)
+  prove every visit in missed {
+    first = max(visit.span.start, span.start)
+    visit.span.has(first) and span.has(first) and worker.sick.has(first) and @is_sick(name, first)
+  }
+
   missed
 }
 
@@ -255,6 +291,9 @@ pub fn Rota.dismiss(edit self, name: WorkerId, now: Moment) {
 // Fails if the worker would no longer suit one of their visits that isn't over.
 fn Rota.put_worker(edit self, name: WorkerId, worker: Worker, now: Moment) {
   claim if succeeds and (old self).is_workable(now) { @is_workable(now) }
+  claim if succeeds {
+    @workers.row(name) is some(saved) and identical(saved, worker)
+  }
 
   if not @workers.has(name) and @workers.size() >= max_workers { fail Rejection.full }
   if worker.shifts.spans.size > max_spans or worker.sick.spans.size > max_spans {

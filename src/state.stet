@@ -16,6 +16,10 @@ pub State is saved_state.Stored {
     proved require if before.rota.is_workable(tx.now) { after.rota.is_workable(tx.now) }
     proved require if before.rota.has_joined_up_shifts() { after.rota.has_joined_up_shifts() }
     proved require after.rota.revives_no_call(before.rota)
+    proved require after.rota.alters_no_visit(before.rota)
+    proved require after.rota.gives_only_what_fits(before.rota)
+    proved require after.rota.covers_without_uncovering(before.rota)
+    proved require after.rota.takes_no_visit_without_cause(before.rota, tx.now)
   }
 }
 

@@ -1,0 +1,76 @@
+// The rules on who keeps a visit, which state.stet has every change prove. Each compares the rota
+// with how it was before the change, so it holds whichever request or call made that.
+part of rota
+
+pub spec fn Rota.worker_of(self, id: VisitId) -> WorkerId? {
+  if @cover_of(id) is some(:by(name)) { name } else { none }
+}
+
+// The visit itself, whoever has it.
+pub spec fn Rota.visit_of(self, id: VisitId) -> Visit? { @bookings.row(id)?.visit(id) }
+
+// A visit keeps its place, time and skills for as long as it's in the rota.
+pub spec fn Rota.alters_no_visit(self, before: Rota) -> Bool {
+  every id: VisitId {
+    if before.visit_of(id) is some(was) and @visit_of(id) is some(visit) { visit == was }
+  }
+}
+
+// Whoever is given a visit can make it, even if it's over.
+pub spec fn Rota.gives_only_what_fits(self, before: Rota) -> Bool {
+  every id: VisitId {
+    if @visit_of(id) is some(visit)
+        and @worker_of(id) is some(name)
+        and before.worker_of(id) != name {
+      @can_make(name, visit)
+    }
+  }
+}
+
+// A change that gives anyone a visit leaves every covered visit covered.
+pub spec fn Rota.covers_without_uncovering(self, before: Rota) -> Bool {
+  gives = any id: VisitId {
+    @worker_of(id) is some(name) and before.worker_of(id) != name
+  }
+
+  if gives {
+    every id: VisitId {
+      if before.worker_of(id) is not none { @worker_of(id) is not none }
+    }
+  }
+}
+
+// There are just three ways for a worker to lose a visit.
+pub spec fn Rota.takes_no_visit_without_cause(self, before: Rota, now: Moment) -> Bool {
+  every id: VisitId {
+    if before.visit_of(id) is some(visit)
+        and before.worker_of(id) is some(name)
+        and @worker_of(id) != name {
+      @only_removes(before, id)
+        or @is_lost_to_sickness(name, visit)
+        or @is_passed_on(before, visit, now)
+    }
+  }
+}
+
+// The change releases or drops this visit, and does nothing else.
+spec fn Rota.only_removes(self, before: Rota, id: VisitId) -> Bool {
+  @worker_of(id) is none
+    and identical(self, Rota { ..before, bookings: @bookings })
+    and every other: VisitId {
+      other == id or @bookings.row(other) == before.bookings.row(other)
+    }
+}
+
+// The visit is left uncovered, and its worker is sick during it.
+spec fn Rota.is_lost_to_sickness(self, name: WorkerId, visit: Visit) -> Bool {
+  @cover_of(visit.id) == :uncovered
+    and any moment: Moment { visit.span.has(moment) and @is_sick(name, moment) }
+}
+
+// The visit goes to a colleague before it begins, as a visit that had a call is covered.
+spec fn Rota.is_passed_on(self, before: Rota, visit: Visit, now: Moment) -> Bool {
+  @worker_of(visit.id) is not none and now < visit.span.start and any gap: VisitId {
+    before.cover_of(gap) is some(:sought(_)) and @worker_of(gap) is not none
+  }
+}
