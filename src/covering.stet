@@ -55,35 +55,52 @@ pub fn Rota.cancel_call(edit self, id: VisitId) {
   @bookings.put(id, Booking { ..booking, cover: :uncovered })
 }
 
-// The visit to be taken is just as the handover describes it, and the one to be passed on is the
-// worker's own.
-spec fn Rota.offers(self, handover: Handover) -> Bool {
-  is_as_described = @bookings.row(handover.takes.id)?.visit(handover.takes.id) == handover.takes
-  is_as_described
-    and if handover.passes is some(passed) { @cover_of(passed.id) == :by(handover.worker) }
+// The visits are just as the handover describes them, the one to be taken hasn't begun, and the
+// worker suits it. All that's in its way is the visit of their own that they pass on, if any.
+pub spec fn Rota.allows(self, handover: Handover, now: Moment) -> Bool {
+  Handover { worker: name, takes, passes } = handover
+  has_room = every id: VisitId {
+    if id != takes.id and @cover_of(id) == :by(name) and @visit_of(id) is some(own) {
+      @routes.allows_both(takes, own) or passes == own
+    }
+  }
+
+  has_to_pass = if passes is some(passed) {
+    passed.id != takes.id
+      and @visit_of(passed.id) == passed
+      and @cover_of(passed.id) == :by(name)
+      and not @routes.allows_both(takes, passed)
+  }
+
+  @visit_of(takes.id) == takes
+    and now < takes.span.start
+    and @workers.row(name) is some(worker)
+    and worker.suits(takes)
+    and has_room
+    and has_to_pass
+}
+
+pub spec fn Rota.allows_all(self, handovers: [Handover], now: Moment) -> Bool {
+  every handover in handovers { @allows(handover, now) }
 }
 
 // Whether the chain could take effect now, just as it was put to those in it.
 pub fn Rota.permits(self, chain: Chain, now: Moment) -> Bool {
-  claim if result {
-    every handover in chain.handovers { @offers(handover) and now < handover.takes.span.start }
-  }
+  claim result == @allows_all(chain.handovers, now)
 
   chain.handovers.all(handover => @permits_handover(handover, now))
 }
 
 fn Rota.permits_handover(self, handover: Handover, now: Moment) -> Bool {
-  claim if result { @offers(handover) and now < handover.takes.span.start }
+  claim result == @allows(handover, now)
 
   visit = handover.takes
   if visit.has_begun(now) or @bookings.get(visit.id)?.visit(visit.id) != visit { return false }
   worker = @workers.get(handover.worker) else return false
   if worker.obstacle(visit) is not none { return false }
-  match @routes.clashes(visit, @round_near(handover.worker, visit.span)) {
-    [] => handover.passes is none
-    [clash] => handover.passes == clash.visit
-    else => false
-  }
+  clashes = @routes.clashes(visit, @round_near(handover.worker, visit.span))
+  passed = handover.passes else return clashes.is_empty()
+  not clashes.is_empty() and clashes.all(clash => clash.visit == passed)
 }
 
 // Makes all of a chain's handovers. Other calls and coordinators may have changed the rota while
@@ -93,16 +110,17 @@ pub fn Rota.hand_over(edit self, agreement: Agreement, now: Moment) {
 
   spec handovers = agreement.chain.handovers
 
-  // Only the call that the visit is waiting on can cover it.
-  claim if succeeds {
-    (old self).cover_of(agreement.chain.gap().id) == :sought(agreement.call)
-  }
+  // Only the call that the visit is waiting on can cover it. Nothing else stops a chain that
+  // `permits` allows, or a call would try the same one for ever.
+  claim succeeds
+    == ((old self).cover_of(agreement.chain.gap().id) == :sought(agreement.call)
+      and (old self).allows_all(handovers, now))
 
   // The chain takes effect whole: everyone in it has the visit that they agreed to take.
   claim if succeeds {
     every handover in handovers {
       @cover_of(handover.takes.id) == :by(handover.worker)
-        and @bookings.row(handover.takes.id)?.visit(handover.takes.id) == handover.takes
+        and @visit_of(handover.takes.id) == handover.takes
     }
   }
 
@@ -136,15 +154,26 @@ pub fn Rota.hand_over(edit self, agreement: Agreement, now: Moment) {
   if not @permits(chain, now) { fail Rejection.outdated }
   for done, handover in chain.handovers {
     invariant @is_as_workable_as(old self)
-    invariant every id: VisitId {
-      @bookings.row(id)?.visit(id) == (old self).bookings.row(id)?.visit(id)
-    }
+    invariant every id: VisitId { @visit_of(id) == (old self).visit_of(id) }
 
     invariant every i in 0..done { @cover_of(handovers[i].takes.id) == :by(handovers[i].worker) }
     invariant every i in 0..done { @can_make(handovers[i].worker, handovers[i].takes) }
     invariant every id: VisitId {
       @bookings.row(id) == (old self).bookings.row(id)
         or any i in 0..min(done + 1, handovers.size) { handovers[i].takes.id == id }
+    }
+
+    invariant every i in done + 1..handovers.size {
+      @cover_of(handovers[i].takes.id) == :by(handovers[i - 1].worker)
+    }
+
+    invariant if done < handovers.size { @worker_of(handovers[done].takes.id) is none }
+    invariant every id: VisitId {
+      every i in done..handovers.size {
+        if @cover_of(id) == :by(handovers[i].worker) {
+          (old self).cover_of(id) == :by(handovers[i].worker)
+        }
+      }
     }
 
     if handover.passes is some(passed) { @release(passed.id) }

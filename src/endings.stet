@@ -18,6 +18,11 @@ pub type Ending =
 
 // Returns the ending of a call that events have overtaken.
 pub fn overtaken(rota: Rota, call: Call, now: Moment) -> Ending? {
+  claim (result is none)
+    == (rota.cover_of(call.gap.id) == :sought(call.number)
+      and not call.is_canceled
+      and now < call.gap.span.start)
+
   booking = rota.bookings.get(call.gap.id) else return :dropped
   match booking.cover {
     :by(worker) => :assigned(worker)

@@ -70,7 +70,8 @@ pub proof fn a_rota_stays_workable_as_time_passes(rota: Rota, now: Moment, later
 
 // Returns why the worker can't make this visit, if they can't.
 pub fn Rota.obstacle(self, name: WorkerId, visit: Visit) -> Obstacle? {
-  claim if succeeds and result is none { @can_make(name, visit) }
+  claim succeeds == (@workers.row(name) is not none)
+  claim if succeeds { (result is none) == @can_make(name, visit) }
 
   if @worker(name).obstacle(visit) is some(obstacle) { return obstacle }
   clashes = @routes.clashes(visit, @round_near(name, visit.span))
@@ -161,9 +162,10 @@ pub fn Rota.add_visit(edit self, visit: Visit) {
 // Gives an uncovered visit to a worker. Nothing else gives anyone a visit.
 pub fn Rota.assign(edit self, id: VisitId, name: WorkerId) {
   claim if succeeds { @is_as_workable_as(old self) }
-  claim if succeeds {
-    (old self).bookings.row(id) is some(booking) and (old self).can_make(name, booking.visit(id))
-  }
+  claim succeeds
+    == ((old self).visit_of(id) is some(visit)
+      and (old self).worker_of(id) is none
+      and (old self).can_make(name, visit))
 
   booking = @uncovered_booking(id)
   @check_can_make(name, booking.visit(id))

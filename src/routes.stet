@@ -75,7 +75,13 @@ pub fn Routes.clashes(self, visit: Visit, round: [Visit]) -> List<Clash> {
   claim result.is_empty()
     == every other in round { other.id == visit.id or @allows_both(visit, other) }
 
-  claim every clash in result { round.has(clash.visit) }
+  claim every clash in result {
+    round.has(clash.visit) and clash.visit.id != visit.id and not @allows_both(visit, clash.visit)
+  }
+
+  claim every other in round {
+    other.id == visit.id or @allows_both(visit, other) or result.any(clash => clash.visit == other)
+  }
 
   var found = List<Clash>()
   for other in round {
