@@ -1,5 +1,5 @@
 // A slow, plain account of the rules, on small random days. It calls none of the server's rules,
-// and counts time in quarters of an hour from 08:00.
+// and counts time in quarters of an hour from 09:00.
 import random
 import ./names { Name }
 import ./rota { Rota }
@@ -7,96 +7,132 @@ import ./samples { at }
 import ./spans { Span }
 import ./visits { Visit }
 
-pub data Carer { name: Name, skills: List<Name>, start: Int, end: Int, sick: Set<Int> = Set() }
+pub data Carer { name: Name, skills: List<Name>, shifts: Set<Int> = Set(), sick: Set<Int> = Set() }
 pub data Job { id: Name, place: Int, start: Int, end: Int, skills: List<Name>, carer: Name? = none }
 
-pub data Day { carers: List<Carer>, jobs: List<Job> = [] }
+pub data Day {
+  carers: List<Carer> = [],
+  jobs: List<Job> = [],
+  journeys: Map<(Int, Int), Int> = Map(),  // by the lower place, and then the higher
+  minute: Int = 0,                         // the time now, in minutes from 09:00
+}
 
-// In quarters. The way from place 0 to place 2 is longer than going by place 1, and nobody knows
-// the way from place 0 to place 3.
-fn known_journey(a: Int, b: Int) -> Int? {
-  match (min(a, b), max(a, b)) {
-    (0, 3) => none
-    (0, 2) => 3
-    else => if a == b { 0 } else { 1 }
+pub fn numbers(first: Int, end: Int) -> List<Int> { List.filled_by(end - first, i => first + i) }
+
+pub fn Day.has_begun(self, job: Job) -> Bool { 15 * job.start <= @minute }
+
+// Returns why the carer can't do this job as well as their others, in README's words.
+pub fn Day.obstacle(self, carer: Carer, job: Job) -> Text? {
+  quarters = numbers(job.start, job.end)
+  if quarters.any(quarter => carer.sick.has(quarter)) { return "sick" }
+  if job.skills.first_where(it => not carer.skills.has(it)) is some(skill) {
+    return "lacks {skill}"
+  }
+
+  if not quarters.all(quarter => carer.shifts.has(quarter)) { return "off_shift" }
+
+  others = @jobs.filter(other => other.carer == carer.name and other.id != job.id)
+  clashes = others.sorted_by(other => other.start).filter_map(other => @clash(job, other))
+  if clashes.is_empty() { none } else { "clashes {clashes.join(" ")}" }
+}
+
+fn Day.clash(self, job: Job, other: Job) -> Text? {
+  free = max(other.start - job.end, job.start - other.end)
+  if free < 0 { return "{other.id}:overlap" }
+  match @journeys.get((min(job.place, other.place), max(job.place, other.place))) {
+    some(journey) if free < journey => "{other.id}:travel"
+    none if job.place != other.place and free < 16 => "{other.id}:no_route"
+    else => none
   }
 }
 
-// Whether everyone can do all that they've been given.
-pub fn Day.is_workable(self) -> Bool {
-  for carer in @carers {
-    round = @jobs.filter(job => job.carer == carer.name)
-    for i, job in round {
-      if job.start < carer.start or job.end > carer.end { return false }
-      if carer.sick.any(quarter => job.start <= quarter < job.end) { return false }
-      if not job.skills.all(skill => carer.skills.has(skill)) { return false }
-      for other in round[..i] {
-        journey = known_journey(job.place, other.place) else 16
-        if job.end + journey > other.start and other.end + journey > job.start { return false }
-      }
-    }
-  }
+pub fn Day.can_do(self, name: Str, job: Job) -> Bool {
+  @carers.any(carer => carer.name == name and @obstacle(carer, job) is none)
+}
 
-  true
+// Whether everyone can do all that they've been given, apart from what's over.
+pub fn Day.is_workable(self) -> Bool {
+  @jobs.all(job => match job.carer {
+    some(name) => 15 * job.end <= @minute or @can_do(name, job)
+    none => true
+  })
 }
 
 pub fn Day.with_carer(self, id: Str, carer: Name?) -> Day {
   Day { ..self, jobs: @jobs.map(job => if job.id == id { Job { ..job, carer } } else { job }) }
 }
 
-// Tries every way for `size` different colleagues to cover a job, each but the last giving one up.
-pub fn Day.has_chain(
+// ## Chains
+
+// What one carer is asked to do. Its jobs don't say who has them.
+pub data Part { carer: Name, takes: Job, passes: Job? }
+
+// Tries every way for up to `size` different carers to cover a job, each but the last giving up
+// one that's in the way.
+pub fn Day.chains(
   self,
-  id: Str,
-  size: Int,
+  job: Job,
   refused: Set<(Name, Name)>,
+  size: Int = 3,
   used: [Name] = [],
-) -> Bool {
+) -> List<List<Part>> {
+  var found = List<List<Part>>()
+  if size == 0 or @has_begun(job) { return found }
   for carer in @carers {
-    if used.has(carer.name) or refused.has((carer.name, id)) { continue }
-    next = @with_carer(id, carer.name)
-    if size == 1 {
-      if next.is_workable() { return true }
+    if used.has(carer.name) or refused.has((carer.name, job.id)) { continue }
+    if @obstacle(carer, job) is none {
+      found.push([Part { carer: carer.name, takes: job, passes: none }])
       continue
     }
 
-    for job in @jobs.filter(job => job.carer == carer.name) {
-      rest = next.with_carer(job.id, none)
-      if rest.is_workable() and rest.has_chain(job.id, size - 1, refused, used + [carer.name]) {
-        return true
+    for own in @jobs.filter(own => own.carer == carer.name) {
+      next = @with_carer(job.id, carer.name).with_carer(own.id, none)
+      if next.obstacle(carer, job) is not none { continue }
+      passes = Job { ..own, carer: none }
+      for rest in next.chains(passes, refused, size - 1, used + [carer.name]) {
+        found.push([Part { carer: carer.name, takes: job, passes }] + rest)
       }
     }
   }
 
-  false
+  found
+}
+
+pub fn shortest(chains: [List<Part>]) -> List<List<Part>> {
+  chains.filter(chain => chains.all(other => chain.size <= other.size))
+}
+
+// ## Random days
+
+pub const all_skills: List<Name> = ["a", "b", "c", "d"]
+
+pub fn random_job(edit rng: random.Rng, id: Name) -> Job {
+  start = rng.below(16)
+  skills: List<Name> = [all_skills[rng.below(4)]]
+  Job { id, place: rng.below(4), start, end: start + 1 + rng.below(4), skills }
 }
 
 // Returns a crowded day, in which some jobs are uncovered.
 pub fn random_day(edit rng: random.Rng) -> Day {
-  all_skills: List<Name> = ["a", "b", "c", "d"]
-  var day = Day { carers: [] }
+  // The way from place 0 to place 2 is longer than going by place 1, and nobody knows the way from
+  // place 0 to place 3.
+  journeys = Map.of_pairs([((0, 1), 1), ((0, 2), 3), ((1, 2), 1), ((1, 3), 1), ((2, 3), 1)])
+  var day = Day { journeys }
   for i in 0..6 {
     skills = all_skills.filter(_ => rng.below(2) == 0)
-    var carer = Carer { name: "w{i}", skills, start: rng.below(3), end: 16 + rng.below(8) }
+    shifts = Set.of(numbers(rng.below(3), 16 + rng.below(8)))
+    var carer = Carer { name: "w{i}", skills, shifts }
     if rng.below(4) == 0 { carer.sick.add(rng.below(20)) }
     day.carers.push(carer)
   }
 
   for i in 0..16 {
-    start = rng.below(16)
-    skills: List<Name> = [all_skills[rng.below(4)]]
-    day.jobs.push(Job {
-      id: "v{i}",
-      place: rng.below(4),
-      start,
-      end: start + 1 + rng.below(4),
-      skills,
-    })
-
-    tried = day.with_carer("v{i}", day.carers[rng.below(6)].name)
-    if tried.is_workable() { day = tried }
-    tried_again = day.with_carer("v{i}", day.carers[rng.below(6)].name)
-    if tried_again.is_workable() { day = tried_again }
+    job = random_job(edit rng, "v{i}")
+    day.jobs.push(job)
+    for _ in 0..2 {
+      name = day.carers[rng.below(6)].name
+      if day.can_do(name, job) { day = day.with_carer(job.id, name) }
+    }
   }
 
   day
@@ -104,8 +140,12 @@ pub fn random_day(edit rng: random.Rng) -> Day {
 
 // ## The same day, as the server holds it
 
-fn quarters(start: Int, end: Int) -> Span {
-  Span { start: at("08:00") + 15m * start, end: at("08:00") + 15m * end }
+const day_start: Moment = at("09:00")
+
+pub fn Day.now(self) -> Moment { day_start + 1m * @minute }
+
+pub fn quarters(start: Int, end: Int) -> Span {
+  Span { start: day_start + 15m * start, end: day_start + 15m * end }
 }
 
 pub fn Job.visit(self) -> Visit {
@@ -114,16 +154,14 @@ pub fn Job.visit(self) -> Visit {
 
 pub fn Day.rota(self) -> Rota {
   var rota = Rota()
-  now = at("07:00")
-  for a in 0..4 {
-    for b in 0..a {
-      if known_journey(a, b) is some(journey) { rota.set_travel("p{a}", "p{b}", 15 * journey, now) }
-    }
-  }
-
+  now = @now()
+  for (a, b), journey in @journeys { rota.set_travel("p{a}", "p{b}", 15 * journey, now) }
   for carer in @carers {
     rota.set_skills(carer.name, carer.skills, now)
-    rota.add_shift(carer.name, quarters(carer.start, carer.end), now)
+    for quarter in carer.shifts {
+      rota.add_shift(carer.name, quarters(quarter, quarter + 1), now)
+    }
+
     for quarter in carer.sick {
       _ = rota.report_sick(carer.name, quarters(quarter, quarter + 1), now)
     }

@@ -1,5 +1,5 @@
 import random
-import ./model
+import ./model { Day, Part }
 import ./samples { at, book, team, visit }
 
 // Returns the chain as words such as "bo:gap cy:b".
@@ -54,34 +54,72 @@ test "the willing are asked first, then those who aren't being asked, then the l
   expect chain_for(rota, needing("a"), Wishes { willing: Set.of(["bo"]) }) == "bo:gap"
 }
 
+fn random_wishes(edit rng: random.Rng) -> Wishes {
+  var wishes = Wishes {}
+  for _ in 0..12 { wishes.refused.add(("w{rng.below(6)}", "v{rng.below(16)}")) }
+  for _ in 0..rng.below(4) { wishes.willing.add("w{rng.below(6)}") }
+  for _ in 0..rng.below(4) { wishes.busy.add("w{rng.below(6)}") }
+  wishes
+}
+
+fn Part.handover(self) -> Handover {
+  Handover { worker: @carer, takes: @takes.visit(), passes: @passes?.visit() }
+}
+
+// Compares the search with trying every way, for each of a day's gaps. Returns the chains' sizes.
+fn compare_with_model(day: Day, wishes: Wishes) -> List<Int> {
+  rota = day.rota()
+  var sizes = List<Int>()
+  for gap in day.jobs.filter(job => job.carer is none) {
+    shortest = model.shortest(day.chains(gap, wishes.refused))
+    var rivals = shortest.map(parts => parts.map(part => part.handover()))
+    chain = find_chain(rota, gap.visit(), wishes, day.now()) else {
+      expect rivals == []
+      sizes.push(0)
+      continue
+    }
+
+    expect rivals.has(chain.handovers)
+    sizes.push(chain.handovers.size)
+
+    // A call would go round in circles if the rota turned down a chain that was just found.
+    expect rota.permits(chain, day.now())
+
+    var after = copy day
+    for i, handover in chain.handovers {
+      expect rivals.all(rival => rank(handover, wishes) <= rank(rival[i], wishes))
+      rivals.retain(rival => rival[i] == handover)
+      after = after.with_carer(handover.takes.id, handover.worker)
+    }
+
+    expect after.is_workable()
+  }
+
+  sizes
+}
+
+// Those with a lower rank are to be asked first.
+fn rank(handover: Handover, wishes: Wishes) -> Int {
+  (if wishes.willing.has(handover.worker) { 0 } else { 2 })
+    + (if wishes.busy.has(handover.worker) { 1 } else { 0 })
+}
+
 test "the search finds a shortest chain whenever trying every way does" {
-  var rng = random.new(1), found_by_size = [0; 4]
+  var rng = random.new(1), sizes = List<Int>()
   for _ in 0..150 {
     day = model.random_day(edit rng)
-    rota = day.rota()
-    var refused = Set<(WorkerId, VisitId)>()
-    for _ in 0..12 { refused.add(("w{rng.below(6)}", "v{rng.below(16)}")) }
-    for gap in day.jobs.filter(job => job.carer is none) {
-      chain = find_chain(rota, gap.visit(), Wishes { refused }, at("07:00"))
-
-      // A call would go round in circles if the rota turned down a chain that was just found.
-      if chain is some(found) { expect rota.permits(found, at("07:00")) }
-
-      handovers = chain?.handovers else []
-      shortest = [1, 2, 3].first_where(size => day.has_chain(gap.id, size, refused)) else 0
-      expect handovers.size == shortest
-      found_by_size[shortest] += 1
-
-      var after = copy day
-      for handover in handovers {
-        expect not refused.has((handover.worker, handover.takes.id))
-        after = after.with_carer(handover.takes.id, handover.worker)
-      }
-
-      expect after.is_workable()
+    wishes = random_wishes(edit rng)
+    for minute in [-60, 5 * rng.below(36)] {
+      sizes.append(compare_with_model(Day { ..day, minute }, wishes))
     }
   }
 
   // The days are varied enough to need chains of each size, and to have none.
-  expect found_by_size.all(count => count >= 10)
+  for size in 0..=3 { expect sizes.count(it => it == size) >= 10 }
+}
+
+test "the search agrees with trying every way on other days too" (seed: u64) {
+  var rng = random.new(seed)
+  day = model.random_day(edit rng)
+  _ = compare_with_model(Day { ..day, minute: rng.below(180) }, random_wishes(edit rng))
 }
