@@ -1,0 +1,126 @@
+// The requests that edit the rota, as model.tests understands them.
+import random
+import time
+import ./model { Carer, Day, Job }
+import ./names { Name }
+
+pub type Mark = shift | off | sick | well
+
+pub type Edit =
+  | worker(name: Name, skills: List<Name>)
+  | dismiss(name: Name)
+  | mark(mark: Mark, name: Name, start: Int, end: Int)
+  | travel(a: Int, b: Int, journey: Int)
+  | visit(job: Job)
+  | assign(id: Name, name: Name)
+  | release(id: Name)
+  | drop(id: Name)
+
+// Returns the day after an edit, or none if that has to be refused.
+pub fn edited(before: Day, change: Edit) -> Day? {
+  var day = copy before
+  match change {
+    :worker(name, skills) => {
+      if edit day.carers.first_where(it => it.name == name) is some(carer) {
+        carer.skills = skills
+      } else {
+        day.carers.push(Carer { name, skills })
+      }
+    }
+    :dismiss(name) => day.carers.remove(try day.carers.find_where(it => it.name == name))
+    :mark(mark, name, start, end) => {
+      edit carer = day.carers.first_where(it => it.name == name) else return none
+      match mark {
+        :shift => carer.shifts.extend(model.numbers(start, end))
+        :off => carer.shifts.retain(quarter => quarter < start or end <= quarter)
+        :sick => carer.sick.extend(model.numbers(start, end))
+        :well => carer.sick.retain(quarter => quarter < start or end <= quarter)
+      }
+
+      for job in missed(before, change) { day = day.with_carer(job.id, none) }
+    }
+    :travel(a, b, journey) => day.journeys[(min(a, b), max(a, b))] = journey
+    :visit(job) => {
+      if day.job(job.id) is not none { return none }
+      if job.carer is some(name) and not day.can_do(name, job) { return none }
+      day.jobs.push(job)
+    }
+    :assign(id, name) => {
+      job = try day.job(id)
+      if job.carer is not none or not day.can_do(name, job) { return none }
+      day = day.with_carer(id, name)
+    }
+    :release(id) => day = day.with_carer((try day.job(id)).id, none)
+    :drop(id) => day.jobs.remove(try day.jobs.find_where(it => it.id == id))
+  }
+
+  if day.is_workable() { day } else { none }
+}
+
+// Returns the jobs that an edit uncovers through sickness, in order.
+pub fn missed(day: Day, change: Edit) -> List<Job> {
+  :mark(:sick, name, start, end) = change else return []
+  jobs = day.jobs.filter(job => job.carer == name and job.start < end and start < job.end)
+  jobs.sorted_by(job => job.start).map(job => Job { ..job, carer: none })
+}
+
+// The edit is about this worker and this visit, if it's about any. It may well be refused.
+pub fn random_edit(edit rng: random.Rng, name: Name, id: Name) -> Edit {
+  start = rng.below(20)
+  end = start + 1 + rng.below(6)
+  match rng.below(16) {
+    0 | 1 => :worker(name, model.all_skills.filter(_ => rng.below(4) > 0))
+    2 => :dismiss(name)
+    3..=7 => :mark(Mark.all[rng.below(4)], name, start, end)
+    8 | 9 => :travel(rng.below(4), rng.below(4), rng.below(4))
+    10 => :visit(model.random_job(edit rng, "v{rng.below(24)}"))
+    11 | 12 => :visit(Job { ..model.random_job(edit rng, "v{rng.below(24)}"), carer: name })
+    13 => :assign(id, name)
+    14 => :release(id)
+    else => :drop(id)
+  }
+}
+
+// The edits that give an empty server this day.
+pub fn edits_for(day: Day) -> List<Edit> {
+  var edits = day.journeys.map(((a, b), journey) => Edit.travel(a, b, journey))
+  for Carer { name, skills, shifts, sick } in day.carers {
+    edits.push(:worker(name, skills))
+    for quarter in shifts { edits.push(:mark(:shift, name, quarter, quarter + 1)) }
+    for quarter in sick { edits.push(:mark(:sick, name, quarter, quarter + 1)) }
+  }
+
+  edits + day.jobs.map(job => Edit.visit(job))
+}
+
+// ## In the protocol's words
+
+pub fn Edit.line(self) -> Text {
+  match self {
+    :worker(name, skills) => "worker {name} {skill_words(skills)}"
+    :dismiss(name) => "dismiss {name}"
+    :mark(mark, name, start, end) => "{mark.name} {name} {span_words(start, end)}"
+    :travel(a, b, journey) => "travel p{a} p{b} {15 * journey}"
+    :visit(job) => row(job)
+    :assign(id, name) => "assign {id} {name}"
+    :release(id) => "release {id}"
+    :drop(id) => "drop {id}"
+  }
+}
+
+pub fn row(job: Job) -> Text {
+  if job.carer is some(name) { "visit {job_words(job)} {name}" } else { "visit {job_words(job)}" }
+}
+
+pub fn job_words(job: Job) -> Text {
+  "{job.id} p{job.place} {span_words(job.start, job.end)} {skill_words(job.skills)}"
+}
+
+fn skill_words(skills: [Name]) -> Text {
+  if skills.is_empty() { "-" } else { skills.join(",") }
+}
+
+fn span_words(start: Int, end: Int) -> Text {
+  span = model.quarters(start, end)
+  "{time.Timestamp.of(span.start)} {time.Timestamp.of(span.end)}"
+}
