@@ -21,6 +21,8 @@ pub fn numbers(first: Int, end: Int) -> List<Int> { List.filled_by(end - first, 
 
 pub fn Day.job(self, id: Str) -> Job? { @jobs.first_where(job => job.id == id) }
 
+pub fn Day.gaps(self) -> List<Job> { @jobs.filter(job => job.carer is none) }
+
 pub fn Day.has_begun(self, job: Job) -> Bool { 15 * job.start <= @minute }
 
 // Returns why the carer can't do this job as well as their others, in README's words.

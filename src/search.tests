@@ -70,7 +70,7 @@ fn Part.handover(self) -> Handover {
 fn compare_with_model(day: Day, wishes: Wishes) -> List<Int> {
   rota = day.rota()
   var sizes = List<Int>()
-  for gap in day.jobs.filter(job => job.carer is none) {
+  for gap in day.gaps() {
     shortest = model.shortest(day.chains(gap, wishes.refused))
     var rivals = shortest.map(parts => parts.map(part => part.handover()))
     chain = find_chain(rota, gap.visit(), wishes, day.now()) else {

@@ -1,11 +1,84 @@
-// Random days on the real server, which has to agree with the model after every step.
+// Random days on the real server. Two coordinators run calls side by side while the rota changes,
+// time passes and the power fails, and office.tests judges all that they hear.
 import random
-import server/scenarios { close, move_clock, power_loss, start }
-import ./model { Day }
-import ./requests { Edit }
+import tasks
+import server/scenarios { close, move_clock, power_loss, set_disk_fault, start, write_bytes }
+import ./model { Day, Job }
+import ./office { Exchange, Office, Request }
+import ./requests
 import ./scenes { send, sign_in, with_server }
 
 with scenarios
+
+const desks: List<Text> = ["desk", "second"]
+
+// ## Choosing requests
+
+// Mostly about a worker and a visit that some call is asking about, since those can upset it.
+fn random_edit(edit rng: random.Rng, office: Office) -> Request {
+  parts = office.calls.filter_map(call => call.question?.part)
+    + office.calls.flat_map(call => copy call.consents)
+  if rng.below(3) > 0 and rng.choice(parts) is some(part) {
+    return :edit_rota(requests.random_edit(edit rng, part.carer, part.takes.id))
+  }
+
+  :edit_rota(requests.random_edit(edit rng, "w{rng.below(7)}", "v{rng.below(18)}"))
+}
+
+// Answers one of the connection's open questions, or now and then any that was ever asked.
+fn random_answer(edit rng: random.Rng, office: Office, desk: Int) -> Request? {
+  open = office.calls.filter(call => call.desk == desk).filter_map(call => call.question?.id)
+  question = try rng.choice(if rng.below(8) == 0 { office.questions } else { open })
+  :answer(question, is_yes: rng.below(4) > 0)
+}
+
+// How many colleagues it would take to cover a gap, or 0 if that can't be done.
+fn chain_size(day: Day, gap: Job) -> Int { day.chains(gap, Set()).map(it => it.size).min() else 0 }
+
+// Prefers a gap that has no call yet, and that would take a long chain.
+fn random_gap(edit rng: random.Rng, office: Office) -> Request {
+  gaps = office.day.gaps().filter(gap => not office.calls.any(call => call.gap.id == gap.id))
+  :cover(
+    rng.sample(gaps, min(4, gaps.size)).max_by(gap => chain_size(office.day, gap))?.id else "v0"
+  )
+}
+
+fn random_request(edit rng: random.Rng, office: Office, desk: Int) -> Request {
+  called = rng.choice(office.calls)?.gap.id else "v{rng.below(18)}"
+  match rng.below(24) {
+    0 => :cancel(called)
+    1 => :cover(called)
+    2 => :edit_rota(:assign(called, "w{rng.below(6)}"))
+    3..=9 => random_edit(edit rng, office)
+    10..=14 => random_gap(edit rng, office)
+    else => random_answer(edit rng, office, desk) else random_gap(edit rng, office)
+  }
+}
+
+// Most random days need no long chain, so this takes the hardest of several.
+fn hard_day(edit rng: random.Rng) -> Day {
+  days = List.filled_by(30, _ => model.random_day(edit rng))
+  days.max_by(day => day.gaps().sum(gap => chain_size(day, gap).pow(3))) else panic("no days")
+}
+
+// ## Running them
+
+// The model's clock stands still during a step, so these waits have to add up to under 5 minutes.
+fn listen(desk: Str, sent: Str = "") -> Text { write_bytes(desk, sent, 300ms).bytes().utf8_lossy() }
+
+// Splits what a connection heard into replies and pieces of news.
+fn messages(heard: Str) -> List<List<Text>> {
+  var found = List<List<Text>>(), lines = List<Text>()
+  for line in heard.lines() {
+    lines.push(line)
+    if line.words().first() is some("ok" | "error" | "ask" | "end") {
+      found.push(replace(edit lines, []))
+    }
+  }
+
+  expect lines == []
+  found
+}
 
 // Returns a row for each visit that the server has, sorted.
 fn saved_rows() -> List<Text> {
@@ -13,45 +86,81 @@ fn saved_rows() -> List<Text> {
   lines.filter(line => line.starts_with("visit ")).map(line => Text(line)).sorted()
 }
 
-fn random_edit(edit rng: random.Rng) -> Edit {
-  requests.random_edit(edit rng, "w{rng.below(7)}", "v{rng.below(18)}")
+// Sends each connection's request at the same time, and judges all that follows. Returns that.
+fn step(edit office: Office, sent: [Request?]) -> Text {
+  lines = sent.map(request => request.map(it => "{it.line()}\n") else "")
+  heard = tasks.map_index(desks.size, i => listen(desks[i], lines[i]) + listen(desks[i]))
+  exchanges =
+    List.filled_by(desks.size, i => Exchange { request: sent[i], messages: messages(heard[i]) })
+  office = office.after(exchanges, saved_rows()) else panic("no order explains {lines} => {heard}")
+  heard.join("")
 }
 
-test "each edit is accepted or refused as the model says, and survives a power loss" (seed: u64) {
-  var rng = random.new(seed)
-  var day = model.random_day(edit rng)
+fn reconnect() {
+  for name in desks + ["reader"] {
+    close(name)
+    sign_in(name)
+  }
+}
+
+// Returns all that the coordinators heard.
+fn run_day(seed: u64) -> Text {
+  var rng = random.new(seed), heard = ""
+  var office = Office { day: hard_day(edit rng) }
   with_server(() => {
-    sign_in("reader")
-    setup = requests.edits_for(day).map(change => change.line())
+    for name in ["second", "reader"] { sign_in(name) }
+    setup = requests.edits_for(office.day).map(change => change.line())
     expect send("desk", setup.join("\n")).lines() == setup.map(_ => "ok")
-    for _ in 0..60 {
-      match rng.below(20) {
-        0 => {
-          power_loss()
-          start([])
-          for name in ["desk", "reader"] {
-            close(name)
-            sign_in(name)
-          }
-        }
-        1 | 2 => {
-          day.minute += 20
-          move_clock(20m)
-        }
-        else => {
-          change = random_edit(edit rng)
-          reply = send("desk", change.line())
-          if requests.edited(day, change) is some(next) {
-            expect reply
-              == (requests.missed(day, change).map(job => requests.row(job)) + ["ok"]).join("\n")
-            day = next
-          } else {
-            expect reply.starts_with("error ")
-          }
-        }
-      }
 
-      expect saved_rows() == day.jobs.map(job => requests.row(job)).sorted()
-    }
+    // On a slow disk, one connection searches while the other's change is being saved.
+    if rng.below(2) == 0 { set_disk_fault(:slow(10ms)) }
+    for _ in 0..60 { heard.add(take_random_step(edit rng, edit office)) }
   })
+
+  heard
 }
+
+fn take_random_step(edit rng: random.Rng, edit office: Office) -> Text {
+  var sent: List<Request?> = [none, none]
+  desk = rng.below(2)
+  match rng.below(40) {
+    0 => {
+      power_loss()
+      start([])
+      reconnect()
+      office.calls.clear()
+    }
+    1..=3 => {
+      minutes = 5 + 5 * rng.below(3)
+      office.day.minute += minutes
+      move_clock(1m * minutes)
+
+      // A jump doesn't set off the calls' timers, so wake each connection. desk.tests has timers.
+      sent.fill(Request.answer("0.0", is_yes: true))
+    }
+    4..=16 => {
+      sent[desk] = random_request(edit rng, office, desk)
+      sent[1 - desk] = random_answer(edit rng, office, 1 - desk)
+    }
+    else => sent[desk] = random_request(edit rng, office, desk)
+  }
+
+  step(edit office, sent)
+}
+
+test "calls and edits agree with the model, and end in every way" {
+  set_time_limit(120s)
+  heard = List.filled_by(20, i => run_day(u64(i))).join("").lines()
+  for word in [
+    "withdraw", "silent", "refused", "stuck", "begun", "canceled", "replaced", "dropped",
+    "assigned",
+  ] {
+    expect heard.any(line => line.words().has(word))
+  }
+
+  for size in 1..=3 {
+    expect heard.any(line => line.starts_with("end ") and line.count(":") == size)
+  }
+}
+
+test "calls and edits agree with the model on other days too" (seed: u64) { _ = run_day(seed) }
