@@ -112,9 +112,12 @@ pub fn Rota.hand_over(edit self, agreement: Agreement, now: Moment) {
 
   // Only the call that the visit is waiting on can cover it. Nothing else stops a chain that
   // `permits` allows, or a call would try the same one for ever.
-  claim succeeds
-    == ((old self).cover_of(agreement.chain.gap().id) == :sought(agreement.call)
-      and (old self).allows_all(handovers, now))
+  spec is_awaited = (old self).cover_of(agreement.chain.gap().id) == :sought(agreement.call)
+  claim if is_awaited and (old self).allows_all(handovers, now) {
+    succeeds
+  } else {
+    fails :outdated(_)
+  }
 
   // The chain takes effect whole: everyone in it has the visit that they agreed to take.
   claim if succeeds {
@@ -150,8 +153,11 @@ pub fn Rota.hand_over(edit self, agreement: Agreement, now: Moment) {
   }
 
   chain = agreement.chain
-  if @bookings.get(chain.gap().id)?.cover != :sought(agreement.call) { fail Rejection.outdated }
-  if not @permits(chain, now) { fail Rejection.outdated }
+  if @bookings.get(chain.gap().id)?.cover != :sought(agreement.call) {
+    fail Rejection.outdated(now)
+  }
+
+  if not @permits(chain, now) { fail Rejection.outdated(now) }
   for done, handover in chain.handovers {
     invariant @is_as_workable_as(old self)
     invariant every id: VisitId { @visit_of(id) == (old self).visit_of(id) }

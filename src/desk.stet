@@ -70,9 +70,12 @@ pub fn Desk.advance(edit self, id: VisitId) -> Text {
 
 // Returns how the call ended, or none once it's waiting for an answer.
 fn Desk.work_on(edit self, id: VisitId) -> Ending? {
+  // After the clock steps back, the store's time is ahead of it for up to a minute. A chain that's
+  // too late by the store's time has to be too late here, or it would be tried again and again.
+  var store_time = Moment.epoch()
   loop {
     saved = database.state()
-    now = Clock.now()
+    now = max(Clock.now(), store_time)
     if endings.overtaken(saved.rota, @calls[id], now) is some(ending) { return ending }
     chain = usable_chain(saved.rota, @calls[id], now)
       else match look_for_chain(saved.rota, @calls[id], @busy_except(id), now) {
@@ -84,7 +87,11 @@ fn Desk.work_on(edit self, id: VisitId) -> Ending? {
     agreement = @calls[id].agreement() else return none
     state.change((rota, time) => rota.hand_over(agreement, time)) catch e {
       match e {
-        Rejection(_) => continue  // Another change came first, so look at the rota again.
+        Rejection(:outdated(as_of)) => {
+          store_time = as_of
+          continue  // Another change came first, or a visit has begun, so look at the rota again.
+        }
+        Rejection(_) => panic("hand_over has no other way to fail")
         error.Error(failure) => {
           Log.line("can't save a chain: {failure}")
           return if failure.had_no_effect() { :not_saved } else { :maybe_saved }

@@ -264,6 +264,32 @@ test "a call ends when its visit begins" {
   })
 }
 
+test "a question is withdrawn when the visit that would be passed on begins" {
+  with_gap(() => {
+    early = "b0 north {today("09:05-10:30")} hoist"
+    for line in ["drop b1", "visit {early} bo"] { accept(line) }
+    expect send("desk", "cover gap") == "ok\nask gap 1.1 bo takes {gap()} passes {early}"
+    wait(5m)
+    lines = receive("desk")
+    expect lines.starts_with("withdraw gap 1.1\n") and lines.ends_with("end gap stuck")
+    expect worker_of("b0") == "bo"
+  })
+}
+
+// The time of a change stands still when the clock steps back, so the two can disagree.
+test "a visit that had begun at the last change has still begun if the clock steps back" {
+  with_gap(() => {
+    move_clock(58m)
+    reach_last_question()
+    sign_in("second")
+    move_clock(2m + 20s)
+    expect send("second", "visit other east {today("18:00-19:00")} -") == "ok"
+    move_clock(-50s)
+    expect send("desk", "yes 1.2") == "ok\nend gap begun"
+    expect is_untouched()
+  })
+}
+
 test "half a line doesn't hold up a call" {
   with_gap(() => {
     reach_last_question()

@@ -12,6 +12,6 @@ pub type Rejection =
   | unfit(worker: WorkerId, visit: VisitId, obstacle: Obstacle)
   | already_open(VisitId)
   | not_asking  // The question has been answered or withdrawn, or was never asked here.
-  | outdated    // A call is over, or its chain no longer fits the rota.
-  | too_many    // The reply would list too many visits, so ask about a shorter time.
-  | full        // The request would go over one of the server's limits.
+  | too_many  // The reply would list too many visits, so ask about a shorter time.
+  | full  // The request would go over one of the server's limits.
+  | outdated(as_of: Moment)  // A call is over, or its chain no longer fits the rota.

@@ -31,7 +31,7 @@ test "a chain moves each of its visits, once" {
   call = agreed_call(edit rota)
   finish(edit rota, call)
   expect rota.booking("gap").cover == :by("bo") and rota.booking("b1").cover == :by("cy")
-  expect finish(edit rota, call) fails :outdated
+  expect finish(edit rota, call) fails :outdated(_)
   expect rota.cancel_call("gap") fails :covered("gap", "bo")
 }
 
@@ -65,13 +65,13 @@ test "a chain is refused if the rota has changed under it" {
     :first_takes_another => book(edit rota, visit("b2", "north", "09:30-10:30"), "bo")
   }
 
-  expect finish(edit rota, call) fails :outdated
+  expect finish(edit rota, call) fails :outdated(_)
 }
 
 test "a chain is refused once one of its visits has begun" {
   var rota = short_staffed()
   call = agreed_call(edit rota)
-  expect finish(edit rota, call, now: "10:00") fails :outdated
+  expect finish(edit rota, call, now: "10:00") fails :outdated(_)
 }
 
 test "a full rota has room for a new worker once another leaves" {

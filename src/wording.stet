@@ -17,7 +17,7 @@ pub fn rejection(reason: Rejection) -> Text {
     :unfit(worker, id, why) => "unfit {worker} {id} {obstacle(why)}"
     :already_open(id) => "already_open {id}"
     :not_asking => "not_asking"
-    :outdated => "outdated"
+    :outdated(_) => "outdated"
     :too_many => "too_many"
     :full => "full"
   }
