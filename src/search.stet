@@ -1,9 +1,10 @@
 // Looks for a shortest chain that covers a visit. It only proposes one, and the rota checks a chain
 // again as it takes effect.
+part search_proof
+
 import ./chains { Chain, Handover }
 import ./names { VisitId, WorkerId }
 import ./rota { Rota }
-import ./routes { Routes }
 import ./spans { Span }
 import ./visits { Visit }
 import ./workers { Worker }
@@ -17,6 +18,27 @@ pub data Wishes {
   busy: Set<WorkerId> = Set(),     // They're being asked about another gap.
 }
 
+// The rota allows this handover, and its worker hasn't refused that visit.
+pub spec fn Wishes.allows(self, handover: Handover, rota: Rota, now: Moment) -> Bool {
+  rota.allows(handover, now) and not @refused.has((handover.worker, handover.takes.id))
+}
+
+// The chain is as short as NOTES.md says, covers `gap`, and could take effect if all in it agreed.
+pub spec fn is_worth_trying(
+  chain: Chain,
+  rota: Rota,
+  gap: Visit,
+  wishes: Wishes,
+  now: Moment,
+) -> Bool {
+  chain.handovers.size <= 3
+    and chain.handovers[0].takes == gap
+    and every handover in chain.handovers { wishes.allows(handover, rota, now) }
+}
+
+// What stays the same throughout one search.
+data Search { rota: read Rota, wishes: read Wishes, now: Moment }
+
 // The start of a chain, which still needs someone to take `open`.
 data Lead { handovers: List<Handover>, open: Visit }
 
@@ -24,21 +46,54 @@ data Lead { handovers: List<Handover>, open: Visit }
 data Colleague { name: WorkerId, worker: Worker, round: List<Visit> }
 
 pub fn find_chain(rota: Rota, gap: Visit, wishes: Wishes, now: Moment) -> Chain? {
+  spec is_gap = rota.visit_of(gap.id) == gap and rota.worker_of(gap.id) is none
+  claim if is_gap and result is some(found) { is_worth_trying(found, rota, gap, wishes, now) }
+
+  // If any chain is worth trying, it finds one that's no longer.
+  claim every chain: Chain {
+    if is_gap and is_worth_trying(chain, rota, gap, wishes, now) {
+      result is some(found) and found.handovers.size <= chain.handovers.size
+    }
+  }
+
   if gap.has_begun(now) { return none }
+  search = Search { rota, wishes, now }
   var leads: List<Lead> = [Lead { handovers: [], open: gap }]
   for size in 1..=max_chain_size {
+    invariant if is_gap {
+      every lead in leads { lead.starts(gap, size - 1, search) }
+    }
+
+    invariant every chain: Chain {
+      if is_gap and is_worth_trying(chain, rota, gap, wishes, now) {
+        chain.handovers.size >= size
+          and any lead in leads { lead.open == chain.handovers[size - 1].takes }
+      }
+    }
+
     if leads.is_empty() { break }
     colleagues = colleagues_during(rota, span_of(leads), wishes)
-    if finish_any(leads, colleagues, rota.routes, wishes) is some(chain) { return chain }
-    if size < max_chain_size {
-      leads = extend_all(leads, colleagues, rota.routes, wishes, now)
+    prove every lead in leads { stand_for_all(colleagues, rota, lead.open) }
+    prove every chain: Chain {
+      every lead in leads {
+        if is_gap
+            and is_worth_trying(chain, rota, gap, wishes, now)
+            and lead.open == chain.handovers[size - 1].takes {
+          lead.may_add(chain.handovers[size - 1], search)
+        }
+      }
     }
+
+    if finish_any(leads, colleagues, search) is some(chain) { return chain }
+    if size < max_chain_size { leads = extend_all(leads, colleagues, search) }
   }
 
   none
 }
 
 fn span_of(leads: [Lead]) -> Span {
+  claim every lead in leads { result.contains(lead.open.span) }
+
   var span: Span = leads[0].open.span
   for lead in leads { span = span.joined(lead.open.span) }
   span
@@ -46,8 +101,25 @@ fn span_of(leads: [Lead]) -> Span {
 
 // Returns those who have a shift during `span`, in the order that they're to be asked.
 fn colleagues_during(rota: Rota, span: Span, wishes: Wishes) -> List<Colleague> {
+  claim every visit: Visit {
+    if span.contains(visit.span) { stand_for_all(result, rota, visit) }
+  }
+
   var found = List<Colleague>()
   for row in rota.workers.all() {
+    invariant every visit: Visit {
+      every colleague in found {
+        if span.contains(visit.span) { colleague.is_true_for(rota, visit) }
+      }
+    }
+
+    invariant every who: WorkerId {
+      if rota.workers.row(who) is some(saved)
+          and saved.shifts.spans.any(shift => shift.overlaps(span)) {
+        found.any(it => it.name == who) or _rest.rows_left().has(who)
+      }
+    }
+
     name = row.key()
     worker = row.value().during(span)
     if worker.shifts.overlaps(span) {
@@ -61,12 +133,32 @@ fn colleagues_during(rota: Rota, span: Span, wishes: Wishes) -> List<Colleague> 
 }
 
 // Looks for someone who can take a lead's visit and keep all of their own.
-fn finish_any(leads: [Lead], colleagues: [Colleague], routes: Routes, wishes: Wishes) -> Chain? {
+fn finish_any(leads: [Lead], colleagues: [Colleague], search: Search) -> Chain? {
+  spec is_ready = every lead in leads {
+    lead.is_open(search) and stand_for_all(colleagues, search.rota, lead.open)
+  }
+
+  claim if is_ready and result is some(chain) {
+    last = chain.handovers[chain.handovers.size - 1]
+    any lead in leads {
+      lead.may_add(last, search) and chain.handovers == lead.handovers + [last]
+    }
+  }
+
+  claim if is_ready and result is none {
+    every lead in leads {
+      every next: Handover {
+        if next.passes is none { not lead.may_add(next, search) }
+      }
+    }
+  }
+
   for lead in leads {
     for colleague in colleagues {
       // Most are ruled out by an overlap, which is much the cheapest test.
       if colleague.round.any(visit => visit.span.overlaps(lead.open.span)) { continue }
-      if lead.may_ask(colleague, wishes) and routes.clashes(lead.open, colleague.round).is_empty() {
+      if lead.may_ask(colleague, search.wishes)
+          and search.rota.routes.clashes(lead.open, colleague.round).is_empty() {
         return Chain { handovers: lead.followed_by(colleague.name, passes: none) }
       }
     }
@@ -80,33 +172,105 @@ fn finish_any(leads: [Lead], colleagues: [Colleague], routes: Routes, wishes: Wi
 // It keeps one lead for each visit that's passed on. With chains of three that loses nothing, since
 // neither colleague in a lead is free for that visit: one has it, and the other has a visit that
 // clashes with it. Longer chains would need more.
-fn extend_all(
-  leads: [Lead],
-  colleagues: [Colleague],
-  routes: Routes,
-  wishes: Wishes,
-  now: Moment,
-) -> List<Lead> {
+fn extend_all(leads: [Lead], colleagues: [Colleague], search: Search) -> List<Lead> {
+  spec is_ready = every lead in leads {
+    lead.is_open(search) and stand_for_all(colleagues, search.rota, lead.open)
+  }
+
+  claim if is_ready {
+    every grown in result { grown.follows_any(leads, search) }
+  }
+
+  claim if is_ready {
+    every lead in leads {
+      every next: Handover {
+        if lead.may_add(next, search)
+            and next.passes is some(visit)
+            and search.now < visit.span.start {
+          any grown in result { grown.open == visit }
+        }
+      }
+    }
+  }
+
   var longer = List<Lead>(), passed = Set<VisitId>()
-  for lead in leads {
-    for colleague in colleagues {
-      if colleague.offers_nothing_new(lead.open, passed) { continue }
-      if not lead.may_ask(colleague, wishes) { continue }
-      [clash] = routes.clashes(lead.open, colleague.round) else continue
-      if clash.visit.has_begun(now) or not passed.add(clash.visit.id) { continue }
-      handovers = lead.followed_by(colleague.name, passes: clash.visit)
-      longer.push(Lead { handovers, open: clash.visit })
+  for leads_done, lead in leads {
+    invariant if is_ready {
+      every grown in longer { grown.follows_any(leads, search) }
+    }
+
+    invariant every id in passed {
+      any grown in longer { grown.open.id == id }
+    }
+
+    invariant if is_ready {
+      every i in 0..leads_done {
+        every name: WorkerId { leads[i].is_followed_through(name, passed, search) }
+      }
+    }
+
+    for done, colleague in colleagues {
+      invariant if is_ready {
+        every grown in longer { grown.follows_any(leads, search) }
+      }
+
+      invariant every id in passed {
+        any grown in longer { grown.open.id == id }
+      }
+
+      invariant if is_ready {
+        every i in 0..leads_done {
+          every name: WorkerId { leads[i].is_followed_through(name, passed, search) }
+        }
+      }
+
+      invariant if is_ready {
+        every i in 0..done { lead.is_followed_through(colleagues[i].name, passed, search) }
+      }
+
+      visit = lead.new_visit_from(colleague, passed, search) else continue
+      passed.add(visit.id)
+      longer.push(Lead { handovers: lead.followed_by(colleague.name, passes: visit), open: visit })
     }
   }
 
   longer
 }
 
+// Returns the visit that a colleague would pass on to take the lead's, unless it's among `passed`.
+fn Lead.new_visit_from(self, colleague: Colleague, passed: Set<VisitId>, search: Search) -> Visit? {
+  spec is_ready = @is_open(search) and colleague.is_true_for(search.rota, @open)
+  claim if is_ready and result is some(visit) {
+    @may_add(Handover { worker: colleague.name, takes: @open, passes: visit }, search)
+      and search.now < visit.span.start
+  }
+
+  claim if is_ready {
+    every next: Handover {
+      if next.worker == colleague.name
+          and @may_add(next, search)
+          and next.passes is some(visit)
+          and search.now < visit.span.start {
+        passed.has(visit.id) or result == visit
+      }
+    }
+  }
+
+  if colleague.offers_nothing_new(@open, passed) or not @may_ask(colleague, search.wishes) {
+    return none
+  }
+
+  clashes = search.rota.routes.clashes(@open, colleague.round)
+  visit = (try clashes.first()).visit
+  if clashes.any(other => other.visit.id != visit.id) { return none }
+  if visit.has_begun(search.now) or passed.has(visit.id) { none } else { visit }
+}
+
 // Whether overlaps alone show that taking `visit` can't lead anywhere new. This saves looking up
 // travel times, which would otherwise be most of a long search's work.
 fn Colleague.offers_nothing_new(self, visit: Visit, passed: Set<VisitId>) -> Bool {
-  @round.count(own => own.span.overlaps(visit.span)) > 1
-    or @round.any(own => own.span.overlaps(visit.span) and passed.has(own.id))
+  first = @round.first_where(own => own.span.overlaps(visit.span)) else return false
+  passed.has(first.id) or @round.any(own => own.span.overlaps(visit.span) and own.id != first.id)
 }
 
 fn Lead.may_ask(self, colleague: Colleague, wishes: Wishes) -> Bool {

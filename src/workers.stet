@@ -49,5 +49,9 @@ pub fn Worker.obstacle(self, visit: Visit) -> Obstacle? {
 
 // Returns a smaller copy, which has the same obstacles for any visit within `span`.
 pub fn Worker.during(self, span: Span) -> Worker {
+  claim every visit: Visit {
+    if span.contains(visit.span) { result.suits(visit) == @suits(visit) }
+  }
+
   Worker { skills: @skills, shifts: @shifts.during(span), sick: @sick.during(span) }
 }
