@@ -24,8 +24,8 @@ pub type Call {
   pub readonly is_canceled: Bool = false,
   questions_asked: Int = 0,
 }
-  // Only `answer` records a consent.
-  claim every method except [answer] { @consents == old @consents }
+  // Only `answer` records a consent or a refusal.
+  claim every method except [answer] { @consents == old @consents and @refusals == old @refusals }
 
   // A cancellation is final.
   claim every method {
@@ -33,7 +33,7 @@ pub type Call {
   }
 
 pub fn Call.new(number: CallNumber, gap: Visit) -> Call {
-  claim result.consents.is_empty()
+  claim result.consents.is_empty() and result.refusals.is_empty()
 
   Call { number, gap }
 }
@@ -63,6 +63,20 @@ pub fn Call.answer(edit self, id: QuestionId, answer: Answer) -> Bool {
     @consents == old @consents + [question.handover]
   } else {
     @consents == old @consents
+  }
+
+  // Only a no or a silence is a refusal, and only of the visit that was offered.
+  claim if result and answer is not :yes and old @question is some(question) {
+    @refusals
+      == old @refusals + [
+        Refusal {
+          worker: question.handover.worker,
+          visit: question.handover.takes.id,
+          was_silent: answer is :silence,
+        },
+      ]
+  } else {
+    @refusals == old @refusals
   }
 
   if @question?.id != id { return false }

@@ -124,14 +124,34 @@ type Finding = found(Chain) | ended(Ending)
 
 // Other connections are served while this runs.
 fn look_for_chain(rota: Rota, call: Call, busy: Set<WorkerId>, now: Moment) -> Finding {
+  cores.compute(() => finding(rota, call, busy, now)) else fail listener.EndReason.aborted
+}
+
+fn finding(rota: Rota, call: Call, busy: Set<WorkerId>, now: Moment) -> Finding {
+  spec is_gap = rota.visit_of(call.gap.id) == call.gap and rota.worker_of(call.gap.id) is none
+  claim if is_gap and result is :found(chain) { is_left_to_try(chain, rota, call, now) }
+
+  // A call doesn't give up while a short chain is left.
+  claim if is_gap and result is :ended(_) {
+    every chain: Chain { not is_left_to_try(chain, rota, call, now) }
+  }
+
   wishes = search.Wishes {
     refused: Set.of(call.refusals.map(refusal => (refusal.worker, refusal.visit))),
     willing: Set.of(call.consents.map(handover => handover.worker)),
     busy,
   }
 
-  cores.compute(() => {
-    if search.find_chain(rota, call.gap, wishes, now) is some(chain) { return Finding.found(chain) }
-    Finding.ended(endings.stuck(rota, call))
-  }) else fail listener.EndReason.aborted
+  if search.find_chain(rota, call.gap, wishes, now) is some(chain) { return :found(chain) }
+  :ended(endings.stuck(rota, call))
+}
+
+// A short chain for the call's visit, which the rota allows and nobody in it has refused.
+spec fn is_left_to_try(chain: Chain, rota: Rota, call: Call, now: Moment) -> Bool {
+  chain.handovers.size <= 3
+    and chain.handovers[0].takes == call.gap
+    and rota.allows_all(chain.handovers, now)
+    and every handover in chain.handovers {
+      not call.refusals.any(it => it.worker == handover.worker and it.visit == handover.takes.id)
+    }
 }

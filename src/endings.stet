@@ -36,8 +36,20 @@ pub fn overtaken(rota: Rota, call: Call, now: Moment) -> Ending? {
 // The ending of a call that has no chain left to try. Every worker has either refused the visit or
 // has an obstacle, since otherwise they'd be a chain by themselves.
 pub fn stuck(rota: Rota, call: Call) -> Ending {
+  // It gives an obstacle for just the workers who can't make the visit.
+  claim result is :stuck(refusals, listed) and refusals == call.refusals and every name: WorkerId {
+    listed.any(it => it.0 == name)
+      == (rota.workers.row(name) is not none and not rota.can_make(name, call.gap))
+  }
+
   var obstacles = List<(WorkerId, Obstacle)>()
-  for name in rota.workers.all().keys() {
+  names = rota.workers.all().keys()
+  for done, name in names {
+    invariant every who: WorkerId {
+      obstacles.any(it => it.0 == who)
+        == (names[..done].has(who) and not rota.can_make(who, call.gap))
+    }
+
     obstacle = rota.obstacle(name, call.gap) catch _ { panic("the worker was just listed") }
     if obstacle is some(why) { obstacles.push((name, why)) }
   }
