@@ -53,6 +53,15 @@ test "a refusal starts another search, and nothing changes until everyone has ag
   })
 }
 
+test "after a refusal, a chain through someone who has said yes is tried first" {
+  with_gap(() => {
+    reach_last_question()
+    add_worker("al", "meds")  // Al would otherwise come before Bo, by name.
+    accept("visit a1 south {today("11:10-12:00")} - al")
+    expect send("desk", "no 1.2") == "ok\nask gap 1.3 di takes {b1()}"
+  })
+}
+
 test "a call that runs out of chains ends with what's in each worker's way" {
   with_gap(() => {
     reach_last_question()
