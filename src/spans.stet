@@ -36,21 +36,11 @@ pub fn Hours.contains(self, span: Span) -> Bool {
   claim if result { has_all }
   claim if has_all and @is_joined_up() { result }
 
-  prove if has_all { @has(span.start) }
-  prove every each in @spans {
-    if has_all and span.has(each.end) { @has(each.end) }
-  }
-
   @spans.any(each => each.contains(span))
 }
 
 pub fn Hours.overlaps(self, span: Span) -> Bool {
   claim result == any moment: Moment { span.has(moment) and @has(moment) }
-
-  prove every each in @spans {
-    first = max(each.start, span.start)
-    if each.overlaps(span) { span.has(first) and @has(first) }
-  }
 
   @spans.any(each => each.overlaps(span))
 }
@@ -65,12 +55,8 @@ pub fn Hours.add(edit self, span: Span) {
   claim if (old self).is_joined_up() { @is_joined_up() }
 
   var joined = span, apart = List<Span>()
-  for done, each in @spans {
+  for each in @spans {
     invariant joined.contains(span)
-    invariant every moment: Moment {
-      (joined.has(moment) or any kept in apart { kept.has(moment) })
-        == (span.has(moment) or any i in 0..done { @spans[i].has(moment) })
-    }
 
     invariant every kept in apart {
       @spans.has(kept) and (kept.end < span.start or span.end < kept.start)
@@ -103,12 +89,7 @@ pub fn Hours.remove(edit self, span: Span) {
   claim if (old self).is_joined_up() { @is_joined_up() }
 
   var left = List<Span>()
-  for done, each in @spans {
-    invariant every moment: Moment {
-      (any kept in left { kept.has(moment) })
-        == (not span.has(moment) and any i in 0..done { @spans[i].has(moment) })
-    }
-
+  for each in @spans {
     invariant every kept in left {
       any whole in @spans {
         (kept.start == whole.start and kept.end == min(whole.end, span.start))
