@@ -195,35 +195,12 @@ fn extend_all(leads: [Lead], colleagues: [Colleague], search: Search) -> List<Le
 
   var longer = List<Lead>(), passed = Set<VisitId>()
   for leads_done, lead in leads {
-    invariant if is_ready {
-      every grown in longer { grown.follows_any(leads, search) }
-    }
-
-    invariant every id in passed {
-      any grown in longer { grown.open.id == id }
-    }
-
-    invariant if is_ready {
-      every i in 0..leads_done {
-        every name: WorkerId { leads[i].is_followed_through(name, passed, search) }
-      }
-    }
+    invariant if is_ready { are_grown_from(longer, leads, passed, search) }
+    invariant if is_ready { are_followed_through(leads, leads_done, passed, search) }
 
     for done, colleague in colleagues {
-      invariant if is_ready {
-        every grown in longer { grown.follows_any(leads, search) }
-      }
-
-      invariant every id in passed {
-        any grown in longer { grown.open.id == id }
-      }
-
-      invariant if is_ready {
-        every i in 0..leads_done {
-          every name: WorkerId { leads[i].is_followed_through(name, passed, search) }
-        }
-      }
-
+      invariant if is_ready { are_grown_from(longer, leads, passed, search) }
+      invariant if is_ready { are_followed_through(leads, leads_done, passed, search) }
       invariant if is_ready {
         every i in 0..done { lead.is_followed_through(colleagues[i].name, passed, search) }
       }

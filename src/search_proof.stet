@@ -72,6 +72,18 @@ spec fn Lead.follows_any(self, leads: [Lead], search: Search) -> Bool {
     }
 }
 
+// Each of `longer` follows one of `leads`, and there's one for each visit in `passed`.
+spec fn are_grown_from(
+  longer: [Lead],
+  leads: [Lead],
+  passed: Set<VisitId>,
+  search: Search,
+) -> Bool {
+  (every grown in longer { grown.follows_any(leads, search) }) and every id in passed {
+    any grown in longer { grown.open.id == id }
+  }
+}
+
 // Whatever this worker could pass on, as the next in the lead, is among `passed`.
 spec fn Lead.is_followed_through(
   self,
@@ -85,6 +97,20 @@ spec fn Lead.is_followed_through(
         and next.passes is some(visit)
         and search.now < visit.span.start {
       passed.has(visit.id)
+    }
+  }
+}
+
+// The same, for every worker and each of the first `count` leads.
+spec fn are_followed_through(
+  leads: [Lead],
+  count: Int,
+  passed: Set<VisitId>,
+  search: Search,
+) -> Bool {
+  every i, lead in leads {
+    every name: WorkerId {
+      if i < count { lead.is_followed_through(name, passed, search) }
     }
   }
 }
