@@ -13,6 +13,7 @@
 5. Consent that arrives after a cancellation changes nothing.
 6. A call ends with the agreed changes or the obstacles that remain, and doesn't give up while a short chain is left to try.
 7. A change that the server has confirmed survives a crash.
+8. A worker loses a visit only if it's released or dropped, they're sick during it, or they agreed to pass it on before it began.
 
 ## Other rules
 - An unknown travel time counts as four hours, the longest there can be. Two visits in one place need none, unless `travel` gives that place a time to itself.
@@ -20,6 +21,7 @@
 - A visit has to be within its worker's shifts, but the journey to it doesn't. Shifts that touch count as one.
 - A chain never covers or moves a visit that has begun. `assign` can still give one to someone.
 - A change of skills, shifts or travel time is refused if it would spoil a visit that isn't over, so `release` that visit first. Sickness is never refused for that, and uncovers the visits that it overlaps, even past ones. `well` doesn't give them back.
+- If the clock is set back by more than a minute, a visit that was over can be coming again. If its worker no longer suits it, changes to that worker, even sickness at another time, can be refused until it's released.
 - The shortest chain is tried first. Among colleagues, those who have already said yes in this call come first, then those who aren't in another of the connection's chains, then those with the fewest visits near that time, and then it goes by name.
 - A call asks one colleague at a time, in the order of the chain.
 - A colleague who refuses a visit, or is silent, isn't offered that visit again in the same call. They may be offered another.

@@ -72,18 +72,40 @@ The server holds 1,000 workers, a million visits and a million travel times. A w
 With 1,000 workers and no room in anyone's day, a search takes about 0.1 s. Raising a travel time checks every coming visit at its two places, and holds up other changes for about a second for each 60,000 of them.
 
 ## What's proved
-These take the store's word for its tables and indexes, and for discarding a change that fails.
-- Nobody is given a visit that overlaps another of theirs or leaves too little travel time, that they lack a skill for, that's outside their shifts, or that's while they're sick. No later change makes any of that so of a visit that isn't over. This covers every change that the server can make, in any order.
-- A chain can only take effect if its call holds a yes to each of its handovers. A call records a yes only for its open question, and for just what that asked.
-- When a chain takes effect, everyone in it has the visit that they agreed to take, and no other visit changes. No visit becomes uncovered, and nobody loses one that they didn't agree to pass on.
-- A chain can only take effect for the call that its visit is waiting on. A saved cancellation ends that wait, and no change gives the visit back to an earlier call.
+These take the store's word for its tables and indexes, and for discarding a change that fails. They don't rule out a panic.
+
+**Of every change that the server can make, in any order:**
+- Nobody is given a visit that overlaps another of theirs or leaves too little travel time, that they lack a skill for, or that has any moment when they're off shift or sick. No later change makes any of that so of a visit that isn't over. If the clock is set back, that doesn't cover the visits which had been over.
+- A change that gives anyone a visit uncovers no other, and no change alters a visit's place, time or skills.
+- A worker loses a visit in just three ways. It's released or dropped, by a change that does nothing else. They're sick during it. Or it goes to a colleague before it begins, as a visit that had a call is covered.
+- No change gives a visit back to a call that was canceled or replaced.
+
+**Of requests, once they've been parsed:**
+- An edit that's accepted records just the shift, sickness, skills or travel time that it gives, and keeps all the rest. Shifts that touch count as one.
+- It changes only the visit that it names. `sick` uncovers exactly that worker's visits that it overlaps.
+- `assign` is accepted exactly when the visit is uncovered and the worker can make it.
+- Opening or canceling a call changes only which call its visit is waiting on. A saved cancellation ends that wait.
+
+**Of calls:**
+- A chain can only take effect if its call holds a yes to each of its handovers. A call records a yes or a refusal only for its open question, and for just what that asked.
+- When a chain takes effect, everyone in it has the visit that they agreed to take, and no other visit changes. None of those visits had begun, and nobody loses one that they didn't agree to pass on.
+- The rota accepts an agreed chain exactly when the visit is waiting on its call and the chain passes the test that calls use to see whether it still fits.
+- Given an uncovered visit as the rota has it, the search finds a shortest chain whenever there's one of up to three colleagues that nobody in it has refused. What it finds passes that same test. Otherwise it lists just the workers who can't make the visit themselves.
+
+Each of these is about one rota at one time. The loop that moves a call from search to question to change is only tested.
+
+## What's checked as it runs
+- That a name, a span or a travel time is valid, as it's read.
+- That a chain's handovers link up, and that nobody is in it twice.
 
 ## What's only tested
-- That the search finds a shortest chain whenever there is one, which is compared with trying every way on random days. Also the obstacles that it reports, and that a chain which still fits is accepted.
-- That visits which have begun aren't moved, that silence counts as a refusal, and that questions are withdrawn.
-- That `shift`, `off`, `sick` and `well` record the right hours, that each line is read and written correctly, and signing in.
-- That a confirmed change survives a crash or a power loss, and that a chain is then whole or absent.
+- Whole calls. On random days, two coordinators run calls side by side while the rota changes, time passes and the power fails. A plain model judges every question, ending and obstacle, whether each request is accepted, and the visits that are saved. It also checks that no call is left idle.
+- The order in which colleagues are asked, that silence counts as a refusal on time, and that a call doesn't spin when the clock steps back.
+- That each line is read and written correctly, the listings, and signing in.
+- That a confirmed change survives a crash or a power loss, that a chain is then whole or absent, and what happens when the disk fails.
 - Races between connections, and 600 calls at once among 1,000 workers on the built server.
 
 ## The code
 src/rota.stet and src/covering.stet hold every change to the rota, and src/search.stet proposes chains. src/calls.stet keeps one call's answers, src/desk.stet moves a connection's calls along, and src/talk.stet runs the connection.
+
+src/state.stet lists the rules that every change has to prove, and src/keeping.stet defines those on who keeps a visit. The model is in src/model.tests, src/requests.tests and src/office.tests, and src/talk.tests runs the server against it.
