@@ -84,7 +84,7 @@ These take the store's word for its tables and indexes, and for discarding a cha
 - An edit that's accepted records just the shift, sickness, skills or travel time that it gives, and keeps all the rest. Shifts that touch count as one.
 - It changes only the visit that it names. `sick` uncovers exactly that worker's visits that it overlaps.
 - `assign` is accepted exactly when the visit is uncovered and the worker can make it.
-- Opening or canceling a call changes only which call its visit is waiting on. A saved cancellation ends that wait.
+- The rota's edits for `cover` and `cancel` change only which call that visit is waiting on. A saved cancellation ends that wait.
 
 **Of calls:**
 - A chain can only take effect if its call holds a yes to each of its handovers. A call records a yes or a refusal only for its open question, and for just what that asked.

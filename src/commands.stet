@@ -53,6 +53,14 @@ pub fn update(edit rota: Rota, request: Update, now: Moment) -> Text {
     }
   }
 
+  // Refusing everything would keep the other claims.
+  claim if request is :assign(id, name) {
+    succeeds
+      == ((old rota).visit_of(id) is some(visit)
+        and (old rota).worker_of(id) is none
+        and (old rota).can_make(name, visit))
+  }
+
   // A request records just the hours, skills or travel time that it gives, and keeps all the rest.
   claim if succeeds {
     every name: WorkerId {

@@ -136,6 +136,8 @@ fn finding(rota: Rota, call: Call, busy: Set<WorkerId>, now: Moment) -> Finding 
     every chain: Chain { not is_left_to_try(chain, rota, call, now) }
   }
 
+  claim if result is :ended(ending) { ending.lists_obstacles(rota, call) }
+
   wishes = search.Wishes {
     refused: Set.of(call.refusals.map(refusal => (refusal.worker, refusal.visit))),
     willing: Set.of(call.consents.map(handover => handover.worker)),

@@ -33,14 +33,18 @@ pub fn overtaken(rota: Rota, call: Call, now: Moment) -> Ending? {
   }
 }
 
-// The ending of a call that has no chain left to try. Every worker has either refused the visit or
-// has an obstacle, since otherwise they'd be a chain by themselves.
-pub fn stuck(rota: Rota, call: Call) -> Ending {
-  // It gives an obstacle for just the workers who can't make the visit.
-  claim result is :stuck(refusals, listed) and refusals == call.refusals and every name: WorkerId {
+// It has the call's refusals, and an obstacle for just the workers who can't make the visit.
+pub spec fn Ending.lists_obstacles(self, rota: Rota, call: Call) -> Bool {
+  self is :stuck(refusals, listed) and refusals == call.refusals and every name: WorkerId {
     listed.any(it => it.0 == name)
       == (rota.workers.row(name) is not none and not rota.can_make(name, call.gap))
   }
+}
+
+// The ending of a call that has no chain left to try. Every worker has either refused the visit or
+// has an obstacle, since otherwise they'd be a chain by themselves.
+pub fn stuck(rota: Rota, call: Call) -> Ending {
+  claim result.lists_obstacles(rota, call)
 
   var obstacles = List<(WorkerId, Obstacle)>()
   names = rota.workers.all().keys()
