@@ -1,7 +1,7 @@
 // Calls, from end to end.
 import tasks
 import server/scenarios {
-  close, kill, move_clock, power_loss, set_disk_fault, start, wait, write_bytes,
+  close, kill, move_clock, power_loss, set_disk_fault, start, wait, write_bytes, write_bytes_until,
 }
 import ./scenes { accept, add_worker, receive, send, sign_in, today, with_server, worker_of }
 
@@ -259,6 +259,17 @@ test "ten minutes of silence count as a refusal, and a later consent changes not
     expect lines.ends_with("end gap stuck")
     expect send("desk", "yes 1.2") == "error not_asking"
     expect is_untouched()
+  })
+}
+
+test "a yes that arrives in time counts, though the server is still busy with earlier lines" {
+  with_gap(() => {
+    reach_last_question()
+    wait(9m + 55s)
+    set_disk_fault(:slow(500ms))
+    lines = List.filled_by(20, i => "worker w{i} -\n").join("") + "yes 1.2\n"
+    heard = write_bytes_until("desk", lines, 1m, reply => reply.contains("end gap"))
+    expect heard.bytes().utf8_lossy() == "ok\n".repeat(21) + "end gap covered bo:gap cy:b1\n"
   })
 }
 
