@@ -53,10 +53,15 @@ pub fn Desk.is_current(self, rota: Rota, now: Moment) -> Bool {
 // When the passing of time alone will next change a call.
 pub fn Desk.due(self) -> Moment? { @calls.filter_map((_, call) => call.due()).min() }
 
+pub fn Desk.has_overdue_question(self, now: Moment) -> Bool {
+  @calls.any((_, call) => call.question is some(question) and question.deadline <= now)
+}
+
 // Takes a call as far as it can go without another answer. Returns the lines that say what changed.
-pub fn Desk.advance(edit self, id: VisitId) -> Text {
+// Silence counts only up to `heard_until`, when every answer that had arrived has been given here.
+pub fn Desk.advance(edit self, id: VisitId, heard_until: Moment?) -> Text {
   asked = copy @calls[id].question
-  if asked is some(question) and question.deadline <= Clock.now() {
+  if asked is some(question) and heard_until is some(time) and question.deadline <= time {
     _ = @calls[id].answer(question.id, :silence)
   }
 

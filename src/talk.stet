@@ -1,6 +1,7 @@
 // Handles one connection. A change gets its reply only once it's on disk.
 import error
 import net
+import tasks
 import server/auth_throttle
 import server/config
 import server/listener
@@ -12,6 +13,7 @@ import ./state { database }
 import ./wording
 
 const max_line_size = 4_096
+const never_notified = tasks.Notify.new()
 
 pub const options: listener.Options = listener.Options {
   request_read_timeout: 30s,
@@ -37,10 +39,23 @@ pub fn handle_connection(
 
 fn serve_coordinator(edit connection: listener.Connection, answer_within: Duration) {
   var desk = Desk(answer_within)
+  var read_until: Moment? = none  // All that had arrived by then is in the buffer, or answered.
   loop {
-    for gap in desk.gaps() { tell(edit connection, desk.advance(gap)) }
+    // A colleague isn't silent if their answer may be among the lines that are waiting.
+    heard_until = if can_read_line(connection) { none } else { read_until }
+    for gap in desk.gaps() { tell(edit connection, desk.advance(gap, heard_until)) }
 
-    line = next_line(edit connection, desk) else continue
+    connection.mark_idle()  // A shutdown doesn't wait for a connection that is between requests.
+    if not can_read_line(connection) {
+      wait_for_news(edit connection, desk)
+      now = Clock.now()
+      is_known = desk.has_overdue_question(now) and has_read_all(edit connection)
+      read_until = if is_known { now } else { none }
+    }
+
+    // Waiting for the rest of a line would hold up the calls.
+    if not can_read_line(connection) { continue }
+    line = connection.read_line(max_line_size)
     reply = respond(edit desk, line) catch e {
       match e {
         // The client may be speaking another protocol, so its later lines mustn't run as commands.
@@ -57,18 +72,20 @@ fn serve_coordinator(edit connection: listener.Connection, answer_within: Durati
   }
 }
 
-// Waits for a request. Returns none instead if a call may need attention first.
-fn next_line(edit connection: listener.Connection, desk: Desk) -> List<u8>? {
-  connection.mark_idle()  // A shutdown doesn't wait for a connection that is between requests.
-  if not can_read_line(connection) { wait_for_news(edit connection, desk) }
-
-  // Waiting for the rest of a line would hold up the calls.
-  if can_read_line(connection) { connection.read_line(max_line_size) } else { none }
-}
-
 // Whether a whole line has arrived, or enough to show that it's too long.
 fn can_read_line(connection: listener.Connection) -> Bool {
   connection.buffered().has('\n') or connection.buffered_size() > max_line_size + "\r".size
+}
+
+// Whether all that has arrived is in the buffer. It doesn't wait, and may add to the buffer.
+fn has_read_all(edit connection: listener.Connection) -> Bool {
+  outcome = connection.wait_for_more_input_or(never_notified, 0s, () => false) catch e {
+    // The buffered lines still need their replies, and the next wait will fail in the same way.
+    if e is :closed | :draining { return false }
+    fail e
+  }
+
+  outcome is :timed_out
 }
 
 // Waits for more input, for a change to the rota that affects a call, or for a call's deadline.

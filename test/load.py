@@ -5,6 +5,7 @@ The test runner sets PROGRAM and PORT.
 """
 import os
 import random
+import signal
 import socket
 import subprocess
 import time
@@ -19,9 +20,9 @@ TRAVEL = timedelta(minutes=10)
 MIDNIGHT = datetime.now(timezone.utc).replace(hour=0, minute=0, second=0, microsecond=0)
 
 
-def start_server():
+def start_server(*flags):
     server = subprocess.Popen(
-        [os.environ["PROGRAM"], "--listen", f"127.0.0.1:{PORT}", "--data", "data"],
+        [os.environ["PROGRAM"], "--listen", f"127.0.0.1:{PORT}", "--data", "data", *flags],
         env={**os.environ, "TOKENS": f"office:{TOKEN}"},
         stdout=subprocess.PIPE,
     )
@@ -156,6 +157,33 @@ def hopeless_day(rng):
     assert endings == {"hopeless": ("stuck", [])}
 
 
+def busy_connections(server):
+    """With two seconds to answer, silence neither overtakes an answer nor waits for a lull."""
+    load([f"shift {worker} {span(9, 0, 60)}" for worker in WORKERS[:200]])
+    load([f"visit quiet{i} p0 {span(9, 0, 60)} care" for i in range(200)])
+
+    # This coordinator has its next request ready before the server has looked at its 200 calls.
+    coordinator = Coordinator()
+    coordinator.send("\n".join(f"cover quiet{i}" for i in range(200)))
+    limit = time.monotonic() + 30
+    while (words := coordinator.receive())[0] != "withdraw":
+        assert time.monotonic() < limit, "silence was never counted"
+        if words == ["ok"]:
+            coordinator.send("show quiet0")
+    coordinator.socket.shutdown(socket.SHUT_RDWR)
+
+    # This one's last lines arrive in time, but the server is held up until after the deadline.
+    coordinator = Coordinator()
+    coordinator.request("cover quiet0")
+    question = coordinator.receive()[2]
+    server.send_signal(signal.SIGSTOP)
+    coordinator.send(f"show quiet0{' ' * 2000}\n" * 15 + f"yes {question}")
+    coordinator.socket.shutdown(socket.SHUT_WR)
+    time.sleep(2.5)
+    server.send_signal(signal.SIGCONT)
+    assert coordinator.lines.readlines()[-1].startswith("end quiet0 covered")
+
+
 def main():
     rng = random.Random(1)
     server = start_server()
@@ -166,8 +194,9 @@ def main():
 
         server.kill()
         server.wait()
-        server = start_server()
+        server = start_server("--answer-within", "2s")
         assert read_rota(2) == owners
+        busy_connections(server)
         server.terminate()
         assert server.wait(20) == 0
     finally:
