@@ -273,6 +273,15 @@ test "a yes that arrives in time counts, though the server is still busy with ea
   })
 }
 
+test "a colleague who was just asked isn't silent because the clock is put forward" {
+  with_gap(() => {
+    reach_last_question()
+    move_clock(15m)
+    accept("worker ed -")
+    expect send("desk", "yes 1.2") == "ok\nend gap covered bo:gap cy:b1"
+  })
+}
+
 test "a call ends when its visit begins" {
   with_gap(() => {
     move_clock(58m)
