@@ -1,6 +1,6 @@
-// A colleague has ten minutes to answer, however busy the server is.
+// A colleague has ten minutes to answer, however busy the server is and whatever its clock says.
 import random
-import server/scenarios { set_disk_fault, wait, write_bytes_until }
+import server/scenarios { move_clock, set_disk_fault, wait, write_bytes_until }
 import ./scenes { accept, add_worker, receive, send, today, with_server }
 
 with scenarios
@@ -57,5 +57,36 @@ test "each answer that's sent in time counts, and only the others are silent" (s
 
     expect heard.count("ok\n") == lines.size
     for outcome in outcomes { expect heard.lines().has(outcome) }
+  })
+}
+
+test "silence takes ten minutes, however the clock is set meanwhile" (seed: u64) {
+  var rng = random.new(seed)
+  with_server(() => {
+    _ = ask_everyone()
+    for _ in 0..5 {
+      move_clock(1m * (rng.below(181) - 90))
+      wait(115s)
+      expect if rng.below(2) == 0 {
+        send("desk", "worker e -") == "ok"
+      } else {
+        receive("desk") == ""
+      }
+    }
+
+    wait(25s)
+    heard = receive("desk").lines()
+    for gap in gaps { expect heard.has("obstacle {gap} {gap} silent {gap}") }
+  })
+}
+
+test "a call ends within a minute if the clock is put forward past its visit" {
+  with_server(() => {
+    _ = ask_everyone()
+    wait(1m * each(0, 1, 7))
+    move_clock(9h)
+    wait(1m)
+    heard = receive("desk").lines()
+    for gap in gaps { expect heard.has("end {gap} begun") }
   })
 }
