@@ -24,6 +24,7 @@
 - If the clock is set back by more than a minute, a visit that was over can be coming again. If its worker no longer suits it, changes to that worker, even sickness at another time, can be refused until it's released.
 - The shortest chain is tried first. Among colleagues, those who have already said yes in this call come first, then those who aren't in another of the connection's chains, then those with the fewest visits near that time, and then it goes by name.
 - A call asks one colleague at a time, in the order of the chain.
+- Setting the clock doesn't change how long a colleague has to answer. A waiting call notices within a minute if the clock jumps past a visit's start.
 - Silence is counted only once the server has caught up with the connection's lines, so an answer that arrives in time always counts. While it's behind, a late one can count too.
 - A colleague who refuses a visit, or is silent, isn't offered that visit again in the same call. They may be offered another.
 - A yes stands for the rest of the call, for exactly the same handover. To take one back, cancel the call.

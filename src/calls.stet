@@ -8,7 +8,9 @@ import ./visits { Visit }
 pub type CallNumber = distinct Int
 
 pub data QuestionId { call: CallNumber, number: Int }
-pub data Question { id: QuestionId, handover: Handover, deadline: Moment }
+
+// The deadline is in elapsed time, so setting the clock doesn't move it.
+pub data Question { id: QuestionId, handover: Handover, deadline: MonotonicTime }
 
 pub type Answer = yes | no | silence
 
@@ -40,7 +42,7 @@ pub fn Call.new(number: CallNumber, gap: Visit) -> Call {
 
 // Makes this the chain that's being tried, and asks the first colleague who has yet to agree. A
 // consent or an open question carries over from an earlier chain if the handover is just the same.
-pub fn Call.try_chain(edit self, chain: Chain, deadline: Moment) {
+pub fn Call.try_chain(edit self, chain: Chain, deadline: MonotonicTime) {
   @chain = chain
   handover = chain.handovers.first_where(it => not @consents.has(it)) else {
     @question = none
@@ -93,12 +95,12 @@ pub fn Call.answer(edit self, id: QuestionId, answer: Answer) -> Bool {
   true
 }
 
-// Returns when the call will next need attention if nothing else happens: its question runs out of
+// Returns how soon the call will need attention if nothing else happens: its question runs out of
 // time, or a visit in its chain begins.
-pub fn Call.due(self) -> Moment? {
-  var due = try @question?.deadline
-  for handover in (try @chain).handovers { due = min(due, handover.takes.span.start) }
-  due
+pub fn Call.due_in(self, now: Moment, elapsed: MonotonicTime) -> Duration? {
+  var left = (try @question?.deadline) - elapsed
+  for handover in (try @chain).handovers { left = min(left, handover.takes.span.start - now) }
+  left
 }
 
 pub fn Call.cancel(edit self) {

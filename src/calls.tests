@@ -1,4 +1,4 @@
-import ./samples { at, visit }
+import ./samples { visit }
 
 fn gap() -> Visit { visit("gap", "north", "10:00-11:00") }
 
@@ -17,7 +17,7 @@ fn question_id(number: Int) -> QuestionId { QuestionId { call: CallNumber(7), nu
 
 // Tries the chain, and answers the question that's then open. Returns who was asked.
 fn Call.hear(edit self, chain: Chain, answer: Answer) -> Text {
-  @try_chain(chain, at("09:10"))
+  @try_chain(chain, MonotonicTime.distant_future())
   question = copy (@question else panic("nobody was asked"))
   expect @agreement() is none
   expect @answer(question.id, answer)
@@ -42,11 +42,11 @@ test "a colleague is asked again if they'd have to give up a different visit" {
 
 test "a question stays open while its handover is still wanted, and is answered once" {
   var call = Call(CallNumber(7), gap())
-  call.try_chain(through_bo("cy"), at("09:10"))
-  call.try_chain(through_bo("di"), at("09:10"))
+  call.try_chain(through_bo("cy"), MonotonicTime.distant_future())
+  call.try_chain(through_bo("di"), MonotonicTime.distant_future())
   expect call.question?.id == question_id(1)
 
-  call.try_chain(through_bo("di", passed: "b2"), at("09:10"))
+  call.try_chain(through_bo("di", passed: "b2"), MonotonicTime.distant_future())
   expect not call.answer(question_id(1), :yes)
   expect not call.answer(QuestionId { call: CallNumber(6), number: 2 }, :yes)
   expect call.answer(question_id(2), :no)

@@ -50,16 +50,18 @@ pub fn Desk.is_current(self, rota: Rota, now: Moment) -> Bool {
   })
 }
 
-// When the passing of time alone will next change a call.
-pub fn Desk.due(self) -> Moment? { @calls.filter_map((_, call) => call.due()).min() }
+// How soon the passing of time alone will change a call.
+pub fn Desk.due_in(self, now: Moment, elapsed: MonotonicTime) -> Duration? {
+  @calls.filter_map((_, call) => call.due_in(now, elapsed)).min()
+}
 
-pub fn Desk.has_overdue_question(self, now: Moment) -> Bool {
+pub fn Desk.has_overdue_question(self, now: MonotonicTime) -> Bool {
   @calls.any((_, call) => call.question is some(question) and question.deadline <= now)
 }
 
 // Takes a call as far as it can go without another answer. Returns the lines that say what changed.
 // Silence counts only up to `heard_until`, when every answer that had arrived has been given here.
-pub fn Desk.advance(edit self, id: VisitId, heard_until: Moment?) -> Text {
+pub fn Desk.advance(edit self, id: VisitId, heard_until: MonotonicTime?) -> Text {
   asked = copy @calls[id].question
   if asked is some(question) and heard_until is some(time) and question.deadline <= time {
     _ = @calls[id].answer(question.id, :silence)
@@ -88,7 +90,7 @@ fn Desk.work_on(edit self, id: VisitId) -> Ending? {
         :ended(ending) => return ending
       }
 
-    @calls[id].try_chain(chain, deadline: Clock.now() + @answer_within)
+    @calls[id].try_chain(chain, deadline: Clock.monotonic() + @answer_within)
     agreement = @calls[id].agreement() else return none
     state.change((rota, time) => rota.hand_over(agreement, time)) catch e {
       match e {

@@ -21,7 +21,7 @@ pub fn Request.line(self) -> Text {
 
 const minutes_to_answer = 10
 
-pub data Asked { id: Text, part: Part, minute: Int }
+pub data Asked { id: Text, part: Part, minutes_waited: Int }
 pub data Refused { carer: Name, job: Name, word: Text }
 
 pub data OpenCall {
@@ -35,6 +35,7 @@ pub data OpenCall {
 
 pub data Office {
   day: Day,
+  minutes_waited: Int = 0,  // how much time has passed, whatever the clock says
   calls: List<OpenCall> = [],
   seekers: Map<Name, Int> = Map(),  // the connection whose call each gap is waiting on
   questions: List<Text> = [],       // all that have ever been asked
@@ -140,7 +141,7 @@ fn Office.hear_question(edit self, call: OpenCall, id: Str, lines: [Text]) -> Bo
   parts = chains.filter_map(chain => call.next_in(chain))
   part =
     parts.first_where(it => lines == ["ask {call.gap.id} {id} {part_words(it)}"]) else return false
-  question = Asked { id, part, minute: @day.minute }
+  question = Asked { id, part, minutes_waited: @minutes_waited }
   @questions.push(id)
   @calls.push(OpenCall { ..call, question, has_chain: false })
   true
@@ -172,7 +173,7 @@ fn Office.is_waiting(self, call: OpenCall) -> Bool {
 }
 
 fn Office.is_overdue(self, question: Asked) -> Bool {
-  question.minute + minutes_to_answer <= @day.minute
+  question.minutes_waited + minutes_to_answer <= @minutes_waited
 }
 
 // Returns the ending that a call has to have whatever its colleagues say.

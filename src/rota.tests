@@ -15,7 +15,7 @@ fn agreed_call(edit rota: Rota) -> Call {
   var call = Call(rota.open_call("gap"), rota.listed("gap"))
   chain = search.find_chain(rota, call.gap, search.Wishes {}, at("09:00")) else panic("no chain")
   for _ in chain.handovers {
-    call.try_chain(chain, at("09:10"))
+    call.try_chain(chain, MonotonicTime.distant_future())
     expect call.answer(call.question?.id else panic("nobody was asked"), :yes)
   }
 

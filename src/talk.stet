@@ -13,6 +13,7 @@ import ./state { database }
 import ./wording
 
 const max_line_size = 4_096
+const clock_check_interval = 30s  // Nothing wakes a wait when the clock is set.
 const never_notified = tasks.Notify.new()
 
 pub const options: listener.Options = listener.Options {
@@ -39,7 +40,9 @@ pub fn handle_connection(
 
 fn serve_coordinator(edit connection: listener.Connection, answer_within: Duration) {
   var desk = Desk(answer_within)
-  var read_until: Moment? = none  // All that had arrived by then is in the buffer, or answered.
+
+  // All that had arrived by then is in the buffer, or answered.
+  var read_until: MonotonicTime? = none
   loop {
     // A colleague isn't silent if their answer may be among the lines that are waiting.
     heard_until = if can_read_line(connection) { none } else { read_until }
@@ -48,7 +51,7 @@ fn serve_coordinator(edit connection: listener.Connection, answer_within: Durati
     connection.mark_idle()  // A shutdown doesn't wait for a connection that is between requests.
     if not can_read_line(connection) {
       wait_for_news(edit connection, desk)
-      now = Clock.now()
+      now = Clock.monotonic()
       is_known = desk.has_overdue_question(now) and has_read_all(edit connection)
       read_until = if is_known { now } else { none }
     }
@@ -96,7 +99,11 @@ fn wait_for_news(edit connection: listener.Connection, desk: Desk) {
   }
 
   // A coordinator may be silent for any length of time. TCP keepalive drops one that's gone.
-  timeout = if desk.due() is some(due) { max(due - now, 0s) } else { forever }
+  timeout = match desk.due_in(now, Clock.monotonic()) {
+    some(left) => min(max(left, 0s), clock_check_interval)
+    none => forever
+  }
+
   _ = connection.wait_for_more_input_or(news.key, timeout, () => news.is_due())
 }
 

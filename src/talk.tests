@@ -2,7 +2,7 @@
 // time passes and the power fails, and office.tests judges all that they hear.
 import random
 import tasks
-import server/scenarios { close, move_clock, power_loss, set_disk_fault, start, write_bytes }
+import server/scenarios { close, move_clock, power_loss, set_disk_fault, start, wait, write_bytes }
 import ./model { Day, Job }
 import ./office { Exchange, Office, Request }
 import ./requests
@@ -121,7 +121,7 @@ fn run_day(seed: u64) -> Text {
 }
 
 fn take_random_step(edit rng: random.Rng, edit office: Office) -> Text {
-  var sent: List<Request?> = [none, none]
+  var sent: List<Request?> = [none, none], heard = ""
   desk = rng.below(2)
   match rng.below(40) {
     0 => {
@@ -132,10 +132,11 @@ fn take_random_step(edit rng: random.Rng, edit office: Office) -> Text {
     }
     1..=3 => {
       minutes = 5 + 5 * rng.below(3)
+      for _ in 0..minutes / 5 { heard.add(wait_five_minutes(edit office)) }
       office.day.minute += minutes
       move_clock(1m * minutes)
 
-      // A jump doesn't set off the calls' timers, so wake each connection. desk.tests has timers.
+      // A call takes a while to notice a jump, so wake each connection. desk.tests has timers.
       sent.fill(Request.answer("0.0", is_yes: true))
     }
     4..=16 => {
@@ -145,7 +146,18 @@ fn take_random_step(edit rng: random.Rng, edit office: Office) -> Text {
     else => sent[desk] = random_request(edit rng, office, desk)
   }
 
-  step(edit office, sent)
+  heard + step(edit office, sent)
+}
+
+// The clock is held back meanwhile, since the model judges a whole step by one time of day.
+fn wait_five_minutes(edit office: Office) -> Text {
+  for _ in 0..5 {
+    wait(1m)
+    move_clock(-1m)
+  }
+
+  office.minutes_waited += 5
+  step(edit office, [none, none])
 }
 
 test "calls and edits agree with the model, and end in every way" {
