@@ -153,8 +153,41 @@ def hopeless_day(rng):
     ])
     coordinator = Coordinator()
     coordinator.request(f"visit hopeless p0 {span(3, 750, 30)} care")
-    endings = timed("the longest search", lambda: coordinator.cover(["hopeless"], lambda: True))
-    assert endings == {"hopeless": ("stuck", [])}
+    seconds = min(search_in_vain(coordinator, "hopeless") for _ in range(3))
+    print(f"a search that overlaps decide: {seconds:.2f} s", flush=True)
+    return seconds
+
+
+def search_in_vain(coordinator, gap):
+    """Returns how long the call took to give up."""
+    began = time.monotonic()
+    assert coordinator.cover([gap], lambda: True) == {gap: ("stuck", [])}
+    return time.monotonic() - began
+
+
+def spread_out_day(rng, day, minutes, journeys, limit):
+    """There's time between everyone's visits, but never enough for one more and its journeys."""
+    places = [f"d{day}p{i}" for i in range(100)]
+    load([f"travel {a} {b} {rng.choice(journeys)}" for a in places for b in places if a <= b])
+    shifts, visits = [], []
+    for worker in WORKERS:
+        first = start = 360 + rng.randrange(60)
+        while start < 1320:
+            place, end = rng.choice(places), start + minutes
+            visits.append(f"visit {worker}-{day}-{start} {place} {span(day, start, minutes)} care {worker}")
+            start = end + rng.randrange(max(journeys), minutes + 2 * min(journeys))
+        shifts.append(f"shift {worker} {span(day, first, end - first)}")
+    load(shifts)
+    load(visits)
+
+    coordinator = Coordinator()
+    coordinator.request(f"visit gap{day} {places[0]} {span(day, 780, minutes)} care")
+    for _ in range(3):  # The machine may be busy with something else.
+        seconds = search_in_vain(coordinator, f"gap{day}")
+        print(f"a search among {minutes}-minute visits: {seconds:.2f} s", flush=True)
+        if seconds < limit:
+            return
+    raise AssertionError(f"it should take under {limit:.2f} s")
 
 
 def busy_connections(server):
@@ -190,7 +223,8 @@ def main():
     try:
         hire(rng)
         owners = busy_day(rng)
-        hopeless_day(rng)
+        limit = 20 * hopeless_day(rng)  # This allows for the machine's speed.
+        spread_out_day(rng, 4, 15, [30], limit)
 
         server.kill()
         server.wait()
