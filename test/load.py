@@ -17,6 +17,8 @@ PORT = int(os.environ["PORT"])
 WORKERS = [f"w{i}" for i in range(1000)]
 PLACES = [f"p{i}" for i in range(20)]
 TRAVEL = timedelta(minutes=10)
+# How long each visit lasts, and the travel times to draw from. 240 is also what an unknown one takes.
+SPREAD_OUT_DAYS = [(30, range(15, 26)), (20, range(40, 61)), (30, [240]), (15, [30])]
 MIDNIGHT = datetime.now(timezone.utc).replace(hour=0, minute=0, second=0, microsecond=0)
 
 
@@ -224,7 +226,8 @@ def main():
         hire(rng)
         owners = busy_day(rng)
         limit = 20 * hopeless_day(rng)  # This allows for the machine's speed.
-        spread_out_day(rng, 4, 15, [30], limit)
+        for day, (minutes, journeys) in enumerate(SPREAD_OUT_DAYS, start=4):
+            spread_out_day(rng, day, minutes, journeys, limit)
 
         server.kill()
         server.wait()
