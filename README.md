@@ -69,7 +69,7 @@ The errors are `bad_arguments`, `no_worker NAME`, `no_visit ID`, `exists ID`, `c
 
 The server holds 1,000 workers, a million visits and a million travel times. A worker can have 32 skills, 1,000 shifts and 1,000 spells of sickness. A visit can last 24 hours, and a journey four. A connection can have 200 calls open, a line 4,096 bytes, and a listing 10,000 visits. Nothing expires, so clear out the past with `drop`, `off` and `well`.
 
-With 1,000 workers and no room in anyone's day, a search takes about 0.1 s. Raising a travel time checks every coming visit at its two places, and holds up other changes for about a second for each 60,000 of them.
+With 1,000 workers and no room in anyone's day, a search takes from 0.1 s to about 2 s, and longest when visits are short and far apart. Its own connection's lines wait meanwhile, but other connections' don't. Raising a travel time checks every coming visit at its two places, and holds up other changes for about a second for each 60,000 of them.
 
 ## What's proved
 These take the store's word for its tables and indexes, and for discarding a change that fails. They don't rule out a panic.

@@ -5,6 +5,7 @@ part search_proof
 import ./chains { Chain, Handover }
 import ./names { VisitId, WorkerId }
 import ./rota { Rota }
+import ./routes { Routes }
 import ./spans { Span }
 import ./visits { Visit }
 import ./workers { Worker }
@@ -155,8 +156,7 @@ fn finish_any(leads: [Lead], colleagues: [Colleague], search: Search) -> Chain? 
 
   for lead in leads {
     for colleague in colleagues {
-      // Most are ruled out by an overlap, which is much the cheapest test.
-      if colleague.round.any(visit => visit.span.overlaps(lead.open.span)) { continue }
+      if colleague.clash_beside(lead.open, search.rota.routes) is not none { continue }
       if lead.may_ask(colleague, search.wishes)
           and search.rota.routes.clashes(lead.open, colleague.round).is_empty() {
         return Chain { handovers: lead.followed_by(colleague.name, passes: none) }
@@ -233,9 +233,8 @@ fn Lead.new_visit_from(self, colleague: Colleague, passed: Set<VisitId>, search:
     }
   }
 
-  if colleague.offers_nothing_new(@open, passed) or not @may_ask(colleague, search.wishes) {
-    return none
-  }
+  if colleague.offers_nothing_new(@open, passed, search.rota.routes) { return none }
+  if not @may_ask(colleague, search.wishes) { return none }
 
   clashes = search.rota.routes.clashes(@open, colleague.round)
   visit = (try clashes.first()).visit
@@ -243,11 +242,31 @@ fn Lead.new_visit_from(self, colleague: Colleague, passed: Set<VisitId>, search:
   if visit.has_begun(search.now) or passed.has(visit.id) { none } else { visit }
 }
 
-// Whether overlaps alone show that taking `visit` can't lead anywhere new. This saves looking up
-// travel times, which would otherwise be most of a long search's work.
-fn Colleague.offers_nothing_new(self, visit: Visit, passed: Set<VisitId>) -> Bool {
-  first = @round.first_where(own => own.span.overlaps(visit.span)) else return false
-  passed.has(first.id) or @round.any(own => own.span.overlaps(visit.span) and own.id != first.id)
+// Whether the visits beside `visit` are enough to show that taking it can't lead anywhere new.
+fn Colleague.offers_nothing_new(self, visit: Visit, passed: Set<VisitId>, routes: Routes) -> Bool {
+  first = @clash_beside(visit, routes) else return false
+  passed.has(first.id)
+    or @beside(visit).any(own => own.id != first.id and routes.clash(visit, own) is not none)
+}
+
+// Returns a visit that's next to `visit` in the round and clashes with it. Looking up travel times
+// is most of a long search's work, and this rules out most colleagues by one lookup or none.
+fn Colleague.clash_beside(self, visit: Visit, routes: Routes) -> read Visit? {
+  claim if result is some(own) { @round.has(own) and not routes.allows_both(visit, own) }
+
+  near = @beside(visit)
+  tightest =
+    try near.min_by(own => max(own.span.start - visit.span.end, visit.span.start - own.span.end))
+  if routes.clash(visit, tightest) is not none { return tightest }
+  near.first_where(own => own.id != tightest.id and routes.clash(visit, own) is not none)
+}
+
+// Returns the last visit in the round that starts before `visit`, and the first that doesn't.
+fn Colleague.beside(self, visit: Visit) -> [Visit] {
+  claim every own in result { @round.has(own) }
+
+  next = @round.partition_point(own => own.span.start < visit.span.start)
+  @round[max(next - 1, 0)..min(next + 1, @round.size)]
 }
 
 fn Lead.may_ask(self, colleague: Colleague, wishes: Wishes) -> Bool {
