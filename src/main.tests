@@ -152,6 +152,24 @@ test "no change may leave a worker with a visit that they can't make, unless it'
   })
 }
 
+test "a visit that's coming again after the clock is set back doesn't block other changes" {
+  with_server(() => {
+    add_worker("ann", "meds")
+    accept("travel north south 10")
+    accept("visit a north {today("09:30-10:00")} meds ann")
+    accept("visit b south {today("14:00-15:00")} - ann")
+    move_clock(70m)
+    accept("worker ann -")
+    move_clock(-1h)
+
+    accept("travel north south 11")
+    accept("shift ann {today("20:00-21:00")}")
+    expect send("desk", "off ann {today("14:00-21:00")}") == "error unfit ann b off_shift"
+    expect send("desk", "sick ann {today("13:00-20:00")}")
+      == "visit b south {today("14:00-15:00")} -\nok"
+  })
+}
+
 test "rounds and gaps list the visits that overlap a span, in order" {
   with_server(() => {
     add_worker("ann")
