@@ -297,6 +297,15 @@ fn Rota.put_worker(edit self, name: WorkerId, worker: Worker, now: Moment) {
     @workers.row(name) is some(saved) and identical(saved, worker)
   }
 
+  // It blames only a visit of theirs that they suited until now.
+  claim if fails :unfit(_, id, _) {
+    (old self).cover_of(id) == :by(name)
+      and (old self).visit_of(id) is some(visit)
+      and (old self).workers.row(name) is some(was)
+      and was.suits(visit)
+      and not worker.suits(visit)
+  }
+
   if not @workers.has(name) and @workers.size() >= max_workers { fail Rejection.full }
   if worker.shifts.spans.size > max_spans or worker.sick.spans.size > max_spans {
     fail Rejection.full
@@ -327,11 +336,26 @@ fn Rota.unfinished_by(self, name: WorkerId, now: Moment) -> List<VisitId> {
 pub fn Rota.set_travel(edit self, a: Place, b: Place, minutes: Minutes, now: Moment) {
   claim if succeeds and (old self).is_workable(now) { @is_workable(now) }
 
+  // It's refused only if the table is full, or for a journey that there was time for until now.
+  claim if fails {
+    (fails :full) or (fails :unfit(name, id, _) and @spoils_journey((old self).routes, name, id))
+  }
+
   is_slower = 1m * minutes > @routes.time(a, b)
   @routes.set(a, b, minutes)
   if is_slower {
     @check_visits_at(a, now)
     if b != a { @check_visits_at(b, now) }
+  }
+}
+
+// The worker has another visit that fitted with this one by the old times, and no longer does.
+spec fn Rota.spoils_journey(self, before: Routes, name: WorkerId, id: VisitId) -> Bool {
+  @cover_of(id) == :by(name) and @visit_of(id) is some(visit) and any other_id: VisitId {
+    @cover_of(other_id) == :by(name)
+      and @visit_of(other_id) is some(other)
+      and before.allows_both(visit, other)
+      and not @routes.allows_both(visit, other)
   }
 }
 
