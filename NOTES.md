@@ -21,7 +21,7 @@
 - A visit has to be within its worker's shifts, but the journey to it doesn't. Shifts that touch count as one.
 - A chain never covers or moves a visit that has begun. `assign` can still give one to someone.
 - A change of skills, shifts or travel time is refused if it would spoil a visit that isn't over, so `release` that visit first. Sickness is never refused for that, and uncovers the visits that it overlaps, even past ones. `well` doesn't give them back.
-- If the clock is set back by more than a minute, a visit that was over can be coming again. If its worker no longer suits it, changes to that worker, even sickness at another time, can be refused until it's released.
+- If the clock is set back by more than a minute, a visit that was over can be coming again. It stays with its worker even if they can no longer make it, and that doesn't block other changes.
 - The shortest chain is tried first. Among colleagues, those who have already said yes in this call come first, then those who aren't in another of the connection's chains, then those with the fewest visits near that time, and then it goes by name.
 - A call asks one colleague at a time, in the order of the chain.
 - Setting the clock doesn't change how long a colleague has to answer. A waiting call notices within a minute if the clock jumps past a visit's start.

@@ -84,6 +84,7 @@ These take the store's word for its tables and indexes, and for discarding a cha
 - An edit that's accepted records just the shift, sickness, skills or travel time that it gives, and keeps all the rest. Shifts that touch count as one.
 - It changes only the visit that it names. `sick` uncovers exactly that worker's visits that it overlaps.
 - `assign` is accepted exactly when the visit is uncovered and the worker can make it.
+- An edit to a worker or a travel time is refused as `unfit` only for a visit that it would spoil, even after the clock is set back. `sick`, `well` and `shift` never are.
 - The rota's edits for `cover` and `cancel` change only which call that visit is waiting on. A saved cancellation ends that wait.
 
 **Of calls:**

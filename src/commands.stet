@@ -61,7 +61,7 @@ pub fn update(edit rota: Rota, request: Update, now: Moment) -> Text {
         and (old rota).can_make(name, visit))
   }
 
-  // Sickness is never refused because of a visit, and nor is more time to work.
+  // Sickness is never refused for a visit that it would spoil, and nor is more time to work.
   claim if request is :sick(_, _) | :well(_, _) | :shift(_, _) { never (fails :unfit(_, _, _)) }
 
   // A request records just the hours, skills or travel time that it gives, and keeps all the rest.

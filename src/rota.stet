@@ -219,6 +219,8 @@ pub fn Rota.set_skills(edit self, name: WorkerId, skills: List<Skill>, now: Mome
 }
 
 pub fn Rota.add_shift(edit self, name: WorkerId, span: Span, now: Moment) {
+  claim never fails :unfit(_, _, _)
+
   var worker = @worker(name)
   worker.shifts.add(span)
   @put_worker(name, worker, now)
@@ -234,6 +236,7 @@ pub fn Rota.remove_shift(edit self, name: WorkerId, span: Span, now: Moment) {
 pub fn Rota.report_sick(edit self, name: WorkerId, span: Span, now: Moment) -> List<Visit> {
   claim if succeeds and (old self).is_workable(now) { @is_workable(now) }
   claim @revives_no_call(old self)
+  claim never fails :unfit(_, _, _)
 
   // It uncovers that worker's visits during the sickness, lists just those, and changes no other.
   claim if succeeds {
@@ -278,6 +281,8 @@ pub fn Rota.report_sick(edit self, name: WorkerId, span: Span, now: Moment) -> L
 }
 
 pub fn Rota.report_well(edit self, name: WorkerId, span: Span, now: Moment) {
+  claim never fails :unfit(_, _, _)
+
   var worker = @worker(name)
   worker.sick.remove(span)
   @put_worker(name, worker, now)
@@ -290,7 +295,8 @@ pub fn Rota.dismiss(edit self, name: WorkerId, now: Moment) {
   @workers.remove(name)
 }
 
-// Fails if the worker would no longer suit one of their visits that isn't over.
+// Fails if the worker would no longer suit one of their visits that isn't over. They may have one
+// that they don't suit already, if it was over before the clock was set back.
 fn Rota.put_worker(edit self, name: WorkerId, worker: Worker, now: Moment) {
   claim if succeeds and (old self).is_workable(now) { @is_workable(now) }
   claim if succeeds {
@@ -311,8 +317,18 @@ fn Rota.put_worker(edit self, name: WorkerId, worker: Worker, now: Moment) {
     fail Rejection.full
   }
 
-  for id in @unfinished_by(name, now) {
-    if worker.obstacle(@listed(id)) is some(obstacle) { fail Rejection.unfit(name, id, obstacle) }
+  if @workers.get(name) is some(was) {
+    ids = @unfinished_by(name, now)
+    for done, id in ids {
+      invariant every i in 0..done {
+        if @visit_of(ids[i]) is some(seen) and was.suits(seen) { worker.suits(seen) }
+      }
+
+      visit = @listed(id)
+      if worker.obstacle(visit) is some(obstacle) and was.obstacle(visit) is none {
+        fail Rejection.unfit(name, id, obstacle)
+      }
+    }
   }
 
   @workers.put(name, worker)
@@ -326,6 +342,8 @@ fn Rota.unfinished_by(self, name: WorkerId, now: Moment) -> List<VisitId> {
       result.has(id)
     }
   }
+
+  claim every id in result { @cover_of(id) == :by(name) }
 
   @bookings.all_by(it => it.worker).under(name).after((name, now)).keys()
 }
@@ -341,11 +359,11 @@ pub fn Rota.set_travel(edit self, a: Place, b: Place, minutes: Minutes, now: Mom
     (fails :full) or (fails :unfit(name, id, _) and @spoils_journey((old self).routes, name, id))
   }
 
-  is_slower = 1m * minutes > @routes.time(a, b)
+  old_time = @routes.time(a, b)
   @routes.set(a, b, minutes)
-  if is_slower {
-    @check_visits_at(a, now)
-    if b != a { @check_visits_at(b, now) }
+  if 1m * minutes > old_time {
+    @check_journeys(a, b, old_time, now)
+    if b != a { @check_journeys(b, a, old_time, now) }
   }
 }
 
@@ -359,22 +377,53 @@ spec fn Rota.spoils_journey(self, before: Routes, name: WorkerId, id: VisitId) -
   }
 }
 
-fn Rota.check_visits_at(self, place: Place, now: Moment) {
+// Fails if a visit at `here` that isn't over clashes with one at `there` which it had `old_time`
+// for.
+fn Rota.check_journeys(self, here: Place, there: Place, old_time: Duration, now: Moment) {
   claim if succeeds {
     every id: VisitId {
-      if @bookings.row(id) is some(booking)
-          and booking.cover is :by(name)
-          and booking.place == place
-          and booking.span.end > now {
-        @can_make(name, booking.visit(id))
+      every other_id: VisitId {
+        if @visit_of(id)?.span.end is some(end) and end > now {
+          not @lacks_time(id, other_id, here, there, old_time)
+        }
       }
     }
   }
 
-  for id in @unfinished_at(place, now) {
-    booking = @booking(id)
-    if booking.cover is :by(name) { @check_can_make(name, booking.visit(id)) }
+  claim if fails {
+    fails :unfit(name, id, _)
+      and @cover_of(id) == :by(name)
+      and any other_id: VisitId { @lacks_time(id, other_id, here, there, old_time) }
   }
+
+  for id in @unfinished_at(here, now) {
+    some(:by(name)) = @bookings.get(id)?.cover else panic("the index has only covered visits")
+    visit = @listed(id)
+    fitted = @round_near(name, visit.span)
+      .filter(other => other.place == there and visit.span.distance(other.span) >= old_time)
+    clashes = @routes.clashes(visit, fitted)
+    if not clashes.is_empty() { fail Rejection.unfit(name, id, :clashes(clashes)) }
+  }
+}
+
+// One worker has both visits, at these places, and they clash though they're `old_time` apart.
+spec fn Rota.lacks_time(
+  self,
+  id: VisitId,
+  other_id: VisitId,
+  here: Place,
+  there: Place,
+  old_time: Duration,
+) -> Bool {
+  id != other_id
+    and @worker_of(id) is some(name)
+    and @worker_of(other_id) == name
+    and @visit_of(id) is some(visit)
+    and @visit_of(other_id) is some(other)
+    and visit.place == here
+    and other.place == there
+    and visit.span.distance(other.span) >= old_time
+    and not @routes.allows_both(visit, other)
 }
 
 // Returns the covered visits at a place that end after `now`.
@@ -387,6 +436,8 @@ fn Rota.unfinished_at(self, place: Place, now: Moment) -> List<VisitId> {
       result.has(id)
     }
   }
+
+  claim every id in result { @visit_of(id)?.place == place }
 
   @bookings.all_by(it => it.place).under(place).after((place, now)).keys()
 }

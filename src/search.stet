@@ -255,8 +255,7 @@ fn Colleague.clash_beside(self, visit: Visit, routes: Routes) -> read Visit? {
   claim if result is some(own) { @round.has(own) and not routes.allows_both(visit, own) }
 
   near = @beside(visit)
-  tightest =
-    try near.min_by(own => max(own.span.start - visit.span.end, visit.span.start - own.span.end))
+  tightest = try near.min_by(own => own.span.distance(visit.span))
   if routes.clash(visit, tightest) is not none { return tightest }
   near.first_where(own => own.id != tightest.id and routes.clash(visit, own) is not none)
 }

@@ -9,6 +9,9 @@ pub fn Span.overlaps(self, other: Span) -> Bool { @start < other.end and other.s
 
 pub fn Span.contains(self, other: Span) -> Bool { @start <= other.start and other.end <= @end }
 
+// The time between the two, which is negative if they overlap.
+pub fn Span.distance(self, other: Span) -> Duration { max(other.start - @end, @start - other.end) }
+
 // The smallest span that contains both.
 pub fn Span.joined(self, other: Span) -> Span {
   Span { start: min(@start, other.start), end: max(@end, other.end) }
@@ -53,6 +56,7 @@ pub fn Hours.during(self, span: Span) -> Hours {
 pub fn Hours.add(edit self, span: Span) {
   claim every moment: Moment { @has(moment) == ((old self).has(moment) or span.has(moment)) }
   claim if (old self).is_joined_up() { @is_joined_up() }
+  claim every was in (old self).spans { @spans.any(each => each.contains(was)) }
 
   var joined = span, apart = List<Span>()
   for each in @spans {
