@@ -76,6 +76,7 @@ These take the store's word for its tables and indexes, and for discarding a cha
 
 **Of every change that the server can make, in any order:**
 - Nobody is given a visit that overlaps another of theirs or leaves too little travel time, that they lack a skill for, or that has any moment when they're off shift or sick. No later change makes any of that so of a visit that isn't over. If the clock is set back, that doesn't cover the visits which had been over.
+- Four hours are allowed for a journey between two places that has no travel time.
 - A change that gives anyone a visit uncovers no other, and no change alters a visit's place, time or skills.
 - A worker loses a visit in just three ways. It's released or dropped, by a change that does nothing else. They're sick during it. Or it goes to a colleague before it begins, as a visit that had a call is covered.
 - No change gives a visit back to a call that was canceled or replaced.

@@ -40,6 +40,9 @@ fn Routes.known_time(self, from: Place, to: Place) -> Duration? {
 
 // The time to allow for a journey. One that isn't known could be as long as any.
 pub fn Routes.time(self, from: Place, to: Place) -> Duration {
+  spec is_given = @minutes.row((from, to)) is not none or @minutes.row((to, from)) is not none
+  claim if from != to and not is_given { result == 4h }
+
   @known_time(from, to) else max_travel
 }
 
