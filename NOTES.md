@@ -4,6 +4,12 @@
 - **Who is called back?** SPEC.md says that the server calls back for consent, but not where. It calls back on the connection that opened the call, and the coordinator's side reaches the worker. Workers don't connect, so the server takes the coordinator's word for each answer.
 - **How short is a short chain?** At most three colleagues, each of whom appears once and passes on at most one visit.
 - **What if a colleague never answers?** After ten minutes, unless the server is told otherwise, silence counts as a refusal.
+- **Should sickness uncover visits that were already made?** It does, so reporting a whole day's sickness at noon lists the morning's visits as gaps and forgets who made them, and someone might make them again. The other way is to leave those that are over, and have the coordinator `release` any that were missed.
+- **Should a visit that has begun get cover?** Its call ends at once as `begun`, with no obstacles, even if most of a night's visit is left. Only `assign` can give it to someone. The other way is to ask colleagues until it ends.
+- **Does the journey have to fit after the colleague says yes?** Travel is counted from the end of their last visit, so they can be offered a visit that starts in two minutes and is half an hour away. It's left to them to refuse.
+- **Should a mistyped line end a coordinator's calls?** An unknown command or a blank line closes the connection, so all of its calls end and their answers are lost. The other way is to reply with the error and go on, once they've signed in.
+- **How long is the past kept?** For ever, unless each visit is dropped. With 1,000 workers making ten visits a day, the rota is full in 100 days, and new visits are refused.
+- **May raising a travel time hold up other changes?** It does, including `sick` and finished chains, for 18 s if a million coming visits are at one place. Checking in batches would need a travel time to be pending for a while.
 
 ## Rules that must always hold
 1. Nobody is given overlapping visits, or too little time to travel between two, even when two chains finish together.

@@ -65,11 +65,11 @@ A call belongs to the connection that opened it, and these lines come there. GAP
 An obstacle is `sick`, `lacks SKILL`, `off_shift` or `clashes ID:KIND …`, where KIND is `overlap`, `travel` or `no_route` (the travel time isn't known). A single clash means that no short chain could pass that visit on.
 
 ### Errors and limits
-The errors are `bad_arguments`, `no_worker NAME`, `no_visit ID`, `exists ID`, `covered ID WORKER`, `unfit WORKER ID OBSTACLE`, `already_open ID`, `not_asking`, `too_many`, `full`, `not_saved` and `maybe_saved`. The connection closes after `hello_first`, `bad_token`, `try_later` or `unknown_command`, and after the server says `bye stopping`, `bye full` or `bye too_long`.
+The errors are `bad_arguments`, `no_worker NAME`, `no_visit ID`, `exists ID`, `covered ID WORKER`, `unfit WORKER ID OBSTACLE`, `already_open ID`, `not_asking`, `too_many`, `full`, `not_saved` and `maybe_saved`. The connection closes after `hello_first`, `bad_token`, `try_later` or `unknown_command`, and after the server says `bye stopping`, `bye full` or `bye too_long`. It closes without a word if a line is left unfinished for 30 seconds.
 
 The server holds 1,000 workers, a million visits and a million travel times. A worker can have 32 skills, 1,000 shifts and 1,000 spells of sickness. A visit can last 24 hours, and a journey four. A connection can have 200 calls open, a line 4,096 bytes, and a listing 10,000 visits. Nothing expires, so clear out the past with `drop`, `off` and `well`.
 
-With 1,000 workers and no room in anyone's day, a search takes from 0.1 s to about 2 s, and longest when visits are short and far apart. Its own connection's lines wait meanwhile, but other connections' don't. Raising a travel time checks every coming visit at its two places, and holds up other changes for about a second for each 60,000 of them.
+With 1,000 workers and no room in anyone's day, a search takes from 0.1 s to about 1 s, and longest when visits are short and far apart. With a million travel times it can take 3 s. Its own connection's lines wait meanwhile, but other connections' don't. Raising a travel time checks every coming visit at its two places, and holds up other changes for about a second for each 60,000 of them.
 
 ## What's proved
 These take the store's word for its tables and indexes, and for discarding a change that fails. They don't rule out a panic.
@@ -102,10 +102,11 @@ Each of these is about one rota at one time. The loop that moves a call from sea
 
 ## What's only tested
 - Whole calls. On random days, two coordinators run calls side by side while the rota changes, time passes and the power fails. A plain model judges every question, ending and obstacle, whether each request is accepted, and the visits that are saved. It also checks that no call is left idle.
-- The order in which colleagues are asked, that silence counts as a refusal on time, and that a call doesn't spin when the clock steps back.
+- The order in which colleagues are asked, and that a call doesn't spin when the clock steps back.
+- That silence counts as a refusal on time however the clock is set, and that an answer which arrives in time counts however busy the server is.
 - That each line is read and written correctly, the listings, and signing in.
 - That a confirmed change survives a crash or a power loss, that a chain is then whole or absent, and what happens when the disk fails.
-- Races between connections, and 600 calls at once among 1,000 workers on the built server.
+- Races between connections, and on the built server, 600 calls at once among 1,000 workers and how long a search takes.
 
 ## The code
 src/rota.stet and src/covering.stet hold every change to the rota, and src/search.stet proposes chains. src/calls.stet keeps one call's answers, src/desk.stet moves a connection's calls along, and src/talk.stet runs the connection.
