@@ -318,12 +318,7 @@ fn Rota.put_worker(edit self, name: WorkerId, worker: Worker, now: Moment) {
   }
 
   if @workers.get(name) is some(was) {
-    ids = @unfinished_by(name, now)
-    for done, id in ids {
-      invariant every i in 0..done {
-        if @visit_of(ids[i]) is some(seen) and was.suits(seen) { worker.suits(seen) }
-      }
-
+    for id in @unfinished_by(name, now) {
       visit = @listed(id)
       if worker.obstacle(visit) is some(obstacle) and was.obstacle(visit) is none {
         fail Rejection.unfit(name, id, obstacle)
@@ -377,8 +372,8 @@ spec fn Rota.spoils_journey(self, before: Routes, name: WorkerId, id: VisitId) -
   }
 }
 
-// Fails if a visit at `here` that isn't over clashes with one at `there` which it had `old_time`
-// for.
+// Fails if a visit at `here` that isn't over now clashes with one at `there`, unless they were too
+// close for `old_time` as well.
 fn Rota.check_journeys(self, here: Place, there: Place, old_time: Duration, now: Moment) {
   claim if succeeds {
     every id: VisitId {

@@ -41,7 +41,7 @@ pub fn handle_connection(
 fn serve_coordinator(edit connection: listener.Connection, answer_within: Duration) {
   var desk = Desk(answer_within)
 
-  // All that had arrived by then is in the buffer, or answered.
+  // Every line that had arrived by this time is in the buffer, or has had its reply.
   var read_until: MonotonicTime? = none
   loop {
     // A colleague isn't silent if their answer may be among the lines that are waiting.
@@ -52,8 +52,8 @@ fn serve_coordinator(edit connection: listener.Connection, answer_within: Durati
     if not can_read_line(connection) {
       wait_for_news(edit connection, desk)
       now = Clock.monotonic()
-      is_known = desk.has_overdue_question(now) and has_read_all(edit connection)
-      read_until = if is_known { now } else { none }
+      is_caught_up = desk.has_overdue_question(now) and has_read_all(edit connection)
+      read_until = if is_caught_up { now } else { none }
     }
 
     // Waiting for the rest of a line would hold up the calls.

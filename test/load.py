@@ -17,7 +17,7 @@ PORT = int(os.environ["PORT"])
 WORKERS = [f"w{i}" for i in range(1000)]
 PLACES = [f"p{i}" for i in range(20)]
 TRAVEL = timedelta(minutes=10)
-# How long each visit lasts, and the travel times to draw from. 240 is also what an unknown one takes.
+# How long each visit lasts, and the travel times to draw from. An unknown one counts as 240.
 SPREAD_OUT_DAYS = [(30, range(15, 26)), (20, range(40, 61)), (30, [240]), (15, [30])]
 MIDNIGHT = datetime.now(timezone.utc).replace(hour=0, minute=0, second=0, microsecond=0)
 
@@ -176,7 +176,8 @@ def spread_out_day(rng, day, minutes, journeys, limit):
         first = start = 360 + rng.randrange(60)
         while start < 1320:
             place, end = rng.choice(places), start + minutes
-            visits.append(f"visit {worker}-{day}-{start} {place} {span(day, start, minutes)} care {worker}")
+            times = span(day, start, minutes)
+            visits.append(f"visit {worker}-{day}-{start} {place} {times} care {worker}")
             start = end + rng.randrange(max(journeys), minutes + 2 * min(journeys))
         shifts.append(f"shift {worker} {span(day, first, end - first)}")
     load(shifts)
