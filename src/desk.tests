@@ -106,7 +106,12 @@ test "when two chains that need the same colleague finish together, only one tak
     answers = [("desk", "yes 1.2"), ("second", "yes 2.1")]
     replies = simulate(only: [], () => tasks.map(answers, ((name, line)) => send(name, line)))
     expect replies.count(reply => reply.contains(" covered ")) == 1
-    expect replies.count(reply => reply.ends_with(" stuck")) == 1
+
+    // If the other chain finishes before this yes arrives, the question has been withdrawn.
+    lost = replies.first_where(reply => not reply.contains(" covered ")) else panic("both won")
+    was_late = lost.starts_with("withdraw ")
+    expect lost.ends_with(if was_late { " stuck\nerror not_asking" } else { " stuck" })
+
     workers = ["gap", "b1", "other"].map(id => worker_of(id)).join(" ")
     expect workers == if replies[0].contains(" covered ") { "bo cy nobody" } else { "nobody bo cy" }
   })
