@@ -1,0 +1,72 @@
+// One coordinator's day, at noon, when some of its visits have been made.
+import server/scenarios { close, move_clock, power_loss, start }
+import ./scenes { accept, send, sign_in, today, with_server }
+
+with scenarios
+
+const times_of: Map<Text, Text> = Map.of_pairs([
+  ("early", "08:00-08:30"),
+  ("mid", "11:30-12:00"),
+  ("lunch", "12:00-12:30"),
+  ("tea", "16:00-16:30"),
+  ("long", "11:00-13:00"),
+])
+
+fn words(id: Str) -> Text { "{id} home {today(times_of[id])} -" }
+
+// The reply that lists these visits. `worker` has them, if anyone does.
+fn listing(ids: [Str], worker: Str = "") -> Text {
+  ids.map(id => "{"visit {words(id)} {worker}".trim_end()}\n").join("") + "ok"
+}
+
+fn all_day() -> Text { today("00:00-23:59") }
+
+fn at_noon(scenario: fn()) {
+  with_server(() => {
+    for name in ["ann", "bo", "cy"] {
+      accept("worker {name} -")
+      accept("shift {name} {today("07:00-18:00")}")
+    }
+
+    for id in ["early", "mid", "lunch", "tea"] { accept("visit {words(id)} ann") }
+    accept("visit {words("long")} cy")
+    move_clock(3h)
+    scenario()
+  })
+}
+
+fn ann_goes_home() {
+  expect send("desk", "sick ann {all_day()}") == listing(["lunch", "tea"])
+  expect_only_anns_afternoon_uncovered()
+
+  power_loss()
+  start([])
+  close("desk")
+  sign_in("desk")
+  expect_only_anns_afternoon_uncovered()
+}
+
+fn expect_only_anns_afternoon_uncovered() {
+  expect send("desk", "gaps {all_day()}") == listing(["lunch", "tea"])
+  expect send("desk", "round ann {all_day()}") == listing(["early", "mid"], "ann")
+}
+
+fn the_morning_is_put_right() {
+  // This visit isn't over, though the sickness is.
+  expect send("desk", "sick cy {today("11:00-11:30")}") == listing(["long"])
+
+  accept("sick ann {today("08:00-09:00")}")
+  expect send("desk", "show early") == listing(["early"], "ann")
+
+  accept("release early")
+  expect send("desk", "gaps {all_day()}") == listing(["early", "long", "lunch", "tea"])
+  expect send("desk", "assign early ann") == "error unfit ann early sick"
+  accept("assign early bo")
+}
+
+test "sickness leaves a visit that's over with its worker, until it's released" {
+  at_noon(() => {
+    ann_goes_home()
+    the_morning_is_put_right()
+  })
+}
