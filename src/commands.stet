@@ -25,7 +25,8 @@ pub fn query(rota: Rota, request: Query) -> Text {
 
 // Returns the lines that come before the reply's "ok".
 pub fn update(edit rota: Rota, request: Update, now: Moment) -> Text {
-  // A request changes only the visit that it names, or those that a worker's sickness overlaps.
+  // A request changes only the visit that it names, or those that a worker's sickness overlaps and
+  // that aren't over.
   claim if succeeds {
     every id: VisitId {
       rota.visit_of(id) == match request {
@@ -47,7 +48,8 @@ pub fn update(edit rota: Rota, request: Update, now: Moment) -> Text {
         :sick(who, span)
           if was == :by(who)
             and (old rota).visit_of(id) is some(visit)
-            and visit.span.overlaps(span) => rota.cover_of(id) == :uncovered
+            and visit.span.overlaps(span)
+            and now < visit.span.end => rota.cover_of(id) == :uncovered
         else => rota.cover_of(id) == was
       }
     }

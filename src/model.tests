@@ -25,6 +25,8 @@ pub fn Day.gaps(self) -> List<Job> { @jobs.filter(job => job.carer is none) }
 
 pub fn Day.has_begun(self, job: Job) -> Bool { 15 * job.start <= @minute }
 
+pub fn Day.is_over(self, job: Job) -> Bool { 15 * job.end <= @minute }
+
 // Returns why the carer can't do this job as well as their others, in README's words.
 pub fn Day.obstacle(self, carer: Carer, job: Job) -> Text? {
   quarters = numbers(job.start, job.end)
@@ -57,7 +59,7 @@ pub fn Day.can_do(self, name: Str, job: Job) -> Bool {
 // Whether everyone can do all that they've been given, apart from what's over.
 pub fn Day.is_workable(self) -> Bool {
   @jobs.all(job => match job.carer {
-    some(name) => 15 * job.end <= @minute or @can_do(name, job)
+    some(name) => @is_over(job) or @can_do(name, job)
     none => true
   })
 }

@@ -60,7 +60,9 @@ pub fn edited(before: Day, change: Edit) -> Day? {
 // Returns the jobs that an edit uncovers through sickness, in order.
 pub fn missed(day: Day, change: Edit) -> List<Job> {
   :mark(:sick, name, start, end) = change else return []
-  jobs = day.jobs.filter(job => job.carer == name and job.start < end and start < job.end)
+  jobs = day.jobs
+    .filter(job => job.carer == name and job.start < end and start < job.end)
+    .filter(job => not day.is_over(job))
   jobs.sorted_by(job => job.start).map(job => Job { ..job, carer: none })
 }
 

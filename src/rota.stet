@@ -238,13 +238,15 @@ pub fn Rota.report_sick(edit self, name: WorkerId, span: Span, now: Moment) -> L
   claim @revives_no_call(old self)
   claim never fails :unfit(_, _, _)
 
-  // It uncovers that worker's visits during the sickness, lists just those, and changes no other.
+  // It uncovers that worker's visits during the sickness that aren't over, lists just those, and
+  // changes no other.
   claim if succeeds {
     every id: VisitId {
       if (old self).bookings.row(id) is some(was)
           and was.cover == :by(name)
           and was.span.start < span.end
-          and span.start < was.span.end {
+          and span.start < was.span.end
+          and now < was.span.end {
         @bookings.row(id) == Booking { ..was, cover: :uncovered } and result.has(was.visit(id))
       } else {
         @bookings.row(id) == (old self).bookings.row(id) and not result.any(visit => visit.id == id)
@@ -253,7 +255,7 @@ pub fn Rota.report_sick(edit self, name: WorkerId, span: Span, now: Moment) -> L
   }
 
   claim if succeeds {
-    every visit in result { @is_lost_to_sickness(name, visit) }
+    every visit in result { @is_lost_to_sickness(name, visit, now) }
   }
 
   var worker = @worker(name)

@@ -103,14 +103,19 @@ fn reconnect() {
   }
 }
 
+// Gives an empty server this day.
+fn set_up(day: Day) {
+  for name in ["second", "reader"] { sign_in(name) }
+  setup = requests.edits_for(day).map(change => change.line())
+  expect send("desk", setup.join("\n")).lines() == setup.map(_ => "ok")
+}
+
 // Returns all that the coordinators heard.
 fn run_day(seed: u64) -> Text {
   var rng = random.new(seed), heard = ""
   var office = Office { day: hard_day(edit rng) }
   with_server(() => {
-    for name in ["second", "reader"] { sign_in(name) }
-    setup = requests.edits_for(office.day).map(change => change.line())
-    expect send("desk", setup.join("\n")).lines() == setup.map(_ => "ok")
+    set_up(office.day)
 
     // On a slow disk, one connection searches while the other's change is being saved.
     if rng.below(2) == 0 { set_disk_fault(:slow(10ms)) }
@@ -176,3 +181,20 @@ test "calls and edits agree with the model, and end in every way" {
 }
 
 test "calls and edits agree with the model on other days too" (seed: u64) { _ = run_day(seed) }
+
+// The days above stop before most of their visits are over.
+test "sickness agrees with the model from the day's first visit to its last" (seed: u64) {
+  var rng = random.new(seed)
+  var office = Office { day: model.random_day(edit rng) }
+  with_server(() => {
+    set_up(office.day)
+    for _ in 0..20 {
+      office.day.minute += 15
+      move_clock(15m)
+      first = rng.below(20)
+      sickness =
+        Request.edit_rota(:mark(:sick, "w{rng.below(6)}", first, first + 1 + rng.below(12)))
+      _ = step(edit office, [sickness, none])
+    }
+  })
+}
