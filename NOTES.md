@@ -4,7 +4,6 @@
 - **Who is called back?** SPEC.md says that the server calls back for consent, but not where. It calls back on the connection that opened the call, and the coordinator's side reaches the worker. Workers don't connect, so the server takes the coordinator's word for each answer.
 - **How short is a short chain?** At most three colleagues, each of whom appears once and passes on at most one visit.
 - **What if a colleague never answers?** After ten minutes, unless the server is told otherwise, silence counts as a refusal.
-- **Should sickness uncover visits that were already made?** It does, so reporting a whole day's sickness at noon lists the morning's visits as gaps and forgets who made them, and someone might make them again. The other way is to leave those that are over, and have the coordinator `release` any that were missed.
 - **Should a visit that has begun get cover?** Its call ends at once as `begun`, with no obstacles, even if most of a night's visit is left. Only `assign` can give it to someone. The other way is to ask colleagues until it ends.
 - **Does the journey have to fit after the colleague says yes?** Travel is counted from the end of their last visit, so they can be offered a visit that starts in two minutes and is half an hour away. It's left to them to refuse.
 - **Should a mistyped line end a coordinator's calls?** An unknown command or a blank line closes the connection, so all of its calls end and their answers are lost. The other way is to reply with the error and go on, once they've signed in.
@@ -20,14 +19,15 @@
 6. A call ends with the agreed changes or the obstacles that remain, and doesn't give up while a short chain is left to try.
 7. A change that the server has confirmed survives a crash.
 8. A worker loses a visit only if it's released or dropped, they're sick during it, or they agreed to pass it on before it began.
+9. Reporting sickness never changes who has a visit that's over, and uncovers every other visit of that worker's that it overlaps.
 
 ## Other rules
 - An unknown travel time counts as four hours, the longest there can be. Two visits in one place need none, unless `travel` gives that place a time to itself.
 - The travel time has to fit between every two of a worker's visits, and not just neighbors, so that a round still works when a visit is taken out.
 - A visit has to be within its worker's shifts, but the journey to it doesn't. Shifts that touch count as one.
 - A chain never covers or moves a visit that has begun. `assign` can still give one to someone.
-- A change of skills, shifts or travel time is refused if it would spoil a visit that isn't over, so `release` that visit first. Sickness is never refused for that, and uncovers the visits that it overlaps, even past ones. `well` doesn't give them back.
-- If the clock is set back by more than a minute, a visit that was over can be coming again. It stays with its worker even if they can no longer make it, and that doesn't block other changes.
+- A change of skills, shifts or travel time is refused if it would spoil a visit that isn't over, so `release` that visit first. Sickness is never refused for that, and `well` doesn't give back the visits that it uncovered.
+- If the clock is set back by more than a minute, a visit that was over can be coming again. It stays with its worker even if they can no longer make it, and that doesn't block other changes. If they were reported sick while it was over, sending `sick` again uncovers it.
 - The shortest chain is tried first. Among colleagues, those who have already said yes in this call come first, then those who aren't in another of the connection's chains, then those with the fewest visits near that time, and then it goes by name.
 - A call asks one colleague at a time, in the order of the chain.
 - Setting the clock doesn't change how long a colleague has to answer. A waiting call notices within a minute if the clock jumps past a visit's start.

@@ -42,13 +42,15 @@ Names have up to 64 letters, digits, `-` and `_`. SKILLS is names separated by c
 | `hello TOKEN` | Signs in. It has to come first |
 | `worker NAME SKILLS`, `dismiss NAME` | Adds a worker or replaces their skills, or removes them |
 | `shift NAME START END`, `off NAME START END` | Adds that time to their shifts, or takes it out |
-| `sick NAME START END`, `well NAME START END` | Marks them sick, and lists the visits that this uncovers, or takes the mark off |
+| `sick NAME START END`, `well NAME START END` | Marks them sick, and uncovers and lists their visits in that time that aren't over, or takes the mark off |
 | `travel PLACE PLACE MINUTES` | Sets the travel time, in both directions |
 | `visit ID PLACE START END SKILLS [WORKER]`, `drop ID` | Adds a visit, or removes it |
 | `assign ID WORKER`, `release ID` | Gives an uncovered visit to someone who can make it, without asking them, or uncovers it |
 | `show ID`, `round NAME START END`, `gaps START END` | Lists one visit, a worker's, or the uncovered ones, as `visit` lines |
 | `cover ID`, `cancel ID` | Opens a call for an uncovered visit, or cancels its call on any connection |
 | `yes QUESTION`, `no QUESTION` | Gives a colleague's answer |
+
+A visit is *over* from the moment that it ends. `sick` leaves such a visit with its worker, as the record of who came. If they really did miss it, find it with `round`, and `release` it. The sickness is still recorded for the whole time given, so they can't be newly given a visit during it, even a past one.
 
 ### Calls
 A call belongs to the connection that opened it, and these lines come there. GAP is the id of the call's visit, and VISIT is `ID PLACE START END SKILLS`.
@@ -78,12 +80,12 @@ These take the store's word for its tables and indexes, and for discarding a cha
 - Nobody is given a visit that overlaps another of theirs or leaves too little travel time, that they lack a skill for, or that has any moment when they're off shift or sick. No later change makes any of that so of a visit that isn't over. If the clock is set back, that doesn't cover the visits which had been over.
 - Four hours are allowed for a journey between two places that has no travel time.
 - A change that gives anyone a visit uncovers no other, and no change alters a visit's place, time or skills.
-- A worker loses a visit in just three ways. It's released or dropped, by a change that does nothing else. They're sick during it. Or it goes to a colleague before it begins, as a visit that had a call is covered.
+- A worker loses a visit in just three ways. It's released or dropped, by a change that does nothing else. They're sick during it, and it isn't over. Or it goes to a colleague before it begins, as a visit that had a call is covered.
 - No change gives a visit back to a call that was canceled or replaced.
 
 **Of requests, once they've been parsed:**
 - An edit that's accepted records just the shift, sickness, skills or travel time that it gives, and keeps all the rest. Shifts that touch count as one.
-- It changes only the visit that it names. `sick` uncovers exactly that worker's visits that it overlaps.
+- It changes only the visit that it names. `sick` uncovers exactly that worker's visits that it overlaps and that aren't over.
 - `assign` is accepted exactly when the visit is uncovered and the worker can make it.
 - An edit to a worker or a travel time is refused as `unfit` only for a visit that it would spoil, even after the clock is set back. `sick`, `well` and `shift` never are.
 - The rota's edits for `cover` and `cancel` change only which call that visit is waiting on. A saved cancellation ends that wait.

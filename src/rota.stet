@@ -232,7 +232,7 @@ pub fn Rota.remove_shift(edit self, name: WorkerId, span: Span, now: Moment) {
   @put_worker(name, worker, now)
 }
 
-// Takes from the worker each visit that overlaps `span`, and returns those.
+// Takes from the worker each visit that overlaps `span` and isn't over, and returns those.
 pub fn Rota.report_sick(edit self, name: WorkerId, span: Span, now: Moment) -> List<Visit> {
   claim if succeeds and (old self).is_workable(now) { @is_workable(now) }
   claim @revives_no_call(old self)
@@ -259,8 +259,13 @@ pub fn Rota.report_sick(edit self, name: WorkerId, span: Span, now: Moment) -> L
   }
 
   var worker = @worker(name)
+  spec before = worker
   worker.sick.add(span)
-  missed = @round(name, span)
+  prove every visit: Visit {
+    if before.suits(visit) and not visit.span.overlaps(span) { worker.suits(visit) }
+  }
+
+  missed = @round(name, span).filter(visit => now < visit.span.end)
   for done, visit in missed {
     invariant every id: VisitId {
       if (any i in 0..done { missed[i].id == id }) and (old self).bookings.row(id) is some(was) {
@@ -271,6 +276,13 @@ pub fn Rota.report_sick(edit self, name: WorkerId, span: Span, now: Moment) -> L
     }
 
     @release(visit.id)
+  }
+
+  // Any visit that they keep during the sickness is over, so it can't be a reason to refuse.
+  prove every id: VisitId {
+    if @cover_of(id) == :by(name) and @visit_of(id) is some(kept) and kept.span.overlaps(span) {
+      kept.span.end <= now
+    }
   }
 
   @put_worker(name, worker, now)
@@ -305,10 +317,11 @@ fn Rota.put_worker(edit self, name: WorkerId, worker: Worker, now: Moment) {
     @workers.row(name) is some(saved) and identical(saved, worker)
   }
 
-  // It blames only a visit of theirs that they suited until now.
+  // It blames only a visit of theirs that isn't over, and that they suited until now.
   claim if fails :unfit(_, id, _) {
     (old self).cover_of(id) == :by(name)
       and (old self).visit_of(id) is some(visit)
+      and now < visit.span.end
       and (old self).workers.row(name) is some(was)
       and was.suits(visit)
       and not worker.suits(visit)
@@ -341,6 +354,7 @@ fn Rota.unfinished_by(self, name: WorkerId, now: Moment) -> List<VisitId> {
   }
 
   claim every id in result { @cover_of(id) == :by(name) }
+  claim every id in result { @visit_of(id) is some(visit) and now < visit.span.end }
 
   @bookings.all_by(it => it.worker).under(name).after((name, now)).keys()
 }
