@@ -33,11 +33,11 @@ test "a worker is confirmed only once they're saved" {
   })
 }
 
-test "a line that isn't a command closes the connection, and the lines after it aren't run" {
+test "a line that isn't a command gets an error, and the lines after it are run" {
   with_server(() => {
     reply = write_bytes("desk", "dance\nworker ann -\n", 1s)
-    expect reply.bytes() == "error unknown_command\n"
-    expect reply.is_closed()
+    expect reply.bytes() == "error unknown_command\nok\n"
+    expect not reply.is_closed()
   })
 }
 

@@ -1,6 +1,6 @@
 // One coordinator's day, at noon, when some of its visits have been made.
-import server/scenarios { close, move_clock, power_loss, start }
-import ./scenes { accept, send, sign_in, today, with_server }
+import server/scenarios { close, move_clock, power_loss, start, write_bytes }
+import ./scenes { accept, send, sign_in, today, token, with_server }
 
 with scenarios
 
@@ -68,5 +68,24 @@ test "sickness leaves a visit that's over with its worker, until it's released" 
   at_noon(() => {
     ann_goes_home()
     the_morning_is_put_right()
+  })
+}
+
+test "a call goes on after a typo, a blank line, a second hello and a line that isn't UTF-8" {
+  at_noon(() => {
+    ann_goes_home()
+    the_morning_is_put_right()
+
+    expect send("desk", "cover tea") == "ok\nask tea 1.1 bo takes {words("tea")}"
+    expect write_bytes("desk", "yse 1.1\n\nhello {token}\n", 1s).bytes()
+      == "error unknown_command\n".repeat(3)
+    expect send("desk", "no 1.1") == "ok\nask tea 1.2 cy takes {words("tea")}"
+
+    expect write_bytes("desk", [0xFF, 0xFE, '\n'], 1s).bytes() == "error unknown_command\n"
+    expect send("desk", "yes 1.2") == "ok\nend tea covered cy:tea"
+
+    reply = write_bytes("new", "\n", 1s)
+    expect reply.bytes() == "error hello_first\n"
+    expect reply.is_closed()
   })
 }

@@ -2,7 +2,7 @@
 import server/scenarios { close, write_bytes }
 import ./main
 
-const token = "0123456789abcdef0123456789abcdef"
+pub const token = "0123456789abcdef0123456789abcdef"
 
 // Starts the server, on 2027-03-01 just after 09:00 UTC, and signs in the connection "desk".
 pub fn with_server(scenario: fn()) {
