@@ -1,9 +1,10 @@
 // Calls, from end to end.
+import random
 import tasks
 import server/scenarios {
   close, kill, move_clock, power_loss, set_disk_fault, start, wait, write_bytes, write_bytes_until,
 }
-import ./scenes { accept, add_worker, receive, send, sign_in, today, with_server, worker_of }
+import ./scenes { accept, add_worker, receive, send, sign_in, today, token, with_server, worker_of }
 
 with scenarios
 
@@ -247,6 +248,51 @@ test "a call ends as soon as another coordinator deals with its visit" {
     expect send("second", lines).starts_with("ok")
     expect receive("desk") == "withdraw gap 1.2\nend gap {ending}"
     expect send("desk", "yes 1.2") == "error not_asking"
+  })
+}
+
+// ## Lines that aren't commands
+
+// Many of these are one byte away from a line that would end the call.
+fn random_typo(edit rng: random.Rng) -> List<u8> {
+  command = ["yes 1.3", "no 1.3", "cancel gap", "drop gap"][rng.below(4)]
+  var line = copy command.bytes
+  match rng.below(5) {
+    0 => line.insert(rng.below(3), u8('!' + rng.below(94)))
+    1 => line.insert(rng.below(line.size + 1), u8(0x80 + rng.below(0x80)))  // It isn't UTF-8.
+    2 => line = List.filled_by(rng.below(4), _ => " \t\r".bytes[rng.below(3)])
+    3 => line = concat(["hello ", [token, "guess", ""][rng.below(3)]])
+    else => {
+      noise = List.filled_by(rng.below(4_096), _ => u8(rng.below(256)))
+      line = concat(["?", noise.filter(byte => byte != '\n')])
+    }
+  }
+
+  line + ['\n']
+}
+
+test "lines that aren't commands leave a call's answers, question and deadline alone" (seed: u64) {
+  var rng = random.new(seed)
+  with_gap(() => {
+    reach_last_question()
+    expect send("desk", "no 1.2") == "ok\nask gap 1.3 di takes {b1()}"
+    deadline = Clock.monotonic() + 10m
+    for _ in 0..9 {
+      wait(1m)
+      typos = List.filled_by(1 + rng.below(4), _ => random_typo(edit rng))
+      expect write_bytes("desk", typos.join([]), 1s).bytes()
+        == "error unknown_command\n".repeat(typos.size)
+    }
+
+    wait(deadline - Clock.monotonic() - 2s)
+    expect receive("desk") == "" and is_untouched()
+    if rng.below(2) == 0 {
+      expect send("desk", "yes 1.3") == "ok\nend gap covered bo:gap di:b1"
+    } else {
+      wait(1s)
+      expect receive("desk")
+        .starts_with("withdraw gap 1.3\nobstacle gap cy refused b1\nobstacle gap di silent b1\n")
+    }
   })
 }
 

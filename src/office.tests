@@ -9,6 +9,7 @@ pub type Request =
   | cover(Name)
   | cancel(Name)
   | answer(question: Text, is_yes: Bool)
+  | typo(line: Text)  // It isn't a command.
 
 pub fn Request.line(self) -> Text {
   match self {
@@ -16,6 +17,7 @@ pub fn Request.line(self) -> Text {
     :cover(id) => "cover {id}"
     :cancel(id) => "cancel {id}"
     :answer(question, is_yes) => if is_yes { "yes {question}" } else { "no {question}" }
+    :typo(line) => line
   }
 }
 
@@ -73,6 +75,7 @@ pub fn Office.after(self, exchanges: [Exchange], rows: [Text]) -> Office? {
 // ## Replies
 
 fn Office.hear_reply(edit self, desk: Int, request: Request, lines: [Text]) -> Bool {
+  if request is :typo(_) { return lines == ["error unknown_command"] }
   rows = @carry_out(desk, request) else return lines is [line] and line.starts_with("error ")
   lines == rows + ["ok"]
 }
@@ -105,6 +108,7 @@ fn Office.carry_out(edit self, desk: Int, request: Request) -> List<Text>? {
       if is_yes { call.consents.push(part) } else { call.refuse(part, "refused") }
       call.has_chain = is_yes
     }
+    :typo(_) => return none
   }
 
   []

@@ -39,6 +39,9 @@ pub fn handle_connection(
 }
 
 fn serve_coordinator(edit connection: listener.Connection, answer_within: Duration) {
+  // It never hangs up because of what a line says, since that would end all of the calls.
+  claim fails
+
   var desk = Desk(answer_within)
 
   // Every line that had arrived by this time is in the buffer, or has had its reply.
@@ -115,6 +118,9 @@ fn tell(edit connection: listener.Connection, lines: Str) {
 }
 
 fn respond(edit desk: Desk, line: [u8]) -> Text {
+  // A line that can't be parsed changes no call, and makes no change to the rota.
+  claim if protocol.parse failed _ { identical(desk, old desk) and state.change never called }
+
   var rows = ""
   match protocol.parse(line) {
     :query(request) => rows = commands.query(database.state().rota, request)

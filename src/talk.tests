@@ -45,12 +45,13 @@ fn random_gap(edit rng: random.Rng, office: Office) -> Request {
 
 fn random_request(edit rng: random.Rng, office: Office, desk: Int) -> Request {
   called = rng.choice(office.calls)?.gap.id else "v{rng.below(18)}"
-  match rng.below(24) {
+  match rng.below(25) {
     0 => :cancel(called)
     1 => :cover(called)
     2 => :edit_rota(:assign(called, "w{rng.below(6)}"))
     3..=9 => random_edit(edit rng, office)
     10..=14 => random_gap(edit rng, office)
+    15 => :typo(["", "cancle {called}"][rng.below(2)])
     else => random_answer(edit rng, office, desk) else random_gap(edit rng, office)
   }
 }
