@@ -6,7 +6,6 @@
 - **What if a colleague never answers?** After ten minutes, unless the server is told otherwise, silence counts as a refusal.
 - **Should a visit that has begun get cover?** Its call ends at once as `begun`, with no obstacles, even if most of a night's visit is left. Only `assign` can give it to someone. The other way is to ask colleagues until it ends.
 - **Does the journey have to fit after the colleague says yes?** Travel is counted from the end of their last visit, so they can be offered a visit that starts in two minutes and is half an hour away. It's left to them to refuse.
-- **Should a mistyped line end a coordinator's calls?** An unknown command or a blank line closes the connection, so all of its calls end and their answers are lost. The other way is to reply with the error and go on, once they've signed in.
 - **How long is the past kept?** For ever, unless each visit is dropped. With 1,000 workers making ten visits a day, the rota is full in 100 days, and new visits are refused.
 - **May raising a travel time hold up other changes?** It does, including `sick` and finished chains, for 18 s if a million coming visits are at one place. Checking in batches would need a travel time to be pending for a while.
 
@@ -20,6 +19,7 @@
 7. A change that the server has confirmed survives a crash.
 8. A worker loses a visit only if it's released or dropped, they're sick during it, or they agreed to pass it on before it began.
 9. Reporting sickness never changes who has a visit that's over, and uncovers every other visit of that worker's that it overlaps.
+10. After signing in, a line that isn't a command changes nothing and ends no call.
 
 ## Other rules
 - An unknown travel time counts as four hours, the longest there can be. Two visits in one place need none, unless `travel` gives that place a time to itself.

@@ -67,7 +67,9 @@ A call belongs to the connection that opened it, and these lines come there. GAP
 An obstacle is `sick`, `lacks SKILL`, `off_shift` or `clashes ID:KIND …`, where KIND is `overlap`, `travel` or `no_route` (the travel time isn't known). A single clash means that no short chain could pass that visit on.
 
 ### Errors and limits
-The errors are `bad_arguments`, `no_worker NAME`, `no_visit ID`, `exists ID`, `covered ID WORKER`, `unfit WORKER ID OBSTACLE`, `already_open ID`, `not_asking`, `too_many`, `full`, `not_saved` and `maybe_saved`. The connection closes after `hello_first`, `bad_token`, `try_later` or `unknown_command`, and after the server says `bye stopping`, `bye full` or `bye too_long`. It closes without a word if a line is left unfinished for 30 seconds.
+The errors are `unknown_command`, `bad_arguments`, `no_worker NAME`, `no_visit ID`, `exists ID`, `covered ID WORKER`, `unfit WORKER ID OBSTACLE`, `already_open ID`, `not_asking`, `too_many`, `full`, `not_saved` and `maybe_saved`. The connection closes after `hello_first`, `bad_token` or `try_later`, and after the server says `bye stopping`, `bye full` or `bye too_long`. It closes without a word if a line is left unfinished for 30 seconds.
+
+Once you've signed in, a line that isn't a command gets `error unknown_command` and nothing more, and your calls go on. That includes a blank line, one that isn't UTF-8, and a second `hello`.
 
 The server holds 1,000 workers, a million visits and a million travel times. A worker can have 32 skills, 1,000 shifts and 1,000 spells of sickness. A visit can last 24 hours, and a journey four. A connection can have 200 calls open, a line 4,096 bytes, and a listing 10,000 visits. Nothing expires, so clear out the past with `drop`, `off` and `well`.
 
@@ -90,6 +92,10 @@ These take the store's word for its tables and indexes, and for discarding a cha
 - An edit to a worker or a travel time is refused as `unfit` only for a visit that it would spoil, even after the clock is set back. `sick`, `well` and `shift` never are.
 - The rota's edits for `cover` and `cancel` change only which call that visit is waiting on. A saved cancellation ends that wait.
 
+**Of a connection that has signed in:**
+- A line that can't be parsed changes no call and nothing in the rota. That's about handling the line. That the calls then go on as before is only tested.
+- The server never chooses to hang up because of a request or its error. The connection can still be ended by a limit, a shutdown or a failure.
+
 **Of calls:**
 - A chain can only take effect if its call holds a yes to each of its handovers. A call records a yes or a refusal only for its open question, and for just what that asked.
 - When a chain takes effect, everyone in it has the visit that they agreed to take, and no other visit changes. None of those visits had begun, and nobody loses one that they didn't agree to pass on.
@@ -106,6 +112,7 @@ Each of these is about one rota at one time. The loop that moves a call from sea
 - Whole calls. On random days, two coordinators run calls side by side while the rota changes, time passes and the power fails. A plain model judges every question, ending and obstacle, whether each request is accepted, and the visits that are saved. It also checks that no call is left idle.
 - The order in which colleagues are asked, and that a call doesn't spin when the clock steps back.
 - That silence counts as a refusal on time however the clock is set, and that an answer which arrives in time counts however busy the server is.
+- That lines which aren't commands get one error each, and leave a call's answers, its question and its time to answer as they were.
 - That each line is read and written correctly, the listings, and signing in.
 - That a confirmed change survives a crash or a power loss, that a chain is then whole or absent, and what happens when the disk fails.
 - Races between connections, and on the built server, 600 calls at once among 1,000 workers and how long a search takes.

@@ -49,6 +49,17 @@ test "a line that's too long closes the connection" {
   })
 }
 
+test "a line that's left unfinished closes the connection, even after a typo" {
+  with_server(() => {
+    expect write_bytes("desk", "dance\nworker", 1s).bytes() == "error unknown_command\n"
+    wait(27s)
+    expect not write_bytes("desk", "", 1s).is_closed()
+    wait(3s)
+    reply = write_bytes("desk", "", 1s)
+    expect reply.bytes() == "" and reply.is_closed()
+  })
+}
+
 test "a coordinator stays connected through a quiet hour, and is told of a shutdown" {
   with_server(() => {
     wait(1h)

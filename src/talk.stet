@@ -64,8 +64,6 @@ fn serve_coordinator(edit connection: listener.Connection, answer_within: Durati
     line = connection.read_line(max_line_size)
     reply = respond(edit desk, line) catch e {
       match e {
-        // The client may be speaking another protocol, so its later lines mustn't run as commands.
-        Rejection(:unknown_command) => return connection.send("error unknown_command\n")
         Rejection(reason) => "error {wording.rejection(reason)}\n"
         error.Error(failure) => {
           Log.line("can't save a change: {failure}")
