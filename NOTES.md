@@ -1,13 +1,7 @@
 # Notes
 
 ## Open questions
-- **Who is called back?** SPEC.md says that the server calls back for consent, but not where. It calls back on the connection that opened the call, and the coordinator's side reaches the worker. Workers don't connect, so the server takes the coordinator's word for each answer.
-- **How short is a short chain?** At most three colleagues, each of whom appears once and passes on at most one visit.
-- **What if a colleague never answers?** After ten minutes, unless the server is told otherwise, silence counts as a refusal.
-- **Should a visit that has begun get cover?** Its call ends at once as `begun`, with no obstacles, even if most of a night's visit is left. Only `assign` can give it to someone. The other way is to ask colleagues until it ends.
-- **Does the journey have to fit after the colleague says yes?** Travel is counted from the end of their last visit, so they can be offered a visit that starts in two minutes and is half an hour away. It's left to them to refuse.
-- **How long is the past kept?** For ever, unless each visit is dropped. With 1,000 workers making ten visits a day, the rota is full in 100 days, and new visits are refused.
-- **May raising a travel time hold up other changes?** It does, including `sick` and finished chains, for 18 s if a million coming visits are at one place. Checking in batches would need a travel time to be pending for a while.
+None.
 
 ## Rules that must always hold
 1. Nobody is given overlapping visits, or too little time to travel between two, even when two chains finish together.
@@ -25,11 +19,14 @@
 - An unknown travel time counts as four hours, the longest there can be. Two visits in one place need none, unless `travel` gives that place a time to itself.
 - The travel time has to fit between every two of a worker's visits, and not just neighbors, so that a round still works when a visit is taken out.
 - A visit has to be within its worker's shifts, but the journey to it doesn't. Shifts that touch count as one.
-- A chain never covers or moves a visit that has begun. `assign` can still give one to someone.
+- Travel is counted from the end of a colleague's last visit, and not from when they're asked. One who can't get there in time from where they are is left to refuse.
+- A chain never covers or moves a visit that has begun, however much of it is left. Its call ends at once as `begun`, and `assign` can still give it to someone.
+- A chain has three colleagues at most, each of whom appears once and passes on at most one visit.
 - A change of skills, shifts or travel time is refused if it would spoil a visit that isn't over, so `release` that visit first. Sickness is never refused for that, and `well` doesn't give back the visits that it uncovered.
 - If the clock is set back by more than a minute, a visit that was over can be coming again. It stays with its worker even if they can no longer make it, and that doesn't block other changes. If they were reported sick while it was over, sending `sick` again uncovers it.
 - The shortest chain is tried first. Among colleagues, those who have already said yes in this call come first, then those who aren't in another of the connection's chains, then those with the fewest visits near that time, and then it goes by name.
-- A call asks one colleague at a time, in the order of the chain.
+- A call asks one colleague at a time, in the order of the chain. Workers don't connect, so the server takes the coordinator's word for each answer.
+- Ten minutes of silence is a refusal, unless the server is told otherwise.
 - Setting the clock doesn't change how long a colleague has to answer. A waiting call notices within a minute if the clock jumps past a visit's start.
 - Silence is counted only once the server has caught up with the connection's lines, so an answer that arrives in time always counts. While it's behind, a late one can count too.
 - A colleague who refuses a visit, or is silent, isn't offered that visit again in the same call. They may be offered another.
