@@ -93,8 +93,8 @@ These take the store's word for its tables and indexes, and for discarding a cha
 - The rota's edits for `cover` and `cancel` change only which call that visit is waiting on. A saved cancellation ends that wait.
 
 **Of a connection that has signed in:**
-- A line that can't be parsed changes no call and nothing in the rota. That's about handling the line. That the calls then go on as before is only tested.
-- The server never chooses to hang up because of a request or its error. The connection can still be ended by a limit, a shutdown or a failure.
+- Handling a line that can't be parsed changes no call and nothing in the rota.
+- The server goes on serving it until it's cut off, as by a limit, a shutdown or a failure. That a typo never cuts it off is only tested.
 
 **Of calls:**
 - A chain can only take effect if its call holds a yes to each of its handovers. A call records a yes or a refusal only for its open question, and for just what that asked.

@@ -39,7 +39,7 @@ pub fn handle_connection(
 }
 
 fn serve_coordinator(edit connection: listener.Connection, answer_within: Duration) {
-  // It never hangs up because of what a line says, since that would end all of the calls.
+  // It goes on until it fails with an EndReason. Returning would hang up, and end all of the calls.
   claim fails
 
   var desk = Desk(answer_within)
