@@ -3,13 +3,20 @@ import server/store
 import ./calls { CallNumber }
 import ./names { Place, Skill, VisitId, WorkerId }
 import ./visits { Visit, VisitSpan }
+import ./windows { Window }
 
 pub type Cover =
   | uncovered
   | sought(CallNumber)  // It's uncovered, and this call may cover it if it's still open.
   | by(WorkerId)
 
-pub data Booking { place: Place, span: VisitSpan, skills: List<Skill>, cover: Cover }
+pub data Booking {
+  place: Place,
+  span: VisitSpan,
+  skills: List<Skill>,
+  cover: Cover,
+  window: Window? = none,  // Without one, the visit can't move.
+}
 
 pub fn Booking.visit(self, id: VisitId) -> Visit {
   Visit { id, place: @place, span: @span, skills: @skills }

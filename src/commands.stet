@@ -11,15 +11,12 @@ const max_listing_size = 10_000
 // Returns the lines that come before the reply's "ok".
 pub fn query(rota: Rota, request: Query) -> Text {
   match request {
-    :show(id) => {
-      booking = rota.booking(id)
-      wording.booking(booking.visit(id), if booking.cover is :by(name) { name } else { none })
-    }
+    :show(id) => wording.booking(id, rota.booking(id))
     :round(name, span) => {
       _ = rota.worker(name)
-      listing(rota.round(name, span), name)
+      listing(rota, rota.round(name, span))
     }
-    :gaps(span) => listing(rota.gaps(span), none)
+    :gaps(span) => listing(rota, rota.gaps(span))
   }
 }
 
@@ -55,7 +52,27 @@ pub fn update(edit rota: Rota, request: Update, now: Moment) -> Text {
     }
   }
 
+  claim if succeeds {
+    every id: VisitId {
+      rota.window_of(id) == match request {
+        :window(named, window) if named == id => if window.earliest == window.latest {
+          none
+        } else {
+          some(window)
+        }
+        :drop(named) if named == id => none
+        else => (old rota).window_of(id)
+      }
+    }
+  }
+
   // Refusing everything would keep the other claims.
+  claim if request is :window(id, window) {
+    succeeds
+      == ((old rota).visit_of(id) is some(visit)
+        and window.earliest <= visit.span.start <= window.latest)
+  }
+
   claim if request is :assign(id, name) {
     succeeds
       == ((old rota).visit_of(id) is some(visit)
@@ -122,7 +139,10 @@ pub fn update(edit rota: Rota, request: Update, now: Moment) -> Text {
     :dismiss(name) => rota.dismiss(name, now)
     :shift(name, span) => rota.add_shift(name, span, now)
     :off(name, span) => rota.remove_shift(name, span, now)
-    :sick(name, span) => return listing(rota.report_sick(name, span, now), none)
+    :sick(name, span) => {
+      missed = rota.report_sick(name, span, now)
+      return listing(rota, missed)
+    }
     :well(name, span) => rota.report_well(name, span, now)
     :travel(a, b, minutes) => rota.set_travel(a, b, minutes, now)
     :visit(visit, worker) => {
@@ -132,12 +152,13 @@ pub fn update(edit rota: Rota, request: Update, now: Moment) -> Text {
     :assign(id, worker) => rota.assign(id, worker)
     :release(id) => rota.release(id)
     :drop(id) => rota.drop_visit(id)
+    :window(id, window) => rota.set_window(id, window)
   }
 
   ""
 }
 
-fn listing(visits: [Visit], worker: WorkerId?) -> Text {
+fn listing(rota: Rota, visits: [Visit]) -> Text {
   if visits.size > max_listing_size { fail Rejection.too_many }
-  visits.map(visit => wording.booking(visit, worker)).join("")
+  visits.map(visit => wording.booking(visit.id, rota.booking(visit.id))).join("")
 }

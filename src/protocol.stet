@@ -6,6 +6,7 @@ import ./rejection { Rejection }
 import ./routes { Minutes }
 import ./spans { Span }
 import ./visits { Visit, VisitSpan }
+import ./windows { max_window_length, Window }
 
 pub type Request =
   | query(Query)
@@ -30,6 +31,7 @@ pub type Update =
   | assign(id: VisitId, worker: WorkerId)
   | release(id: VisitId)
   | drop(id: VisitId)
+  | window(id: VisitId, window: Window)
 
 // Returns the token in a connection's first line.
 pub fn parse_greeting(line: [u8]) -> Text? {
@@ -55,6 +57,8 @@ pub fn parse(line: [u8]) -> Request {
     ["assign", id, worker] => :update(:assign(parse_name(id), parse_name(worker)))
     ["release", id] => :update(:release(parse_name(id)))
     ["drop", id] => :update(:drop(parse_name(id)))
+    ["window", id, earliest, latest] =>
+      :update(:window(parse_name(id), parse_window(earliest, latest)))
     ["show", id] => :query(:show(parse_name(id)))
     ["round", name, start, end] => :query(:round(parse_name(name), parse_span(start, end)))
     ["gaps", start, end] => :query(:gaps(parse_span(start, end)))
@@ -69,7 +73,7 @@ pub fn parse(line: [u8]) -> Request {
 
 fn is_command(word: Str) -> Bool {
   word is "worker" | "dismiss" | "shift" | "off" | "sick" | "well" | "travel" | "visit" | "assign"
-    | "release" | "drop" | "show" | "round" | "gaps" | "cover" | "cancel" | "yes" | "no"
+    | "release" | "drop" | "window" | "show" | "round" | "gaps" | "cover" | "cancel" | "yes" | "no"
 }
 
 fn parse_name(word: Str) -> Name { Name.of(word) else fail Rejection.bad_arguments }
@@ -95,6 +99,13 @@ fn parse_span(start_word: Str, end_word: Str) -> Span {
   end = parse_time(end_word)
   if start >= end { fail Rejection.bad_arguments }
   Span { start, end }
+}
+
+fn parse_window(earliest_word: Str, latest_word: Str) -> Window {
+  earliest = parse_time(earliest_word)
+  latest = parse_time(latest_word)
+  if latest < earliest or latest - earliest > max_window_length { fail Rejection.bad_arguments }
+  Window { earliest, latest }
 }
 
 fn parse_time(word: Str) -> Moment {

@@ -1,6 +1,6 @@
 // The rota: who works when, and who makes each visit. Other modules change it only through these
 // methods. One that fails may have made some of its edits, which the store then discards.
-part covering, keeping
+part covering, keeping, moving
 
 import server/store
 import ./bookings { Booking, Bookings, Cover }
@@ -11,6 +11,7 @@ import ./rejection { Rejection }
 import ./routes { max_travel, Minutes, Routes }
 import ./spans { Span }
 import ./visits { max_visit_length, Obstacle, Visit }
+import ./windows { Window }
 import ./workers { Worker }
 
 const max_workers = 1_000
@@ -61,7 +62,7 @@ spec fn Rota.is_as_workable_as(self, before: Rota) -> Bool {
 
 // The rules for every change assume these of the rota before it.
 pub proof fn a_new_rota_is_valid(now: Moment) {
-  claim Rota().is_workable(now) and Rota().has_joined_up_shifts()
+  claim Rota().is_workable(now) and Rota().has_joined_up_shifts() and Rota().keeps_to_windows()
 }
 
 pub proof fn a_rota_stays_workable_as_time_passes(rota: Rota, now: Moment, later: Moment) {

@@ -15,6 +15,7 @@ pub State is saved_state.Stored {
     // No change leaves anyone with a visit that they can't make.
     proved require if before.rota.is_workable(tx.now) { after.rota.is_workable(tx.now) }
     proved require if before.rota.has_joined_up_shifts() { after.rota.has_joined_up_shifts() }
+    proved require if before.rota.keeps_to_windows() { after.rota.keeps_to_windows() }
     proved require after.rota.revives_no_call(before.rota)
     proved require after.rota.alters_no_visit(before.rota)
     proved require after.rota.gives_only_what_fits(before.rota)

@@ -1,8 +1,9 @@
 // The words that the server sends. README.md explains them.
 import time
+import ./bookings { Booking }
 import ./calls { Question, QuestionId }
 import ./endings { Ending }
-import ./names { VisitId, WorkerId }
+import ./names { VisitId }
 import ./rejection { Rejection }
 import ./visits { Obstacle, Visit }
 
@@ -15,6 +16,7 @@ pub fn rejection(reason: Rejection) -> Text {
     :exists(id) => "exists {id}"
     :covered(id, worker) => "covered {id} {worker}"
     :unfit(worker, id, why) => "unfit {worker} {id} {obstacle(why)}"
+    :outside(id) => "outside {id}"
     :already_open(id) => "already_open {id}"
     :not_asking => "not_asking"
     :outdated(_) => "outdated"
@@ -32,9 +34,12 @@ fn obstacle(why: Obstacle) -> Text {
   }
 }
 
-// The line is the command that would add this visit as it is now.
-pub fn booking(it: Visit, worker: WorkerId?) -> Text {
-  if worker is some(name) { "visit {visit(it)} {name}\n" } else { "visit {visit(it)}\n" }
+// The lines are the commands that would add this visit as it is now.
+pub fn booking(id: VisitId, it: Booking) -> Text {
+  worker = if it.cover is :by(name) { " {name}" } else { "" }
+  line = "visit {visit(it.visit(id))}{worker}\n"
+  window = it.window else return line
+  "{line}window {id} {time.Timestamp.of(window.earliest)} {time.Timestamp.of(window.latest)}\n"
 }
 
 fn visit(it: Visit) -> Text {
