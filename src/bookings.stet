@@ -22,6 +22,11 @@ pub fn Booking.visit(self, id: VisitId) -> Visit {
   Visit { id, place: @place, span: @span, skills: @skills }
 }
 
+// Whether the client accepts this start.
+pub fn Booking.accepts(self, start: Moment) -> Bool {
+  start == @span.start or (@window is some(window) and window.has(start))
+}
+
 // Each index has the visit's end, so that those which are over can be skipped.
 pub data BookingIndexes {
   worker: store.Index<(WorkerId, Moment)>,  // covered visits

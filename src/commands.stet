@@ -26,10 +26,15 @@ pub fn update(edit rota: Rota, request: Update, now: Moment) -> Text {
   // that aren't over.
   claim if succeeds {
     every id: VisitId {
-      rota.visit_of(id) == match request {
-        :visit(visit, _) if visit.id == id => some(visit)
-        :drop(named) if named == id => none
-        else => (old rota).visit_of(id)
+      was = (old rota).visit_of(id)
+      match request {
+        :visit(visit, _) if visit.id == id => rota.visit_of(id) == visit
+        :drop(named) if named == id => rota.visit_of(id) is none
+        :move(named, start) if named == id => was is some(before)
+          and rota.visit_of(id) is some(moved)
+          and moved.is_same_job(before)
+          and moved.span.start == start
+        else => rota.visit_of(id) == was
       }
     }
   }
@@ -79,6 +84,8 @@ pub fn update(edit rota: Rota, request: Update, now: Moment) -> Text {
         and (old rota).worker_of(id) is none
         and (old rota).can_make(name, visit))
   }
+
+  claim if request is :move(id, start) { succeeds == (old rota).may_move(id, start, now) }
 
   // Sickness is never refused for a visit that it would spoil, and nor is more time to work.
   claim if request is :sick(_, _) | :well(_, _) | :shift(_, _) { never (fails :unfit(_, _, _)) }
@@ -153,6 +160,7 @@ pub fn update(edit rota: Rota, request: Update, now: Moment) -> Text {
     :release(id) => rota.release(id)
     :drop(id) => rota.drop_visit(id)
     :window(id, window) => rota.set_window(id, window)
+    :move(id, start) => rota.move_visit(id, start, now)
   }
 
   ""

@@ -62,8 +62,22 @@ fn a_window_is_saved() {
   hear("show pills", ["visit pills north 10:00 10:30 meds ann", "window pills 09:30 10:30", "ok"])
 }
 
+fn a_visit_is_moved_by_hand() {
+  hear("move wash 09:20", ["error outside wash"])
+  hear("window wash 09:00 11:30")
+  hear("move wash 11:30", ["error unfit bo wash clashes lunch:overlap"])
+  hear("move wash 10:00")
+  hear("show wash", ["visit wash south 10:00 10:40 meds bo", "window wash 09:00 11:30", "ok"])
+  hear("move wash 09:15")
+  hear("window early 08:00 09:00")
+  hear("move early 08:30", ["error begun early"])
+}
+
 test "a morning of windows, moves and calls" {
-  in_the_morning(() => { a_window_is_saved() })
+  in_the_morning(() => {
+    a_window_is_saved()
+    a_visit_is_moved_by_hand()
+  })
 }
 
 test "every listing has a visit's window, until it's removed or the visit is dropped" {
@@ -80,5 +94,26 @@ test "every listing has a visit's window, until it's removed or the visit is dro
 
     for line in each<[Str]>(["window tea 16:00 16:00"], ["drop tea", tea]) { hear(line) }
     hear("show tea", [tea, "ok"])
+  })
+}
+
+test "a visit moves only to a start that's to come, and after it has begun only if it's uncovered" {
+  in_the_morning(() => {
+    hear("move none 10:00", ["error no_visit none"])
+    hear("move pills 10:00")
+    hear("window early 07:00 09:00")
+    hear("move early 06:59", ["error outside early"])
+    hear("release early")
+    hear("move early 08:05", ["error begun early"])
+    hear("move early 08:06")
+    hear("assign early ann")
+
+    // Its old times aren't in the way of its new ones.
+    hear("move early 08:07")
+    hear("move early 09:00", ["error begun early"], now: "08:07")
+    hear("release early", now: "08:40")
+    hear("move early 09:00", now: "08:40")
+    restart()
+    hear("gaps 07:00 18:00", ["visit early north 09:00 09:30 -", "window early 07:00 09:00", "ok"])
   })
 }

@@ -32,6 +32,7 @@ pub type Update =
   | release(id: VisitId)
   | drop(id: VisitId)
   | window(id: VisitId, window: Window)
+  | move(id: VisitId, start: Moment)
 
 // Returns the token in a connection's first line.
 pub fn parse_greeting(line: [u8]) -> Text? {
@@ -59,6 +60,7 @@ pub fn parse(line: [u8]) -> Request {
     ["drop", id] => :update(:drop(parse_name(id)))
     ["window", id, earliest, latest] =>
       :update(:window(parse_name(id), parse_window(earliest, latest)))
+    ["move", id, start] => :update(:move(parse_name(id), parse_time(start)))
     ["show", id] => :query(:show(parse_name(id)))
     ["round", name, start, end] => :query(:round(parse_name(name), parse_span(start, end)))
     ["gaps", start, end] => :query(:gaps(parse_span(start, end)))
@@ -73,7 +75,8 @@ pub fn parse(line: [u8]) -> Request {
 
 fn is_command(word: Str) -> Bool {
   word is "worker" | "dismiss" | "shift" | "off" | "sick" | "well" | "travel" | "visit" | "assign"
-    | "release" | "drop" | "window" | "show" | "round" | "gaps" | "cover" | "cancel" | "yes" | "no"
+    | "release" | "drop" | "window" | "move" | "show" | "round" | "gaps" | "cover" | "cancel"
+    | "yes" | "no"
 }
 
 fn parse_name(word: Str) -> Name { Name.of(word) else fail Rejection.bad_arguments }

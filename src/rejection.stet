@@ -11,6 +11,7 @@ pub type Rejection =
   | covered(visit: VisitId, by: WorkerId)
   | unfit(worker: WorkerId, visit: VisitId, obstacle: Obstacle)
   | outside(VisitId)  // The visit would start outside its window.
+  | begun(VisitId)    // It's too late to move the visit, or to move it there.
   | already_open(VisitId)
   | not_asking  // The question has been answered or withdrawn, or was never asked here.
   | too_many  // The reply would list too many visits, so ask about a shorter time.

@@ -5,6 +5,8 @@ pub data Span { start: Moment, end: Moment } where start < end
 
 pub spec fn Span.has(self, moment: Moment) -> Bool { @start <= moment < @end }
 
+pub fn Span.length(self) -> Duration { @end - @start }
+
 pub fn Span.overlaps(self, other: Span) -> Bool { @start < other.end and other.start < @end }
 
 pub fn Span.contains(self, other: Span) -> Bool { @start <= other.start and other.end <= @end }

@@ -18,6 +18,7 @@ pub State is saved_state.Stored {
     proved require if before.rota.keeps_to_windows() { after.rota.keeps_to_windows() }
     proved require after.rota.revives_no_call(before.rota)
     proved require after.rota.alters_no_visit(before.rota)
+    proved require after.rota.moves_no_visit_without_cause(before.rota, tx.now)
     proved require after.rota.gives_only_what_fits(before.rota)
     proved require after.rota.covers_without_uncovering(before.rota)
     proved require after.rota.takes_no_visit_without_cause(before.rota, tx.now)

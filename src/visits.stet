@@ -10,6 +10,21 @@ pub data Visit { id: VisitId, place: Place, span: VisitSpan, skills: List<Skill>
 
 pub fn Visit.has_begun(self, now: Moment) -> Bool { @span.start <= now }
 
+// The two differ at most in when they start.
+pub fn Visit.is_same_job(self, other: Visit) -> Bool {
+  @id == other.id
+    and @place == other.place
+    and @skills == other.skills
+    and @span.end - @span.start == other.span.end - other.span.start
+}
+
+pub fn Visit.starting_at(self, start: Moment) -> Visit {
+  require start + @span.length() - start == @span.length()  // Moments stop at the year 20,000.
+  claim result.is_same_job(self) and result.span.start == start
+
+  Visit { ..self, span: Span { start, end: start + @span.length() } }
+}
+
 // Why one person can't make both of two visits.
 pub type ClashKind =
   | overlap

@@ -17,6 +17,7 @@ pub fn rejection(reason: Rejection) -> Text {
     :covered(id, worker) => "covered {id} {worker}"
     :unfit(worker, id, why) => "unfit {worker} {id} {obstacle(why)}"
     :outside(id) => "outside {id}"
+    :begun(id) => "begun {id}"
     :already_open(id) => "already_open {id}"
     :not_asking => "not_asking"
     :outdated(_) => "outdated"
