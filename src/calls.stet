@@ -96,10 +96,14 @@ pub fn Call.answer(edit self, id: QuestionId, answer: Answer) -> Bool {
 }
 
 // Returns how soon the call will need attention if nothing else happens: its question runs out of
-// time, or a visit in its chain begins.
+// time, a start in its chain comes, or a visit that's to be passed on begins.
 pub fn Call.due_in(self, now: Moment, elapsed: MonotonicTime) -> Duration? {
   var left = (try @question?.deadline) - elapsed
-  for handover in (try @chain).handovers { left = min(left, handover.takes.span.start - now) }
+  for handover in (try @chain).handovers {
+    left = min(left, handover.takes.span.start - now)
+    if handover.passes is some(passed) { left = min(left, passed.span.start - now) }
+  }
+
   left
 }
 

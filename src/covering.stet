@@ -55,8 +55,9 @@ pub fn Rota.cancel_call(edit self, id: VisitId) {
   @bookings.put(id, Booking { ..booking, cover: :uncovered })
 }
 
-// The visits are just as the handover describes them, the one to be taken hasn't begun, and the
-// worker suits it. All that's in its way is the visit of their own that they pass on, if any.
+// The visit to be taken is the rota's, at a start that its client accepts and that's still to come,
+// and the worker suits it. All that's in its way is the visit of their own that they pass on, if
+// any, which is just as the handover describes it and hasn't begun.
 pub spec fn Rota.allows(self, handover: Handover, now: Moment) -> Bool {
   Handover { worker: name, takes, passes } = handover
   has_room = every id: VisitId {
@@ -69,10 +70,13 @@ pub spec fn Rota.allows(self, handover: Handover, now: Moment) -> Bool {
     passed.id != takes.id
       and @visit_of(passed.id) == passed
       and @cover_of(passed.id) == :by(name)
+      and now < passed.span.start
       and not @routes.allows_both(takes, passed)
   }
 
-  @visit_of(takes.id) == takes
+  @visit_of(takes.id) is some(present)
+    and takes.is_same_job(present)
+    and @accepts(takes.id, takes.span.start)
     and now < takes.span.start
     and @workers.row(name) is some(worker)
     and worker.suits(takes)
@@ -91,21 +95,25 @@ pub fn Rota.permits(self, chain: Chain, now: Moment) -> Bool {
   chain.handovers.all(handover => @permits_handover(handover, now))
 }
 
-fn Rota.permits_handover(self, handover: Handover, now: Moment) -> Bool {
+pub fn Rota.permits_handover(self, handover: Handover, now: Moment) -> Bool {
   claim result == @allows(handover, now)
 
   visit = handover.takes
-  if visit.has_begun(now) or @bookings.get(visit.id)?.visit(visit.id) != visit { return false }
+  booking = @bookings.get(visit.id) else return false
+  if not visit.is_same_job(booking.visit(visit.id)) { return false }
+  if visit.has_begun(now) or not booking.accepts(visit.span.start) { return false }
   worker = @workers.get(handover.worker) else return false
   if worker.obstacle(visit) is not none { return false }
   clashes = @routes.clashes(visit, @round_near(handover.worker, visit.span))
   passed = handover.passes else return clashes.is_empty()
-  not clashes.is_empty() and clashes.all(clash => clash.visit == passed)
+  not passed.has_begun(now)
+    and not clashes.is_empty()
+    and clashes.all(clash => clash.visit == passed)
 }
 
 // Makes all of a chain's handovers. Other calls and coordinators may have changed the rota while
 // its colleagues were being asked, so this relies on nothing that the search saw.
-pub fn Rota.hand_over(edit self, agreement: Agreement, now: Moment) {
+pub fn Rota.hand_over(edit self, agreement: Agreement, now: Moment) -> List<Move> {
   claim if succeeds { @is_as_workable_as(old self) }
 
   spec handovers = agreement.chain.handovers
@@ -119,12 +127,27 @@ pub fn Rota.hand_over(edit self, agreement: Agreement, now: Moment) {
     fails :outdated(_)
   }
 
-  // The chain takes effect whole: everyone in it has the visit that they agreed to take.
+  // The chain takes effect whole: everyone in it has the visit that they agreed to take, at just
+  // the times that they agreed to.
   claim if succeeds {
     every handover in handovers {
       @cover_of(handover.takes.id) == :by(handover.worker)
         and @visit_of(handover.takes.id) == handover.takes
     }
+  }
+
+  // It returns both starts of just the visits that moved.
+  claim if succeeds {
+    every move: Move {
+      result.has(move)
+        == (move.from != move.to
+          and (old self).visit_of(move.id)?.span.start == move.from
+          and @visit_of(move.id)?.span.start == move.to)
+    }
+  }
+
+  claim if succeeds {
+    every id: VisitId { @window_of(id) == (old self).window_of(id) }
   }
 
   // No other visit changes.
@@ -158,6 +181,7 @@ pub fn Rota.hand_over(edit self, agreement: Agreement, now: Moment) {
   }
 
   if not @permits(chain, now) { fail Rejection.outdated(now) }
+  moves = chain.handovers.filter_map(handover => @move_to(handover.takes))
   for done, handover in chain.handovers {
     invariant @is_as_workable_as(old self)
     invariant every id: VisitId { @visit_of(id) == (old self).visit_of(id) }
@@ -183,6 +207,15 @@ pub fn Rota.hand_over(edit self, agreement: Agreement, now: Moment) {
     }
 
     if handover.passes is some(passed) { @release(passed.id) }
+    @move_visit(handover.takes.id, handover.takes.span.start, now)
     @assign(handover.takes.id, handover.worker)
   }
+
+  moves
+}
+
+// Returns the move that would give a visit these times, unless it has them already.
+fn Rota.move_to(self, visit: Visit) -> Move? {
+  from = (try @bookings.get(visit.id)).span.start
+  if from == visit.span.start { none } else { Move { id: visit.id, from, to: visit.span.start } }
 }

@@ -92,7 +92,7 @@ fn Desk.work_on(edit self, id: VisitId) -> Ending? {
 
     @calls[id].try_chain(chain, deadline: Clock.monotonic() + @answer_within)
     agreement = @calls[id].agreement() else return none
-    state.change((rota, time) => rota.hand_over(agreement, time)) catch e {
+    moves = state.change((rota, time) => rota.hand_over(agreement, time)) catch e {
       match e {
         Rejection(:outdated(as_of)) => {
           store_time = as_of
@@ -106,7 +106,7 @@ fn Desk.work_on(edit self, id: VisitId) -> Ending? {
       }
     }
 
-    return :covered(agreement.chain)
+    return :covered(agreement.chain, moves)
   }
 }
 

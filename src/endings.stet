@@ -1,12 +1,12 @@
 // The ways in which a call ends.
 import ./calls { Call, Refusal }
-import ./chains { Chain }
+import ./chains { Chain, Move }
 import ./names { WorkerId }
 import ./rota { Rota }
 import ./visits { Obstacle }
 
 pub type Ending =
-  | covered(Chain)
+  | covered(chain: Chain, moves: List<Move>)
   | stuck(refusals: List<Refusal>, obstacles: List<(WorkerId, Obstacle)>)
   | begun
   | canceled

@@ -5,7 +5,7 @@ part covering, keeping, moving
 import server/store
 import ./bookings { Booking, Bookings, Cover }
 import ./calls { Agreement, CallNumber }
-import ./chains { Chain, Handover }
+import ./chains { Chain, Handover, Move }
 import ./names { Place, Skill, VisitId, WorkerId }
 import ./rejection { Rejection }
 import ./routes { max_travel, Minutes, Routes }

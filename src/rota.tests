@@ -1,5 +1,5 @@
 import ./calls { Call }
-import ./samples { at, book, span, team, visit }
+import ./samples { at, book, span, team, visit, window }
 import ./search
 
 // Only Bo can take the gap, and Cy is free to take Bo's own visit.
@@ -10,10 +10,9 @@ fn short_staffed() -> Rota {
   rota
 }
 
-// Opens a call for the gap, and has everyone in its chain say yes.
-fn agreed_call(edit rota: Rota) -> Call {
+// Opens a call for the gap, and has everyone in the chain say yes.
+fn agree_to(edit rota: Rota, chain: Chain) -> Call {
   var call = Call(rota.open_call("gap"), rota.listed("gap"))
-  chain = search.find_chain(rota, call.gap, search.Wishes {}, at("09:00")) else panic("no chain")
   for _ in chain.handovers {
     call.try_chain(chain, MonotonicTime.distant_future())
     expect call.answer(call.question?.id else panic("nobody was asked"), :yes)
@@ -22,14 +21,19 @@ fn agreed_call(edit rota: Rota) -> Call {
   call
 }
 
-fn finish(edit rota: Rota, call: Call, now: Str = "09:00") {
+fn agreed_call(edit rota: Rota) -> Call {
+  chain = search.find_chain(rota, rota.listed("gap"), search.Wishes {}, at("09:00"))
+  agree_to(edit rota, chain else panic("no chain"))
+}
+
+fn finish(edit rota: Rota, call: Call, now: Str = "09:00") -> List<Move> {
   rota.hand_over(call.agreement() else panic("not everyone has agreed"), at(now))
 }
 
 test "a chain moves each of its visits, once" {
   var rota = short_staffed()
   call = agreed_call(edit rota)
-  finish(edit rota, call)
+  expect finish(edit rota, call) == []
   expect rota.booking("gap").cover == :by("bo") and rota.booking("b1").cover == :by("cy")
   expect finish(edit rota, call) fails :outdated(_)
   expect rota.cancel_call("gap") fails :covered("gap", "bo")
@@ -72,6 +76,45 @@ test "a chain is refused once one of its visits has begun" {
   var rota = short_staffed()
   call = agreed_call(edit rota)
   expect finish(edit rota, call, now: "10:00") fails :outdated(_)
+}
+
+// Bo agrees to take the gap at 10:15, and Cy to take b1 at 11:00.
+fn agreed_later(edit rota: Rota) -> Call {
+  rota.set_window("gap", window("09:30-10:30"))
+  rota.set_window("b1", window("10:00-11:00"))
+  b1 = rota.listed("b1")
+  handovers: List<Handover> = [
+    Handover { worker: "bo", takes: rota.listed("gap").starting_at(at("10:15")), passes: b1 },
+    Handover { worker: "cy", takes: b1.starting_at(at("11:00")), passes: none },
+  ]
+  agree_to(edit rota, Chain { handovers })
+}
+
+test "a chain gives each visit the times that were agreed, wherever the gap is by then" {
+  var rota = short_staffed()
+  call = agreed_later(edit rota)
+  from = at(each("10:00", "09:30"))
+  rota.move_visit("gap", from, at("09:00"))
+  expect finish(edit rota, call, now: "10:14") == [
+    Move { id: "gap", from, to: at("10:15") },
+    Move { id: "b1", from: at("10:30"), to: at("11:00") },
+  ]
+  expect rota.booking("gap").span == span("10:15-11:15")
+  expect rota.booking("b1").span == span("11:00-12:00")
+}
+
+test "a chain is refused if its times no longer work" {
+  var rota = short_staffed(), now = "09:00"
+  call = agreed_later(edit rota)
+  match each(0..5) {
+    0 => rota.set_window("gap", window("09:30-10:14"))
+    1 => rota.set_window("b1", window("10:30-10:59"))
+    2 => rota.move_visit("b1", at("10:31"), at(now))
+    3 => book(edit rota, visit("c1", "north", "11:59-13:00"), "cy")
+    else => now = "10:15"
+  }
+
+  expect finish(edit rota, call, now) fails :outdated(_)
 }
 
 test "a full rota has room for a new worker once another leaves" {

@@ -4,6 +4,7 @@ import ./names { Name }
 import ./rota { Rota }
 import ./spans { Span }
 import ./visits { Visit }
+import ./windows { Window }
 
 // Takes a time such as "10:30".
 pub fn at(clock: Str) -> Moment {
@@ -14,6 +15,11 @@ pub fn at(clock: Str) -> Moment {
 pub fn span(times: Str) -> Span {
   (start, end) = times.cut('-')
   Span { start: at(start), end: at(end else panic("a span needs an end")) }
+}
+
+pub fn window(times: Str) -> Window {
+  Span { start, end } = span(times)
+  Window { earliest: start, latest: end }
 }
 
 pub fn visit(id: Name, place: Name, times: Str, skills: List<Name> = []) -> Visit {

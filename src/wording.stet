@@ -2,6 +2,7 @@
 import time
 import ./bookings { Booking }
 import ./calls { Question, QuestionId }
+import ./chains { Move }
 import ./endings { Ending }
 import ./names { VisitId }
 import ./rejection { Rejection }
@@ -69,7 +70,13 @@ fn question_id(id: QuestionId) -> Text { "{Int(id.call)}.{id.number}" }
 pub fn ending(gap: VisitId, how: Ending) -> Text {
   var lines = ""
   outcome = match how {
-    :covered(chain) => "covered " + chain.handovers.map(it => "{it.worker}:{it.takes.id}").join(" ")
+    :covered(chain, moves) => {
+      for Move { id, from, to } in moves {
+        lines.add("moved {gap} {id} {time.Timestamp.of(from)} {time.Timestamp.of(to)}\n")
+      }
+
+      "covered " + chain.handovers.map(it => "{it.worker}:{it.takes.id}").join(" ")
+    }
     :stuck(refusals, obstacles) => {
       for refusal in refusals {
         word = if refusal.was_silent { "silent" } else { "refused" }
