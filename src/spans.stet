@@ -7,6 +7,12 @@ pub spec fn Span.has(self, moment: Moment) -> Bool { @start <= moment < @end }
 
 pub fn Span.length(self) -> Duration { @end - @start }
 
+pub fn Span.starting_at(self, start: Moment) -> Span {
+  require start + @length() - start == @length()  // Moments stop at about the year 20,000.
+
+  Span { start, end: start + @length() }
+}
+
 pub fn Span.overlaps(self, other: Span) -> Bool { @start < other.end and other.start < @end }
 
 pub fn Span.contains(self, other: Span) -> Bool { @start <= other.start and other.end <= @end }

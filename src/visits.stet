@@ -19,10 +19,9 @@ pub fn Visit.is_same_job(self, other: Visit) -> Bool {
 }
 
 pub fn Visit.starting_at(self, start: Moment) -> Visit {
-  require start + @span.length() - start == @span.length()  // Moments stop at the year 20,000.
   claim result.is_same_job(self) and result.span.start == start
 
-  Visit { ..self, span: Span { start, end: start + @span.length() } }
+  Visit { ..self, span: @span.starting_at(start) }
 }
 
 // Why one person can't make both of two visits.
