@@ -2,7 +2,6 @@
 // the order of the chain, so nobody is troubled about a visit that won't be passed on.
 import ./chains { Chain, Handover }
 import ./names { VisitId, WorkerId }
-import ./visits { Visit }
 
 // The rota never gives out a number twice, so an old answer can't match a new call's question.
 pub type CallNumber = distinct Int
@@ -18,7 +17,7 @@ pub data Refusal { worker: WorkerId, visit: VisitId, was_silent: Bool }
 
 pub type Call {
   pub readonly number: CallNumber,
-  pub readonly gap: Visit,
+  pub readonly gap: VisitId,
   pub readonly chain: Chain? = none,        // the one that's being tried
   pub readonly question: Question? = none,  // the one that's waiting for an answer
   pub readonly consents: List<Handover> = [],
@@ -34,7 +33,7 @@ pub type Call {
     if old @is_canceled { @is_canceled }
   }
 
-pub fn Call.new(number: CallNumber, gap: Visit) -> Call {
+pub fn Call.new(number: CallNumber, gap: VisitId) -> Call {
   claim result.consents.is_empty() and result.refusals.is_empty()
 
   Call { number, gap }

@@ -1,4 +1,5 @@
 import ./samples { visit }
+import ./visits { Visit }
 
 fn gap() -> Visit { visit("gap", "north", "10:00-11:00") }
 
@@ -25,7 +26,7 @@ fn Call.hear(edit self, chain: Chain, answer: Answer) -> Text {
 }
 
 test "a consent outlasts a refusal further down the chain" {
-  var call = Call(CallNumber(7), gap())
+  var call = Call(CallNumber(7), "gap")
   expect call.hear(through_bo("cy"), :yes) == "bo"
   expect call.hear(through_bo("cy"), :no) == "cy"
   expect call.chain is none
@@ -35,13 +36,13 @@ test "a consent outlasts a refusal further down the chain" {
 }
 
 test "a colleague is asked again if they'd have to give up a different visit" {
-  var call = Call(CallNumber(7), gap())
+  var call = Call(CallNumber(7), "gap")
   expect call.hear(through_bo("cy"), :yes) == "bo"
   expect call.hear(through_bo("cy", passed: "b2"), :yes) == "bo"
 }
 
 test "a question stays open while its handover is still wanted, and is answered once" {
-  var call = Call(CallNumber(7), gap())
+  var call = Call(CallNumber(7), "gap")
   call.try_chain(through_bo("cy"), MonotonicTime.distant_future())
   call.try_chain(through_bo("di"), MonotonicTime.distant_future())
   expect call.question?.id == question_id(1)

@@ -4,7 +4,7 @@ import cores
 import error
 import server/listener
 import ./calls { Answer, Call, Question, QuestionId }
-import ./chains { Chain }
+import ./chains { Chain, Handover }
 import ./endings { Ending }
 import ./names { VisitId, WorkerId }
 import ./rejection { Rejection }
@@ -25,7 +25,7 @@ pub fn Desk.gaps(self) -> List<VisitId> { @calls.keys() }
 pub fn Desk.open(edit self, id: VisitId) {
   if @calls.has(id) { fail Rejection.already_open(id) }
   if @calls.size >= max_open_calls { fail Rejection.full }
-  @calls[id] = state.change((rota, _) => Call(rota.open_call(id), rota.booking(id).visit(id)))
+  @calls[id] = state.change((rota, _) => Call(rota.open_call(id), id))
 }
 
 // Cancels the visit's call, whichever connection it's on. One on this connection ends even if the
@@ -46,7 +46,7 @@ pub fn Desk.answer(edit self, id: QuestionId, answer: Answer) {
 // Whether each call can go on waiting for its answer, with the rota as it is.
 pub fn Desk.is_current(self, rota: Rota, now: Moment) -> Bool {
   @calls.all((_, call) => {
-    endings.overtaken(rota, call, now) is none and usable_chain(rota, call, now) is not none
+    endings.overtaken(rota, call) is none and usable_chain(rota, call, now) is not none
   })
 }
 
@@ -83,7 +83,7 @@ fn Desk.work_on(edit self, id: VisitId) -> Ending? {
   loop {
     saved = database.state()
     now = max(Clock.now(), store_time)
-    if endings.overtaken(saved.rota, @calls[id], now) is some(ending) { return ending }
+    if endings.overtaken(saved.rota, @calls[id]) is some(ending) { return ending }
     chain = usable_chain(saved.rota, @calls[id], now)
       else match look_for_chain(saved.rota, @calls[id], @busy_except(id), now) {
         :found(found) => found
@@ -110,9 +110,16 @@ fn Desk.work_on(edit self, id: VisitId) -> Ending? {
   }
 }
 
-// Returns the chain that the call is trying, if that could still take effect.
+// Returns the chain that the call is trying, if that could still take effect. Time passes and the
+// rota changes while one colleague is asked, so the starts that were planned for the rest are
+// looked at again before the next is.
 fn usable_chain(rota: Rota, call: Call, now: Moment) -> Chain? {
-  if call.chain is some(chain) and rota.permits(chain, now) { chain } else { none }
+  chain = try call.chain
+  if not rota.permits(chain, now) { return none }
+  if call.question is not none { return chain }
+  wishes = search.Wishes { agreed: call.consents }
+  planned = chain.handovers.filter(it => not call.consents.has(it))
+  if planned.all(it => search.would_offer(rota, it, wishes, now)) { chain } else { none }
 }
 
 // Returns the colleagues who are in the other calls' chains.
@@ -135,7 +142,7 @@ fn look_for_chain(rota: Rota, call: Call, busy: Set<WorkerId>, now: Moment) -> F
 }
 
 fn finding(rota: Rota, call: Call, busy: Set<WorkerId>, now: Moment) -> Finding {
-  spec is_gap = rota.visit_of(call.gap.id) == call.gap and rota.worker_of(call.gap.id) is none
+  spec is_gap = rota.worker_of(call.gap) is none
   claim if is_gap and result is :found(chain) { is_left_to_try(chain, rota, call, now) }
 
   // A call doesn't give up while a short chain is left.
@@ -143,24 +150,32 @@ fn finding(rota: Rota, call: Call, busy: Set<WorkerId>, now: Moment) -> Finding 
     every chain: Chain { not is_left_to_try(chain, rota, call, now) }
   }
 
-  claim if result is :ended(ending) { ending.lists_obstacles(rota, call) }
+  claim if result is :ended(ending) {
+    rota.visit_of(call.gap) is some(visit) and ending.explains(rota, call, visit, now)
+  }
 
+  booking = rota.bookings.get(call.gap) else panic("a call for a dropped visit has been overtaken")
+  gap = booking.visit(call.gap)
   wishes = search.Wishes {
     refused: Set.of(call.refusals.map(refusal => (refusal.worker, refusal.visit))),
     willing: Set.of(call.consents.map(handover => handover.worker)),
     busy,
+    agreed: call.consents,
   }
 
-  if search.find_chain(rota, call.gap, wishes, now) is some(chain) { return :found(chain) }
-  :ended(endings.stuck(rota, call))
+  if search.find_chain(rota, gap, wishes, now) is some(chain) { return :found(chain) }
+  :ended(endings.given_up(rota, call, gap, now))
 }
 
-// A short chain for the call's visit, which the rota allows and nobody in it has refused.
+// A short chain for the call's visit, which the rota allows and nobody in it has refused. Each
+// start is open, or has been agreed to.
 spec fn is_left_to_try(chain: Chain, rota: Rota, call: Call, now: Moment) -> Bool {
   chain.handovers.size <= 3
-    and chain.handovers[0].takes == call.gap
+    and chain.handovers[0].takes.id == call.gap
     and rota.allows_all(chain.handovers, now)
     and every handover in chain.handovers {
-      not call.refusals.any(it => it.worker == handover.worker and it.visit == handover.takes.id)
+      Handover { worker, takes, .. } = handover
+      (rota.is_open_at(takes.id, takes.span.start, now) or call.consents.has(handover))
+        and not call.refusals.any(it => it.worker == worker and it.visit == takes.id)
     }
 }

@@ -1,7 +1,7 @@
 // One coordinator's morning, with visits that can move.
-import server/scenarios { close, move_clock, power_loss, start }
+import server/scenarios { close, move_clock, power_loss, start, wait }
 import ./samples { at }
-import ./scenes { send, sign_in, with_server }
+import ./scenes { receive, send, sign_in, with_server }
 
 with scenarios
 
@@ -14,9 +14,10 @@ fn in_full(line: Str) -> Text {
 
 fn is_time(word: Str) -> Bool { word.size == 5 and word[2] == ':' }
 
-// Sends the line as the clock reaches `now`, and expects just these lines back.
+// Sends the line just before `now`, and expects just these lines back. Saving a change takes a
+// moment, and a start that's 15 minutes from `now` is no longer open once that has passed.
 fn hear(line: Str, replies: [Str] = ["ok"], now: Str = "08:05") {
-  move_clock(at(now) - Clock.now())
+  move_clock(at(now) - 500ms - Clock.now())
   expect send("desk", in_full(line)) == replies.map(reply => in_full(reply)).join("\n")
 }
 
@@ -73,10 +74,85 @@ fn a_visit_is_moved_by_hand() {
   hear("move early 08:30", ["error begun early"])
 }
 
+fn a_narrower_window_withdraws_a_question() {
+  hear("sick ann 00:00 23:59", [
+    "visit early north 08:00 08:30 -",
+    "window early 08:00 09:00",
+    "visit pills north 10:00 10:30 meds",
+    "window pills 09:30 10:30",
+    "visit noon north 12:00 12:30 meds",
+    "visit tea north 16:00 16:30 -",
+    "ok",
+  ])
+  hear("cover pills", ["ok", "ask pills 1.1 bo takes pills north 10:15 10:45 meds"])
+  hear("show pills", ["visit pills north 10:00 10:30 meds", "window pills 09:30 10:30", "ok"])
+  hear("window pills 09:30 10:10", [
+    "ok",
+    "withdraw pills 1.1",
+    "obstacle pills ann sick",
+    "obstacle pills bo clashes wash:travel",
+    "obstacle pills cy lacks meds",
+    "end pills stuck",
+  ])
+}
+
+fn a_gap_moves_as_it_is_covered() {
+  hear("window pills 09:30 10:30")
+  hear("cover pills", ["ok", "ask pills 2.1 bo takes pills north 10:15 10:45 meds"])
+  hear("yes 2.1", ["ok", "moved pills pills 10:00 10:15", "end pills covered bo:pills"])
+  restart()
+  hear("show pills", ["visit pills north 10:15 10:45 meds bo", "window pills 09:30 10:30", "ok"])
+}
+
+fn a_visit_moves_as_it_is_passed_on() {
+  hear("window noon 11:45 12:15")
+  hear("window lunch 11:30 12:30")
+  hear("cover noon", [
+    "ok",
+    "ask noon 3.1 bo takes noon north 12:00 12:30 meds passes lunch south 11:45 12:45 -",
+  ])
+  hear("yes 3.1", ["ok", "ask noon 3.2 cy takes lunch south 11:55 12:55 -"])
+  hear("yes 3.2", ["ok", "moved noon lunch 11:45 11:55", "end noon covered bo:noon cy:lunch"])
+}
+
+fn a_gap_that_has_begun_is_covered_later() {
+  hear("cover early", ["ok", "ask early 4.1 cy takes early north 08:20 08:50 -"])
+  hear("no 4.1", ["ok", "ask early 4.2 bo takes early north 08:20 08:50 -"])
+  wait(5m)
+  expect receive("desk") == ""
+  hear("yes 4.2", ["ok", "moved early early 08:00 08:20", "end early covered bo:early"], "08:10")
+}
+
+fn a_canceled_call_moves_nothing() {
+  now = "08:10"
+  hear("window tea 15:00 17:00", now: now)
+  hear("cover tea", ["ok", "ask tea 5.1 cy takes tea north 16:10 16:40 -"], now)
+  hear("no 5.1", ["ok", "ask tea 5.2 bo takes tea north 15:30 16:00 -"], now)
+  hear("cancel tea", ["ok", "withdraw tea 5.2", "end tea canceled"], now)
+  hear("yes 5.2", ["error not_asking"], now)
+  hear("window tea 16:00 16:00", now: now)
+  hear("show tea", ["visit tea north 16:00 16:30 -", "ok"], now)
+}
+
+fn a_new_start_is_15_minutes_away() {
+  now = "08:10"
+  hear("visit late north 08:00 08:30 -", now: now)
+  hear("window late 08:00 08:24", now: now)
+  hear("cover late", ["ok", "end late begun"], now)
+  hear("window late 08:00 08:25", now: now)
+  hear("cover late", ["ok", "ask late 7.1 cy takes late north 08:25 08:55 -"], now)
+}
+
 test "a morning of windows, moves and calls" {
   in_the_morning(() => {
     a_window_is_saved()
     a_visit_is_moved_by_hand()
+    a_narrower_window_withdraws_a_question()
+    a_gap_moves_as_it_is_covered()
+    a_visit_moves_as_it_is_passed_on()
+    a_gap_that_has_begun_is_covered_later()
+    a_canceled_call_moves_nothing()
+    a_new_start_is_15_minutes_away()
   })
 }
 
@@ -104,13 +180,13 @@ test "a visit moves only to a start that's to come, and after it has begun only 
     hear("window early 07:00 09:00")
     hear("move early 06:59", ["error outside early"])
     hear("release early")
-    hear("move early 08:05", ["error begun early"])
+    hear("move early 08:04", ["error begun early"])
     hear("move early 08:06")
     hear("assign early ann")
 
     // Its old times aren't in the way of its new ones.
     hear("move early 08:07")
-    hear("move early 09:00", ["error begun early"], now: "08:07")
+    hear("move early 09:00", ["error begun early"], now: "08:08")
     hear("release early", now: "08:40")
     hear("move early 09:00", now: "08:40")
     restart()

@@ -5,6 +5,16 @@ pub spec fn Rota.window_of(self, id: VisitId) -> Window? {
   if @bookings.row(id) is some(booking) { booking.window } else { none }
 }
 
+pub fn Rota.opening(self, visit: Visit) -> Opening {
+  claim result.visit == visit and result.window == @window_of(visit.id)
+
+  Opening { visit, window: @bookings.get(visit.id)?.window }
+}
+
+pub spec fn Rota.is_open_at(self, id: VisitId, start: Moment, now: Moment) -> Bool {
+  @visit_of(id) is some(visit) and Opening { visit, window: @window_of(id) }.is_open_at(start, now)
+}
+
 // No visit starts outside its window.
 pub spec fn Rota.keeps_to_windows(self) -> Bool {
   every id: VisitId {

@@ -19,6 +19,11 @@ pub spec fn Opening.is_open_at(self, start: Moment, now: Moment) -> Bool {
 
 spec fn is_whole_minute(moment: Moment) -> Bool { moment.round_up(1m) == moment }
 
+// Whether every start that its client accepts has come.
+pub fn Opening.has_lapsed(self, now: Moment) -> Bool {
+  @visit.has_begun(now) and (@window?.latest else now) <= now
+}
+
 // All the time that the visit could take up, wherever in its window it starts.
 pub fn Opening.reach(self) -> Span {
   span = @visit.span

@@ -7,6 +7,7 @@ import ./bookings { Booking, Bookings, Cover }
 import ./calls { Agreement, CallNumber }
 import ./chains { Chain, Handover, Move }
 import ./names { Place, Skill, VisitId, WorkerId }
+import ./openings { Opening }
 import ./rejection { Rejection }
 import ./routes { max_travel, Minutes, Routes }
 import ./spans { Span }

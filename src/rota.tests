@@ -12,7 +12,7 @@ fn short_staffed() -> Rota {
 
 // Opens a call for the gap, and has everyone in the chain say yes.
 fn agree_to(edit rota: Rota, chain: Chain) -> Call {
-  var call = Call(rota.open_call("gap"), rota.listed("gap"))
+  var call = Call(rota.open_call("gap"), "gap")
   for _ in chain.handovers {
     call.try_chain(chain, MonotonicTime.distant_future())
     expect call.answer(call.question?.id else panic("nobody was asked"), :yes)
@@ -57,7 +57,7 @@ test "a chain is refused if the rota has changed under it" {
     :replaced => _ = rota.open_call("gap")
     :gap_added_again => {
       rota.drop_visit("gap")
-      rota.add_visit(call.gap)
+      rota.add_visit(short_staffed().listed("gap"))
     }
     :passed_visit_moved => {
       rota.drop_visit("b1")
@@ -115,6 +115,14 @@ test "a chain is refused if its times no longer work" {
   }
 
   expect finish(edit rota, call, now) fails :outdated(_)
+}
+
+test "a visit can't be moved at the moment that it starts, or to this moment" {
+  var rota = short_staffed()
+  rota.set_window("b1", window("10:00-11:00"))
+  expect rota.move_visit("b1", at("11:00"), at("10:30")) fails :begun("b1")
+  expect rota.move_visit("b1", at("10:15"), at("10:15")) fails :begun("b1")
+  rota.move_visit("b1", at("10:15"), at("10:15") - 1us)
 }
 
 test "a full rota has room for a new worker once another leaves" {

@@ -1,6 +1,6 @@
 import random
 import ./model { Day, Part }
-import ./samples { at, book, team, visit }
+import ./samples { at, book, team, visit, window }
 
 // Returns the chain as words such as "bo:gap cy:b".
 fn chain_for(rota: Rota, gap: Visit, wishes: Wishes = Wishes {}, now: Str = "07:00") -> Text {
@@ -52,6 +52,30 @@ test "the willing are asked first, then those who aren't being asked, then the l
   expect chain_for(rota, needing("a")) == "cy:gap"
   expect chain_for(rota, needing("a"), Wishes { busy: Set.of(["cy", "di"]) }) == "bo:gap"
   expect chain_for(rota, needing("a"), Wishes { willing: Set.of(["bo"]) }) == "bo:gap"
+}
+
+test "a smaller move ranks after who is willing or busy, and before who has fewest visits" {
+  var rota = team([("bo", "a"), ("cy", "a")])
+  book(edit rota, visit("b1", "north", "09:00-10:20"), "bo")
+  book(edit rota, visit("c1", "north", "09:00-10:10"), "cy")
+  book(edit rota, visit("c2", "north", "12:00-13:00"), "cy")
+  gap = needing("a")
+  rota.add_visit(gap)
+  rota.set_window("gap", window("10:00-11:00"))
+  expect chain_for(rota, gap) == "cy:gap"
+  expect chain_for(rota, gap, Wishes { busy: Set.of(["cy"]) }) == "bo:gap"
+  expect chain_for(rota, gap, Wishes { willing: Set.of(["bo"]) }) == "bo:gap"
+}
+
+// Al and Bo could each take the gap and pass a visit to Cy. Only Al can then take Cy's, later on.
+test "a chain can end with the colleague who would otherwise have begun it" {
+  var rota = team([("al", "a,b,c"), ("bo", "a,b"), ("cy", "b,c")])
+  for (name, skill) in [("al", "b"), ("bo", "b"), ("cy", "c")] {
+    book(edit rota, visit("{name}1", "north", "10:00-11:00", [skill]), name)
+  }
+
+  rota.set_window("cy1", window("10:00-11:00"))
+  expect chain_for(rota, needing("a")) == "bo:gap cy:bo1 al:cy1"
 }
 
 fn random_wishes(edit rng: random.Rng) -> Wishes {
