@@ -1,5 +1,6 @@
 // One coordinator's morning, with visits that can move.
-import server/scenarios { close, move_clock, power_loss, start, wait }
+import tasks
+import server/scenarios { close, move_clock, power_loss, set_disk_fault, start, wait }
 import ./samples { at }
 import ./scenes { receive, send, sign_in, with_server }
 
@@ -191,5 +192,115 @@ test "a visit moves only to a start that's to come, and after it has begun only 
     hear("move early 09:00", now: "08:40")
     restart()
     hear("gaps 07:00 18:00", ["visit early north 09:00 09:30 -", "window early 07:00 09:00", "ok"])
+  })
+}
+
+// ## Calls while times change
+
+const noon = "noon north 12:00 12:30 meds"
+const lunch = "lunch south 11:45 12:45 -"
+
+// Bo is being asked to take noon, and Cy would then take lunch at 11:55.
+fn with_noon_call(now: Str, scenario: fn()) {
+  in_the_morning(() => {
+    hear("release noon")
+    hear("off ann 12:00 13:00")
+    hear("window lunch 11:30 12:30")
+    hear("cover noon", ["ok", "ask noon 1.1 bo takes {noon} passes {lunch}"], now)
+    scenario()
+  })
+}
+
+test "a colleague's start has to be 15 minutes away when they're asked, however it was planned" {
+  with_noon_call("11:35", () => {
+    hear("yes 1.1", ["ok", "ask noon 1.2 cy takes lunch south 11:59 12:59 -"], "11:44")
+  })
+}
+
+test "a question stays open while its chain works, and the next has the nearest start by then" {
+  with_noon_call("08:05", () => {
+    hear("window noon 12:00 12:10")
+    hear("move noon 12:10")
+    hear("drop shop")
+    hear("yes 1.1", ["ok", "ask noon 1.2 cy takes {lunch}"])
+    hear("yes 1.2", ["ok", "moved noon noon 12:10 12:00", "end noon covered bo:noon cy:lunch"])
+  })
+}
+
+test "a colleague is asked again if the visit that they'd pass on is moved" {
+  with_noon_call("08:05", () => {
+    hear("yes 1.1", ["ok", "ask noon 1.2 cy takes lunch south 11:55 12:55 -"])
+    hear("move lunch 11:50", [
+      "ok",
+      "withdraw noon 1.2",
+      "ask noon 1.3 bo takes {noon} passes lunch south 11:50 12:50 -",
+    ])
+  })
+}
+
+test "a question is withdrawn when the visit to be passed on begins, though it would start later" {
+  with_noon_call("11:39", () => {
+    hear("yes 1.1", ["ok", "ask noon 1.2 cy takes lunch south 11:55 12:55 -"], "11:39")
+    wait(6m + 1s)
+    lines = receive("desk")
+    expect lines.starts_with("withdraw noon 1.2\n") and lines.ends_with("end noon stuck")
+  })
+}
+
+test "a start that was agreed to outlasts a new search, though the gap has no open start left" {
+  in_the_morning(() => {
+    hear("release early")
+    hear("off ann 07:00 09:00")
+    hear("window early 08:00 08:20")
+    hear("visit a north 08:30 08:40 - cy")
+    hear("visit b north 08:30 08:40 meds bo")
+    hear("worker di -")
+    hear("shift di 08:30 09:00")
+    hear("worker ed -")
+    hear("shift ed 08:30 09:00")
+    hear("cover early", [
+      "ok",
+      "ask early 1.1 cy takes early north 08:20 08:50 - passes a north 08:30 08:40 -",
+    ])
+    hear("yes 1.1", ["ok", "ask early 1.2 di takes a north 08:30 08:40 -"])
+    hear("no 1.2", ["ok", "ask early 1.3 ed takes a north 08:30 08:40 -"], "08:12")
+    if each(true, false) {
+      ending = "end early covered cy:early ed:a"
+      hear("yes 1.3", ["ok", "moved early early 08:00 08:20", ending], "08:20")
+    } else {
+      hear("no 1.3", ["ok", "end early begun"], "08:12")
+    }
+  })
+}
+
+test "when a move races the last consent, the visit ends up at times that someone chose" {
+  with_noon_call("08:05", () => {
+    hear("yes 1.1", ["ok", "ask noon 1.2 cy takes lunch south 11:55 12:55 -"])
+    sign_in("second")
+    set_disk_fault(each(:ok, :slow(20ms)))
+    (consented, moved) = simulate(only: [], () => {
+      tasks.all(() => send("desk", "yes 1.2"), () => send("second", in_full("move lunch 11:40")))
+    })
+
+    window = "window lunch 11:30 12:30"
+    if moved == "ok" {
+      expect not consented.contains("moved") and consented.contains("ask noon 1.3 bo")
+      hear("show lunch", ["visit lunch south 11:40 12:40 - bo", window, "ok"])
+    } else {
+      expect moved == "error unfit cy lunch clashes shop:overlap"
+      hear("show lunch", ["visit lunch south 11:55 12:55 - cy", window, "ok"])
+    }
+  })
+}
+
+test "whatever fails, a visit moves only if its whole chain takes effect" {
+  with_noon_call("08:05", () => {
+    hear("yes 1.1", ["ok", "ask noon 1.2 cy takes lunch south 11:55 12:55 -"])
+    reply = simulate(() => send("desk", "yes 1.2"))
+    restart()
+    is_covered = send("desk", "show noon").starts_with(in_full("visit {noon} bo"))
+    if reply.contains("moved") { expect is_covered }
+    row = if is_covered { "lunch south 11:55 12:55 - cy" } else { "{lunch} bo" }
+    hear("show lunch", ["visit {row}", "window lunch 11:30 12:30", "ok"])
   })
 }
