@@ -1,20 +1,38 @@
 // A slow, plain account of the rules, on small random days. It calls none of the server's rules,
-// and counts time in quarters of an hour from 09:00.
+// and counts from 09:00: in minutes for jobs, and in quarters of an hour for the rest.
 import random
 import ./names { Name }
 import ./rota { Rota }
 import ./samples { at }
 import ./spans { Span }
 import ./visits { Visit }
+import ./windows { Window }
 
 pub data Carer { name: Name, skills: List<Name>, shifts: Set<Int> = Set(), sick: Set<Int> = Set() }
-pub data Job { id: Name, place: Int, start: Int, end: Int, skills: List<Name>, carer: Name? = none }
+
+pub data Job {
+  id: Name,
+  place: Int,
+  start: Int,
+  end: Int,
+  skills: List<Name>,
+  carer: Name? = none,
+  window: (Int, Int)? = none,
+}
+
+pub fn Job.at(self, start: Int) -> Job { Job { ..self, start, end: start + @end - @start } }
+
+// Every start that the client accepts.
+pub fn Job.starts(self) -> List<Int> {
+  (earliest, latest) = @window else return [@start]
+  numbers(earliest, latest + 1)
+}
 
 pub data Day {
   carers: List<Carer> = [],
   jobs: List<Job> = [],
   journeys: Map<(Int, Int), Int> = Map(),  // by the lower place, and then the higher
-  minute: Int = 0,                         // the time now, in minutes from 09:00
+  minute: Int = 0,                         // The time now is just after this.
 }
 
 pub fn numbers(first: Int, end: Int) -> List<Int> { List.filled_by(end - first, i => first + i) }
@@ -23,13 +41,20 @@ pub fn Day.job(self, id: Str) -> Job? { @jobs.first_where(job => job.id == id) }
 
 pub fn Day.gaps(self) -> List<Job> { @jobs.filter(job => job.carer is none) }
 
-pub fn Day.has_begun(self, job: Job) -> Bool { 15 * job.start <= @minute }
+pub fn Day.has_begun(self, job: Job) -> Bool { job.start <= @minute }
 
-pub fn Day.is_over(self, job: Job) -> Bool { 15 * job.end <= @minute }
+pub fn Day.is_over(self, job: Job) -> Bool { job.end <= @minute }
+
+// The nearest comes first.
+pub fn Day.open_starts(self, job: Job, notice: Int = 15) -> List<Int> {
+  job.starts()
+    .filter(start => start > @minute + if start == job.start { 0 } else { notice })
+    .sorted_by(start => ((start - job.start).abs(), start))
+}
 
 // Returns why the carer can't do this job as well as their others, in README's words.
 pub fn Day.obstacle(self, carer: Carer, job: Job) -> Text? {
-  quarters = numbers(job.start, job.end)
+  quarters = numbers(job.start.floor_div(15), job.end.ceil_div(15))
   if quarters.any(quarter => carer.sick.has(quarter)) { return "sick" }
   if job.skills.first_where(it => not carer.skills.has(it)) is some(skill) {
     return "lacks {skill}"
@@ -46,8 +71,8 @@ fn Day.clash(self, job: Job, other: Job) -> Text? {
   free = max(other.start - job.end, job.start - other.end)
   if free < 0 { return "{other.id}:overlap" }
   match @journeys.get((min(job.place, other.place), max(job.place, other.place))) {
-    some(journey) if free < journey => "{other.id}:travel"
-    none if job.place != other.place and free < 16 => "{other.id}:no_route"
+    some(journey) if free < 15 * journey => "{other.id}:travel"
+    none if job.place != other.place and free < 240 => "{other.id}:no_route"
     else => none
   }
 }
@@ -68,40 +93,70 @@ pub fn Day.with_carer(self, id: Str, carer: Name?) -> Day {
   Day { ..self, jobs: @jobs.map(job => if job.id == id { Job { ..job, carer } } else { job }) }
 }
 
+pub fn Day.with_job(self, job: Job) -> Day {
+  Day { ..self, jobs: @jobs.map(other => if other.id == job.id { job } else { other }) }
+}
+
 // ## Chains
 
-// What one carer is asked to do. Its jobs don't say who has them.
+// What one carer is asked to do. Its jobs don't say who has them, and have no windows.
 pub data Part { carer: Name, takes: Job, passes: Job? }
+
+fn Job.bare(self) -> Job { Job { ..self, carer: none, window: none } }
+
+// What a call has been told, and how many minutes away a new start has to be.
+pub data Terms { refused: Set<(Name, Name)> = Set(), agreed: List<Part> = [], notice: Int = 15 }
 
 // Tries every way for up to `size` different carers to cover a job, each but the last giving up
 // one that's in the way.
 pub fn Day.chains(
   self,
   job: Job,
-  refused: Set<(Name, Name)>,
+  terms: Terms = Terms {},
   size: Int = 3,
   used: [Name] = [],
 ) -> List<List<Part>> {
   var found = List<List<Part>>()
-  if size == 0 or @has_begun(job) { return found }
   for carer in @carers {
-    if used.has(carer.name) or refused.has((carer.name, job.id)) { continue }
-    if @obstacle(carer, job) is none {
-      found.push([Part { carer: carer.name, takes: job, passes: none }])
-      continue
-    }
-
-    for own in @jobs.filter(own => own.carer == carer.name) {
-      next = @with_carer(job.id, carer.name).with_carer(own.id, none)
-      if next.obstacle(carer, job) is not none { continue }
-      passes = Job { ..own, carer: none }
-      for rest in next.chains(passes, refused, size - 1, used + [carer.name]) {
-        found.push([Part { carer: carer.name, takes: job, passes }] + rest)
+    if used.has(carer.name) or terms.refused.has((carer.name, job.id)) { continue }
+    for part in @parts(carer, job, none, terms) { found.push([part]) }
+    if size == 1 { continue }
+    for own in @jobs.filter(own => own.carer == carer.name and not @has_begun(own)) {
+      for part in @parts(carer, job, own, terms) {
+        for rest in @after(part).chains(own, terms, size - 1, used + [carer.name]) {
+          found.push([part] + rest)
+        }
       }
     }
   }
 
   found
+}
+
+// Returns this part at the starts that the carer has agreed to and that still work, or else at the
+// nearest open one that does.
+fn Day.parts(self, carer: Carer, job: Job, own: Job?, terms: Terms) -> List<Part> {
+  if not job.skills.all(skill => carer.skills.has(skill)) { return [] }
+  without = if own is some(given_up) { @with_carer(given_up.id, none) } else { self }
+  var kept = List<Part>(), nearest = List<Part>()
+  open = @open_starts(job, terms.notice)
+  for start in @open_starts(job, notice: 0) {
+    part = Part { carer: carer.name, takes: job.at(start).bare(), passes: own?.bare() }
+    is_kept = terms.agreed.has(part)
+    if (is_kept or (nearest.is_empty() and open.has(start)))
+        and (own is none or @obstacle(carer, part.takes) is not none)
+        and without.obstacle(carer, part.takes) is none {
+      if is_kept { kept.push(part) } else { nearest.push(part) }
+    }
+  }
+
+  if kept.is_empty() { nearest } else { kept }
+}
+
+pub fn Day.after(self, part: Part) -> Day {
+  job = @job(part.takes.id) else panic("no such job")
+  day = @with_job(Job { ..job.at(part.takes.start), carer: part.carer })
+  if part.passes is some(own) { day.with_carer(own.id, none) } else { day }
 }
 
 pub fn shortest(chains: [List<Part>]) -> List<List<Part>> {
@@ -113,9 +168,9 @@ pub fn shortest(chains: [List<Part>]) -> List<List<Part>> {
 pub const all_skills: List<Name> = ["a", "b", "c", "d"]
 
 pub fn random_job(edit rng: random.Rng, id: Name) -> Job {
-  start = rng.below(16)
+  start = 15 * rng.below(16)
   skills: List<Name> = [all_skills[rng.below(4)]]
-  Job { id, place: rng.below(4), start, end: start + 1 + rng.below(4), skills }
+  Job { id, place: rng.below(4), start, end: start + 15 + 15 * rng.below(4), skills }
 }
 
 // Returns a crowded day, in which some jobs are uncovered.
@@ -144,18 +199,35 @@ pub fn random_day(edit rng: random.Rng) -> Day {
   day
 }
 
+// Windows often end just where a visit would begin to fit, or a minute short of that.
+pub fn random_leeway(edit rng: random.Rng) -> Int { [0, 1, 14, 15, 16, 29, 30][rng.below(7)] }
+
+// Gives about half of the jobs a window.
+pub fn with_windows(edit rng: random.Rng, before: Day) -> Day {
+  var day = copy before
+  for edit job in day.jobs {
+    window = (job.start - random_leeway(edit rng), job.start + random_leeway(edit rng))
+    if rng.below(2) == 0 and window.0 < window.1 { job.window = window }
+  }
+
+  day
+}
+
 // ## The same day, as the server holds it
 
 const day_start: Moment = at("09:00")
 
-pub fn Day.now(self) -> Moment { day_start + 1m * @minute }
+pub fn moment(minute: Int) -> Moment { day_start + 1m * minute }
 
-pub fn quarters(start: Int, end: Int) -> Span {
-  Span { start: day_start + 15m * start, end: day_start + 15m * end }
+pub fn Day.now(self) -> Moment { moment(@minute) + 1s }
+
+fn quarters(start: Int, end: Int) -> Span {
+  Span { start: moment(15 * start), end: moment(15 * end) }
 }
 
 pub fn Job.visit(self) -> Visit {
-  Visit { id: @id, place: "p{@place}", span: quarters(@start, @end), skills: @skills }
+  span = Span { start: moment(@start), end: moment(@end) }
+  Visit { id: @id, place: "p{@place}", span, skills: @skills }
 }
 
 pub fn Day.rota(self) -> Rota {
@@ -176,6 +248,9 @@ pub fn Day.rota(self) -> Rota {
   for job in @jobs {
     rota.add_visit(job.visit())
     if job.carer is some(name) { rota.assign(job.id, name) }
+    if job.window is some((earliest, latest)) {
+      rota.set_window(job.id, Window { earliest: moment(earliest), latest: moment(latest) })
+    }
   }
 
   rota

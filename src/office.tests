@@ -1,6 +1,6 @@
 // Judges what coordinators hear from the server, by README.md, NOTES.md and model.tests. It doesn't
 // predict which chain a call tries, so it accepts any that the rules allow.
-import ./model { Day, Job, Part }
+import ./model { Day, Job, Part, Terms }
 import ./names { Name }
 import ./requests { Edit }
 
@@ -28,7 +28,7 @@ pub data Refused { carer: Name, job: Name, word: Text }
 
 pub data OpenCall {
   desk: Int,  // which connection it's on
-  gap: Job,
+  gap: Name,
   question: Asked? = none,
   consents: List<Part> = [],
   refusals: List<Refused> = [],
@@ -52,7 +52,7 @@ pub fn Office.after(self, exchanges: [Exchange], rows: [Text]) -> Office? {
   if exchanges.all(it => it.messages.is_empty()) {
     is_settled = exchanges.all(it => it.request is none)
       and @calls.all(call => @is_waiting(call))
-      and @day.jobs.map(job => requests.row(job)).sorted() == rows
+      and @day.jobs.flat_map(job => requests.rows(job)).sorted() == rows
     return if is_settled { self } else { none }
   }
 
@@ -86,16 +86,14 @@ fn Office.carry_out(edit self, desk: Int, request: Request) -> List<Text>? {
     :edit_rota(change) => {
       missed = requests.missed(@day, change)
       @move_to(try requests.edited(@day, change))
-      return missed.map(job => requests.row(job))
+      return missed.flat_map(job => requests.rows(job))
     }
     :cover(id) => {
       gap = try @day.job(id)
-      if gap.carer is not none or @calls.any(it => it.desk == desk and it.gap.id == id) {
-        return none
-      }
+      if gap.carer is not none or @calls.any(it => it.desk == desk and it.gap == id) { return none }
 
       @seekers[id] = desk
-      @calls.push(OpenCall { desk, gap })
+      @calls.push(OpenCall { desk, gap: id })
     }
     :cancel(id) => {
       if (try @day.job(id)).carer is not none { return none }
@@ -128,7 +126,7 @@ fn Office.move_to(edit self, day: Day) {
 
 fn Office.hear_news(edit self, desk: Int, message: [Text]) -> Bool {
   [kind, gap, third, ..] = message[message.size - 1].words().list() else return false
-  at = @calls.find_where(it => it.desk == desk and it.gap.id == gap) else return false
+  at = @calls.find_where(it => it.desk == desk and it.gap == gap) else return false
   var call = @calls.remove(at), lines = message
   if call.question.take() is some(question) {
     if lines[0] != "withdraw {gap} {question.id}" { return false }
@@ -144,7 +142,7 @@ fn Office.hear_question(edit self, call: OpenCall, id: Str, lines: [Text]) -> Bo
   chains = if call.has_chain { @chains(call) } else { @best_chains(call) }
   parts = chains.filter_map(chain => call.next_in(chain))
   part =
-    parts.first_where(it => lines == ["ask {call.gap.id} {id} {part_words(it)}"]) else return false
+    parts.first_where(it => lines == ["ask {call.gap} {id} {part_words(it)}"]) else return false
   question = Asked { id, part, minutes_waited: @minutes_waited }
   @questions.push(id)
   @calls.push(OpenCall { ..call, question, has_chain: false })
@@ -152,15 +150,21 @@ fn Office.hear_question(edit self, call: OpenCall, id: Str, lines: [Text]) -> Bo
 }
 
 fn Office.hear_ending(edit self, call: OpenCall, lines: [Text]) -> Bool {
-  gap = call.gap.id
+  gap = call.gap
   if @overtaken(call) is some(how) { return lines == ["end {gap} {how}"] }
   chains = @chains(call)
-  if chains.is_empty() { return lines == @obstacle_lines(call) + ["end {gap} stuck"] }
+  if chains.is_empty() {
+    start = @day.open_starts(@gap_of(call)).first() else return lines == ["end {gap} begun"]
+    return lines == @obstacle_lines(call, start) + ["end {gap} stuck"]
+  }
 
   for chain in chains.filter(chain => call.next_in(chain) is none) {
-    moves = chain.map(part => "{part.carer}:{part.takes.id}").join(" ")
-    if lines == ["end {gap} covered {moves}"] {
-      for part in chain { @move_to(@day.with_carer(part.takes.id, part.carer)) }
+    moves = chain.filter_map(part => @moved_line(gap, part.takes))
+    owners = chain.map(part => "{part.carer}:{part.takes.id}").join(" ")
+    if lines == moves + ["end {gap} covered {owners}"] {
+      var day = copy @day
+      for part in chain { day = day.after(part) }
+      @move_to(day)
       return @day.is_workable()
     }
   }
@@ -168,12 +172,20 @@ fn Office.hear_ending(edit self, call: OpenCall, lines: [Text]) -> Bool {
   false
 }
 
-// Whether a call is right to be doing nothing but wait for its answer.
+fn Office.moved_line(self, gap: Name, job: Job) -> Text? {
+  was = (try @day.job(job.id)).start
+  if was == job.start { return none }
+  "moved {gap} {job.id} {requests.time_word(was)} {requests.time_word(job.start)}"
+}
+
+// Whether a call is right to be doing nothing but wait for its answer. The 15 minutes don't matter
+// until someone else is asked.
 fn Office.is_waiting(self, call: OpenCall) -> Bool {
-  call.question is some(question)
-    and not @is_overdue(question)
+  question = call.question else return false
+  terms = Terms { ..call.terms(), agreed: call.consents + [question.part], notice: 0 }
+  not @is_overdue(question)
     and @overtaken(call) is none
-    and @chains(call).any(chain => call.next_in(chain) == question.part)
+    and @day.chains(@gap_of(call), terms).any(chain => call.next_in(chain) == question.part)
 }
 
 fn Office.is_overdue(self, question: Asked) -> Bool {
@@ -182,15 +194,20 @@ fn Office.is_overdue(self, question: Asked) -> Bool {
 
 // Returns the ending that a call has to have whatever its colleagues say.
 fn Office.overtaken(self, call: OpenCall) -> Text? {
-  job = @day.job(call.gap.id) else return "dropped"
+  job = @day.job(call.gap) else return "dropped"
   if job.carer is some(name) { return "assigned {name}" }
   seeker = @seekers.get(job.id) else return "canceled"
-  if seeker != call.desk { return "replaced" }
-  if @day.has_begun(job) { "begun" } else { none }
+  if seeker != call.desk { "replaced" } else { none }
+}
+
+fn Office.gap_of(self, call: OpenCall) -> Job { @day.job(call.gap) else panic("it was dropped") }
+
+fn OpenCall.terms(self) -> Terms {
+  Terms { refused: Set.of(@refusals.map(it => (it.carer, it.job))), agreed: @consents }
 }
 
 fn Office.chains(self, call: OpenCall) -> List<List<Part>> {
-  @day.chains(call.gap, Set.of(call.refusals.map(it => (it.carer, it.job))))
+  @day.chains(@gap_of(call), call.terms())
 }
 
 // What a new search may come up with: a shortest chain, and one that starts with someone who has
@@ -206,13 +223,13 @@ fn OpenCall.next_in(self, chain: [Part]) -> Part? {
   chain.first_where(part => not @consents.has(part))
 }
 
-fn Office.obstacle_lines(self, call: OpenCall) -> List<Text> {
+fn Office.obstacle_lines(self, call: OpenCall, start: Int) -> List<Text> {
   refusals = call.refusals.map(it => "{it.carer} {it.word} {it.job}")
   obstacles = @day.carers.sorted_by(carer => carer.name[..]).filter_map(carer => {
-    @day.obstacle(carer, call.gap).map(why => "{carer.name} {why}")
+    @day.obstacle(carer, @gap_of(call).at(start)).map(why => "{carer.name} {why}")
   })
 
-  (refusals + obstacles).map(words => "obstacle {call.gap.id} {words}")
+  (refusals + obstacles).map(words => "obstacle {call.gap} {words}")
 }
 
 fn part_words(part: Part) -> Text {

@@ -15,6 +15,8 @@ pub type Edit =
   | assign(id: Name, name: Name)
   | release(id: Name)
   | drop(id: Name)
+  | window(id: Name, earliest: Int, latest: Int)
+  | move(id: Name, start: Int)
 
 // Returns the day after an edit, or none if that has to be refused.
 pub fn edited(before: Day, change: Edit) -> Day? {
@@ -52,6 +54,18 @@ pub fn edited(before: Day, change: Edit) -> Day? {
     }
     :release(id) => day = day.with_carer((try day.job(id)).id, none)
     :drop(id) => day.jobs.remove(try day.jobs.find_where(it => it.id == id))
+    :window(id, earliest, latest) => {
+      job = try day.job(id)
+      if not (earliest <= job.start <= latest) or latest - earliest > 240 { return none }
+      window = if earliest == latest { none } else { some((earliest, latest)) }
+      day = day.with_job(Job { ..job, window })
+    }
+    :move(id, start) => {
+      job = try day.job(id)
+      if not job.starts().has(start) or day.has_begun(job.at(start)) { return none }
+      if job.carer is not none and day.has_begun(job) { return none }
+      day = day.with_job(job.at(start))
+    }
   }
 
   if day.is_workable() { day } else { none }
@@ -61,7 +75,7 @@ pub fn edited(before: Day, change: Edit) -> Day? {
 pub fn missed(day: Day, change: Edit) -> List<Job> {
   :mark(:sick, name, start, end) = change else return []
   jobs = day.jobs
-    .filter(job => job.carer == name and job.start < end and start < job.end)
+    .filter(job => job.carer == name and job.start < 15 * end and 15 * start < job.end)
     .filter(job => not day.is_over(job))
   jobs.sorted_by(job => job.start).map(job => Job { ..job, carer: none })
 }
@@ -83,6 +97,17 @@ pub fn random_edit(edit rng: random.Rng, name: Name, id: Name) -> Edit {
   }
 }
 
+// Changes the job's window or its start. That may well be refused too.
+pub fn random_retiming(edit rng: random.Rng, job: Job) -> Edit {
+  earliest = job.start + 1 - model.random_leeway(edit rng)
+  latest = job.start + model.random_leeway(edit rng)
+  match rng.below(5) {
+    0 | 1 => :window(job.id, earliest, latest)
+    2 => :move(job.id, if rng.below(2) == 0 { earliest } else { latest })
+    else => :move(job.id, rng.choice(job.starts()) else panic("a job has a start"))
+  }
+}
+
 // The edits that give an empty server this day.
 pub fn edits_for(day: Day) -> List<Edit> {
   var edits = day.journeys.map(((a, b), journey) => Edit.travel(a, b, journey))
@@ -92,7 +117,12 @@ pub fn edits_for(day: Day) -> List<Edit> {
     for quarter in sick { edits.push(:mark(:sick, name, quarter, quarter + 1)) }
   }
 
-  edits + day.jobs.map(job => Edit.visit(job))
+  edits + day.jobs.map(job => Edit.visit(job)) + day.jobs.filter_map(job => window_edit(job))
+}
+
+fn window_edit(job: Job) -> Edit? {
+  (earliest, latest) = try job.window
+  :window(job.id, earliest, latest)
 }
 
 // ## In the protocol's words
@@ -101,16 +131,23 @@ pub fn Edit.line(self) -> Text {
   match self {
     :worker(name, skills) => "worker {name} {skill_words(skills)}"
     :dismiss(name) => "dismiss {name}"
-    :mark(mark, name, start, end) => "{mark.name} {name} {span_words(start, end)}"
+    :mark(mark, name, start, end) => "{mark.name} {name} {span_words(15 * start, 15 * end)}"
     :travel(a, b, journey) => "travel p{a} p{b} {15 * journey}"
     :visit(job) => row(job)
     :assign(id, name) => "assign {id} {name}"
     :release(id) => "release {id}"
     :drop(id) => "drop {id}"
+    :window(id, earliest, latest) => "window {id} {span_words(earliest, latest)}"
+    :move(id, start) => "move {id} {time_word(start)}"
   }
 }
 
-pub fn row(job: Job) -> Text {
+// The lines for a job in a listing.
+pub fn rows(job: Job) -> List<Text> {
+  if window_edit(job) is some(change) { [row(job), change.line()] } else { [row(job)] }
+}
+
+fn row(job: Job) -> Text {
   if job.carer is some(name) { "visit {job_words(job)} {name}" } else { "visit {job_words(job)}" }
 }
 
@@ -122,7 +159,6 @@ fn skill_words(skills: [Name]) -> Text {
   if skills.is_empty() { "-" } else { skills.join(",") }
 }
 
-fn span_words(start: Int, end: Int) -> Text {
-  span = model.quarters(start, end)
-  "{time.Timestamp.of(span.start)} {time.Timestamp.of(span.end)}"
-}
+fn span_words(start: Int, end: Int) -> Text { "{time_word(start)} {time_word(end)}" }
+
+pub fn time_word(minute: Int) -> Text { "{time.Timestamp.of(model.moment(minute))}" }

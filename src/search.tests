@@ -1,5 +1,5 @@
 import random
-import ./model { Day, Part }
+import ./model { Day, Part, Terms }
 import ./samples { at, book, team, visit, window }
 
 // Returns the chain as words such as "bo:gap cy:b".
@@ -90,30 +90,44 @@ fn Part.handover(self) -> Handover {
   Handover { worker: @carer, takes: @takes.visit(), passes: @passes?.visit() }
 }
 
+// Some parts of chains that were possible earlier, and at starts that needn't be the nearest now.
+fn random_consents(edit rng: random.Rng, day: Day) -> List<Part> {
+  var earlier = Day { ..day, minute: day.minute - 20 }
+  for edit job in earlier.jobs {
+    if job.carer is none and rng.choice(job.starts()) is some(start) { job = job.at(start) }
+  }
+
+  parts = earlier.gaps().flat_map(gap => earlier.chains(gap, size: 2).join([]))
+  rng.sample(parts, min(4, parts.size))
+}
+
 // Compares the search with trying every way, for each of a day's gaps. Returns the chains' sizes.
-fn compare_with_model(day: Day, wishes: Wishes) -> List<Int> {
+fn compare_with_model(day: Day, preferences: Wishes, agreed: List<Part> = []) -> List<Int> {
   rota = day.rota()
+  wishes = Wishes { ..preferences, agreed: agreed.map(part => part.handover()) }
   var sizes = List<Int>()
   for gap in day.gaps() {
-    shortest = model.shortest(day.chains(gap, wishes.refused))
-    var rivals = shortest.map(parts => parts.map(part => part.handover()))
+    var rivals = model.shortest(day.chains(gap, Terms { refused: wishes.refused, agreed }))
     chain = find_chain(rota, gap.visit(), wishes, day.now()) else {
       expect rivals == []
       sizes.push(0)
       continue
     }
 
-    expect rivals.has(chain.handovers)
+    parts = rivals.first_where(rival => rival.map(part => part.handover()) == chain.handovers)
+      else panic("{chain} isn't a shortest chain at the nearest starts")
     sizes.push(chain.handovers.size)
 
-    // A call would go round in circles if the rota turned down a chain that was just found.
+    // A call would go round in circles if the rota turned down a chain that was just found, and
+    // would search again for nothing if its starts weren't those that it expects.
     expect rota.permits(chain, day.now())
+    expect chain.handovers.all(it => would_offer(rota, it, wishes, day.now()))
 
     var after = copy day
-    for i, handover in chain.handovers {
-      expect rivals.all(rival => rank(handover, wishes) <= rank(rival[i], wishes))
-      rivals.retain(rival => rival[i] == handover)
-      after = after.with_carer(handover.takes.id, handover.worker)
+    for i, part in copy parts {
+      expect rivals.all(rival => rank(part, day, wishes) <= rank(rival[i], day, wishes))
+      rivals.retain(rival => rival[i] == part)
+      after = after.after(part)
     }
 
     expect after.is_workable()
@@ -123,15 +137,21 @@ fn compare_with_model(day: Day, wishes: Wishes) -> List<Int> {
 }
 
 // Those with a lower rank are to be asked first.
-fn rank(handover: Handover, wishes: Wishes) -> Int {
-  (if wishes.willing.has(handover.worker) { 0 } else { 2 })
-    + (if wishes.busy.has(handover.worker) { 1 } else { 0 })
+fn rank(part: Part, day: Day, wishes: Wishes) -> (Bool, Bool, Int) {
+  present = day.job(part.takes.id)?.start else panic("no such job")
+  (
+    not wishes.willing.has(part.carer),
+    wishes.busy.has(part.carer),
+    (part.takes.start - present).abs(),
+  )
 }
 
 test "the search finds a shortest chain whenever trying every way does" {
+  has_windows = each(false, true)
   var rng = random.new(1), sizes = List<Int>()
   for _ in 0..150 {
-    day = model.random_day(edit rng)
+    var day = model.random_day(edit rng)
+    if has_windows { day = model.with_windows(edit rng, day) }
     wishes = random_wishes(edit rng)
     for minute in [-60, 5 * rng.below(36)] {
       sizes.append(compare_with_model(Day { ..day, minute }, wishes))
@@ -142,8 +162,10 @@ test "the search finds a shortest chain whenever trying every way does" {
   for size in 0..=3 { expect sizes.count(it => it == size) >= 10 }
 }
 
-test "the search agrees with trying every way on other days too" (seed: u64) {
+test "the search agrees with trying every way on other days too" (seed: u64, has_windows: Bool) {
   var rng = random.new(seed)
-  day = model.random_day(edit rng)
-  _ = compare_with_model(Day { ..day, minute: rng.below(180) }, random_wishes(edit rng))
+  var day = Day { ..model.random_day(edit rng), minute: rng.below(180) }
+  if has_windows { day = model.with_windows(edit rng, day) }
+  agreed = random_consents(edit rng, day)
+  _ = compare_with_model(day, random_wishes(edit rng), agreed)
 }

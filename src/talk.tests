@@ -25,6 +25,14 @@ fn random_edit(edit rng: random.Rng, office: Office) -> Request {
   :edit_rota(requests.random_edit(edit rng, "w{rng.below(7)}", "v{rng.below(18)}"))
 }
 
+// Mostly about a visit that some call is asking about, or that it would have passed on.
+fn random_retiming(edit rng: random.Rng, office: Office) -> Request? {
+  parts = office.calls.filter_map(call => call.question?.part)
+  ids = parts.map(part => part.takes.id) + parts.filter_map(part => part.passes?.id)
+  job = try office.day.job(try rng.choice(ids + ["v{rng.below(16)}"]))
+  :edit_rota(requests.random_retiming(edit rng, job))
+}
+
 // Answers one of the connection's open questions, or now and then any that was ever asked.
 fn random_answer(edit rng: random.Rng, office: Office, desk: Int) -> Request? {
   open = office.calls.filter(call => call.desk == desk).filter_map(call => call.question?.id)
@@ -33,25 +41,26 @@ fn random_answer(edit rng: random.Rng, office: Office, desk: Int) -> Request? {
 }
 
 // How many colleagues it would take to cover a gap, or 0 if that can't be done.
-fn chain_size(day: Day, gap: Job) -> Int { day.chains(gap, Set()).map(it => it.size).min() else 0 }
+fn chain_size(day: Day, gap: Job) -> Int { day.chains(gap).map(it => it.size).min() else 0 }
 
 // Prefers a gap that has no call yet, and that would take a long chain.
 fn random_gap(edit rng: random.Rng, office: Office) -> Request {
-  gaps = office.day.gaps().filter(gap => not office.calls.any(call => call.gap.id == gap.id))
+  gaps = office.day.gaps().filter(gap => not office.calls.any(call => call.gap == gap.id))
   :cover(
     rng.sample(gaps, min(4, gaps.size)).max_by(gap => chain_size(office.day, gap))?.id else "v0"
   )
 }
 
 fn random_request(edit rng: random.Rng, office: Office, desk: Int) -> Request {
-  called = rng.choice(office.calls)?.gap.id else "v{rng.below(18)}"
-  match rng.below(25) {
+  called = rng.choice(office.calls)?.gap else "v{rng.below(18)}"
+  match rng.below(29) {
     0 => :cancel(called)
     1 => :cover(called)
     2 => :edit_rota(:assign(called, "w{rng.below(6)}"))
     3..=9 => random_edit(edit rng, office)
     10..=14 => random_gap(edit rng, office)
     15 => :typo(["", "cancle {called}"][rng.below(2)])
+    16..=19 => random_retiming(edit rng, office) else random_edit(edit rng, office)
     else => random_answer(edit rng, office, desk) else random_gap(edit rng, office)
   }
 }
@@ -64,7 +73,7 @@ fn hard_day(edit rng: random.Rng) -> Day {
 
 // ## Running them
 
-// The model's clock stands still during a step, so these waits have to add up to under 5 minutes.
+// The model doesn't count these waits toward silence, so they have to add up to under 5 minutes.
 fn listen(desk: Str, sent: Str = "") -> Text { write_bytes(desk, sent, 300ms).bytes().utf8_lossy() }
 
 // Splits what a connection heard into replies and pieces of news.
@@ -84,11 +93,15 @@ fn messages(heard: Str) -> List<List<Text>> {
 // Returns a row for each visit that the server has, sorted.
 fn saved_rows() -> List<Text> {
   lines = send("reader", List.filled_by(24, i => "show v{i}").join("\n")).lines()
-  lines.filter(line => line.starts_with("visit ")).map(line => Text(line)).sorted()
+  lines
+    .filter(line => line.words().first() is some("visit" | "window"))
+    .map(line => Text(line))
+    .sorted()
 }
 
 // Sends each connection's request at the same time, and judges all that follows. Returns that.
 fn step(edit office: Office, sent: [Request?]) -> Text {
+  move_clock(office.day.now() - Clock.now())  // The model's clock stands still during a step.
   lines = sent.map(request => request.map(it => "{it.line()}\n") else "")
   heard = tasks.map_index(desks.size, i => listen(desks[i], lines[i]) + listen(desks[i]))
   exchanges =
@@ -112,9 +125,10 @@ fn set_up(day: Day) {
 }
 
 // Returns all that the coordinators heard.
-fn run_day(seed: u64) -> Text {
+fn run_day(seed: u64, has_windows: Bool) -> Text {
   var rng = random.new(seed), heard = ""
   var office = Office { day: hard_day(edit rng) }
+  if has_windows { office.day = model.with_windows(edit rng, office.day) }
   with_server(() => {
     set_up(office.day)
 
@@ -140,7 +154,6 @@ fn take_random_step(edit rng: random.Rng, edit office: Office) -> Text {
       minutes = 5 + 5 * rng.below(3)
       for _ in 0..minutes / 5 { heard.add(wait_five_minutes(edit office)) }
       office.day.minute += minutes
-      move_clock(1m * minutes)
 
       // A call takes a while to notice a jump, so wake each connection. desk.tests has timers.
       sent.fill(Request.answer("0.0", is_yes: true))
@@ -157,9 +170,9 @@ fn take_random_step(edit rng: random.Rng, edit office: Office) -> Text {
 
 // The clock is held back meanwhile, since the model judges a whole step by one time of day.
 fn wait_five_minutes(edit office: Office) -> Text {
-  for _ in 0..5 {
-    wait(1m)
-    move_clock(-1m)
+  for _ in 0..10 {
+    wait(30s)
+    move_clock(-30s)
   }
 
   office.minutes_waited += 5
@@ -168,7 +181,9 @@ fn wait_five_minutes(edit office: Office) -> Text {
 
 test "calls and edits agree with the model, and end in every way" {
   set_time_limit(120s)
-  heard = List.filled_by(20, i => run_day(u64(i))).join("").lines()
+  has_windows = each(false, true)
+  heard = List.filled_by(20, i => run_day(u64(i), has_windows)).join("").lines()
+  if has_windows { expect heard.count(line => line.starts_with("moved ")) >= 10 }
   for word in [
     "withdraw", "silent", "refused", "stuck", "begun", "canceled", "replaced", "dropped",
     "assigned",
@@ -181,17 +196,19 @@ test "calls and edits agree with the model, and end in every way" {
   }
 }
 
-test "calls and edits agree with the model on other days too" (seed: u64) { _ = run_day(seed) }
+test "calls and edits agree with the model on other days too" (seed: u64, has_windows: Bool) {
+  _ = run_day(seed, has_windows)
+}
 
 // The days above stop before most of their visits are over.
 test "sickness agrees with the model from the day's first visit to its last" (seed: u64) {
   var rng = random.new(seed)
-  var office = Office { day: model.random_day(edit rng) }
+  day = model.random_day(edit rng)
+  var office = Office { day: model.with_windows(edit rng, day) }
   with_server(() => {
     set_up(office.day)
     for _ in 0..20 {
       office.day.minute += 15
-      move_clock(15m)
       first = rng.below(20)
       sickness =
         Request.edit_rota(:mark(:sick, "w{rng.below(6)}", first, first + 1 + rng.below(12)))
