@@ -1,3 +1,4 @@
+import ./routes { Routes }
 import ./samples { at, span, visit, window }
 import ./spans { Hours }
 
@@ -5,7 +6,8 @@ import ./spans { Hours }
 fn bo(times: [Str]) -> Colleague {
   round = List.filled_by(times.size, i => visit("b{i}", "south", times[i]))
   worker = Worker { shifts: Hours { spans: [span("08:00-20:00")] } }
-  Colleague { name: "bo", worker, round, agreed: [] }
+  stops = round.map(own => Stop { span: own.span, place: 0 })
+  Colleague { name: "bo", worker, round, stops, agreed: [] }
 }
 
 fn gap() -> Opening {
@@ -16,7 +18,11 @@ fn gap() -> Opening {
 fn Colleague.offered(self, passing: Passing = :nothing, now: Str = "08:00") -> Text {
   var routes = Routes()
   routes.set("north", "south", 10)
-  @offers(gap(), passing, routes, at(now))
+  var journeys = Journeys(routes)
+  expect journeys.number("south") == 0
+  opening = gap()
+  need = Need(opening, passing, edit journeys, at(now))
+  @offers(need, edit journeys)
     .map(it => "{"{it.takes.span.start}"[11..16]} {it.passes?.id else "-"}")
     .join(", ")
 }

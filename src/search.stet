@@ -1,7 +1,8 @@
 // Looks for a shortest chain that covers a visit. It only proposes one, and the rota checks a chain
 // again as it takes effect.
 import ./chains { Chain, Handover }
-import ./colleagues { Colleague, Passing }
+import ./colleagues { Colleague, Need, Passing, Stop }
+import ./journeys { Journeys }
 import ./names { VisitId, WorkerId }
 import ./openings { Opening }
 import ./rota { Rota }
@@ -61,12 +62,13 @@ pub fn find_chain(rota: Rota, gap: Visit, wishes: Wishes, now: Moment) -> Chain?
   opening = rota.opening(gap)
   if opening.has_lapsed(now) { return none }
   search = Search { rota, wishes, now }
+  var journeys = Journeys(rota.routes)
   var leads: List<Lead> = [Lead { handovers: [], open: opening }]
   for size in 1..=max_chain_size {
     if leads.is_empty() { break }
-    colleagues = search.colleagues_for(leads)
-    if finish_any(leads, colleagues, search) is some(chain) { return chain }
-    if size < max_chain_size { leads = extend_all(leads, colleagues, search) }
+    colleagues = search.colleagues_for(leads, edit journeys)
+    if finish_any(leads, colleagues, search, edit journeys) is some(chain) { return chain }
+    if size < max_chain_size { leads = extend_all(leads, colleagues, search, edit journeys) }
   }
 
   none
@@ -83,14 +85,14 @@ pub fn would_offer(rota: Rota, handover: Handover, wishes: Wishes, now: Moment) 
 
 // Returns those who could have a shift during a lead's visit. Where they'd move it equally far,
 // they're in the order that they're to be asked.
-fn Search.colleagues_for(self, leads: [Lead]) -> List<Colleague> {
+fn Search.colleagues_for(self, leads: [Lead], edit journeys: Journeys) -> List<Colleague> {
   var present: Span = leads[0].open.visit.span, reach = leads[0].open.reach()
   for lead in leads {
     present = present.joined(lead.open.visit.span)
     reach = reach.joined(lead.open.reach())
   }
 
-  var found = @colleagues_during(reach)
+  var found = @colleagues_during(reach, edit journeys)
   near = Span { start: present.start - max_travel, end: present.end + max_travel }
 
   // The sort is stable, so ties go by name.
@@ -98,27 +100,45 @@ fn Search.colleagues_for(self, leads: [Lead]) -> List<Colleague> {
   found
 }
 
-fn Search.colleagues_during(self, span: Span) -> List<Colleague> {
-  @rota.workers.all().keys().filter_map(name => @colleague(name, span))
+fn Search.colleagues_during(self, span: Span, edit journeys: Journeys) -> List<Colleague> {
+  var found = List<Colleague>()
+  for name in @rota.workers.all().keys() {
+    if @colleague(name, span, edit journeys) is some(colleague) { found.push(colleague) }
+  }
+
+  found
 }
 
 // Returns none for someone who has no shift during `span`.
-fn Search.colleague(self, name: WorkerId, span: Span) -> Colleague? {
+fn Search.colleague(self, name: WorkerId, span: Span, edit journeys: Journeys) -> Colleague? {
   worker = (try @rota.workers.get(name)).during(span)
   if not worker.shifts.overlaps(span) { return none }
   agreed = @wishes.agreed.filter(it => it.worker == name and @rota.permits_handover(it, @now))
-  Colleague { name, worker, round: @rota.round_near(name, span), agreed }
+  round = @rota.round_near(name, span)
+  var stops = List<Stop>()
+  for visit in round {
+    stops.push(Stop { span: visit.span, place: journeys.number(visit.place) })
+  }
+
+  Colleague { name, worker, round, stops, agreed }
 }
 
 fn Search.offers_to(self, name: WorkerId, opening: Opening, passing: Passing) -> List<Handover> {
-  colleague = @colleague(name, opening.reach()) else return []
-  colleague.offers(opening, passing, @rota.routes, @now)
+  var journeys = Journeys(@rota.routes)
+  colleague = @colleague(name, opening.reach(), edit journeys) else return []
+  need = Need(opening, passing, edit journeys, @now)
+  colleague.offers(need, edit journeys)
 }
 
 // Looks for someone who can take a lead's visit and keep all of their own.
-fn finish_any(leads: [Lead], colleagues: [Colleague], search: Search) -> Chain? {
+fn finish_any(
+  leads: [Lead],
+  colleagues: [Colleague],
+  search: Search,
+  edit journeys: Journeys,
+) -> Chain? {
   for lead in leads {
-    if lead.next_handovers(colleagues, :nothing, search).first() is some(last) {
+    if lead.next_handovers(colleagues, :nothing, search, edit journeys).first() is some(last) {
       return Chain { handovers: lead.handovers + [last] }
     }
   }
@@ -131,10 +151,15 @@ fn finish_any(leads: [Lead], colleagues: [Colleague], search: Search) -> Chain? 
 // One lead is nearly always enough for each visit that's passed on. But a lead's first colleague
 // may be the only one who's free for that visit, and can't appear twice, so then it's kept along
 // with a lead that starts with someone else. Chains of more than three would need more.
-fn extend_all(leads: [Lead], colleagues: [Colleague], search: Search) -> List<Lead> {
+fn extend_all(
+  leads: [Lead],
+  colleagues: [Colleague],
+  search: Search,
+  edit journeys: Journeys,
+) -> List<Lead> {
   var longer = List<Lead>(), settled = Set<VisitId>()
   for lead in leads {
-    for next in lead.next_handovers(colleagues, :any_but(settled), search) {
+    for next in lead.next_handovers(colleagues, :any_but(settled), search, edit journeys) {
       passed = next.passes else panic("each of these passes a visit on")
       grown = Lead { handovers: lead.handovers + [next], open: search.rota.opening(passed) }
       if not grown.needs_another(longer, search) { settled.add(passed.id) }
@@ -158,12 +183,12 @@ fn Lead.next_handovers(
   colleagues: [Colleague],
   passing: Passing,
   search: Search,
+  edit journeys: Journeys,
 ) -> List<Handover> {
-  Search { rota, wishes, now } = search
+  wishes = search.wishes
+  need = Need(@open, passing, edit journeys, search.now)
   var found = List<Handover>()
-  for colleague in colleagues {
-    found.append(colleague.offers(@open, passing, rota.routes, now))
-  }
+  for colleague in colleagues { found.append(colleague.offers(need, edit journeys)) }
 
   found.retain(it => not @has(it.worker) and not wishes.refused.has((it.worker, it.takes.id)))
   found.sort_by(it => {

@@ -51,7 +51,7 @@ class Coordinator:
         self.send(line)
         rows = []
         while (words := self.receive()) != ["ok"]:
-            assert words[0] == "visit", (line, words)
+            assert words[0] in ("visit", "window"), (line, words)
             rows.append(words)
         return rows
 
@@ -78,6 +78,10 @@ class Coordinator:
 def span(day, start, minutes):
     first = MIDNIGHT + timedelta(days=day, minutes=start)
     return f"{first.isoformat()} {(first + timedelta(minutes=minutes)).isoformat()}"
+
+
+def window(visit, day, start, leeway):
+    return f"window {visit} {span(day, start - leeway, 2 * leeway)}"
 
 
 def in_parallel(jobs, work):
@@ -167,17 +171,18 @@ def search_in_vain(coordinator, gap):
     return time.monotonic() - began
 
 
-def spread_out_day(rng, day, minutes, journeys, limit):
+def spread_out_day(rng, day, minutes, journeys, limit, leeway=0, place_count=100):
     """There's time between everyone's visits, but never enough for one more and its journeys."""
-    places = [f"d{day}p{i}" for i in range(100)]
+    places = [f"d{day}p{i}" for i in range(place_count)]
     load([f"travel {a} {b} {rng.choice(journeys)}" for a in places for b in places if a <= b])
-    shifts, visits = [], []
+    shifts, visits, windows = [], [], [window(f"gap{day}", day, 780, leeway)]
     for worker in WORKERS:
         first = start = 360 + rng.randrange(60)
         while start < 1320:
             place, end = rng.choice(places), start + minutes
             times = span(day, start, minutes)
             visits.append(f"visit {worker}-{day}-{start} {place} {times} care {worker}")
+            windows.append(window(f"{worker}-{day}-{start}", day, start, leeway))
             start = end + rng.randrange(max(journeys), minutes + 2 * min(journeys))
         shifts.append(f"shift {worker} {span(day, first, end - first)}")
     load(shifts)
@@ -185,6 +190,8 @@ def spread_out_day(rng, day, minutes, journeys, limit):
 
     coordinator = Coordinator()
     coordinator.request(f"visit gap{day} {places[0]} {span(day, 780, minutes)} care")
+    if leeway:
+        load(windows)
     for _ in range(3):  # The machine may be busy with something else.
         seconds = search_in_vain(coordinator, f"gap{day}")
         print(f"a search among {minutes}-minute visits: {seconds:.2f} s", flush=True)
@@ -241,4 +248,5 @@ def main():
         server.kill()
 
 
-main()
+if __name__ == "__main__":
+    main()
