@@ -182,9 +182,24 @@ pub fn Rota.hand_over(edit self, agreement: Agreement, now: Moment) -> List<Move
 
   if not @permits(chain, now) { fail Rejection.outdated(now) }
   moves = chain.handovers.filter_map(handover => @move_to(handover.takes))
+
+  // No visit is taken twice, since each is a different colleague's, or nobody's.
+  prove every i in 1..handovers.size {
+    @cover_of(handovers[i].takes.id) == :by(handovers[i - 1].worker)
+  }
+
+  prove every i in 0..handovers.size {
+    every j in 0..i { handovers[i].takes.id != handovers[j].takes.id }
+  }
+
   for done, handover in chain.handovers {
     invariant @is_as_workable_as(old self)
-    invariant every id: VisitId { @visit_of(id) == (old self).visit_of(id) }
+    invariant every id: VisitId { @window_of(id) == (old self).window_of(id) }
+    invariant every id: VisitId {
+      @visit_of(id) == (old self).visit_of(id) or any i in 0..done { handovers[i].takes.id == id }
+    }
+
+    invariant every i in 0..done { @visit_of(handovers[i].takes.id) == handovers[i].takes }
 
     invariant every i in 0..done { @cover_of(handovers[i].takes.id) == :by(handovers[i].worker) }
     invariant every i in 0..done { @can_make(handovers[i].worker, handovers[i].takes) }
@@ -206,12 +221,41 @@ pub fn Rota.hand_over(edit self, agreement: Agreement, now: Moment) -> List<Move
       }
     }
 
-    if handover.passes is some(passed) { @release(passed.id) }
-    @move_visit(handover.takes.id, handover.takes.span.start, now)
-    @assign(handover.takes.id, handover.worker)
+    prove (old self).allows(handover, now)
+    prove @visit_of(handover.takes.id) == (old self).visit_of(handover.takes.id)
+    prove every id: VisitId {
+      if @cover_of(id) == :by(handover.worker) { @visit_of(id) == (old self).visit_of(id) }
+    }
+
+    prove @allows(handover, now)
+    @make_handover(handover, now)
   }
 
   moves
+}
+
+fn Rota.make_handover(edit self, handover: Handover, now: Moment) {
+  spec is_allowed =
+    (old self).allows(handover, now) and (old self).worker_of(handover.takes.id) is none
+  claim if succeeds { @is_as_workable_as(old self) }
+  claim if is_allowed { succeeds and @can_make(handover.worker, handover.takes) }
+  claim if is_allowed {
+    every id: VisitId {
+      was = (old self).bookings.row(id)
+      if id == handover.takes.id and was is some(booking) {
+        @bookings.row(id)
+          == Booking { ..booking, span: handover.takes.span, cover: :by(handover.worker) }
+      } else if id == handover.passes?.id and was is some(booking) {
+        @bookings.row(id) == Booking { ..booking, cover: :uncovered }
+      } else {
+        @bookings.row(id) == was
+      }
+    }
+  }
+
+  if handover.passes is some(passed) { @release(passed.id) }
+  @move_visit(handover.takes.id, handover.takes.span.start, now)
+  @assign(handover.takes.id, handover.worker)
 }
 
 // Returns the move that would give a visit these times, unless it has them already.

@@ -16,7 +16,7 @@ pub type Journeys {
 
   // No time is ever out of date.
   claim every from, row in @minutes {
-    row.size <= @places.size and every to, known in row {
+    from < @places.size and row.size <= @places.size and every to, known in row {
       if known is some(minutes) { 1m * minutes == @routes.time(@places[from], @places[to]) }
     }
   }
@@ -27,12 +27,8 @@ pub fn Journeys.new(routes: Routes) -> Journeys {
   Journeys { routes }
 }
 
-pub spec fn Journeys.has(self, place: Place, number: PlaceNumber) -> Bool {
-  number < @places.size and @places[number] == place
-}
-
 pub fn Journeys.number(edit self, place: Place) -> PlaceNumber {
-  claim @has(place, result)
+  claim result < @places.size and @places[result] == place
   claim identical(@routes, old @routes) and (old @places).is_prefix_of(@places)
 
   if @numbers.get(place) is some(number) { return number }

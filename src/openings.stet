@@ -19,6 +19,13 @@ pub spec fn Opening.is_open_at(self, start: Moment, now: Moment) -> Bool {
 
 spec fn is_whole_minute(moment: Moment) -> Bool { moment.round_up(1m) == moment }
 
+// It's this visit, at a start that its client accepts.
+pub spec fn Opening.includes(self, visit: Visit) -> Bool {
+  visit.is_same_job(@visit)
+    and (visit.span.start == @visit.span.start
+      or (@window is some(window) and window.earliest <= visit.span.start <= window.latest))
+}
+
 // Whether every start that its client accepts has come.
 pub fn Opening.has_lapsed(self, now: Moment) -> Bool {
   @visit.has_begun(now) and (@window?.latest else now) <= now
@@ -26,6 +33,10 @@ pub fn Opening.has_lapsed(self, now: Moment) -> Bool {
 
 // All the time that the visit could take up, wherever in its window it starts.
 pub fn Opening.reach(self) -> Span {
+  claim every visit: Visit {
+    if @includes(visit) { result.contains(visit.span) }
+  }
+
   span = @visit.span
   window = @window else return span
   Span {
@@ -40,13 +51,13 @@ pub fn Opening.starts(self, now: Moment) -> Starts {
 
   present = @visit.span.start
   window = @window else Window { earliest: present, latest: present }
-  first = max(window.earliest, now + min_notice)
+  first = max(window.earliest, now + min_notice).round_up(1m)
   Starts {
     present,
     has_present: now < present,
     first,
     earlier: min(present, window.latest).round_down(1m),
-    later: max(present, first).round_up(1m),
+    later: max(present.round_up(1m), first),
     last: window.latest,
   }
 }
@@ -71,7 +82,8 @@ pub type Starts {
   last: Moment,
 }
   claim @earlier <= @present <= @later
-  claim (@earlier < @first or is_whole_minute(@earlier)) and is_whole_minute(@later)
+  claim is_whole_minute(@first) and is_whole_minute(@later)
+  claim @earlier < @first or is_whole_minute(@earlier)
 
 pub spec fn Starts.has(self, start: Moment) -> Bool {
   (@has_present and start == @present)

@@ -1,9 +1,11 @@
 // Looks for a shortest chain that covers a visit. It only proposes one, and the rota checks a chain
 // again as it takes effect.
+part search_proof
+
 import ./chains { Chain, Handover }
 import ./colleagues { Colleague, Need, Passing, Stop }
 import ./journeys { Journeys }
-import ./names { VisitId, WorkerId }
+import ./names { Place, VisitId, WorkerId }
 import ./openings { Opening }
 import ./rota { Rota }
 import ./routes { max_travel }
@@ -65,9 +67,29 @@ pub fn find_chain(rota: Rota, gap: Visit, wishes: Wishes, now: Moment) -> Chain?
   var journeys = Journeys(rota.routes)
   var leads: List<Lead> = [Lead { handovers: [], open: opening }]
   for size in 1..=max_chain_size {
+    invariant identical(journeys.routes, rota.routes)
+    invariant if is_gap {
+      every lead in leads { lead.starts(gap, size - 1, search) }
+    }
+
+    invariant every chain: Chain {
+      if is_gap and is_worth_trying(chain, rota, gap, wishes, now) {
+        chain.handovers.size >= size and any_may_add(leads, chain.handovers[size - 1], search)
+      }
+    }
+
     if leads.is_empty() { break }
-    colleagues = search.colleagues_for(leads, edit journeys)
+    (present, reach) = spans_of(leads)
+    colleagues = search.colleagues_during(reach, present, edit journeys)
+    prove if is_gap {
+      every lead in leads { lead.is_ready(colleagues, search, journeys) }
+    }
+
     if finish_any(leads, colleagues, search, edit journeys) is some(chain) { return chain }
+    prove if is_gap {
+      every lead in leads { lead.is_ready(colleagues, search, journeys) }
+    }
+
     if size < max_chain_size { leads = extend_all(leads, colleagues, search, edit journeys) }
   }
 
@@ -83,40 +105,73 @@ pub fn would_offer(rota: Rota, handover: Handover, wishes: Wishes, now: Moment) 
   Search { rota, wishes, now }.offers_to(handover.worker, opening, passing).has(handover)
 }
 
-// Returns those who could have a shift during a lead's visit. Where they'd move it equally far,
-// they're in the order that they're to be asked.
-fn Search.colleagues_for(self, leads: [Lead], edit journeys: Journeys) -> List<Colleague> {
+// Returns all the time that the leads' visits take up as they stand, and all that they could.
+fn spans_of(leads: [Lead]) -> (Span, Span) {
+  claim every lead in leads { result.1.contains(lead.open.reach()) }
+
   var present: Span = leads[0].open.visit.span, reach = leads[0].open.reach()
   for lead in leads {
     present = present.joined(lead.open.visit.span)
     reach = reach.joined(lead.open.reach())
   }
 
-  var found = @colleagues_during(reach, edit journeys)
-  near = Span { start: present.start - max_travel, end: present.end + max_travel }
-
-  // The sort is stable, so ties go by name.
-  found.sort_by(it => it.round.count(own => own.span.overlaps(near)))
-  found
+  (present, reach)
 }
 
-fn Search.colleagues_during(self, span: Span, edit journeys: Journeys) -> List<Colleague> {
+// Returns those who have a shift during `span`. Those with fewest visits near `present` come first.
+fn Search.colleagues_during(
+  self,
+  span: Span,
+  present: Span,
+  edit journeys: Journeys,
+) -> List<Colleague> {
+  claim identical(journeys.routes, old journeys.routes)
+  claim @stand_for_all(result, span, journeys.places)
+
   var found = List<Colleague>()
-  for name in @rota.workers.all().keys() {
+  names = @rota.workers.all().keys()
+  for done, name in names {
+    invariant identical(journeys.routes, old journeys.routes)
+    invariant every it in found {
+      @is_true_copy(it, span) and it.is_numbered_by(journeys.places)
+    }
+
+    invariant every i in 0..done {
+      if @is_at_work(names[i], span) {
+        any it in found { it.name == names[i] }
+      }
+    }
+
     if @colleague(name, span, edit journeys) is some(colleague) { found.push(colleague) }
   }
 
+  // The sort is stable, so ties go by name.
+  near = Span { start: present.start - max_travel, end: present.end + max_travel }
+  found.sort_by(it => it.round.count(own => own.span.overlaps(near)))
   found
 }
 
 // Returns none for someone who has no shift during `span`.
 fn Search.colleague(self, name: WorkerId, span: Span, edit journeys: Journeys) -> Colleague? {
+  claim identical(journeys.routes, old journeys.routes)
+  claim (old journeys.places).is_prefix_of(journeys.places)
+  claim if @is_at_work(name, span) { result is not none }
+  claim if result is some(found) {
+    found.name == name and @is_true_copy(found, span) and found.is_numbered_by(journeys.places)
+  }
+
   worker = (try @rota.workers.get(name)).during(span)
   if not worker.shifts.overlaps(span) { return none }
   agreed = @wishes.agreed.filter(it => it.worker == name and @rota.permits_handover(it, @now))
   round = @rota.round_near(name, span)
   var stops = List<Stop>()
-  for visit in round {
+  for done, visit in round {
+    invariant identical(journeys.routes, old journeys.routes)
+    invariant (old journeys.places).is_prefix_of(journeys.places)
+    invariant stops.size == done and every i in 0..done {
+      stops[i].span == round[i].span and journeys.places.get(stops[i].place) == round[i].place
+    }
+
     stops.push(Stop { span: visit.span, place: journeys.number(visit.place) })
   }
 
@@ -124,9 +179,16 @@ fn Search.colleague(self, name: WorkerId, span: Span, edit journeys: Journeys) -
 }
 
 fn Search.offers_to(self, name: WorkerId, opening: Opening, passing: Passing) -> List<Handover> {
+  claim if @has(opening) and @rota.worker_of(opening.visit.id) != name and result.is_empty() {
+    every handover: Handover {
+      handover.worker != name or not @could_ask(handover, opening, passing)
+    }
+  }
+
   var journeys = Journeys(@rota.routes)
   colleague = @colleague(name, opening.reach(), edit journeys) else return []
   need = Need(opening, passing, edit journeys, @now)
+  proof a_copy_answers_for_the_rota(self, colleague, need, opening.reach())
   colleague.offers(need, edit journeys)
 }
 
@@ -137,7 +199,34 @@ fn finish_any(
   search: Search,
   edit journeys: Journeys,
 ) -> Chain? {
-  for lead in leads {
+  spec is_ready = every lead in leads { lead.is_ready(colleagues, search, old journeys) }
+  claim identical(journeys.routes, old journeys.routes)
+  claim (old journeys.places).is_prefix_of(journeys.places)
+  claim if is_ready and result is some(chain) {
+    last = chain.handovers[chain.handovers.size - 1]
+    any lead in leads {
+      lead.may_add(last, search) and chain.handovers == lead.handovers + [last]
+    }
+  }
+
+  claim if is_ready and result is none {
+    every next: Handover {
+      if next.passes is none { not any_may_add(leads, next, search) }
+    }
+  }
+
+  for done, lead in leads {
+    invariant identical(journeys.routes, old journeys.routes)
+    invariant (old journeys.places).is_prefix_of(journeys.places)
+    invariant if is_ready {
+      every i in 0..done {
+        every next: Handover {
+          if next.passes is none { not leads[i].may_add(next, search) }
+        }
+      }
+    }
+
+    prove if is_ready { lead.is_ready(colleagues, search, journeys) }
     if lead.next_handovers(colleagues, :nothing, search, edit journeys).first() is some(last) {
       return Chain { handovers: lead.handovers + [last] }
     }
@@ -157,21 +246,107 @@ fn extend_all(
   search: Search,
   edit journeys: Journeys,
 ) -> List<Lead> {
-  var longer = List<Lead>(), settled = Set<VisitId>()
-  for lead in leads {
-    for next in lead.next_handovers(colleagues, :any_but(settled), search, edit journeys) {
-      passed = next.passes else panic("each of these passes a visit on")
-      grown = Lead { handovers: lead.handovers + [next], open: search.rota.opening(passed) }
-      if not grown.needs_another(longer, search) { settled.add(passed.id) }
-      longer.push(grown)
+  spec size = leads.first()?.handovers.size else 0
+  spec is_ready = size <= 1 and every lead in leads {
+    lead.handovers.size == size and lead.is_ready(colleagues, search, old journeys)
+  }
+
+  claim identical(journeys.routes, old journeys.routes)
+  claim if is_ready {
+    every grown in result { grown.follows_any(leads, search) }
+  }
+
+  claim if is_ready {
+    every lead in leads {
+      every next: Handover {
+        if lead.may_add(next, search) { lead.is_followed_through(next, result, search) }
+      }
     }
+  }
+
+  var longer = List<Lead>(), settled = Set<VisitId>()
+  for done, lead in leads {
+    invariant identical(journeys.routes, old journeys.routes)
+    invariant (old journeys.places).is_prefix_of(journeys.places)
+    invariant if is_ready {
+      every grown in longer { grown.follows_any(leads, search) }
+    }
+
+    invariant if is_ready { are_settled(settled, size, longer, search) }
+    invariant if is_ready {
+      every i in 0..done {
+        every next: Handover {
+          if leads[i].may_add(next, search) { leads[i].is_followed_through(next, longer, search) }
+        }
+      }
+    }
+
+    prove if is_ready { lead.is_ready(colleagues, search, journeys) }
+    lead.grow(colleagues, search, edit longer, edit settled, edit journeys)
   }
 
   longer
 }
 
+// Adds this lead's share to `longer`, leaving out the visits that need no more leads.
+fn Lead.grow(
+  self,
+  colleagues: [Colleague],
+  search: Search,
+  edit longer: List<Lead>,
+  edit settled: Set<VisitId>,
+  edit journeys: Journeys,
+) {
+  spec size = @handovers.size
+  spec is_ready = size <= 1
+    and @is_ready(colleagues, search, old journeys)
+    and are_settled(old settled, size, old longer, search)
+  claim identical(journeys.routes, old journeys.routes)
+  claim (old journeys.places).is_prefix_of(journeys.places)
+  claim (old longer).is_prefix_of(longer)
+  claim if is_ready { are_settled(settled, size, longer, search) }
+  claim if is_ready {
+    every i in (old longer).size..longer.size { longer[i].follows(self, search) }
+  }
+
+  claim if is_ready {
+    every next: Handover {
+      if @may_add(next, search) { @is_followed_through(next, longer, search) }
+    }
+  }
+
+  handovers = @next_handovers(colleagues, :any_but(settled), search, edit journeys)
+  for done, next in handovers {
+    invariant (old longer).is_prefix_of(longer)
+    invariant every id in old settled { settled.has(id) }
+    invariant if is_ready { are_settled(settled, size, longer, search) }
+    invariant if is_ready {
+      every i in (old longer).size..longer.size { longer[i].follows(self, search) }
+    }
+
+    invariant if is_ready {
+      every i in 0..done { @is_followed_through(handovers[i], longer, search) }
+    }
+
+    passed = next.passes else panic("each of these passes a visit on")
+    grown = Lead { handovers: @handovers + [next], open: search.rota.opening(passed) }
+    prove if is_ready { grown.follows(self, search) }
+    if not grown.needs_another(longer, search) { settled.add(passed.id) }
+    longer.push(grown)
+    prove if is_ready { @is_followed_through(next, longer, search) }
+  }
+}
+
 // Whether its first colleague is free for its visit, and is in every other lead to that visit too.
 fn Lead.needs_another(self, others: [Lead], search: Search) -> Bool {
+  claim if not result and @is_open(search) and 1 <= @handovers.size <= 2 {
+    every later: Handover {
+      if later.takes.id == @open.visit.id and search.could_follow(later, @handovers.size - 1) {
+        @may_add(later, search) or any_may_add(others, later, search)
+      }
+    }
+  }
+
   [first, _] = @handovers[..] else return false
   not search.offers_to(first.worker, @open, :nothing).is_empty()
     and not others.any(it => it.open.visit.id == @open.visit.id and not it.has(first.worker))
@@ -185,10 +360,47 @@ fn Lead.next_handovers(
   search: Search,
   edit journeys: Journeys,
 ) -> List<Handover> {
+  spec is_ready = @is_ready(colleagues, search, old journeys)
+  claim identical(journeys.routes, old journeys.routes)
+  claim (old journeys.places).is_prefix_of(journeys.places)
+  claim if is_ready {
+    every next in result { @may_add(next, search) and passing.allows(next.passes) }
+  }
+
+  claim if is_ready {
+    every next: Handover {
+      if @may_add(next, search) and passing.allows(next.passes) {
+        any it in result { it.passes == next.passes }
+      }
+    }
+  }
+
   wishes = search.wishes
   need = Need(@open, passing, edit journeys, search.now)
   var found = List<Handover>()
-  for colleague in colleagues { found.append(colleague.offers(need, edit journeys)) }
+  spec places = journeys.places
+  for done, colleague in colleagues {
+    invariant identical(journeys.routes, old journeys.routes) and journeys.places == places
+    invariant if is_ready {
+      every it in found { @has(it.worker) or search.could_ask(it, @open, passing) }
+    }
+
+    invariant if is_ready {
+      every next: Handover {
+        every i in 0..done {
+          if colleagues[i].name == next.worker
+              and not @has(next.worker)
+              and search.could_ask(next, @open, passing) {
+            any it in found { it.worker == next.worker and it.passes == next.passes }
+          }
+        }
+      }
+    }
+
+    proof a_copy_answers_for_the_rota(search, colleague, need, @open.reach())
+    prove if is_ready { colleague.is_numbered_by(places) }
+    found.append(colleague.offers(need, edit journeys))
+  }
 
   found.retain(it => not @has(it.worker) and not wishes.refused.has((it.worker, it.takes.id)))
   found.sort_by(it => {
