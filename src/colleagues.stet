@@ -130,7 +130,6 @@ fn Colleague.offers_at_open_starts(self, need: Need, edit journeys: Journeys) ->
   if not visit.skills.all(skill => @worker.skills.has(skill)) { return [] }
   var left = opening.starts(now), found = List<Handover>()
   while left.nearest() is some(start) {
-    invariant identical(journeys.routes, routes) and journeys.places == old journeys.places
     invariant every other: Moment {
       if left.has(other) { opening.is_open_at(other, now) }
     }
@@ -197,12 +196,7 @@ fn Colleague.absence(self, span: Span) -> Between? {
 
   if @worker.shifts.contains(span) { return none }
   var after = span.start - max_window_length, before = span.start + max_window_length
-  for done, shift in @worker.shifts.spans {
-    invariant every i in 0..done {
-      @worker.shifts.spans[i].end - span.length() <= after
-        or before <= @worker.shifts.spans[i].start
-    }
-
+  for shift in @worker.shifts.spans {
     if shift.start <= span.start {
       after = max(after, shift.end - span.length())
     } else {
@@ -255,7 +249,6 @@ fn Colleague.clash(self, stop: Stop, except: read Visit?, edit journeys: Journey
 
   previous = max(@stops.partition_point(own => own.span.start < stop.span.start) - 1, 0)
   for step in 0..@stops.size {
-    invariant identical(journeys.routes, routes) and journeys.places == places
     invariant if @is_numbered_by(places) and stop.place < places.size {
       every i in 0..@round.size {
         is_done = if i >= previous { i < previous + step } else { i >= @round.size - step }

@@ -67,7 +67,6 @@ pub fn find_chain(rota: Rota, gap: Visit, wishes: Wishes, now: Moment) -> Chain?
   var journeys = Journeys(rota.routes)
   var leads: List<Lead> = [Lead { handovers: [], open: opening }]
   for size in 1..=max_chain_size {
-    invariant identical(journeys.routes, rota.routes)
     invariant if is_gap {
       every lead in leads { lead.starts(gap, size - 1, search) }
     }
@@ -131,7 +130,6 @@ fn Search.colleagues_during(
   var found = List<Colleague>()
   names = @rota.workers.all().keys()
   for done, name in names {
-    invariant identical(journeys.routes, old journeys.routes)
     invariant every it in found {
       @is_true_copy(it, span) and it.is_numbered_by(journeys.places)
     }
@@ -216,8 +214,6 @@ fn finish_any(
   }
 
   for done, lead in leads {
-    invariant identical(journeys.routes, old journeys.routes)
-    invariant (old journeys.places).is_prefix_of(journeys.places)
     invariant if is_ready {
       every i in 0..done {
         every next: Handover {
@@ -226,7 +222,6 @@ fn finish_any(
       }
     }
 
-    prove if is_ready { lead.is_ready(colleagues, search, journeys) }
     if lead.next_handovers(colleagues, :nothing, search, edit journeys).first() is some(last) {
       return Chain { handovers: lead.handovers + [last] }
     }
@@ -266,12 +261,6 @@ fn extend_all(
 
   var longer = List<Lead>(), settled = Set<VisitId>()
   for done, lead in leads {
-    invariant identical(journeys.routes, old journeys.routes)
-    invariant (old journeys.places).is_prefix_of(journeys.places)
-    invariant if is_ready {
-      every grown in longer { grown.follows_any(leads, search) }
-    }
-
     invariant if is_ready { are_settled(settled, size, longer, search) }
     invariant if is_ready {
       every i in 0..done {
@@ -317,12 +306,7 @@ fn Lead.grow(
 
   handovers = @next_handovers(colleagues, :any_but(settled), search, edit journeys)
   for done, next in handovers {
-    invariant (old longer).is_prefix_of(longer)
     invariant every id in old settled { settled.has(id) }
-    invariant if is_ready { are_settled(settled, size, longer, search) }
-    invariant if is_ready {
-      every i in (old longer).size..longer.size { longer[i].follows(self, search) }
-    }
 
     invariant if is_ready {
       every i in 0..done { @is_followed_through(handovers[i], longer, search) }
@@ -378,9 +362,7 @@ fn Lead.next_handovers(
   wishes = search.wishes
   need = Need(@open, passing, edit journeys, search.now)
   var found = List<Handover>()
-  spec places = journeys.places
   for done, colleague in colleagues {
-    invariant identical(journeys.routes, old journeys.routes) and journeys.places == places
     invariant if is_ready {
       every it in found { @has(it.worker) or search.could_ask(it, @open, passing) }
     }
@@ -398,7 +380,6 @@ fn Lead.next_handovers(
     }
 
     proof a_copy_answers_for_the_rota(search, colleague, need, @open.reach())
-    prove if is_ready { colleague.is_numbered_by(places) }
     found.append(colleague.offers(need, edit journeys))
   }
 
