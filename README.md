@@ -1,5 +1,5 @@
 # Covering a sick day
-A TCP server that finds cover for home care visits. A coordinator opens a *call* for each uncovered visit. The server looks for a short *chain*, in which one colleague takes the visit and passes a clashing one to the next. It calls back for each colleague's consent, and searches again after a refusal. The call ends with the agreed changes, or with the obstacles that remain.
+A TCP server that finds cover for home care visits. A coordinator opens a *call* for each uncovered visit. The server looks for a short *chain*, in which one colleague takes the visit and passes a clashing one to the next. A visit that has a *window* can move within it as it changes hands. The server calls back for each colleague's consent, and searches again after a refusal. The call ends with the agreed changes, or with the obstacles that remain.
 
 ## Running it
     stet build
@@ -35,7 +35,7 @@ Connect with `nc 127.0.0.1 9000`, and type the lines marked `>`. Every reply to 
 ## The protocol
 A request is one line of words. Replies come in order, and each ends with `ok` or `error WHY`. A change gets `ok` once it's on disk. The lines about calls can come before or after any reply, but never inside one.
 
-Names have up to 64 letters, digits, `-` and `_`. SKILLS is names separated by commas, or `-` for none. START and END are RFC 3339 times in whole minutes, with any offset, and come back in UTC.
+Names have up to 64 letters, digits, `-` and `_`. SKILLS is names separated by commas, or `-` for none. START, END, EARLIEST and LATEST are RFC 3339 times in whole minutes, with any offset, and come back in UTC.
 
 | Request | What it does |
 |-|-|
@@ -46,49 +46,68 @@ Names have up to 64 letters, digits, `-` and `_`. SKILLS is names separated by c
 | `travel PLACE PLACE MINUTES` | Sets the travel time, in both directions |
 | `visit ID PLACE START END SKILLS [WORKER]`, `drop ID` | Adds a visit, or removes it |
 | `assign ID WORKER`, `release ID` | Gives an uncovered visit to someone who can make it, without asking them, or uncovers it |
-| `show ID`, `round NAME START END`, `gaps START END` | Lists one visit, a worker's, or the uncovered ones, as `visit` lines |
+| `window ID EARLIEST LATEST` | Sets the earliest and latest start that the client accepts, both included. Equal times remove the window |
+| `move ID START` | Moves a visit within its window, and keeps its length and its worker |
+| `show ID`, `round NAME START END`, `gaps START END` | Lists one visit, a worker's, or the uncovered ones, as `visit` lines. In every listing, one that has a window is followed by its `window` line |
 | `cover ID`, `cancel ID` | Opens a call for an uncovered visit, or cancels its call on any connection |
 | `yes QUESTION`, `no QUESTION` | Gives a colleague's answer |
 
 A visit is *over* from the moment that it ends. `sick` leaves such a visit with its worker, as the record of who came. If they really did miss it, find it with `round`, and `release` it. The sickness is still recorded for the whole time given, so they can't be newly given a visit during it, even a past one.
+
+A window is at most four hours long, and has to include the visit's start, or the error is `outside`. A visit with no window can't move. `move` is refused as `outside`, as `begun` if START has come or the visit has a worker and has begun, or as `unfit` if its worker can't make the new time, in that order.
 
 ### Calls
 A call belongs to the connection that opened it, and these lines come there. GAP is the id of the call's visit, and VISIT is `ID PLACE START END SKILLS`.
 
 | Line | What it means |
 |-|-|
-| `ask GAP QUESTION WORKER takes VISIT [passes VISIT]` | Ask this colleague. Their yes changes nothing until the call ends as `covered` |
+| `ask GAP QUESTION WORKER takes VISIT [passes VISIT]` | Ask this colleague. The visit that they take has the times on offer, and the one that they pass has its present times. Their yes is for just those times, and changes nothing until the call ends as `covered` |
 | `withdraw GAP QUESTION` | That answer is no longer wanted |
-| `end GAP covered WORKER:ID …` | The chain has taken effect, and each of these workers has that visit |
-| `obstacle GAP WORKER WHY` lines, then `end GAP stuck` | No chain is left. WHY is `refused ID`, `silent ID` or an obstacle |
-| `end GAP canceled`, `replaced`, `begun`, `dropped` or `assigned WORKER` | It was canceled, another connection opened a call for the visit, or the visit began, was removed or was given to someone |
+| `moved GAP ID OLD NEW` lines, then `end GAP covered WORKER:ID …` | The chain has taken effect, and each of these workers has that visit. Each visit that moved has a line with both starts, in the chain's order, so tell those clients |
+| `obstacle GAP WORKER WHY` lines, then `end GAP stuck` | No chain is left. WHY is `refused ID`, `silent ID` or an obstacle at the open start nearest the present one |
+| `end GAP begun` | No chain is left, and the visit has no open start |
+| `end GAP canceled`, `replaced`, `dropped` or `assigned WORKER` | It was canceled, another connection opened a call for the visit, or the visit was removed or given to someone |
 | `end GAP not_saved` or `maybe_saved` | The disk failed. After `maybe_saved`, or a lost connection, `show` the visits that were asked about |
+
+A colleague can take a visit at any *open start*. That's its present start if it's still to come, or any whole minute in its window that's at least 15 minutes away. So an uncovered visit whose start has passed can still be covered later in its window. The shortest chain comes first, moved or not, and each colleague is offered the open start nearest the present one that works for their part, the earlier on a tie. Once they've agreed, they keep that start while it's still to come, is in the window and works. A call goes on through `window` and `move`, and withdraws its question if its chain no longer works as it was put.
 
 An obstacle is `sick`, `lacks SKILL`, `off_shift` or `clashes ID:KIND …`, where KIND is `overlap`, `travel` or `no_route` (the travel time isn't known). A single clash means that no short chain could pass that visit on.
 
 ### Errors and limits
-The errors are `unknown_command`, `bad_arguments`, `no_worker NAME`, `no_visit ID`, `exists ID`, `covered ID WORKER`, `unfit WORKER ID OBSTACLE`, `already_open ID`, `not_asking`, `too_many`, `full`, `not_saved` and `maybe_saved`. The connection closes after `hello_first`, `bad_token` or `try_later`, and after the server says `bye stopping`, `bye full` or `bye too_long`. It closes without a word if a line is left unfinished for 30 seconds.
+The errors are `unknown_command`, `bad_arguments`, `no_worker NAME`, `no_visit ID`, `exists ID`, `covered ID WORKER`, `unfit WORKER ID OBSTACLE`, `outside ID`, `begun ID`, `already_open ID`, `not_asking`, `too_many`, `full`, `not_saved` and `maybe_saved`. The connection closes after `hello_first`, `bad_token` or `try_later`, and after the server says `bye stopping`, `bye full` or `bye too_long`. It closes without a word if a line is left unfinished for 30 seconds.
 
 Once you've signed in, a line that isn't a command gets `error unknown_command` and nothing more, and your calls go on. That includes a blank line, one that isn't UTF-8, and a second `hello`.
 
 The server holds 1,000 workers, a million visits and a million travel times. A worker can have 32 skills, 1,000 shifts and 1,000 spells of sickness. A visit can last 24 hours, and a journey four. A connection can have 200 calls open, a line 4,096 bytes, and a listing 10,000 visits. Nothing expires, so clear out the past with `drop`, `off` and `well`.
 
-With 1,000 workers and no room in anyone's day, a search takes from 0.1 s to about 1 s, and longest when visits are short and far apart. With a million travel times it can take 3 s. Its own connection's lines wait meanwhile, but other connections' don't. Raising a travel time checks every coming visit at its two places, and holds up other changes for about a second for each 60,000 of them.
+With 1,000 workers and no room in anyone's day, a search has to try everything. These are the times that it took, among 100 places unless they say otherwise:
+
+| Everyone's day | Windows on every visit | One search |
+|-|-|-|
+| Visits of 15 to 45 minutes, 15 minutes or more apart | none | 0.2 to 0.4 s |
+| Visits of 15 to 30 minutes, 15 minutes or more apart | an hour | 0.2 to 1 s |
+| 15-minute visits, with a million travel times among 1,400 places | an hour | 3 s |
+| About 40 visits of 15 minutes | an hour | 2.5 s |
+| About 50 visits of 10 minutes | an hour | 4.5 s |
+| Visits of 15 to 30 minutes, 15 minutes or more apart | four hours | 6 s |
+
+A connection's own lines wait during its search, but other connections' don't. Raising a travel time checks every coming visit at its two places, and holds up other changes for about a second for each 60,000 of them.
 
 ## What's proved
 These take the store's word for its tables and indexes, and for discarding a change that fails. They don't rule out a panic.
 
 **Of every change that the server can make, in any order:**
-- Nobody is given a visit that overlaps another of theirs or leaves too little travel time, that they lack a skill for, or that has any moment when they're off shift or sick. No later change makes any of that so of a visit that isn't over. If the clock is set back, that doesn't cover the visits which had been over.
+- Nobody is given a visit, or has one moved, so that it overlaps another of theirs or leaves too little travel time, needs a skill that they lack, or has any moment when they're off shift or sick. No later change makes any of that so of a visit that isn't over. If the clock is set back, that doesn't cover the visits which had been over.
 - Four hours are allowed for a journey between two places that has no travel time.
-- A change that gives anyone a visit uncovers no other, and no change alters a visit's place, time or skills.
+- A change that gives anyone a visit uncovers no other, and no change alters a visit's place, length or skills.
+- No visit starts outside its window. One moves only within the window that it had, to a start that's still to come, and never once its worker has begun it. Either the change does nothing else, or the visit gets a new worker as a visit that had a call is covered.
 - A worker loses a visit in just three ways. It's released or dropped, by a change that does nothing else. They're sick during it, and it isn't over. Or it goes to a colleague before it begins, as a visit that had a call is covered.
 - No change gives a visit back to a call that was canceled or replaced.
 
 **Of requests, once they've been parsed:**
-- An edit that's accepted records just the shift, sickness, skills or travel time that it gives, and keeps all the rest. Shifts that touch count as one.
-- It changes only the visit that it names. `sick` uncovers exactly that worker's visits that it overlaps and that aren't over.
-- `assign` is accepted exactly when the visit is uncovered and the worker can make it.
+- An edit that's accepted records just the shift, sickness, skills, travel time or window that it gives, and keeps all the rest. Shifts that touch count as one.
+- It changes only the visit that it names, and only `move` changes a visit's times, to the start that it gives. `sick` uncovers exactly that worker's visits that it overlaps and that aren't over.
+- `assign` is accepted exactly when the visit is uncovered and the worker can make it. `window` is accepted exactly when it includes the visit's start, and `move` exactly when the client accepts the new start, it's still to come, and any worker has yet to begin and can make it.
 - An edit to a worker or a travel time is refused as `unfit` only for a visit that it would spoil, even after the clock is set back. `sick`, `well` and `shift` never are.
 - The rota's edits for `cover` and `cancel` change only which call that visit is waiting on. A saved cancellation ends that wait.
 
@@ -98,26 +117,27 @@ These take the store's word for its tables and indexes, and for discarding a cha
 
 **Of calls:**
 - A chain can only take effect if its call holds a yes to each of its handovers. A call records a yes or a refusal only for its open question, and for just what that asked.
-- When a chain takes effect, everyone in it has the visit that they agreed to take, and no other visit changes. None of those visits had begun, and nobody loses one that they didn't agree to pass on.
+- When a chain takes effect, everyone in it has the visit that they agreed to take, at just the times that they agreed to, and no other visit changes. Those starts are still to come, no visit that's passed on had begun, and nobody loses one that they didn't agree to pass on. The rota reports both starts of just the visits that moved.
 - The rota accepts an agreed chain exactly when the visit is waiting on its call and the chain passes the test that calls use to see whether it still fits.
-- Given an uncovered visit as the rota has it, the search finds a shortest chain whenever there's one of up to three colleagues that nobody in it has refused. What it finds passes that same test. Otherwise it lists just the workers who can't make the visit themselves.
+- Given an uncovered visit as the rota has it, the search finds a shortest chain whenever there's one of up to three colleagues that nobody in it has refused, at any starts that are open or have been agreed to. What it finds has only such starts, and passes that same test. Otherwise it gives `begun` if the visit has no open start, or else lists just the workers who can't make the nearest one themselves. That it offers the nearest start, or keeps the agreed one when others work too, is only tested.
 
 Each of these is about one rota at one time. The loop that moves a call from search to question to change is only tested.
 
 ## What's checked as it runs
-- That a name, a span or a travel time is valid, as it's read.
+- That a name, a span, a window or a travel time is valid, as it's read.
 - That a chain's handovers link up, and that nobody is in it twice.
 
 ## What's only tested
-- Whole calls. On random days, two coordinators run calls side by side while the rota changes, time passes and the power fails. A plain model judges every question, ending and obstacle, whether each request is accepted, and the visits that are saved. It also checks that no call is left idle.
-- The order in which colleagues are asked, and that a call doesn't spin when the clock steps back.
+- Whole calls. On random days with and without windows, two coordinators run calls side by side while the rota changes, time passes and the power fails. A plain model judges every question, ending and obstacle, whether each request is accepted, and the visits that are saved. It also checks that no call is left idle.
+- The order in which colleagues are asked, the start that each is offered, and that it's still open when their turn comes.
+- That a call doesn't spin when the clock steps back.
 - That silence counts as a refusal on time however the clock is set, and that an answer which arrives in time counts however busy the server is.
 - That lines which aren't commands get one error each, and leave a call's answers, its question and its time to answer as they were.
-- That each line is read and written correctly, the listings, and signing in.
+- That each line is read and written correctly, which error a request gets, the listings, and signing in.
 - That a confirmed change survives a crash or a power loss, that a chain is then whole or absent, and what happens when the disk fails.
-- Races between connections, and on the built server, 600 calls at once among 1,000 workers and how long a search takes.
+- Races between connections, and on the built server, 600 calls at once among 1,000 workers and how long a search takes with and without windows.
 
 ## The code
-src/rota.stet and src/covering.stet hold every change to the rota, and src/search.stet proposes chains. src/calls.stet keeps one call's answers, src/desk.stet moves a connection's calls along, and src/talk.stet runs the connection.
+src/rota.stet, src/moving.stet and src/covering.stet hold every change to the rota. src/search.stet proposes chains, from the open starts in src/openings.stet and what src/colleagues.stet finds that each colleague could take. src/calls.stet keeps one call's answers, src/desk.stet moves a connection's calls along, and src/talk.stet runs the connection.
 
-src/state.stet lists the rules that every change has to prove, and src/keeping.stet defines those on who keeps a visit. The model is in src/model.tests, src/requests.tests and src/office.tests, and src/talk.tests runs the server against it.
+src/state.stet lists the rules that every change has to prove, and src/keeping.stet defines those on who keeps a visit and when it may move. The model is in src/model.tests, src/requests.tests and src/office.tests, and src/talk.tests runs the server against it.
