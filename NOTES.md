@@ -1,7 +1,8 @@
 # Notes
 
 ## Open questions
-None.
+- The ticket has `well` give back *every* visit that sickness took, but by then the worker may be unable to make one. They may still be sick for part of it, or their skills, shifts, other visits or travel times may have changed, or it may have moved. Rules 1 and 2 win: that visit stays uncovered and isn't listed, the rest go back, and a later `well` can still give it back. Is that right?
+- If two visits that could go back clash with each other, the one that starts first goes back. On a tie it's the one that ends first, and then it goes by id. Is that the one to keep?
 
 ## Rules that must always hold
 1. Nobody is given overlapping visits, or too little time to travel between two, even when two chains finish together.
@@ -16,6 +17,8 @@ None.
 10. After signing in, a line that isn't a command changes nothing and ends no call.
 11. No visit ever starts outside its window, or changes its length, place or skills.
 12. A visit moves only by `move`, or as a chain takes effect, and then to just the times that its new worker agreed to. Every rule above holds at the new times.
+13. `well` never takes a visit from anyone, and never gives a worker one that their own sickness didn't take from them.
+14. A crash never saves only part of a `well`.
 
 ## Other rules
 - An unknown travel time counts as four hours, the longest there can be. Two visits in one place need none, unless `travel` gives that place a time to itself.
@@ -25,7 +28,10 @@ None.
 - A chain never passes on a visit that has begun, and covers one only by moving it to a start that's still to come. `assign` can still give it to someone as it stands.
 - A visit with no window accepts only the start that it has. So `move` to that start isn't `outside`, and `window` with equal times has to name it.
 - A chain has three colleagues at most, each of whom appears once and passes on at most one visit.
-- A change of skills, shifts or travel time is refused if it would spoil a visit that isn't over, so `release` that visit first. Sickness is never refused for that, and `well` doesn't give back the visits that it uncovered.
+- A change of skills, shifts or travel time is refused if it would spoil a visit that isn't over, so `release` that visit first. Sickness is never refused for that.
+- `well` gives back, without asking, each visit that `sick` took from that worker and that has had no worker since, if it now overlaps the time given and hasn't begun. They needn't still be marked sick. One that has begun can go back once `move` has given it a start that's to come.
+- Whose a visit was is forgotten only when it gets a worker or is dropped, or that worker is dismissed. A visit that was already uncovered in old data is nobody's.
+- A `well` that would give back more than 10,000 visits is refused as `too_many`, and leaves the mark on. Visits that stay uncovered don't count.
 - If the clock is set back by more than a minute, a visit that was over can be coming again. It stays with its worker even if they can no longer make it, and that doesn't block other changes. If they were reported sick while it was over, sending `sick` again uncovers it.
 - The shortest chain is tried first. Among colleagues, those who have already said yes in this call come first, then those who aren't in another of the connection's chains, then those who'd move the visit least, then those with the fewest visits near its present time, and then it goes by name.
 - A call asks one colleague at a time, in the order of the chain. Workers don't connect, so the server takes the coordinator's word for each answer.
