@@ -4,6 +4,7 @@ import ./calls { CallNumber }
 import ./names { Place, Skill, VisitId, WorkerId }
 import ./visits { Visit, VisitSpan }
 import ./windows { Window }
+import ./workers { Hire }
 
 pub type Cover =
   | uncovered
@@ -15,7 +16,8 @@ pub data Booking {
   span: VisitSpan,
   skills: List<Skill>,
   cover: Cover,
-  window: Window? = none,  // Without one, the visit can't move.
+  window: Window? = none,    // Without one, the visit can't move.
+  taken_from: Hire? = none,  // Their sickness uncovered it, and it has had no worker since.
 }
 
 pub fn Booking.visit(self, id: VisitId) -> Visit {
@@ -29,9 +31,10 @@ pub fn Booking.accepts(self, start: Moment) -> Bool {
 
 // Each index has the visit's end, so that those which are over can be skipped.
 pub data BookingIndexes {
-  worker: store.Index<(WorkerId, Moment)>,  // covered visits
-  gap: store.Index<Moment>,                 // uncovered visits
-  place: store.Index<(Place, Moment)>,      // covered visits
+  worker: store.Index<(WorkerId, Moment)>,           // covered visits
+  gap: store.Index<Moment>,                          // uncovered visits
+  place: store.Index<(Place, Moment)>,               // covered visits
+  taken_from: store.Index<(WorkerId, Int, Moment)>,  // visits that sickness uncovered
 }
 
 pub BookingIndexes is store.Indexes<VisitId, Booking> {
@@ -42,6 +45,10 @@ pub BookingIndexes is store.Indexes<VisitId, Booking> {
         @worker.add((worker, booking.span.end))
         @place.add((booking.place, booking.span.end))
       }
+    }
+
+    if booking.taken_from is some(hire) {
+      @taken_from.add((hire.name, hire.number, booking.span.end))
     }
   }
 }

@@ -243,8 +243,12 @@ fn Rota.make_handover(edit self, handover: Handover, now: Moment) {
     every id: VisitId {
       was = (old self).bookings.row(id)
       if id == handover.takes.id and was is some(booking) {
-        @bookings.row(id)
-          == Booking { ..booking, span: handover.takes.span, cover: :by(handover.worker) }
+        @bookings.row(id) == Booking {
+          ..booking,
+          span: handover.takes.span,
+          cover: :by(handover.worker),
+          taken_from: none,
+        }
       } else if id == handover.passes?.id and was is some(booking) {
         @bookings.row(id) == Booking { ..booking, cover: :uncovered }
       } else {

@@ -1,6 +1,6 @@
 // The rota: who works when, and who makes each visit. Other modules change it only through these
 // methods. One that fails may have made some of its edits, which the store then discards.
-part covering, keeping, moving
+part covering, keeping, moving, returning
 
 import server/store
 import ./bookings { Booking, Bookings, Cover }
@@ -13,7 +13,7 @@ import ./routes { max_travel, Minutes, Routes }
 import ./spans { Span }
 import ./visits { max_visit_length, Obstacle, Visit }
 import ./windows { Window }
-import ./workers { Worker }
+import ./workers { Hire, Worker }
 
 const max_workers = 1_000
 const max_visits = 1_000_000
@@ -24,6 +24,7 @@ pub type Rota {
   pub readonly bookings: Bookings = store.Table(max_rows: max_visits),
   pub readonly routes: Routes = Routes(),
   calls_opened: Int = 0,
+  workers_hired: Int = 0,
 }
 
 pub Rota is store.Tables
@@ -171,7 +172,7 @@ pub fn Rota.assign(edit self, id: VisitId, name: WorkerId) {
 
   booking = @uncovered_booking(id)
   @check_can_make(name, booking.visit(id))
-  @bookings.put(id, Booking { ..booking, cover: :by(name) })
+  @bookings.put(id, Booking { ..booking, cover: :by(name), taken_from: none })
 }
 
 // Takes a visit from its worker, if it has one.
@@ -216,7 +217,11 @@ pub fn Rota.worker(self, name: WorkerId) -> Worker {
 
 // Adds the worker if they're new.
 pub fn Rota.set_skills(edit self, name: WorkerId, skills: List<Skill>, now: Moment) {
-  worker = @workers.get(name) else Worker {}
+  worker = @workers.get(name) else {
+    @workers_hired += 1
+    Worker { hire_number: @workers_hired }
+  }
+
   @put_worker(name, Worker { ..worker, skills }, now)
 }
 
@@ -240,8 +245,9 @@ pub fn Rota.report_sick(edit self, name: WorkerId, span: Span, now: Moment) -> L
   claim @revives_no_call(old self)
   claim never fails :unfit(_, _, _)
 
-  // It uncovers that worker's visits during the sickness that aren't over, lists just those, and
-  // changes no other.
+  // It uncovers that worker's visits during the sickness that aren't over, remembers whose they
+  // were, lists just those, and changes no other.
+  spec taken_from = (old self).hire_of(name)
   claim if succeeds {
     every id: VisitId {
       if (old self).bookings.row(id) is some(was)
@@ -249,7 +255,8 @@ pub fn Rota.report_sick(edit self, name: WorkerId, span: Span, now: Moment) -> L
           and was.span.start < span.end
           and span.start < was.span.end
           and now < was.span.end {
-        @bookings.row(id) == Booking { ..was, cover: :uncovered } and result.has(was.visit(id))
+        @bookings.row(id) == Booking { ..was, cover: :uncovered, taken_from }
+          and result.has(was.visit(id))
       } else {
         @bookings.row(id) == (old self).bookings.row(id) and not result.any(visit => visit.id == id)
       }
@@ -267,17 +274,18 @@ pub fn Rota.report_sick(edit self, name: WorkerId, span: Span, now: Moment) -> L
     if before.suits(visit) and not visit.span.overlaps(span) { worker.suits(visit) }
   }
 
+  hire = Hire { name, number: worker.hire_number }
   missed = @round(name, span).filter(visit => now < visit.span.end)
   for done, visit in missed {
     invariant every id: VisitId {
       if (any i in 0..done { missed[i].id == id }) and (old self).bookings.row(id) is some(was) {
-        @bookings.row(id) == Booking { ..was, cover: :uncovered }
+        @bookings.row(id) == Booking { ..was, cover: :uncovered, taken_from }
       } else {
         @bookings.row(id) == (old self).bookings.row(id)
       }
     }
 
-    @release(visit.id)
+    @bookings.put(visit.id, Booking { ..@booking(visit.id), cover: :uncovered, taken_from: hire })
   }
 
   // Any visit that they keep during the sickness is over, so it can't be a reason to refuse.

@@ -133,3 +133,48 @@ test "a full rota has room for a new worker once another leaves" {
   rota.dismiss("w0", at("09:00"))
   rota.set_skills("new", [], at("09:00"))
 }
+
+// ## Whose a visit was
+
+fn with_bo_sick() -> Rota {
+  var rota = short_staffed()
+  _ = rota.report_sick("bo", span("08:00-20:00"), at("09:00"))
+  rota
+}
+
+fn ids_lost_by(rota: Rota, name: WorkerId, times: Str = "08:00-20:00") -> List<VisitId> {
+  rota.lost_by(name, span(times)).map(it => it.id)
+}
+
+test "a visit remembers whose sickness uncovered it, for as long as it stays uncovered" {
+  var rota = with_bo_sick()
+  _ = rota.open_call("b1")
+  rota.cancel_call("b1")
+  rota.release("b1")
+  rota.set_skills("bo", [], at("09:00"))
+  rota.set_window("b1", window("10:00-12:00"))
+  rota.move_visit("b1", at("12:00"), at("09:00"))
+  expect ids_lost_by(rota, "bo") == ["b1"] and ids_lost_by(rota, "cy") == []
+  expect ids_lost_by(rota, "bo", each("08:00-12:01", "12:59-20:00")) == ["b1"]
+  expect ids_lost_by(rota, "bo", each("08:00-12:00", "13:00-20:00")) == []
+}
+
+test "a visit forgets once it gets a worker or is dropped, or that worker is dismissed" {
+  var rota = with_bo_sick()
+  match each(0..3) {
+    0 => {
+      rota.assign("b1", "cy")
+      rota.release("b1")
+    }
+    1 => {
+      rota.drop_visit("b1")
+      rota.add_visit(short_staffed().listed("b1"))
+    }
+    else => {
+      rota.dismiss("bo", at("09:00"))
+      rota.set_skills("bo", ["meds"], at("09:00"))
+    }
+  }
+
+  expect ids_lost_by(rota, "bo") == []
+}

@@ -1,9 +1,18 @@
 // One worker, and what they can be asked to do.
-import ./names { Skill }
+import ./names { Skill, WorkerId }
 import ./spans { Hours, Span }
 import ./visits { Obstacle, Visit }
 
-pub data Worker { skills: List<Skill> = [], shifts: Hours = Hours {}, sick: Hours = Hours {} }
+pub data Worker {
+  skills: List<Skill> = [],
+  shifts: Hours = Hours {},
+  sick: Hours = Hours {},
+  hire_number: Int = 0,  // It's 0 for those who were added before hires were counted.
+}
+
+// A worker, until they're dismissed. Anyone who's added under that name later has a higher number,
+// so dismissing them needn't edit each visit that remembers them.
+pub data Hire { name: WorkerId, number: Int }
 
 pub spec fn Worker.suits(self, visit: Visit) -> Bool {
   has_skills = every skill in visit.skills { @skills.has(skill) }
@@ -53,5 +62,5 @@ pub fn Worker.during(self, span: Span) -> Worker {
     if span.contains(visit.span) { result.suits(visit) == @suits(visit) }
   }
 
-  Worker { skills: @skills, shifts: @shifts.during(span), sick: @sick.during(span) }
+  Worker { ..self, shifts: @shifts.during(span), sick: @sick.during(span) }
 }
