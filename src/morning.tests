@@ -1,33 +1,9 @@
 // One coordinator's morning, with visits that can move.
 import tasks
-import server/scenarios { close, move_clock, power_loss, set_disk_fault, start, wait }
-import ./samples { at }
-import ./scenes { receive, send, sign_in, with_server }
+import server/scenarios { set_disk_fault, wait }
+import ./scenes { hear, in_full, receive, restart, send, sign_in, with_server }
 
 with scenarios
-
-// Writes each time such as "10:30" in full.
-fn in_full(line: Str) -> Text {
-  line.words()
-    .map(word => if is_time(word) { "2027-03-01T{word}:00Z" } else { Text(word) })
-    .join(" ")
-}
-
-fn is_time(word: Str) -> Bool { word.size == 5 and word[2] == ':' }
-
-// Sends the line just before `now`, and expects just these lines back. Saving a change takes a
-// moment, and a start that's 15 minutes from `now` is no longer open once that has passed.
-fn hear(line: Str, replies: [Str] = ["ok"], now: Str = "08:05") {
-  move_clock(at(now) - 500ms - Clock.now())
-  expect send("desk", in_full(line)) == replies.map(reply => in_full(reply)).join("\n")
-}
-
-fn restart() {
-  power_loss()
-  start([])
-  close("desk")
-  sign_in("desk")
-}
 
 fn in_the_morning(scenario: fn()) {
   with_server(() => {

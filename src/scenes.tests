@@ -1,6 +1,7 @@
 // Helpers for the tests that run the real main on a simulated network, disk and clock.
-import server/scenarios { close, write_bytes }
+import server/scenarios { close, move_clock, power_loss, start, write_bytes }
 import ./main
+import ./samples { at }
 
 pub const token = "0123456789abcdef0123456789abcdef"
 
@@ -45,4 +46,27 @@ pub fn worker_of(id: Str) -> Text {
   words = send("reader", "show {id}").lines()[0].words().list()
   close("reader")
   words.get(6) else "nobody"
+}
+
+// Writes each time such as "10:30" in full.
+pub fn in_full(line: Str) -> Text {
+  line.words()
+    .map(word => if is_time(word) { "2027-03-01T{word}:00Z" } else { Text(word) })
+    .join(" ")
+}
+
+fn is_time(word: Str) -> Bool { word.size == 5 and word[2] == ':' }
+
+// Sends the line just before `now`, and expects just these lines back. Saving a change takes a
+// moment, and a start that's 15 minutes from `now` is no longer open once that has passed.
+pub fn hear(line: Str, replies: [Str] = ["ok"], now: Str = "08:05") {
+  move_clock(at(now) - 500ms - Clock.now())
+  expect send("desk", in_full(line)) == replies.map(reply => in_full(reply)).join("\n")
+}
+
+pub fn restart() {
+  power_loss()
+  start([])
+  close("desk")
+  sign_in("desk")
 }
