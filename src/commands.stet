@@ -150,7 +150,11 @@ pub fn update(edit rota: Rota, request: Update, now: Moment) -> Text {
       missed = rota.report_sick(name, span, now)
       return listing(rota, missed)
     }
-    :well(name, span) => rota.report_well(name, span, now)
+    :well(name, span) => {
+      rota.report_well(name, span, now)
+      returned = rota.give_back(name, span, now, max_listing_size)
+      return listing(rota, returned)
+    }
     :travel(a, b, minutes) => rota.set_travel(a, b, minutes, now)
     :visit(visit, worker) => {
       rota.add_visit(visit)

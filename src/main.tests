@@ -139,7 +139,9 @@ test "sickness uncovers just the visits that it overlaps, and lasts until the wo
 
     accept("shift ann {today("08:00-20:00")}")
     expect send("desk", "assign b ann") == "error unfit ann b sick"
-    accept("well ann {today("11:00-12:00")}")
+    expect send("desk", "well ann {today("11:00-12:00")}")
+      == "visit b north {today("11:00-12:00")} meds ann\nok"
+    accept("release b")
     accept("assign b ann")
   })
 }

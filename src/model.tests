@@ -33,6 +33,7 @@ pub data Day {
   jobs: List<Job> = [],
   journeys: Map<(Int, Int), Int> = Map(),  // by the lower place, and then the higher
   minute: Int = 0,                         // The time now is just after this.
+  taken_from: Map<Name, Name> = Map(),     // by job, the carer whose sickness uncovered it
 }
 
 pub fn numbers(first: Int, end: Int) -> List<Int> { List.filled_by(end - first, i => first + i) }
@@ -91,6 +92,13 @@ pub fn Day.is_workable(self) -> Bool {
 
 pub fn Day.with_carer(self, id: Str, carer: Name?) -> Day {
   Day { ..self, jobs: @jobs.map(job => if job.id == id { Job { ..job, carer } } else { job }) }
+}
+
+// Forgets whose a job was once it has a carer or is dropped, or that carer has left.
+pub fn Day.forget(edit self) {
+  gaps = @gaps().map(job => job.id)
+  names = @carers.map(carer => carer.name)
+  @taken_from.retain((id, name) => gaps.has(id) and names.has(name))
 }
 
 pub fn Day.with_job(self, job: Job) -> Day {

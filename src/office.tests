@@ -84,9 +84,9 @@ fn Office.hear_reply(edit self, desk: Int, request: Request, lines: [Text]) -> B
 fn Office.carry_out(edit self, desk: Int, request: Request) -> List<Text>? {
   match request {
     :edit_rota(change) => {
-      missed = requests.missed(@day, change)
-      @move_to(try requests.edited(@day, change))
-      return missed.flat_map(job => requests.rows(job))
+      (day, listed) = try requests.edited(@day, change)
+      @move_to(day)
+      return listed.flat_map(job => requests.rows(job))
     }
     :cover(id) => {
       gap = try @day.job(id)
@@ -119,6 +119,7 @@ fn OpenCall.refuse(edit self, part: Part, word: Text) {
 // A visit that's given to someone, or dropped, stops waiting on its call for good.
 fn Office.move_to(edit self, day: Day) {
   @day = day
+  @day.forget()
   @seekers.retain((id, _) => day.job(id) is some(job) and job.carer is none)
 }
 

@@ -18,9 +18,9 @@ pub type Edit =
   | window(id: Name, earliest: Int, latest: Int)
   | move(id: Name, start: Int)
 
-// Returns the day after an edit, or none if that has to be refused.
-pub fn edited(before: Day, change: Edit) -> Day? {
-  var day = copy before
+// Returns the day after an edit and the jobs that its reply lists, or none if it has to be refused.
+pub fn edited(before: Day, change: Edit) -> (Day, List<Job>)? {
+  var day = copy before, listed = List<Job>()
   match change {
     :worker(name, skills) => {
       if edit day.carers.first_where(it => it.name == name) is some(carer) {
@@ -39,7 +39,11 @@ pub fn edited(before: Day, change: Edit) -> Day? {
         :well => carer.sick.retain(quarter => quarter < start or end <= quarter)
       }
 
-      for job in missed(before, change) { day = day.with_carer(job.id, none) }
+      jobs = day.jobs
+        .filter(job => job.start < 15 * end and 15 * start < job.end)
+        .sorted_by(job => (job.start, job.end, job.id[..]))
+      if mark is :sick { listed = take_away(edit day, name, jobs) }
+      if mark is :well { listed = give_back(edit day, name, jobs) }
     }
     :travel(a, b, journey) => day.journeys[(min(a, b), max(a, b))] = journey
     :visit(job) => {
@@ -68,16 +72,31 @@ pub fn edited(before: Day, change: Edit) -> Day? {
     }
   }
 
-  if day.is_workable() { day } else { none }
+  if day.is_workable() { (day, listed) } else { none }
 }
 
-// Returns the jobs that an edit uncovers through sickness, in order.
-pub fn missed(day: Day, change: Edit) -> List<Job> {
-  :mark(:sick, name, start, end) = change else return []
-  jobs = day.jobs
-    .filter(job => job.carer == name and job.start < 15 * end and 15 * start < job.end)
-    .filter(job => not day.is_over(job))
-  jobs.sorted_by(job => job.start).map(job => Job { ..job, carer: none })
+// Uncovers the carer's own among these jobs, unless they're over, and returns those.
+fn take_away(edit day: Day, name: Name, jobs: [Job]) -> List<Job> {
+  missed = jobs.filter(job => job.carer == name and not day.is_over(job))
+  for job in missed {
+    day = day.with_carer(job.id, none)
+    day.taken_from[job.id] = name
+  }
+
+  missed.map(job => Job { ..job, carer: none })
+}
+
+// Gives the carer each of these jobs that should go back to them, in turn, and returns those.
+fn give_back(edit day: Day, name: Name, jobs: [Job]) -> List<Job> {
+  var returned = List<Job>()
+  for job in jobs {
+    if day.taken_from.get(job.id) == name and not day.has_begun(job) and day.can_do(name, job) {
+      day = day.with_carer(job.id, name)
+      returned.push(Job { ..job, carer: name })
+    }
+  }
+
+  returned
 }
 
 // The edit is about this worker and this visit, if it's about any. It may well be refused.

@@ -1,8 +1,28 @@
-// Remembering whose sickness uncovered a visit, so that it can go back to them.
+// Giving a worker back the visits that their sickness uncovered.
 part of rota
 
 spec fn Rota.hire_of(self, name: WorkerId) -> Hire? {
   Hire { name, number: (try @workers.row(name)).hire_number }
+}
+
+// Gives the worker each visit that sickness took from them, if it overlaps `span`, hasn't begun and
+// is one that they can make. Returns those in order, and fails as soon as there are too many.
+pub fn Rota.give_back(
+  edit self,
+  name: WorkerId,
+  span: Span,
+  now: Moment,
+  max_count: Int,
+) -> List<Visit> {
+  var returned = List<Visit>()
+  for visit in @lost_by(name, span) {
+    if visit.has_begun(now) or @obstacle(name, visit) is not none { continue }
+    if returned.size >= max_count { fail Rejection.too_many }
+    @assign(visit.id, name)
+    returned.push(visit)
+  }
+
+  returned
 }
 
 // Returns the visits that overlap `span` and that sickness took from this worker, in the order that

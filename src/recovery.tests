@@ -1,0 +1,165 @@
+// A morning on which Ann is reported sick, and then well.
+import server/scenarios
+import ./scenes { hear, in_full, receive, restart, send, sign_in, with_server }
+
+with scenarios
+
+const all_day = "00:00 23:59"
+const early = "visit early north 08:00 08:30 -"
+const pills = "visit pills north 10:00 10:30 -"
+const later_pills = "visit pills north 10:15 10:45 -"
+const pills_window = "window pills 09:30 10:30"
+const lunch = "visit lunch north 12:00 12:30 -"
+const tea = "visit tea north 16:00 16:30 -"
+
+fn with_ann_sick(scenario: fn()) {
+  with_server(() => {
+    for name in ["ann", "bo"] {
+      hear("worker {name} -")
+      hear("shift {name} 07:00 18:00")
+    }
+
+    for visit in [early, pills, lunch, tea] { hear("{visit} ann") }
+    hear("sick ann {all_day}", [early, pills, lunch, tea, "ok"])
+    scenario()
+  })
+}
+
+fn all_that_are_to_come_go_back() {
+  hear(pills_window)
+  restart()
+  hear("well ann {all_day}", ["{pills} ann", pills_window, "{lunch} ann", "{tea} ann", "ok"])
+  hear("gaps {all_day}", [early, "ok"])
+  hear("well ann {all_day}")
+}
+
+fn only_those_in_the_time_given_go_back() {
+  hear("sick ann {all_day}", [pills, pills_window, lunch, tea, "ok"])
+  hear("well ann 12:30 18:00", ["{tea} ann", "ok"])
+  restart()
+  hear("round ann {all_day}", ["{tea} ann", "ok"])
+  hear("gaps {all_day}", [early, pills, pills_window, lunch, "ok"])
+}
+
+fn a_call_on_another_connection_ends() {
+  hear("cover lunch", ["ok", "ask lunch 1.1 bo takes lunch north 12:00 12:30 -"])
+  sign_in("second")
+  expect send("second", in_full("well ann 12:00 12:30")) == in_full("{lunch} ann") + "\nok"
+  expect receive("desk") == "withdraw lunch 1.1\nend lunch assigned ann"
+  hear("yes 1.1", ["error not_asking"])
+}
+
+fn a_visit_is_remembered_while_uncovered() {
+  hear("move pills 10:15")
+  hear("cover pills", ["ok", "ask pills 2.1 bo takes pills north 10:15 10:45 -"])
+  hear("cancel pills", ["ok", "withdraw pills 2.1", "end pills canceled"])
+  hear("release pills")
+  hear("well bo {all_day}")
+  hear("well ann {all_day}", ["{later_pills} ann", pills_window, "ok"])
+}
+
+fn a_visit_that_had_another_worker_is_forgotten() {
+  hear("release tea")
+  hear("sick ann {all_day}", [later_pills, pills_window, lunch, "ok"])
+  hear("cover pills", ["ok", "ask pills 3.1 bo takes pills north 10:15 10:45 -"])
+  hear("yes 3.1", ["ok", "end pills covered bo:pills"])
+  hear("assign lunch bo")
+  hear("release lunch")
+  hear("well ann {all_day}")
+  hear("round bo {all_day}", ["{later_pills} bo", pills_window, "ok"])
+  hear("gaps {all_day}", [early, lunch, tea, "ok"])
+}
+
+fn a_visit_goes_back_to_its_last_worker() {
+  hear("sick bo {all_day}", [later_pills, pills_window, "ok"])
+  hear("well ann {all_day}")
+  hear("well bo {all_day}", ["{later_pills} bo", pills_window, "ok"])
+}
+
+fn a_dropped_visit_is_forgotten() {
+  hear("assign tea ann")
+  hear("sick ann {all_day}", [tea, "ok"])
+  hear("drop tea")
+  hear(tea)
+  hear("well ann {all_day}")
+}
+
+fn a_dismissed_worker_is_forgotten() {
+  hear("sick bo {all_day}", [later_pills, pills_window, "ok"])
+  hear("dismiss bo")
+  hear("well bo {all_day}", ["error no_worker bo"])
+  hear("worker bo -")
+  hear("shift bo 07:00 18:00")
+  hear("well bo {all_day}")
+  hear("show pills", [later_pills, pills_window, "ok"])
+}
+
+test "a worker who is well gets back the visits that their sickness took, and no others" {
+  with_ann_sick(() => {
+    all_that_are_to_come_go_back()
+    only_those_in_the_time_given_go_back()
+    a_call_on_another_connection_ends()
+    a_visit_is_remembered_while_uncovered()
+    a_visit_that_had_another_worker_is_forgotten()
+    a_visit_goes_back_to_its_last_worker()
+    a_dropped_visit_is_forgotten()
+    a_dismissed_worker_is_forgotten()
+  })
+}
+
+// ## Visits that no longer fit
+
+test "a visit stays uncovered while its worker is sick for part of it" {
+  with_ann_sick(() => {
+    hear("well ann 12:01 18:00", ["{tea} ann", "ok"])
+    hear("well ann 12:00 12:01", ["{lunch} ann", "ok"])
+  })
+}
+
+test "a visit that its worker can't make stays uncovered, and can go back once they can" {
+  with_ann_sick(() => {
+    hear("worker ann meds")
+    hear("well ann 13:00 14:00")
+    hear("visit bath south 13:00 13:30 meds ann")
+    hear("travel north south 10")
+    hear("sick ann 13:00 13:30", ["visit bath south 13:00 13:30 meds", "ok"])
+    (spoil, mend) = each(
+      ("worker ann -", "worker ann meds"),
+      ("off ann 13:29 14:00", "shift ann 13:29 14:00"),
+      ("visit walk north 13:39 14:00 - ann", "drop walk"),
+      ("travel north south 31", "travel north south 30"),
+    )
+    hear(spoil)
+    hear("well ann {all_day}", ["{pills} ann", "{lunch} ann", "{tea} ann", "ok"])
+    hear(mend)
+    hear("well ann {all_day}", ["visit bath south 13:00 13:30 meds ann", "ok"])
+  })
+}
+
+test "of two visits that now clash, just the one that starts first goes back" {
+  with_ann_sick(() => {
+    hear("window tea 12:00 16:00")
+    hear("move tea 12:29")
+    hear("well ann 11:00 18:00", ["{lunch} ann", "ok"])
+    hear("release lunch")
+    hear("well ann 11:00 18:00", [
+      "visit tea north 12:29 12:59 - ann",
+      "window tea 12:00 16:00",
+      "ok",
+    ])
+  })
+}
+
+test "a visit that has begun goes back only once it's moved to a start that's to come" {
+  with_ann_sick(() => {
+    hear("well ann 08:00 09:00")
+    hear("window early 08:00 09:00")
+    hear("move early 08:10")
+    hear("well ann 08:00 08:10")
+    hear("well ann 08:00 08:11", [
+      "visit early north 08:10 08:40 - ann",
+      "window early 08:00 09:00",
+      "ok",
+    ])
+  })
+}
