@@ -1,5 +1,6 @@
 // A morning on which Ann is reported sick, and then well.
-import server/scenarios
+import tasks
+import server/scenarios { set_disk_fault }
 import ./scenes { hear, in_full, receive, restart, send, sign_in, with_server }
 
 with scenarios
@@ -160,6 +161,75 @@ test "a visit that has begun goes back only once it's moved to a start that's to
       "visit early north 08:10 08:40 - ann",
       "window early 08:00 09:00",
       "ok",
+    ])
+  })
+}
+
+// ## Failures and races
+
+// This runs many times, with a crash, a power loss or a disk fault at each write and sync in turn.
+test "whatever fails, a well is saved whole or not at all, and a confirmed one is kept" {
+  with_ann_sick(() => {
+    reply = simulate(() => send("desk", in_full("well ann {all_day}")))
+    restart()
+
+    // This shows whether the mark came off.
+    probe = send("desk", in_full("visit probe north 17:00 17:30 - ann"))
+    if reply.ends_with("ok") { expect probe == "ok" }
+    if reply == "error not_saved" { expect probe != "ok" }
+    if probe == "ok" {
+      hear("gaps {all_day}", [early, "ok"])
+      hear("round ann 09:00 17:00", ["{pills} ann", "{lunch} ann", "{tea} ann", "ok"])
+    } else {
+      expect probe == "error unfit ann probe sick"
+      hear("gaps {all_day}", [early, pills, lunch, tea, "ok"])
+      hear("well ann {all_day}", ["{pills} ann", "{lunch} ann", "{tea} ann", "ok"])
+    }
+  })
+}
+
+test "when a well races a colleague's consent, both coordinators hear the same winner" {
+  with_ann_sick(() => {
+    hear("cover lunch", ["ok", "ask lunch 1.1 bo takes lunch north 12:00 12:30 -"])
+    sign_in("second")
+    set_disk_fault(each(:ok, :slow(20ms)))
+    (consented, returned) = simulate(only: [], () => {
+      tasks.all(
+        () => send("desk", "yes 1.1"),
+        () => send("second", in_full("well ann 12:00 12:30")),
+      )
+    })
+
+    if returned == "ok" {
+      expect consented == "ok\nend lunch covered bo:lunch"
+      hear("show lunch", ["{lunch} bo", "ok"])
+    } else {
+      expect returned == in_full("{lunch} ann") + "\nok"
+      expect consented is "ok\nend lunch assigned ann"
+        | "withdraw lunch 1.1\nend lunch assigned ann\nerror not_asking"
+        | "error not_asking\nwithdraw lunch 1.1\nend lunch assigned ann"
+      hear("show lunch", ["{lunch} ann", "ok"])
+    }
+  })
+}
+
+test "a chain can't give a worker a visit that clashes with one that has just gone back" {
+  with_ann_sick(() => {
+    hear("window lunch 12:00 13:00")
+    hear("move lunch 13:00")
+    hear("well ann 12:00 13:00")
+    hear("off bo 07:00 18:00")
+    hear("visit walk north 12:30 13:00 -")
+    hear("cover walk", ["ok", "ask walk 1.1 ann takes walk north 12:30 13:00 -"])
+    hear("move lunch 12:15")
+    hear("well ann 12:00 13:00", [
+      "visit lunch north 12:15 12:45 - ann",
+      "window lunch 12:00 13:00",
+      "ok",
+      "withdraw walk 1.1",
+      "obstacle walk ann clashes lunch:overlap",
+      "obstacle walk bo off_shift",
+      "end walk stuck",
     ])
   })
 }

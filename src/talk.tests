@@ -4,6 +4,7 @@ import random
 import tasks
 import server/scenarios { close, move_clock, power_loss, set_disk_fault, start, wait, write_bytes }
 import ./model { Day, Job }
+import ./names { Name }
 import ./office { Exchange, Office, Request }
 import ./requests
 import ./scenes { send, sign_in, with_server }
@@ -215,4 +216,44 @@ test "sickness agrees with the model from the day's first visit to its last" (se
       _ = step(edit office, [sickness, none])
     }
   })
+}
+
+// The days above seldom have a worker recover, so here many do, among all of the other steps.
+fn run_day_of_recoveries(seed: u64) -> Text {
+  var rng = random.new(seed), heard = ""
+  day = model.random_day(edit rng)
+  var office = Office { day: model.with_windows(edit rng, day) }
+  with_server(() => {
+    set_up(office.day)
+    if rng.below(2) == 0 { set_disk_fault(:slow(10ms)) }
+    for _ in 0..12 {
+      _ = step(edit office, [random_mark(edit rng, :sick, "w{rng.below(6)}"), none])
+      for _ in 0..3 { _ = take_random_step(edit rng, edit office) }
+
+      name = rng.choice(office.day.taken_from.values()) else "w0"
+      sent: List<Request?> = [
+        random_mark(edit rng, :well, name),
+        random_request(edit rng, office, 1),
+      ]
+      heard.add(step(edit office, sent))
+    }
+  })
+
+  heard
+}
+
+fn random_mark(edit rng: random.Rng, mark: requests.Mark, name: Name) -> Request {
+  first = rng.below(8)
+  :edit_rota(:mark(mark, name, first, first + 1 + rng.below(20)))
+}
+
+test "the visits that go back agree with the model" {
+  set_time_limit(120s)
+  heard = List.filled_by(20, i => run_day_of_recoveries(u64(i))).join("").lines()
+  expect heard.count(line => line.starts_with("visit ") and line.words().count() == 7) >= 50
+  expect heard.any(line => line.words().has("assigned"))
+}
+
+test "the visits that go back agree with the model on other days too" (seed: u64) {
+  _ = run_day_of_recoveries(seed)
 }
