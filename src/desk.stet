@@ -87,7 +87,8 @@ fn Desk.work_on(edit self, id: VisitId) -> Ending? {
     chain = usable_chain(saved.rota, @calls[id], now)
       else match look_for_chain(saved.rota, @calls[id], @busy_except(id), now) {
         :found(found) => found
-        :ended(ending) => return ending
+        // The visit may have been dealt with while the search ran.
+        :ended(ending) => return endings.overtaken(database.state().rota, @calls[id]) else ending
       }
 
     @calls[id].try_chain(chain, deadline: Clock.monotonic() + @answer_within)
