@@ -31,10 +31,10 @@ pub fn Booking.accepts(self, start: Moment) -> Bool {
 
 // Each index has the visit's end, so that those which are over can be skipped.
 pub data BookingIndexes {
-  worker: store.Index<(WorkerId, Moment)>,           // covered visits
-  gap: store.Index<Moment>,                          // uncovered visits
-  place: store.Index<(Place, Moment)>,               // covered visits
-  taken_from: store.Index<(WorkerId, Int, Moment)>,  // visits that sickness uncovered
+  worker: store.Index<(WorkerId, Moment)>,      // covered visits
+  gap: store.Index<Moment>,                     // uncovered visits
+  place: store.Index<(Place, Moment)>,          // covered visits
+  taken_from: store.Index<(WorkerId, Moment)>,  // visits that sickness uncovered
 }
 
 pub BookingIndexes is store.Indexes<VisitId, Booking> {
@@ -47,9 +47,7 @@ pub BookingIndexes is store.Indexes<VisitId, Booking> {
       }
     }
 
-    if booking.taken_from is some(hire) {
-      @taken_from.add((hire.name, hire.number, booking.span.end))
-    }
+    if booking.taken_from is some(hire) { @taken_from.add((hire.name, booking.span.end)) }
   }
 }
 

@@ -23,7 +23,7 @@ pub fn query(rota: Rota, request: Query) -> Text {
 // Returns the lines that come before the reply's "ok".
 pub fn update(edit rota: Rota, request: Update, now: Moment) -> Text {
   // A request changes only the visit that it names, or those that a worker's sickness overlaps and
-  // that aren't over.
+  // that aren't over, or those that are due back to them.
   claim if succeeds {
     every id: VisitId {
       was = (old rota).visit_of(id)
@@ -52,7 +52,35 @@ pub fn update(edit rota: Rota, request: Update, now: Moment) -> Text {
             and (old rota).visit_of(id) is some(visit)
             and visit.span.overlaps(span)
             and now < visit.span.end => rota.cover_of(id) == :uncovered
+        :well(who, span)
+          if (old rota).is_due_back(id, who, span, now)
+            and rota.visit_of(id) is some(visit) => if rota.can_make(who, visit) {
+              rota.cover_of(id) == :by(who)
+            } else {
+              rota.cover_of(id) == was
+            }
         else => rota.cover_of(id) == was
+      }
+    }
+  }
+
+  // `well` takes no visit from anyone, and gives none but the worker's own.
+  claim if succeeds and request is :well(name, _) {
+    every id: VisitId {
+      rota.worker_of(id) == (old rota).worker_of(id)
+        or ((old rota).worker_of(id) is none
+          and (old rota).owed_to(id) == name
+          and rota.worker_of(id) == name)
+    }
+  }
+
+  // Only `sick` makes a visit owed to someone, and it does so for each one that it uncovers.
+  claim if succeeds and (old rota).has_sound_memory() {
+    every id: VisitId {
+      if request is :sick(name, _) and rota.worker_of(id) != (old rota).worker_of(id) {
+        rota.owed_to(id) == name
+      } else {
+        rota.owed_to(id) is none or rota.owed_to(id) == (old rota).owed_to(id)
       }
     }
   }

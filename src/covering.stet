@@ -168,6 +168,10 @@ pub fn Rota.hand_over(edit self, agreement: Agreement, now: Moment) -> List<Move
     }
   }
 
+  // A visit that moves or loses its worker changes hands, before that worker has begun it.
+  claim if succeeds { @moves_no_visit_without_cause(old self, now) }
+  claim if succeeds { @takes_no_visit_without_cause(old self, now) }
+
   // Each of them can make that visit, and it hasn't begun.
   claim if succeeds {
     every handover in handovers {

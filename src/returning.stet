@@ -5,6 +5,50 @@ spec fn Rota.hire_of(self, name: WorkerId) -> Hire? {
   Hire { name, number: (try @workers.row(name)).hire_number }
 }
 
+// The worker whose sickness uncovered the visit, unless it has had a worker since or they've left.
+pub spec fn Rota.owed_to(self, id: VisitId) -> WorkerId? {
+  hire = try (try @bookings.row(id)).taken_from
+  if @hire_of(hire.name) == hire { hire.name } else { none }
+}
+
+// Only an uncovered visit remembers a worker, and the next hire's number is unused.
+pub spec fn Rota.has_sound_memory(self) -> Bool {
+  are_counted = every name: WorkerId {
+    if @workers.row(name) is some(worker) { worker.hire_number <= @workers_hired }
+  }
+
+  are_counted and every id: VisitId {
+    if @bookings.row(id) is some(booking) and booking.taken_from is some(hire) {
+      booking.cover is not :by(_) and hire.number <= @workers_hired
+    }
+  }
+}
+
+// A visit only comes to be owed to the worker who has just lost it to sickness. It then stays so
+// for exactly as long as it's uncovered and they're both in the rota.
+pub spec fn Rota.remembers_just_sickness(self, before: Rota, now: Moment) -> Bool {
+  every id: VisitId {
+    if before.owed_to(id) is some(name) {
+      is_kept =
+        @visit_of(id) is not none and @worker_of(id) is none and @workers.row(name) is not none
+      @owed_to(id) == if is_kept { some(name) } else { none }
+    } else if @owed_to(id) is some(name) {
+      before.worker_of(id) == name
+        and before.visit_of(id) is some(visit)
+        and @is_lost_to_sickness(name, visit, now)
+    }
+  }
+}
+
+// The visit is owed to this worker, overlaps `span` and hasn't begun.
+pub spec fn Rota.is_due_back(self, id: VisitId, name: WorkerId, span: Span, now: Moment) -> Bool {
+  @owed_to(id) == name
+    and @visit_of(id) is some(visit)
+    and visit.span.start < span.end
+    and span.start < visit.span.end
+    and now < visit.span.start
+}
+
 // Gives the worker each visit that sickness took from them, if it overlaps `span`, hasn't begun and
 // is one that they can make. Returns those in order, and fails as soon as there are too many.
 pub fn Rota.give_back(
@@ -14,8 +58,39 @@ pub fn Rota.give_back(
   now: Moment,
   max_count: Int,
 ) -> List<Visit> {
+  claim if succeeds { @is_as_workable_as(old self) }
+  claim never fails :unfit(_, _, _)
+
+  // It changes just the visits that it returns, and those only by giving them to the worker.
+  claim if succeeds { @only_gives(old self, name, result) }
+  claim if succeeds {
+    every visit in result {
+      (old self).is_due_back(visit.id, name, span, now) and @can_make(name, visit)
+    }
+  }
+
+  // Any that's left behind is one that they can't make.
+  claim if succeeds {
+    every id: VisitId {
+      if (old self).is_due_back(id, name, span, now) and @visit_of(id) is some(visit) {
+        result.has(visit) or not @can_make(name, visit)
+      }
+    }
+  }
+
   var returned = List<Visit>()
-  for visit in @lost_by(name, span) {
+  lost = @lost_by(name, span)
+  for done, visit in lost {
+    invariant @is_as_workable_as(old self)
+    invariant @only_gives(old self, name, returned)
+    invariant every given in returned {
+      (old self).is_due_back(given.id, name, span, now) and @can_make(name, given)
+    }
+
+    invariant every i in 0..done {
+      lost[i].span.start <= now or returned.has(lost[i]) or not @can_make(name, lost[i])
+    }
+
     if visit.has_begun(now) or @obstacle(name, visit) is not none { continue }
     if returned.size >= max_count { fail Rejection.too_many }
     @assign(visit.id, name)
@@ -25,15 +100,55 @@ pub fn Rota.give_back(
   returned
 }
 
+// These visits were uncovered and are now the worker's, and nothing else has changed.
+spec fn Rota.only_gives(self, before: Rota, name: WorkerId, given: [Visit]) -> Bool {
+  were_uncovered = every visit in given {
+    before.visit_of(visit.id) == visit and before.worker_of(visit.id) is none
+  }
+
+  were_uncovered and identical(self, Rota { ..before, bookings: @bookings }) and every id: VisitId {
+    if before.bookings.row(id) is some(was) and given.has(was.visit(id)) {
+      @bookings.row(id) == Booking { ..was, cover: :by(name), taken_from: none }
+    } else {
+      @bookings.row(id) == before.bookings.row(id)
+    }
+  }
+}
+
 // Returns the visits that overlap `span` and that sickness took from this worker, in the order that
 // they start.
 fn Rota.lost_by(self, name: WorkerId, span: Span) -> List<Visit> {
-  number = @worker(name).hire_number
-  ids = @bookings
-    .all_by(it => it.taken_from)
-    .from((name, number, span.start))
-    .through((name, number, span.end + max_visit_length))
-    .keys()
-  found = ids.map(id => @listed(id)).filter(visit => visit.span.overlaps(span))
+  claim if succeeds {
+    every id: VisitId {
+      if @owed_to(id) == name and @visit_of(id) is some(visit) and visit.span.overlaps(span) {
+        result.has(visit)
+      }
+    }
+  }
+
+  claim if succeeds {
+    every visit in result {
+      @owed_to(visit.id) == name and @visit_of(visit.id) == visit and visit.span.overlaps(span)
+    }
+  }
+
+  hire = Hire { name, number: @worker(name).hire_number }
+  ids = @lost_between(name, span.start, span.end + max_visit_length)
+  own = ids.filter(id => @bookings.get(id)?.taken_from == hire)
+  found = own.map(id => @listed(id)).filter(visit => visit.span.overlaps(span))
   found.sorted_by(visit => visit.span.start)
+}
+
+// Some of these may have been taken from an earlier worker who had the same name.
+fn Rota.lost_between(self, name: WorkerId, first: Moment, last: Moment) -> List<VisitId> {
+  claim every id: VisitId {
+    if @bookings.row(id) is some(booking)
+        and booking.taken_from is some(hire)
+        and hire.name == name
+        and first <= booking.span.end <= last {
+      result.has(id)
+    }
+  }
+
+  @bookings.all_by(it => it.taken_from).from((name, first)).through((name, last)).keys()
 }
