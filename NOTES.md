@@ -29,9 +29,8 @@
 - A visit with no window accepts only the start that it has. So `move` to that start isn't `outside`, and `window` with equal times has to name it.
 - A chain has three colleagues at most, each of whom appears once and passes on at most one visit.
 - A change of skills, shifts or travel time is refused if it would spoil a visit that isn't over, so `release` that visit first. Sickness is never refused for that.
-- `well` gives back, without asking, each visit that `sick` took from that worker and that has had no worker since, if it now overlaps the time given and hasn't begun. They needn't still be marked sick. One that has begun can go back once `move` has given it a start that's to come.
-- Whose a visit was is forgotten only when it gets a worker or is dropped, or that worker is dismissed. A visit that was already uncovered in old data is nobody's.
-- A `well` that would give back more than 10,000 visits is refused as `too_many`, and leaves the mark on. Visits that stay uncovered don't count.
+- `well` gives visits back even if the mark is already off. One that has begun can go back once `move` has given it a start that's to come.
+- Only the visits that would go back count toward `well`'s `too_many`.
 - If the clock is set back by more than a minute, a visit that was over can be coming again. It stays with its worker even if they can no longer make it, and that doesn't block other changes. If they were reported sick while it was over, sending `sick` again uncovers it.
 - The shortest chain is tried first. Among colleagues, those who have already said yes in this call come first, then those who aren't in another of the connection's chains, then those who'd move the visit least, then those with the fewest visits near its present time, and then it goes by name.
 - A call asks one colleague at a time, in the order of the chain. Workers don't connect, so the server takes the coordinator's word for each answer.

@@ -42,7 +42,8 @@ Names have up to 64 letters, digits, `-` and `_`. SKILLS is names separated by c
 | `hello TOKEN` | Signs in. It has to come first |
 | `worker NAME SKILLS`, `dismiss NAME` | Adds a worker or replaces their skills, or removes them |
 | `shift NAME START END`, `off NAME START END` | Adds that time to their shifts, or takes it out |
-| `sick NAME START END`, `well NAME START END` | Marks them sick, and uncovers and lists their visits in that time that aren't over, or takes the mark off |
+| `sick NAME START END` | Marks them sick, and uncovers and lists their visits in that time that aren't over |
+| `well NAME START END` | Takes the mark off, and gives back and lists the visits in that time that `sick` took from them |
 | `travel PLACE PLACE MINUTES` | Sets the travel time, in both directions |
 | `visit ID PLACE START END SKILLS [WORKER]`, `drop ID` | Adds a visit, or removes it |
 | `assign ID WORKER`, `release ID` | Gives an uncovered visit to someone who can make it, without asking them, or uncovers it |
@@ -53,6 +54,8 @@ Names have up to 64 letters, digits, `-` and `_`. SKILLS is names separated by c
 | `yes QUESTION`, `no QUESTION` | Gives a colleague's answer |
 
 A visit is *over* from the moment that it ends. `sick` leaves such a visit with its worker, as the record of who came. If they really did miss it, find it with `round`, and `release` it. The sickness is still recorded for the whole time given, so they can't be newly given a visit during it, even a past one.
+
+`well` asks nobody, and each visit keeps its present times and its window. A visit goes back if it has had no worker since `sick` took it, now overlaps the time given, hasn't begun and is one that the worker can still make. Any other stays uncovered and isn't listed, so look at `gaps` afterward. A call for one that goes back ends as `assigned`. The server remembers whose a visit was until it gets a worker or is dropped, or that worker is dismissed. A visit that an earlier version uncovered is nobody's to get back.
 
 A window is at most four hours long, and has to include the visit's start, or the error is `outside`. A visit with no window can't move. `move` is refused as `outside`, as `begun` if START has come or the visit has a worker and has begun, or as `unfit` if its worker can't make the new time, in that order.
 
@@ -78,7 +81,7 @@ The errors are `unknown_command`, `bad_arguments`, `no_worker NAME`, `no_visit I
 
 Once you've signed in, a line that isn't a command gets `error unknown_command` and nothing more, and your calls go on. That includes a blank line, one that isn't UTF-8, and a second `hello`.
 
-The server holds 1,000 workers, a million visits and a million travel times. A worker can have 32 skills, 1,000 shifts and 1,000 spells of sickness. A visit can last 24 hours, and a journey four. A connection can have 200 calls open, a line 4,096 bytes, and a listing 10,000 visits. Nothing expires, so clear out the past with `drop`, `off` and `well`.
+The server holds 1,000 workers, a million visits and a million travel times. A worker can have 32 skills, 1,000 shifts and 1,000 spells of sickness. A visit can last 24 hours, and a journey four. A connection can have 200 calls open, a line 4,096 bytes, and a listing 10,000 visits. A `sick` or `well` that would list more changes nothing, so send it for a shorter time. Nothing expires, so clear out the past with `drop`, `off` and `well`.
 
 With 1,000 workers and no room in anyone's day, a search has to try everything. These are the times that it took, among 100 places unless they say otherwise:
 
@@ -91,7 +94,7 @@ With 1,000 workers and no room in anyone's day, a search has to try everything. 
 | About 50 visits of 10 minutes | an hour | 4.5 s |
 | Visits of 15 to 30 minutes, 15 minutes or more apart | four hours | 6 s |
 
-A connection's own lines wait during its search, but other connections' don't. Raising a travel time checks every coming visit at its two places, and holds up other changes for about a second for each 60,000 of them.
+A connection's own lines wait during its search, but other connections' don't. Raising a travel time checks every coming visit at its two places, and holds up other changes for about a second for each 60,000 of them. `well` holds them up for about a second to give back 10,000 visits. If the worker already has a visit in every minute, it takes about 4 s for each 10,000 that it has to leave.
 
 ## What's proved
 These take the store's word for its tables and indexes, and for discarding a change that fails. They don't rule out a panic.
@@ -102,11 +105,13 @@ These take the store's word for its tables and indexes, and for discarding a cha
 - A change that gives anyone a visit uncovers no other, and no change alters a visit's place, length or skills.
 - No visit starts outside its window. One moves only within the window that it had, to a start that's still to come, and never once its worker has begun it. Either the change does nothing else, or the visit gets a new worker as a visit that had a call is covered.
 - A worker loses a visit in just three ways. It's released or dropped, by a change that does nothing else. They're sick during it, and it isn't over. Or it goes to a colleague before it begins, as a visit that had a call is covered.
+- A visit is only ever remembered as a worker's when they've just lost it and are sick during it. It's forgotten exactly when it gets a worker or is dropped, or they're dismissed, and a new worker with their name doesn't inherit it.
 - No change gives a visit back to a call that was canceled or replaced.
 
 **Of requests, once they've been parsed:**
 - An edit that's accepted records just the shift, sickness, skills, travel time or window that it gives, and keeps all the rest. Shifts that touch count as one.
-- It changes only the visit that it names, and only `move` changes a visit's times, to the start that it gives. `sick` uncovers exactly that worker's visits that it overlaps and that aren't over.
+- Apart from `sick` and `well`, it changes only the visit that it names. Only `move` changes a visit's times, to the start that it gives. `sick` uncovers exactly that worker's visits that it overlaps and that aren't over, and remembers each as theirs. No other edit makes a visit remembered.
+- A `well` that's accepted takes no visit from anyone, and gives the worker only visits that are remembered as theirs, overlap the time given and haven't begun. Any of those that it leaves is one that they can't make, with the visits that they then have. Which of two clashing visits goes back, and that `well` is accepted when it should be, are only tested.
 - `assign` is accepted exactly when the visit is uncovered and the worker can make it. `window` is accepted exactly when it includes the visit's start, and `move` exactly when the client accepts the new start, it's still to come, and any worker has yet to begin and can make it.
 - An edit to a worker or a travel time is refused as `unfit` only for a visit that it would spoil, even after the clock is set back. `sick`, `well` and `shift` never are.
 - The rota's edits for `cover` and `cancel` change only which call that visit is waiting on. A saved cancellation ends that wait.
@@ -134,10 +139,10 @@ Each of these is about one rota at one time. The loop that moves a call from sea
 - That silence counts as a refusal on time however the clock is set, and that an answer which arrives in time counts however busy the server is.
 - That lines which aren't commands get one error each, and leave a call's answers, its question and its time to answer as they were.
 - That each line is read and written correctly, which error a request gets, the listings, and signing in.
-- That a confirmed change survives a crash or a power loss, that a chain is then whole or absent, and what happens when the disk fails.
-- Races between connections, and on the built server, 600 calls at once among 1,000 workers and how long a search takes with and without windows.
+- That a confirmed change survives a crash or a power loss, that a chain or a `well` is then whole or absent, and what happens when the disk fails.
+- Races between connections, and on the built server, 600 calls at once among 1,000 workers, how long a search takes with and without windows, and a `well` that gives back 10,000 visits or comes during a search.
 
 ## The code
-src/rota.stet, src/moving.stet and src/covering.stet hold every change to the rota. src/search.stet proposes chains, from the open starts in src/openings.stet and what src/colleagues.stet finds that each colleague could take. src/calls.stet keeps one call's answers, src/desk.stet moves a connection's calls along, and src/talk.stet runs the connection.
+src/rota.stet, src/moving.stet, src/returning.stet and src/covering.stet hold every change to the rota. src/search.stet proposes chains, from the open starts in src/openings.stet and what src/colleagues.stet finds that each colleague could take. src/calls.stet keeps one call's answers, src/desk.stet moves a connection's calls along, and src/talk.stet runs the connection.
 
 src/state.stet lists the rules that every change has to prove, and src/keeping.stet defines those on who keeps a visit and when it may move. The model is in src/model.tests, src/requests.tests and src/office.tests, and src/talk.tests runs the server against it.
