@@ -97,16 +97,16 @@ With 1,000 workers and no room in anyone's day, a search has to try everything. 
 A connection's own lines wait during its search, but other connections' don't. Raising a travel time checks every coming visit at its two places, and holds up other changes for about a second for each 60,000 of them. `well` holds them up for about a second to give back 10,000 visits. If the worker already has a visit in every minute, it takes about 4 s for each 10,000 that it has to leave.
 
 ## What's proved
-These take the store's word for its tables and indexes, and for discarding a change that fails. They don't rule out a panic.
+These proofs assume that the store's tables and indexes are right, and that it discards a change that fails. They don't rule out a panic.
 
 **Of every change that the server can make, in any order:**
 - Nobody is given a visit, or has one moved, so that it overlaps another of theirs or leaves too little travel time, needs a skill that they lack, or has any moment when they're off shift or sick. No later change makes any of that so of a visit that isn't over. If the clock is set back, that doesn't cover the visits which had been over.
 - Four hours are allowed for a journey between two places that has no travel time.
 - A change that gives anyone a visit uncovers no other, and no change alters a visit's place, length or skills.
-- No visit starts outside its window. One moves only within the window that it had, to a start that's still to come, and never once its worker has begun it. Either the change does nothing else, or the visit gets a new worker as a visit that had a call is covered.
-- A worker loses a visit in just three ways. It's released or dropped, by a change that does nothing else. They're sick during it, and it isn't over. Or it goes to a colleague before it begins, as a visit that had a call is covered.
-- A visit is only ever remembered as a worker's when they've just lost it and are sick during it. It's forgotten exactly when it gets a worker or is dropped, or they're dismissed, and a new worker with their name doesn't inherit it.
-- No change gives a visit back to a call that was canceled or replaced.
+- No visit starts outside its window. A visit moves only within its window, to a start that's still to come, and never once its worker has begun it. It moves either in a change that does nothing else, or as it gets a new worker in a change that covers a call's visit.
+- A worker loses a visit in just three ways. It's released or dropped, by a change that does nothing else. They're sick during it, and it isn't over. Or it goes to a colleague before it begins, in a change that covers a call's visit.
+- The server remembers a visit as a worker's, for `well` to give back, only if they lost it to sickness. It forgets exactly when the visit gets a worker or is dropped, or they're dismissed. A new worker with their name doesn't inherit it.
+- Once a call's cancellation or replacement is saved, that call can never cover its visit.
 
 **Of requests, once they've been parsed:**
 - An edit that's accepted records just the shift, sickness, skills, travel time or window that it gives, and keeps all the rest. Shifts that touch count as one.
@@ -114,19 +114,20 @@ These take the store's word for its tables and indexes, and for discarding a cha
 - A `well` that's accepted takes no visit from anyone, and gives the worker only visits that are remembered as theirs, overlap the time given and haven't begun. Any of those that it leaves is one that they can't make, with the visits that they then have. Which of two clashing visits goes back, and that `well` is accepted when it should be, are only tested.
 - `assign` is accepted exactly when the visit is uncovered and the worker can make it. `window` is accepted exactly when it includes the visit's start, and `move` exactly when the client accepts the new start, it's still to come, and any worker has yet to begin and can make it.
 - An edit to a worker or a travel time is refused as `unfit` only for a visit that it would spoil, even after the clock is set back. `sick`, `well` and `shift` never are.
-- The rota's edits for `cover` and `cancel` change only which call that visit is waiting on. A saved cancellation ends that wait.
+- What `cover` and `cancel` save changes only which call, if any, may cover that visit. After `cancel`, none may.
 
 **Of a connection that has signed in:**
 - Handling a line that can't be parsed changes no call and nothing in the rota.
 - The server goes on serving it until it's cut off, as by a limit, a shutdown or a failure. That a typo never cuts it off is only tested.
 
 **Of calls:**
-- A chain can only take effect if its call holds a yes to each of its handovers. A call records a yes or a refusal only for its open question, and for just what that asked.
-- When a chain takes effect, everyone in it has the visit that they agreed to take, at just the times that they agreed to, and no other visit changes. Those starts are still to come, no visit that's passed on had begun, and nobody loses one that they didn't agree to pass on. The rota reports both starts of just the visits that moved.
-- The rota accepts an agreed chain exactly when the visit is waiting on its call and the chain passes the test that calls use to see whether it still fits.
-- Given an uncovered visit as the rota has it, the search finds a shortest chain whenever there's one of up to three colleagues that nobody in it has refused, at any starts that are open or have been agreed to. What it finds has only such starts, and passes that same test. Otherwise it gives `begun` if the visit has no open start, or else lists just the workers who can't make the nearest one themselves. That it offers the nearest start, or keeps the agreed one when others work too, is only tested.
+- A chain can only take effect if its call holds a yes to each of its handovers. A call records a yes or a refusal only for its open question, and for just what that asked. A yes is kept by name, so if its worker is dismissed during the call, it counts for a new worker with that name.
+- When a chain takes effect, everyone in it has the visit that they agreed to take, at just the times that they agreed to, and no other visit changes. Those starts are still to come, no visit that's passed on had begun, and nobody loses one that they didn't agree to pass on. The moves that are reported are just those that happened.
+- An agreed chain is accepted exactly when its call may still cover the visit, and every handover still works as it was put.
+- A search finds a shortest chain whenever there's one of up to three colleagues that nobody in it has refused, at starts that are open or have been agreed to. Any chain that it finds is of that kind, and works. That it offers the nearest start, or keeps the agreed one when others work too, is only tested.
+- A search that finds no chain gives `begun` if the visit has no open start. Otherwise it lists the refusals, and an obstacle for just the workers who can't make the nearest open start. That each obstacle gives the right reason is only tested.
 
-Each of these is about one rota at one time. The loop that moves a call from search to question to change is only tested.
+What's proved of a search is about the rota as it was when that search began. If another connection frees a colleague meanwhile, the call can still end as `stuck`, with an obstacle that has gone, so send `cover` again. The steps that take a call from search to question to change, and the other ways in which it ends, are only tested.
 
 ## What's checked as it runs
 - That a name, a span, a window or a travel time is valid, as it's read.
