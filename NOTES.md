@@ -1,9 +1,5 @@
 # Notes
 
-## Open questions
-- The ticket has `well` give back *every* visit that sickness took, but by then the worker may be unable to make one. They may still be sick for part of it, or their skills, shifts, other visits or travel times may have changed, or it may have moved. Rules 1 and 2 win: that visit stays uncovered and isn't listed, the rest go back, and a later `well` can still give it back. Is that right?
-- If two visits that could go back clash with each other, the one that starts first goes back. On a tie it's the one that ends first, and then it goes by id. Is that the one to keep?
-
 ## Rules that must always hold
 1. Nobody is given overlapping visits, or too little time to travel between two, even when two chains finish together.
 2. Nobody is given a visit that they lack the skills for, that's outside their shifts, or that's while they're sick.
@@ -29,6 +25,8 @@
 - A visit with no window accepts only the start that it has. So `move` to that start isn't `outside`, and `window` with equal times has to name it.
 - A chain has three colleagues at most, each of whom appears once and passes on at most one visit.
 - A change of skills, shifts or travel time is refused if it would spoil a visit that isn't over, so `release` that visit first. Sickness is never refused for that.
+- A visit that its worker can no longer make doesn't go back with `well`, as when they're still sick for part of it. The rest go back, and a later `well` can still give it back.
+- If two visits that could go back clash with each other, the one that starts first goes back. On a tie it's the one that ends first, and then it goes by id.
 - `well` gives visits back even if the mark is already off. One that has begun can go back once `move` has given it a start that's to come.
 - Only the visits that would go back count toward `well`'s `too_many`.
 - If the clock is set back by more than a minute, a visit that was over can be coming again. It stays with its worker even if they can no longer make it, and that doesn't block other changes. If they were reported sick while it was over, sending `sick` again uncovers it.
