@@ -55,7 +55,7 @@ pub fn in_full(line: Str) -> Text {
     .join(" ")
 }
 
-fn is_time(word: Str) -> Bool { word.size == 5 and word[2] == ':' }
+fn is_time(word: Str) -> Bool { word.size == 5 and word[0].is_digit() and word[2] == ':' }
 
 // Sends the line just before `now`, and expects just these lines back. Saving a change takes a
 // moment, and a start that's 15 minutes from `now` is no longer open once that has passed.
@@ -69,4 +69,25 @@ pub fn restart() {
   start([])
   close("desk")
   sign_in("desk")
+}
+
+// Starts the server with these workers, as in "bo meds", who work from 07:00 to 18:00. The visits,
+// as in "lunch - bo", are all in the north from 10:00 to 10:30.
+pub fn with_small_rota(workers: [Text], visits: [Text], scenario: fn()) {
+  with_server(() => {
+    for worker in workers { hire(worker) }
+    for visit in visits { hear("visit {at_ten(visit)}") }
+    scenario()
+  })
+}
+
+pub fn hire(worker: Str) {
+  hear("worker {worker}")
+  hear("shift {worker.cut(' ').0} 07:00 18:00")
+}
+
+// Puts the small rota's place and times after a visit's id.
+pub fn at_ten(visit: Str) -> Text {
+  (id, rest) = visit.cut(' ')
+  "{id} north 10:00 10:30 {rest else panic("a visit needs its skills")}"
 }
