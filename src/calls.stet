@@ -15,6 +15,14 @@ pub type Answer = yes | no | silence
 
 pub data Refusal { worker: WorkerId, visit: VisitId, was_silent: Bool }
 
+pub spec fn has_been_silent(name: WorkerId, refusals: [Refusal]) -> Bool {
+  any refusal in refusals { refusal.was_silent and refusal.worker == name }
+}
+
+pub spec fn leaves_out_the_silent(chain: Chain, refusals: [Refusal]) -> Bool {
+  every handover in chain.handovers { not has_been_silent(handover.worker, refusals) }
+}
+
 pub type Call {
   pub readonly number: CallNumber,
   pub readonly gap: VisitId,
@@ -27,6 +35,10 @@ pub type Call {
 }
   // Only `answer` records a consent or a refusal.
   claim every method except [answer] { @consents == old @consents and @refusals == old @refusals }
+
+  // Once a colleague has been silent, they aren't asked again, and no chain relies on them.
+  claim if @question is some(question) { not has_been_silent(question.handover.worker, @refusals) }
+  claim if @chain is some(chain) { leaves_out_the_silent(chain, @refusals) }
 
   // A cancellation is final.
   claim every method {
@@ -42,6 +54,8 @@ pub fn Call.new(number: CallNumber, gap: VisitId) -> Call {
 // Makes this the chain that's being tried, and asks the first colleague who has yet to agree. A
 // consent or an open question carries over from an earlier chain if the handover is just the same.
 pub fn Call.try_chain(edit self, chain: Chain, deadline: MonotonicTime) {
+  proved require leaves_out_the_silent(chain, @refusals)
+
   @chain = chain
   handover = chain.handovers.first_where(it => not @consents.has(it)) else {
     @question = none

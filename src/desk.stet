@@ -168,12 +168,13 @@ fn finding(rota: Rota, call: Call, busy: Set<WorkerId>, now: Moment) -> Finding 
   :ended(endings.given_up(rota, call, gap, now))
 }
 
-// A short chain for the call's visit, which the rota allows and nobody in it has refused. Each
-// start is open, or has been agreed to.
+// A short chain for the call's visit, which the rota allows, and in which nobody has refused their
+// part or been silent. Each start is open, or has been agreed to.
 spec fn is_left_to_try(chain: Chain, rota: Rota, call: Call, now: Moment) -> Bool {
   chain.handovers.size <= 3
     and chain.handovers[0].takes.id == call.gap
     and rota.allows_all(chain.handovers, now)
+    and calls.leaves_out_the_silent(chain, call.refusals)
     and every handover in chain.handovers {
       Handover { worker, takes, .. } = handover
       (rota.is_open_at(takes.id, takes.span.start, now) or call.consents.has(handover))

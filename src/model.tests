@@ -113,7 +113,12 @@ pub data Part { carer: Name, takes: Job, passes: Job? }
 fn Job.bare(self) -> Job { Job { ..self, carer: none, window: none } }
 
 // What a call has been told, and how many minutes away a new start has to be.
-pub data Terms { refused: Set<(Name, Name)> = Set(), agreed: List<Part> = [], notice: Int = 15 }
+pub data Terms {
+  refused: Set<(Name, Name)> = Set(),
+  silent: Set<Name> = Set(),
+  agreed: List<Part> = [],
+  notice: Int = 15,
+}
 
 // Tries every way for up to `size` different carers to cover a job, each but the last giving up
 // one that's in the way.
@@ -126,6 +131,7 @@ pub fn Day.chains(
 ) -> List<List<Part>> {
   var found = List<List<Part>>()
   for carer in @carers {
+    if terms.silent.has(carer.name) { continue }
     if used.has(carer.name) or terms.refused.has((carer.name, job.id)) { continue }
     for part in @parts(carer, job, none, terms) { found.push([part]) }
     if size == 1 { continue }

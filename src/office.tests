@@ -204,7 +204,9 @@ fn Office.overtaken(self, call: OpenCall) -> Text? {
 fn Office.gap_of(self, call: OpenCall) -> Job { @day.job(call.gap) else panic("it was dropped") }
 
 fn OpenCall.terms(self) -> Terms {
-  Terms { refused: Set.of(@refusals.map(it => (it.carer, it.job))), agreed: @consents }
+  refused = Set.of(@refusals.map(it => (it.carer, it.job)))
+  silent = Set.of(@refusals.filter(it => it.word == "silent").map(it => it.carer))
+  Terms { refused, silent, agreed: @consents }
 }
 
 fn Office.chains(self, call: OpenCall) -> List<List<Part>> {
