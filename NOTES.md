@@ -6,7 +6,7 @@
 3. A chain takes effect whole or not at all, and only after everyone in it has agreed to their own part.
 4. Covering one visit never uncovers another.
 5. Consent that arrives after a cancellation changes nothing.
-6. A call ends with the agreed changes or the obstacles that remain, and doesn't give up while some open starts would make a short chain work.
+6. A call ends with the agreed changes or the obstacles that remain, and doesn't give up while some open starts would make a short chain work without those who have been silent.
 7. A change that the server has confirmed survives a crash.
 8. A worker loses a visit only if it's released or dropped, they're sick during it, or they agreed to pass it on before it began.
 9. Reporting sickness never changes who has a visit that's over, and uncovers every other visit of that worker's that it overlaps.
@@ -15,6 +15,7 @@
 12. A visit moves only by `move`, or as a chain takes effect, and then to just the times that its new worker agreed to. Every rule above holds at the new times.
 13. `well` never takes a visit from anyone, and never gives a worker one that their own sickness didn't take from them.
 14. A crash never saves only part of a `well`.
+15. A call never asks a colleague again after their silence.
 
 ## Other rules
 - An unknown travel time counts as four hours, the longest there can be. Two visits in one place need none, unless `travel` gives that place a time to itself.
@@ -32,10 +33,9 @@
 - If the clock is set back by more than a minute, a visit that was over can be coming again. It stays with its worker even if they can no longer make it, and that doesn't block other changes. If they were reported sick while it was over, sending `sick` again uncovers it.
 - The shortest chain is tried first. Among colleagues, those who have already said yes in this call come first, then those who aren't in another of the connection's chains, then those who'd move the visit least, then those with the fewest visits near its present time, and then it goes by name.
 - A call asks one colleague at a time, in the order of the chain. Workers don't connect, so the server takes the coordinator's word for each answer.
-- Ten minutes of silence is a refusal, unless the server is told otherwise.
 - Setting the clock doesn't change how long a colleague has to answer. A waiting call notices within a minute if the clock jumps past a visit's start.
 - Silence is counted only once the server has caught up with the connection's lines, so an answer that arrives in time always counts. While it's behind, a late one can count too.
-- A colleague who refuses a visit, or is silent, isn't offered that visit again in the same call, at any time. They may be offered another.
+- A colleague who refuses a visit isn't offered that visit again in the same call, at any time. They may be offered another.
 - A yes stands for the rest of the call, for exactly the same handover. If the visit that they'd pass on is moved, they're asked again. To take a yes back, cancel the call.
 - Moving the visit that a colleague is to take doesn't withdraw their question. If they agree, it moves to the start that they were offered.
 - The 15 minutes count from when each colleague is asked, and not from when the chain was found. If by their turn the start that was planned for them is no longer the nearest open one, the call searches again.

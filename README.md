@@ -74,6 +74,8 @@ A call belongs to the connection that opened it, and these lines come there. GAP
 
 A colleague can take a visit at any *open start*. That's its present start if it's still to come, or any whole minute in its window that's at least 15 minutes away. So an uncovered visit whose start has passed can still be covered later in its window. The shortest chain comes first, moved or not, and each colleague is offered the open start nearest the present one that works for their part, the earlier on a tie. Once they've agreed, they keep that start while it's still to come, is in the window and works. A call goes on through `window` and `move`, and withdraws its question if its chain no longer works as it was put.
 
+A `no` refuses only the visit that was offered. A colleague who doesn't answer in time is *silent*, and the call leaves them out of every chain from then on, even one that they had agreed to. Other calls, and a new call for the visit, may still ask them.
+
 An obstacle is `sick`, `lacks SKILL`, `off_shift` or `clashes ID:KIND …`, where KIND is `overlap`, `travel` or `no_route` (the travel time isn't known). A single clash means that no short chain could pass that visit on.
 
 ### Errors and limits

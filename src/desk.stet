@@ -139,6 +139,10 @@ type Finding = found(Chain) | ended(Ending)
 
 // Other connections are served while this runs.
 fn look_for_chain(rota: Rota, call: Call, busy: Set<WorkerId>, now: Moment) -> Finding {
+  claim if succeeds and rota.worker_of(call.gap) is none and result is :found(chain) {
+    calls.leaves_out_the_silent(chain, call.refusals)
+  }
+
   cores.compute(() => finding(rota, call, busy, now)) else fail listener.EndReason.aborted
 }
 
@@ -159,6 +163,7 @@ fn finding(rota: Rota, call: Call, busy: Set<WorkerId>, now: Moment) -> Finding 
   gap = booking.visit(call.gap)
   wishes = search.Wishes {
     refused: Set.of(call.refusals.map(refusal => (refusal.worker, refusal.visit))),
+    silent: Set.of(call.refusals.filter(it => it.was_silent).map(refusal => refusal.worker)),
     willing: Set.of(call.consents.map(handover => handover.worker)),
     busy,
     agreed: call.consents,

@@ -16,7 +16,7 @@ type Patience = Duration where it >= 1s
 data Options is cli.Cli {
   listen: net.Address,            // where coordinators connect
   data: cli.File?,                // the folder that holds the rota (data by default)
-  answer_within: Patience = 10m,  // how long a colleague has before silence counts as a refusal
+  answer_within: Patience = 10m,  // how long a colleague has before a call goes on without them
 }
 
 fn run_listener(options: Options, tokens: config.Tokens) {

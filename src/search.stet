@@ -17,18 +17,23 @@ const max_chain_size = 3
 // Who mustn't be asked for what, and whom to ask first.
 pub data Wishes {
   refused: Set<(WorkerId, VisitId)> = Set(),
+  silent: Set<WorkerId> = Set(),   // They mustn't be asked for anything.
   willing: Set<WorkerId> = Set(),  // They have agreed to something for this gap already.
   busy: Set<WorkerId> = Set(),     // They're being asked about another gap.
   agreed: List<Handover> = [],     // These keep their starts, even those that are no longer open.
 }
 
 // The rota allows this handover, its start is open or has been agreed to, and its worker hasn't
-// refused that visit.
+// refused that visit or been silent.
 pub spec fn Wishes.allows(self, handover: Handover, rota: Rota, now: Moment) -> Bool {
   rota.allows(handover, now)
     and (rota.is_open_at(handover.takes.id, handover.takes.span.start, now)
       or @agreed.has(handover))
-    and not @refused.has((handover.worker, handover.takes.id))
+    and not @rules_out(handover)
+}
+
+fn Wishes.rules_out(self, handover: Handover) -> Bool {
+  @silent.has(handover.worker) or @refused.has((handover.worker, handover.takes.id))
 }
 
 // The chain is as short as NOTES.md says, covers `gap`, and could take effect if all in it agreed.
@@ -383,7 +388,7 @@ fn Lead.next_handovers(
     found.append(colleague.offers(need, edit journeys))
   }
 
-  found.retain(it => not @has(it.worker) and not wishes.refused.has((it.worker, it.takes.id)))
+  found.retain(it => not @has(it.worker) and not wishes.rules_out(it))
   found.sort_by(it => {
     move = (it.takes.span.start - @open.visit.span.start).abs()
     (not wishes.willing.has(it.worker), wishes.busy.has(it.worker), move)

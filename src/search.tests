@@ -81,6 +81,7 @@ test "a chain can end with the colleague who would otherwise have begun it" {
 fn random_wishes(edit rng: random.Rng) -> Wishes {
   var wishes = Wishes {}
   for _ in 0..12 { wishes.refused.add(("w{rng.below(6)}", "v{rng.below(16)}")) }
+  if rng.below(3) == 0 { wishes.silent.add("w{rng.below(6)}") }
   for _ in 0..rng.below(4) { wishes.willing.add("w{rng.below(6)}") }
   for _ in 0..rng.below(4) { wishes.busy.add("w{rng.below(6)}") }
   wishes
@@ -107,7 +108,8 @@ fn compare_with_model(day: Day, preferences: Wishes, agreed: List<Part> = []) ->
   wishes = Wishes { ..preferences, agreed: agreed.map(part => part.handover()) }
   var sizes = List<Int>()
   for gap in day.gaps() {
-    var rivals = model.shortest(day.chains(gap, Terms { refused: wishes.refused, agreed }))
+    terms = Terms { refused: wishes.refused, silent: wishes.silent, agreed }
+    var rivals = model.shortest(day.chains(gap, terms))
     chain = find_chain(rota, gap.visit(), wishes, day.now()) else {
       expect rivals == []
       sizes.push(0)
