@@ -171,12 +171,12 @@ def search_in_vain(coordinator, gap):
     return time.monotonic() - began
 
 
-def spread_out_day(rng, day, minutes, journeys, limit, leeway=0, place_count=100):
+def fill_day(rng, workers, day, minutes, journeys, leeway, place_count=100):
     """There's time between everyone's visits, but never enough for one more and its journeys."""
     places = [f"d{day}p{i}" for i in range(place_count)]
     load([f"travel {a} {b} {rng.choice(journeys)}" for a in places for b in places if a <= b])
-    shifts, visits, windows = [], [], [window(f"gap{day}", day, 780, leeway)]
-    for worker in WORKERS:
+    shifts, visits, windows = [], [], []
+    for worker in workers:
         first = start = 360 + rng.randrange(60)
         while start < 1320:
             place, end = rng.choice(places), start + minutes
@@ -187,11 +187,15 @@ def spread_out_day(rng, day, minutes, journeys, limit, leeway=0, place_count=100
         shifts.append(f"shift {worker} {span(day, first, end - first)}")
     load(shifts)
     load(visits)
-
-    coordinator = Coordinator()
-    coordinator.request(f"visit gap{day} {places[0]} {span(day, 780, minutes)} care")
     if leeway:
         load(windows)
+
+
+def spread_out_day(rng, day, minutes, journeys, limit, leeway=0, place_count=100):
+    fill_day(rng, WORKERS, day, minutes, journeys, leeway, place_count)
+    coordinator = Coordinator()
+    coordinator.request(f"visit gap{day} d{day}p0 {span(day, 780, minutes)} care")
+    coordinator.request(window(f"gap{day}", day, 780, leeway))
     for _ in range(3):  # The machine may be busy with something else.
         seconds = search_in_vain(coordinator, f"gap{day}")
         print(f"a search among {minutes}-minute visits: {seconds:.2f} s", flush=True)

@@ -1,0 +1,162 @@
+#!/usr/bin/env python3
+"""What happens in the middle of a search. A search takes no time in a scene, so these run here.
+
+The test runner sets PROGRAM and PORT.
+"""
+import itertools
+import random
+import select
+import shutil
+import threading
+import time
+from contextlib import contextmanager
+
+from load import WORKERS, Coordinator, fill_day, load, search_in_vain, span, start_server, window
+
+DAY = 4
+PLACE = f"d{DAY}p0"
+ALL_DAY = span(DAY, 0, 1440)
+
+
+class TooLate(Exception):
+    """The search ended first, as it may on a busy machine, so there's nothing to judge."""
+
+
+@contextmanager
+def running_server():
+    server = start_server()
+    try:
+        yield
+    finally:
+        server.kill()
+        server.wait()
+
+
+def save_large_rota():
+    """Nobody has room for `gap` but zed, who is sick. Returns how long it takes to find that."""
+    with running_server():
+        load([f"worker {worker} care" for worker in WORKERS[:998]])
+        fill_day(random.Random(1), WORKERS[:998], DAY, 30, range(15, 26), leeway=30)
+        coordinator = Coordinator()
+        for line in [
+            "worker zed care,z",
+            f"shift zed {span(DAY, 720, 150)}",
+            f"sick zed {ALL_DAY}",
+            "worker yan z",
+            f"shift yan {span(DAY, 360, 960)}",
+            f"visit gap {PLACE} {span(DAY, 780, 30)} care",
+            window("gap", DAY, 780, 30),
+            f"visit easy {PLACE} {span(DAY, 540, 30)} z",
+        ]:
+            coordinator.request(line)
+        seconds = min(search_in_vain(coordinator, "gap") for _ in range(2))
+    shutil.move("data", "large_rota")
+    return seconds
+
+
+def has_news(coordinator):
+    return bool(select.select([coordinator.socket], [], [], 0)[0])
+
+
+def meanwhile(caller, lines, after):
+    """Another connection has these lines confirmed, before the caller hears any more."""
+    other = Coordinator()
+    time.sleep(after)
+    for line in lines:
+        other.request(line)
+    if has_news(caller):
+        raise TooLate
+
+
+def start_search():
+    """Returns a connection whose search for `gap` has just begun."""
+    caller = Coordinator()
+    caller.send("cover gap")
+    assert caller.socket.recv(3) == b"ok\n"  # Reading ahead would hide lines from `has_news`.
+    return caller
+
+
+def hear_question(caller, gap, worker):
+    words = caller.receive()
+    assert words[:2] + words[3:6] == ["ask", gap, worker, "takes", gap], words
+    return words
+
+
+def hear_stuck(caller):
+    """Returns the obstacles of the call for `gap`, by worker."""
+    obstacles = {}
+    while (words := caller.receive())[0] == "obstacle":
+        obstacles[words[2]] = " ".join(words[3:])
+    assert words == ["end", "gap", "stuck"], words
+    return obstacles
+
+
+@contextmanager
+def endless_changes():
+    """Another connection adds a visit for the next week every 20 ms."""
+    other, is_done = Coordinator(), threading.Event()
+
+    def add_visits():
+        for i in itertools.takewhile(lambda _: not is_done.wait(0.02), itertools.count()):
+            other.request(f"visit later{i} {PLACE} {span(DAY + 7, 600, 30)} care")
+
+    thread = threading.Thread(target=add_visits)
+    thread.start()
+    try:
+        yield
+    finally:
+        is_done.set()
+        thread.join()
+
+
+def a_freed_colleague_is_asked(search):
+    caller = start_search()
+    meanwhile(caller, [f"well zed {ALL_DAY}"], after=search / 8)
+    assert hear_question(caller, "gap", "zed")[7].endswith("T13:00:00Z")
+
+
+def a_freed_chain_is_tried(search):
+    coordinator = Coordinator()
+    coordinator.request(f"well zed {ALL_DAY}")
+    coordinator.request(f"visit own {PLACE} {span(DAY, 720, 150)} z zed")
+    coordinator.request(f"sick yan {ALL_DAY}")
+    caller = start_search()
+    meanwhile(caller, [f"well yan {ALL_DAY}"], after=search / 8)
+    assert hear_question(caller, "gap", "zed")[10:12] == ["passes", "own"]
+
+
+def a_call_ends_while_changes_keep_coming(_):
+    search = search_in_vain(Coordinator(), "gap")  # The machine may be busier than it was.
+    with endless_changes():
+        began = time.monotonic()
+        assert hear_stuck(start_search())["zed"] == "sick"
+        seconds = time.monotonic() - began
+    print(f"one search took {search:.2f} s, and a call among changes {seconds:.2f} s", flush=True)
+    if seconds > 5 * search:
+        raise TooLate
+
+
+def run(case, *arguments):
+    for _ in range(4):
+        shutil.rmtree("data", ignore_errors=True)
+        shutil.copytree("large_rota", "data")
+        with running_server():
+            try:
+                return case(*arguments)
+            except TooLate:
+                pass
+    raise AssertionError(f"{case.__name__} was too late every time")
+
+
+def main():
+    search = save_large_rota()
+    for case in [
+        a_freed_colleague_is_asked,
+        a_freed_chain_is_tried,
+        a_call_ends_while_changes_keep_coming,
+    ]:
+        run(case, search)
+
+
+if __name__ == "__main__":
+    main()
