@@ -3,6 +3,7 @@
 import cores
 import error
 import server/listener
+import server/saved_state
 import ./calls { Answer, Call, Question, QuestionId }
 import ./chains { Chain, Handover }
 import ./endings { Ending }
@@ -10,7 +11,7 @@ import ./names { VisitId, WorkerId }
 import ./rejection { Rejection }
 import ./rota { Rota }
 import ./search
-import ./state { database }
+import ./state { database, State }
 import ./wording
 
 const max_open_calls = 200
@@ -77,6 +78,16 @@ pub fn Desk.advance(edit self, id: VisitId, heard_until: MonotonicTime?) -> Text
 
 // Returns how the call ended, or none once it's waiting for an answer.
 fn Desk.work_on(edit self, id: VisitId) -> Ending? {
+  // A call gives up only by the rota as it is once all searching is over.
+  claim after look_for_chain returned _ {
+    if succeeds and result is some(:stuck(_, _)) { saved_state.Database<State>.state called }
+  }
+
+  claim if succeeds and result is some(ending) and ending is :stuck(_, _) {
+    last saved_state.Database<State>.state(_) returned saved
+      and ending.is_true_of(saved.rota, @calls[id])
+  }
+
   // After the clock steps back, the store's time is ahead of it for up to a minute. A chain that's
   // too late by the store's time has to be too late here, or it would be tried again and again.
   var store_time = Moment.epoch()

@@ -136,6 +136,20 @@ def a_call_ends_while_changes_keep_coming(_):
         raise TooLate
 
 
+def a_late_change_still_counts(search, share, lines, obstacle):
+    """Zed ends up with this obstacle, or is asked if there's none, whichever search is running."""
+    with endless_changes():
+        caller = start_search()
+        try:
+            meanwhile(caller, lines, after=share * search)
+        except TooLate:
+            return  # A call needn't use all three searches.
+        if obstacle:
+            assert hear_stuck(caller)["zed"] == obstacle
+        else:
+            hear_question(caller, "gap", "zed")
+
+
 def run(case, *arguments):
     for _ in range(4):
         shutil.rmtree("data", ignore_errors=True)
@@ -156,6 +170,13 @@ def main():
         a_call_ends_while_changes_keep_coming,
     ]:
         run(case, search)
+
+    for share, (lines, obstacle) in itertools.product([0.4, 2.5], [
+        ([f"well zed {ALL_DAY}"], None),
+        (["worker zed z", f"well zed {ALL_DAY}"], "lacks care"),
+        (["dismiss zed", "worker zed care"], "off_shift"),
+    ]):
+        run(a_late_change_still_counts, search, share, lines, obstacle)
 
 
 if __name__ == "__main__":
