@@ -6,7 +6,7 @@
 3. A chain takes effect whole or not at all, and only after everyone in it has agreed to their own part.
 4. Covering one visit never uncovers another.
 5. Consent that arrives after a cancellation changes nothing.
-6. A call ends with the agreed changes or the obstacles that remain, and doesn't give up while some open starts would make a short chain work without those who have been silent.
+6. A call ends with the agreed changes or the obstacles that remain, and never lists one that has gone. It doesn't give up while some open starts would make a short chain work without those who have been silent, unless the rota has changed during three searches in a row. Even then, it asks anyone who could take the visit outright.
 7. A change that the server has confirmed survives a crash.
 8. A worker loses a visit only if it's released or dropped, they're sick during it, or they agreed to pass it on before it began.
 9. Reporting sickness never changes who has a visit that's over, and uncovers every other visit of that worker's that it overlaps.
@@ -31,6 +31,7 @@
 - `well` gives visits back even if the mark is already off. One that has begun can go back once `move` has given it a start that's to come.
 - Only the visits that would go back count toward `well`'s `too_many`.
 - If the clock is set back by more than a minute, a visit that was over can be coming again. It stays with its worker even if they can no longer make it, and that doesn't block other changes. If they were reported sick while it was over, sending `sick` again uncovers it.
+- Any change that's saved during a search that finds nothing leads to another, even if it couldn't help, as with a `cover` for another visit.
 - The shortest chain is tried first. Among colleagues, those who have already said yes in this call come first, then those who aren't in another of the connection's chains, then those who'd move the visit least, then those with the fewest visits near its present time, and then it goes by name.
 - A call asks one colleague at a time, in the order of the chain. Workers don't connect, so the server takes the coordinator's word for each answer.
 - Setting the clock doesn't change how long a colleague has to answer. A waiting call notices within a minute if the clock jumps past a visit's start.

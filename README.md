@@ -76,6 +76,8 @@ A colleague can take a visit at any *open start*. That's its present start if it
 
 A `no` refuses only the visit that was offered. A colleague who doesn't answer in time is *silent*, and the call leaves them out of every chain from then on, even one that they had agreed to. Other calls, and a new call for the visit, may still ask them.
 
+If the rota changes during a search that finds nothing, the call searches again. So that it ends while changes keep coming, it stops after three such searches in a row. It then still asks anyone who could take the visit without passing one on, and lists the obstacles as they now stand. But it can miss a longer chain that only became possible during the third search, which a new `cover` would find.
+
 An obstacle is `sick`, `lacks SKILL`, `off_shift` or `clashes ID:KIND …`, where KIND is `overlap`, `travel` or `no_route` (the travel time isn't known). A single clash means that no short chain could pass that visit on.
 
 ### Errors and limits
@@ -96,7 +98,7 @@ With 1,000 workers and no room in anyone's day, a search has to try everything. 
 | About 50 visits of 10 minutes | an hour | 4.5 s |
 | Visits of 15 to 30 minutes, 15 minutes or more apart | four hours | 6 s |
 
-A connection's own lines wait during its search, but other connections' don't. Raising a travel time checks every coming visit at its two places, and holds up other changes for about a second for each 60,000 of them. `well` holds them up for about a second to give back 10,000 visits. If the worker already has a visit in every minute, it takes about 4 s for each 10,000 that it has to leave.
+While others change the rota, a call can take three times as long to give up. A connection's own lines wait during its searches, but other connections' don't. Raising a travel time checks every coming visit at its two places, and holds up other changes for about a second for each 60,000 of them. `well` holds them up for about a second to give back 10,000 visits. If the worker already has a visit in every minute, it takes about 4 s for each 10,000 that it has to leave.
 
 ## What's proved
 These proofs assume that the store's tables and indexes are right, and that it discards a change that fails. They don't rule out a panic.
@@ -129,7 +131,7 @@ These proofs assume that the store's tables and indexes are right, and that it d
 - A search finds a shortest chain whenever there's one of up to three colleagues that nobody in it has refused, at starts that are open or have been agreed to. Any chain that it finds is of that kind, and works. That it offers the nearest start, or keeps the agreed one when others work too, is only tested.
 - A search that finds no chain gives `begun` if the visit has no open start. Otherwise it lists the refusals, and an obstacle for just the workers who can't make the nearest open start. That each obstacle gives the right reason is only tested.
 
-What's proved of a search is about the rota as it was when that search began. If another connection frees a colleague meanwhile, the call can still end as `stuck`, with an obstacle that has gone, so send `cover` again. The steps that take a call from search to question to change, and the other ways in which it ends, are only tested.
+What's proved of a search is about the rota as it was when that search began. The steps that take a call from search to question to change, and the other ways in which it ends, are only tested.
 
 ## What's checked as it runs
 - That a name, a span, a window or a travel time is valid, as it's read.

@@ -12,9 +12,11 @@ import ./rejection { Rejection }
 import ./rota { Rota }
 import ./search
 import ./state { database, State }
+import ./visits { Visit }
 import ./wording
 
 const max_open_calls = 200
+const max_searches = 3  // in a row that find nothing, since the rota may never stop changing
 
 pub type Desk { answer_within: Duration, calls: Map<VisitId, Call> = Map() }
 
@@ -78,30 +80,44 @@ pub fn Desk.advance(edit self, id: VisitId, heard_until: MonotonicTime?) -> Text
 
 // Returns how the call ended, or none once it's waiting for an answer.
 fn Desk.work_on(edit self, id: VisitId) -> Ending? {
-  // A call gives up only by the rota as it is once all searching is over.
+  // A call gives up only if its last search found nothing, and by the rota as it is after that.
   claim after look_for_chain returned _ {
-    if succeeds and result is some(:stuck(_, _)) { saved_state.Database<State>.state called }
+    if succeeds and result is some(:stuck(_, _) | :begun) {
+      saved_state.Database<State>.state called
+    }
   }
 
-  claim if succeeds and result is some(ending) and ending is :stuck(_, _) {
-    last saved_state.Database<State>.state(_) returned saved
-      and ending.is_true_of(saved.rota, @calls[id])
+  claim if succeeds and result is some(ending) and ending is :stuck(_, _) | :begun {
+    last look_for_chain returned none
+      and last saved_state.Database<State>.state(_) returned saved
+      and last endings.given_up(_, _, _, now) returned _
+      and may_give_up(ending, saved.rota, @calls[id], now)
   }
 
   // After the clock steps back, the store's time is ahead of it for up to a minute. A chain that's
   // too late by the store's time has to be too late here, or it would be tried again and again.
   var store_time = Moment.epoch()
+  var searches_left = max_searches
   loop {
+    invariant searches_left == max_searches or last look_for_chain returned none
+
     saved = database.state()
     now = max(Clock.now(), store_time)
     if endings.overtaken(saved.rota, @calls[id]) is some(ending) { return ending }
     chain = usable_chain(saved.rota, @calls[id], now)
-      else match look_for_chain(saved.rota, @calls[id], @busy_except(id), now) {
-        :found(found) => found
-        // The visit may have been dealt with while the search ran.
-        :ended(ending) => return endings.overtaken(database.state().rota, @calls[id]) else ending
+      else if searches_left > 0 {
+        look_for_chain(saved.rota, @calls[id], @busy_except(id), now) else {
+          has_changed = database.state().rota.version() != saved.rota.version()
+          searches_left = if has_changed { searches_left - 1 } else { 0 }
+          continue
+        }
+      } else {
+        // This last look doesn't wait, so nothing can change before the call ends.
+        next_chain(saved.rota, @calls[id], @busy_except(id), now, max_size: 1)
+          else return endings.given_up(saved.rota, @calls[id], gap_of(saved.rota, @calls[id]), now)
       }
 
+    searches_left = max_searches
     @calls[id].try_chain(chain, deadline: Clock.monotonic() + @answer_within)
     agreement = @calls[id].agreement() else return none
     moves = state.change((rota, time) => rota.hand_over(agreement, time)) catch e {
@@ -146,32 +162,37 @@ fn Desk.busy_except(self, id: VisitId) -> Set<WorkerId> {
   busy
 }
 
-type Finding = found(Chain) | ended(Ending)
-
 // Other connections are served while this runs.
-fn look_for_chain(rota: Rota, call: Call, busy: Set<WorkerId>, now: Moment) -> Finding {
-  claim if succeeds and rota.worker_of(call.gap) is none and result is :found(chain) {
-    calls.leaves_out_the_silent(chain, call.refusals)
+fn look_for_chain(rota: Rota, call: Call, busy: Set<WorkerId>, now: Moment) -> Chain? {
+  claim if succeeds and rota.worker_of(call.gap) is none {
+    match result {
+      some(chain) => is_left_to_try(chain, rota, call, now)
+      none => every chain: Chain { not is_left_to_try(chain, rota, call, now) }
+    }
   }
 
-  cores.compute(() => finding(rota, call, busy, now)) else fail listener.EndReason.aborted
+  found = cores.compute(() => next_chain(rota, call, busy, now, search.max_chain_size))
+    else fail listener.EndReason.aborted
+  found
 }
 
-fn finding(rota: Rota, call: Call, busy: Set<WorkerId>, now: Moment) -> Finding {
+fn next_chain(
+  rota: Rota,
+  call: Call,
+  busy: Set<WorkerId>,
+  now: Moment,
+  max_size: search.ChainSize,
+) -> Chain? {
   spec is_gap = rota.worker_of(call.gap) is none
-  claim if is_gap and result is :found(chain) { is_left_to_try(chain, rota, call, now) }
+  claim if is_gap and result is some(chain) { is_left_to_try(chain, rota, call, now) }
 
-  // A call doesn't give up while a short chain is left.
-  claim if is_gap and result is :ended(_) {
-    every chain: Chain { not is_left_to_try(chain, rota, call, now) }
+  // It misses no chain of that size or less.
+  claim if is_gap and result is none {
+    every chain: Chain {
+      chain.handovers.size > max_size or not is_left_to_try(chain, rota, call, now)
+    }
   }
 
-  claim if result is :ended(ending) {
-    rota.visit_of(call.gap) is some(visit) and ending.explains(rota, call, visit, now)
-  }
-
-  booking = rota.bookings.get(call.gap) else panic("a call for a dropped visit has been overtaken")
-  gap = booking.visit(call.gap)
   wishes = search.Wishes {
     refused: Set.of(call.refusals.map(refusal => (refusal.worker, refusal.visit))),
     silent: Set.of(call.refusals.filter(it => it.was_silent).map(refusal => refusal.worker)),
@@ -180,8 +201,21 @@ fn finding(rota: Rota, call: Call, busy: Set<WorkerId>, now: Moment) -> Finding 
     agreed: call.consents,
   }
 
-  if search.find_chain(rota, gap, wishes, now) is some(chain) { return :found(chain) }
-  :ended(endings.given_up(rota, call, gap, now))
+  search.find_chain(rota, gap_of(rota, call), wishes, now, max_size)
+}
+
+fn gap_of(rota: Rota, call: Call) -> Visit {
+  booking = rota.bookings.get(call.gap) else panic("a call for a dropped visit has been overtaken")
+  booking.visit(call.gap)
+}
+
+// The ending is true of this rota, and no colleague is left who could take the visit outright.
+spec fn may_give_up(ending: Ending, rota: Rota, call: Call, now: Moment) -> Bool {
+  rota.visit_of(call.gap) is some(gap)
+    and ending.explains(rota, call, gap, now)
+    and every chain: Chain {
+      chain.handovers.size > 1 or not is_left_to_try(chain, rota, call, now)
+    }
 }
 
 // A short chain for the call's visit, which the rota allows, and in which nobody has refused their

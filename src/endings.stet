@@ -39,13 +39,6 @@ pub spec fn Ending.lists_obstacles(self, rota: Rota, call: Call, gap: Visit) -> 
   }
 }
 
-// It lists the obstacles that this rota has, at one start of the call's visit.
-pub spec fn Ending.is_true_of(self, rota: Rota, call: Call) -> Bool {
-  rota.visit_of(call.gap) is some(visit) and any offered: Visit {
-    offered.is_same_job(visit) and @lists_obstacles(rota, call, offered)
-  }
-}
-
 // The ending of a call that has no chain left to try.
 pub fn given_up(rota: Rota, call: Call, gap: Visit, now: Moment) -> Ending {
   claim result.explains(rota, call, gap, now)

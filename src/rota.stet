@@ -20,8 +20,9 @@ const max_visits = 1_000_000
 const max_spans = 1_000  // of shifts, and of sickness, for each worker
 
 pub type Rota {
-  pub readonly workers: store.Table<WorkerId, Worker> = store.Table(max_rows: max_workers),
-  pub readonly bookings: Bookings = store.Table(max_rows: max_visits),
+  pub readonly workers: store.Table<WorkerId, Worker> =
+    store.Table(max_rows: max_workers, max_history: 1),
+  pub readonly bookings: Bookings = store.Table(max_rows: max_visits, max_history: 1),
   pub readonly routes: Routes = Routes(),
   calls_opened: Int = 0,
   workers_hired: Int = 0,
@@ -30,6 +31,11 @@ pub type Rota {
 pub Rota is store.Tables
 
 pub fn Rota.new() -> Rota { Rota {} }
+
+// Differs after each change that's saved. A table only counts its edits if it has a `max_history`.
+pub fn Rota.version(self) -> (Int, Int, Int) {
+  (@workers.watch_position(), @bookings.watch_position(), @routes.version())
+}
 
 // ## Who can make a visit
 

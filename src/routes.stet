@@ -13,12 +13,14 @@ pub const max_travel: Duration = 1m * max_minutes
 pub type Minutes = Int where 0 <= it <= max_minutes
 
 pub type Routes {
-  minutes: store.Table<(Place, Place), Minutes> = store.Table(max_rows: max_routes),
+  minutes: store.Table<(Place, Place), Minutes> = store.Table(max_rows: max_routes, max_history: 1),
 }
 
 pub Routes is store.Tables
 
 pub fn Routes.new() -> Routes { Routes {} }
+
+pub fn Routes.version(self) -> Int { @minutes.watch_position() }
 
 // A route takes as long in either direction, so it has one row.
 fn key(a: Place, b: Place) -> (Place, Place) {

@@ -12,7 +12,9 @@ import ./routes { max_travel }
 import ./spans { Span }
 import ./visits { Visit }
 
-const max_chain_size = 3
+pub const max_chain_size = 3
+
+pub type ChainSize = Int where 1 <= it <= max_chain_size
 
 // Who mustn't be asked for what, and whom to ask first.
 pub data Wishes {
@@ -55,13 +57,21 @@ data Search { rota: read Rota, wishes: read Wishes, now: Moment }
 // The start of a chain, which still needs someone to take `open`.
 data Lead { handovers: List<Handover>, open: Opening }
 
-pub fn find_chain(rota: Rota, gap: Visit, wishes: Wishes, now: Moment) -> Chain? {
+pub fn find_chain(
+  rota: Rota,
+  gap: Visit,
+  wishes: Wishes,
+  now: Moment,
+  max_size: ChainSize = max_chain_size,
+) -> Chain? {
   spec is_gap = rota.visit_of(gap.id) == gap and rota.worker_of(gap.id) is none
   claim if is_gap and result is some(found) { is_worth_trying(found, rota, gap, wishes, now) }
 
-  // If any chain is worth trying, it finds one that's no longer.
+  // If any chain of up to `max_size` is worth trying, it finds one that's no longer.
   claim every chain: Chain {
-    if is_gap and is_worth_trying(chain, rota, gap, wishes, now) {
+    if is_gap
+        and chain.handovers.size <= max_size
+        and is_worth_trying(chain, rota, gap, wishes, now) {
       result is some(found) and found.handovers.size <= chain.handovers.size
     }
   }
@@ -71,7 +81,7 @@ pub fn find_chain(rota: Rota, gap: Visit, wishes: Wishes, now: Moment) -> Chain?
   search = Search { rota, wishes, now }
   var journeys = Journeys(rota.routes)
   var leads: List<Lead> = [Lead { handovers: [], open: opening }]
-  for size in 1..=max_chain_size {
+  for size in 1..=max_size {
     invariant if is_gap {
       every lead in leads { lead.starts(gap, size - 1, search) }
     }
@@ -94,7 +104,7 @@ pub fn find_chain(rota: Rota, gap: Visit, wishes: Wishes, now: Moment) -> Chain?
       every lead in leads { lead.is_ready(colleagues, search, journeys) }
     }
 
-    if size < max_chain_size { leads = extend_all(leads, colleagues, search, edit journeys) }
+    if size < max_size { leads = extend_all(leads, colleagues, search, edit journeys) }
   }
 
   none

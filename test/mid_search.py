@@ -115,17 +115,18 @@ def a_freed_colleague_is_asked(search):
     assert hear_question(caller, "gap", "zed")[7].endswith("T13:00:00Z")
 
 
-def a_freed_chain_is_tried(search):
+def a_freed_chain_is_tried(search, hinder, free):
+    """Zed could pass his own visit to Yan, but for something in Yan's way."""
     coordinator = Coordinator()
     coordinator.request(f"well zed {ALL_DAY}")
     coordinator.request(f"visit own {PLACE} {span(DAY, 720, 150)} z zed")
-    coordinator.request(f"sick yan {ALL_DAY}")
+    coordinator.request(hinder)
     caller = start_search()
-    meanwhile(caller, [f"well yan {ALL_DAY}"], after=search / 8)
+    meanwhile(caller, [free], after=search / 8)
     assert hear_question(caller, "gap", "zed")[10:12] == ["passes", "own"]
 
 
-def a_call_ends_while_changes_keep_coming(_):
+def a_call_ends_while_changes_keep_coming():
     search = search_in_vain(Coordinator(), "gap")  # The machine may be busier than it was.
     with endless_changes():
         began = time.monotonic()
@@ -164,13 +165,16 @@ def run(case, *arguments):
 
 def main():
     search = save_large_rota()
-    for case in [
-        a_freed_colleague_is_asked,
-        a_freed_chain_is_tried,
-        a_call_ends_while_changes_keep_coming,
+    run(a_freed_colleague_is_asked, search)
+    errand = f"visit errand far {span(DAY, 660, 30)} z yan"
+    for hinder, free in [
+        (f"sick yan {ALL_DAY}", f"well yan {ALL_DAY}"),
+        (errand, "drop errand"),
+        (errand, f"travel far {PLACE} 30"),
     ]:
-        run(case, search)
+        run(a_freed_chain_is_tried, search, hinder, free)
 
+    run(a_call_ends_while_changes_keep_coming)
     for share, (lines, obstacle) in itertools.product([0.4, 2.5], [
         ([f"well zed {ALL_DAY}"], None),
         (["worker zed z", f"well zed {ALL_DAY}"], "lacks care"),
