@@ -16,6 +16,7 @@
 13. `well` never takes a visit from anyone, and never gives a worker one that their own sickness didn't take from them.
 14. A crash never saves only part of a `well`.
 15. A call never asks a colleague again after their silence.
+16. Once `cancel` has replied `ok` or `error covered`, the call that it was sent for never changes who has a visit, even through a restart.
 
 ## Other rules
 - An unknown travel time counts as four hours, the longest there can be. Two visits in one place need none, unless `travel` gives that place a time to itself.

@@ -70,7 +70,7 @@ A call belongs to the connection that opened it, and these lines come there. GAP
 | `obstacle GAP WORKER WHY` lines, then `end GAP stuck` | No chain is left. WHY is `refused ID`, `silent ID` or an obstacle at the open start nearest the present one |
 | `end GAP begun` | No chain is left, and the visit has no open start |
 | `end GAP canceled`, `replaced`, `dropped` or `assigned WORKER` | It was canceled, another connection opened a call for the visit, or the visit was removed or given to someone |
-| `end GAP not_saved` or `maybe_saved` | The disk failed. After `maybe_saved`, or a lost connection, `show` the visits that were asked about |
+| `end GAP not_saved` or `maybe_saved` | The disk failed. After `maybe_saved` the chain may yet take effect, so see below |
 
 A colleague can take a visit at any *open start*. That's its present start if it's still to come, or any whole minute in its window that's at least 15 minutes away. So an uncovered visit whose start has passed can still be covered later in its window. The shortest chain comes first, moved or not, and each colleague is offered the open start nearest the present one that works for their part, the earlier on a tie. Once they've agreed, they keep that start while it's still to come, is in the window and works. A call goes on through `window` and `move`, and withdraws its question if its chain no longer works as it was put.
 
@@ -79,6 +79,12 @@ A `no` refuses only the visit that was offered. A colleague who doesn't answer i
 If the rota changes during a search that finds nothing, the call searches again. So that it ends while changes keep coming, it stops after three such searches in a row. It then still asks anyone who could take the visit without passing one on, and lists the obstacles as they now stand. But it can miss a longer chain that only became possible during the third search, which a new `cover` would find.
 
 An obstacle is `sick`, `lacks SKILL`, `off_shift` or `clashes ID:KIND …`, where KIND is `overlap`, `travel` or `no_route` (the travel time isn't known). A single clash means that no short chain could pass that visit on.
+
+### After `maybe_saved` or a lost connection
+`show` alone can't tell you how the call came out. Its chain may still take effect unannounced, at the next restart or from a `yes` that was waiting behind a search. So before you tell anyone:
+
+1. Send `cancel` for the call's visit until the reply is `ok` or `error covered`. While the disk fails, it's `error not_saved` or `error maybe_saved`. If the visit has been dropped, it's `error no_visit`, which is final too.
+2. Only then `show` the visits that were asked about. From that reply on, the old call changes nothing, even through a restart.
 
 ### Errors and limits
 The errors are `unknown_command`, `bad_arguments`, `no_worker NAME`, `no_visit ID`, `exists ID`, `covered ID WORKER`, `unfit WORKER ID OBSTACLE`, `outside ID`, `begun ID`, `already_open ID`, `not_asking`, `too_many`, `full`, `not_saved` and `maybe_saved`. The connection closes after `hello_first`, `bad_token` or `try_later`, and after the server says `bye stopping`, `bye full` or `bye too_long`. It closes without a word if a line is left unfinished for 30 seconds.

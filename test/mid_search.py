@@ -68,10 +68,10 @@ def meanwhile(caller, lines, after):
         raise TooLate
 
 
-def start_search():
-    """Returns a connection whose search for `gap` has just begun."""
-    caller = Coordinator()
-    caller.send("cover gap")
+def start_search(caller=None, waiting=()):
+    """Returns a connection whose search for `gap` has just begun, with these lines behind it."""
+    caller = caller or Coordinator()
+    caller.send("\n".join(["cover gap", *waiting]))
     assert caller.socket.recv(3) == b"ok\n"  # Reading ahead would hide lines from `has_news`.
     return caller
 
@@ -80,6 +80,12 @@ def hear_question(caller, gap, worker):
     words = caller.receive()
     assert words[:2] + words[3:6] == ["ask", gap, worker, "takes", gap], words
     return words
+
+
+def ask_yan(caller):
+    """Opens a call for `easy`, and returns its question."""
+    caller.request("cover easy")
+    return hear_question(caller, "easy", "yan")[2]
 
 
 def hear_stuck(caller):
@@ -151,6 +157,20 @@ def a_late_change_still_counts(search, share, lines, obstacle):
             hear_question(caller, "gap", "zed")
 
 
+def a_yes_on_a_lost_link_is_too_late_after_cancel(search):
+    lost = Coordinator()
+    question = ask_yan(lost)
+    start_search(lost).send(f"yes {question}")
+    meanwhile(lost, ["cancel easy"], after=search / 8)
+
+    # The link is only read to learn when the yes has been handled.
+    hear_stuck(lost)
+    while (words := lost.receive())[0] != "end":
+        pass
+    assert words == ["end", "easy", "canceled"], words
+    assert Coordinator().request("show easy")[0][5:] == ["z"]
+
+
 def run(case, *arguments):
     for _ in range(4):
         shutil.rmtree("data", ignore_errors=True)
@@ -181,6 +201,8 @@ def main():
         (["dismiss zed", "worker zed care"], "off_shift"),
     ]):
         run(a_late_change_still_counts, search, share, lines, obstacle)
+
+    run(a_yes_on_a_lost_link_is_too_late_after_cancel, search)
 
 
 if __name__ == "__main__":

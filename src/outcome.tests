@@ -1,0 +1,77 @@
+// Learning how a call came out, in the way that README.md gives.
+import server/scenarios { close, kill, power_loss, send_sigterm, set_disk_fault, start }
+import ./scenes { at_ten, hear, restart, send, sign_in, with_small_rota, worker_of }
+
+with scenarios
+
+const lunch: Text = at_ten("lunch -")
+
+// Cy's yes to question 1.2 would finish the chain.
+fn with_last_question(scenario: fn()) {
+  with_small_rota(["bo m", "cy -"], ["pills m", "lunch - bo"], () => {
+    hear("cover pills", ["ok", "ask pills 1.1 bo takes {at_ten("pills m")} passes {lunch}"])
+    hear("yes 1.1", ["ok", "ask pills 1.2 cy takes {lunch}"])
+    scenario()
+  })
+}
+
+fn owners() -> Text { "{worker_of("pills")} {worker_of("lunch")}" }
+
+// Who has the visits for good, once `cancel` has given this reply.
+fn owners_after(reply: Str) -> Text {
+  expect reply is "ok" | "error covered pills bo"
+  if reply == "ok" { "nobody bo" } else { "bo cy" }
+}
+
+type Stop = kill | sigterm | power_loss
+
+fn restart_after(stop: Stop) {
+  match stop {
+    :kill => kill()
+    :sigterm => send_sigterm()
+    :power_loss => power_loss()
+  }
+
+  start([])
+  close("desk")
+  sign_in("desk")
+}
+
+test "after maybe_saved, cancel has no answer until the disk works, and then a lasting one" {
+  with_last_question(() => {
+    set_disk_fault(:error)
+    hear("yes 1.2", ["ok", "end pills maybe_saved"])
+    for _ in 0..each(0, 2) {
+      expect send("desk", "cancel pills") is "error not_saved" | "error maybe_saved"
+    }
+
+    set_disk_fault(:ok)
+    if each(true, false) { restart_after(each(Stop.all)) }
+    settled = owners_after(send("desk", "cancel pills"))
+    expect owners() == settled
+    restart_after(each(Stop.all))
+    expect owners() == settled
+  })
+}
+
+// This runs many times, with a crash, a power loss or a disk fault at each write and sync in turn.
+test "whatever fails, a call changes nothing once cancel has replied ok or covered" {
+  with_last_question(() => {
+    var settled: Text? = none
+    simulate(() => {
+      _ = send("desk", "yes 1.2")
+      for i in 0..3 {
+        reply = send("again{i}", "hello {scenes.token}\ncancel pills").lines().get(1) else continue
+        if reply is "error not_saved" | "error maybe_saved" { continue }
+        settled = owners_after(reply)
+        return
+      }
+    })
+
+    restart()
+    outcome = settled else owners_after(send("desk", "cancel pills"))
+    expect owners() == outcome
+    restart()
+    expect owners() == outcome
+  })
+}
