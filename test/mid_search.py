@@ -171,6 +171,22 @@ def a_yes_on_a_lost_link_is_too_late_after_cancel(search):
     assert Coordinator().request("show easy")[0][5:] == ["z"]
 
 
+def a_namesake_is_asked_afresh(search, has_agreed):
+    """Yan is replaced while the connection that's asking him is busy with a search."""
+    caller = Coordinator()
+    question = ask_yan(caller)
+    start_search(caller, [f"yes {question}"] if has_agreed else [])
+    rehire = ["dismiss yan", "worker yan z", f"shift yan {span(DAY, 360, 960)}"]
+    meanwhile(caller, rehire, after=search / 8)
+
+    hear_stuck(caller)
+    if has_agreed:
+        assert caller.receive() == ["error", "not_asking"]
+    assert caller.receive() == ["withdraw", "easy", question]
+    caller.request(f"yes {hear_question(caller, 'easy', 'yan')[2]}")
+    assert caller.receive() == ["end", "easy", "covered", "yan:easy"]
+
+
 def run(case, *arguments):
     for _ in range(4):
         shutil.rmtree("data", ignore_errors=True)
@@ -203,6 +219,8 @@ def main():
         run(a_late_change_still_counts, search, share, lines, obstacle)
 
     run(a_yes_on_a_lost_link_is_too_late_after_cancel, search)
+    for has_agreed in [True, False]:
+        run(a_namesake_is_asked_afresh, search, has_agreed)
 
 
 if __name__ == "__main__":
