@@ -40,6 +40,8 @@ pub fn numbers(first: Int, end: Int) -> List<Int> { List.filled_by(end - first, 
 
 pub fn Day.job(self, id: Str) -> Job? { @jobs.first_where(job => job.id == id) }
 
+pub fn Day.has_carer(self, name: Str) -> Bool { @carers.any(carer => carer.name == name) }
+
 pub fn Day.gaps(self) -> List<Job> { @jobs.filter(job => job.carer is none) }
 
 pub fn Day.has_begun(self, job: Job) -> Bool { job.start <= @minute }

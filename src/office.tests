@@ -102,7 +102,9 @@ fn Office.carry_out(edit self, desk: Int, request: Request) -> List<Text>? {
     :answer(id, is_yes) => {
       edit call =
         @calls.first_where(it => it.desk == desk and it.question?.id == id) else return none
-      part = (try call.question.take()).part
+      part = (try call.question).part
+      if not @day.has_carer(part.carer) { return none }
+      call.question = none
       if is_yes { call.consents.push(part) } else { call.refuse(part, "refused") }
       call.has_chain = is_yes
     }
@@ -116,11 +118,16 @@ fn OpenCall.refuse(edit self, part: Part, word: Text) {
   @refusals.push(Refused { carer: part.carer, job: part.takes.id, word })
 }
 
-// A visit that's given to someone, or dropped, stops waiting on its call for good.
+// A visit that's given to someone, or dropped, stops waiting on its call for good. The calls forget
+// what was said by anyone who has left.
 fn Office.move_to(edit self, day: Day) {
   @day = day
   @day.forget()
   @seekers.retain((id, _) => day.job(id) is some(job) and job.carer is none)
+  for edit call in @calls {
+    call.consents.retain(part => day.has_carer(part.carer))
+    call.refusals.retain(refusal => day.has_carer(refusal.carer))
+  }
 }
 
 // ## News of a call

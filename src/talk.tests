@@ -6,7 +6,7 @@ import server/scenarios { close, move_clock, power_loss, set_disk_fault, start, 
 import ./model { Day, Job }
 import ./names { Name }
 import ./office { Exchange, Office, Request }
-import ./requests
+import ./requests { Edit }
 import ./scenes { send, sign_in, with_server }
 
 with scenarios
@@ -256,4 +256,49 @@ test "the visits that go back agree with the model" {
 
 test "the visits that go back agree with the model on other days too" (seed: u64) {
   _ = run_day_of_recoveries(seed)
+}
+
+// The days above seldom reuse a name, so here those who have answered keep being replaced.
+fn run_day_of_turnover(seed: u64) -> Int {
+  var rng = random.new(seed), replaced = 0
+  var office = Office { day: model.random_day(edit rng) }
+
+  // With more skills there are more chains, so a call can outlast someone who leaves.
+  for edit carer in office.day.carers { carer.skills = model.all_skills }
+  with_server(() => {
+    set_up(office.day)
+    if rng.below(2) == 0 { set_disk_fault(:slow(10ms)) }
+    for _ in 0..6 {
+      for _ in 0..6 { _ = take_random_step(edit rng, edit office) }
+
+      names = office.calls.flat_map(call => {
+        call.consents.map(part => part.carer) + call.refusals.map(refusal => refusal.carer)
+      })
+
+      name = rng.choice(names) else continue
+      replaced += 1
+      for change in replacement(office.day, name) {
+        answer = if rng.below(6) == 0 { random_answer(edit rng, office, 1) } else { none }
+        _ = step(edit office, [Request.edit_rota(change), answer])
+      }
+    }
+  })
+
+  replaced
+}
+
+// The edits that give a worker's visits to a new one with the same name.
+fn replacement(day: Day, name: Name) -> List<Edit> {
+  jobs = day.jobs.filter(job => job.carer == name and not day.is_over(job))
+  rehire: List<Edit> = [:dismiss(name), :worker(name, model.all_skills), :mark(:shift, name, 0, 24)]
+  jobs.map(job => Edit.release(job.id)) + rehire + jobs.map(job => Edit.assign(job.id, name))
+}
+
+test "calls agree with the model while those who have answered are replaced" {
+  set_time_limit(120s)
+  expect List.filled_by(20, i => run_day_of_turnover(u64(i))).sum() >= 20
+}
+
+test "calls agree with the model while workers are replaced on other days too" (seed: u64) {
+  _ = run_day_of_turnover(seed)
 }
