@@ -3,7 +3,7 @@
 ## Rules that must always hold
 1. Nobody is given overlapping visits, or too little time to travel between two, even when two chains finish together.
 2. Nobody is given a visit that they lack the skills for, that's outside their shifts, or that's while they're sick.
-3. A chain takes effect whole or not at all, and only after everyone in it has agreed to their own part.
+3. A chain takes effect whole or not at all, and only after everyone in it has agreed to their own part. It never takes effect on the yes of an earlier worker with the same name.
 4. Covering one visit never uncovers another.
 5. Consent that arrives after a cancellation changes nothing.
 6. A call ends with the agreed changes or the obstacles that remain, and never lists one that has gone. It doesn't give up while some open starts would make a short chain work without those who have been silent, unless the rota has changed during three searches in a row. Even then, it asks anyone who could take the visit outright.
@@ -38,7 +38,7 @@
 - Setting the clock doesn't change how long a colleague has to answer. A waiting call notices within a minute if the clock jumps past a visit's start.
 - Silence is counted only once the server has caught up with the connection's lines, so an answer that arrives in time always counts. While it's behind, a late one can count too.
 - A colleague who refuses a visit isn't offered that visit again in the same call, at any time. They may be offered another.
-- A yes stands for the rest of the call, for exactly the same handover. If the visit that they'd pass on is moved, they're asked again. To take a yes back, cancel the call.
+- A yes stands for the rest of the call unless its worker is dismissed, for exactly the same handover. If the visit that they'd pass on is moved, they're asked again. To take a yes back, cancel the call.
 - Moving the visit that a colleague is to take doesn't withdraw their question. If they agree, it moves to the start that they were offered.
 - The 15 minutes count from when each colleague is asked, and not from when the chain was found. If by their turn the start that was planned for them is no longer the nearest open one, the call searches again.
 - Only a yes keeps a start through a new search. Someone who is still being asked keeps their question only if the search would offer them the same again.

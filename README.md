@@ -76,6 +76,8 @@ A colleague can take a visit at any *open start*. That's its present start if it
 
 A `no` refuses only the visit that was offered. A colleague who doesn't answer in time is *silent*, and the call leaves them out of every chain from then on, even one that they had agreed to. Other calls, and a new call for the visit, may still ask them.
 
+Dismissing a worker makes every open call forget their yeses, refusals and silence, and withdraw any question to them. So a new worker with their name is asked afresh. Changing a worker's skills forgets nothing.
+
 If the rota changes during a search that finds nothing, the call searches again. So that it ends while changes keep coming, it stops after three such searches in a row. It then still asks anyone who could take the visit without passing one on, and lists the obstacles as they now stand. But it can miss a longer chain that only became possible during the third search, which a new `cover` would find.
 
 An obstacle is `sick`, `lacks SKILL`, `off_shift` or `clashes ID:KIND …`, where KIND is `overlap`, `travel` or `no_route` (the travel time isn't known). A single clash means that no short chain could pass that visit on.
@@ -131,7 +133,7 @@ These proofs assume that the store's tables and indexes are right, and that it d
 - The server goes on serving it until it's cut off, as by a limit, a shutdown or a failure. That a typo never cuts it off is only tested.
 
 **Of calls:**
-- A chain can only take effect if its call holds a yes to each of its handovers. A call records a yes or a refusal only for its open question, and for just what that asked. A yes is kept by name, so if its worker is dismissed during the call, it counts for a new worker with that name.
+- A chain can only take effect if its call holds a yes to each of its handovers. A call records a yes or a refusal only for its open question, and for just what that asked.
 - When a chain takes effect, everyone in it has the visit that they agreed to take, at just the times that they agreed to, and no other visit changes. Those starts are still to come, no visit that's passed on had begun, and nobody loses one that they didn't agree to pass on. The moves that are reported are just those that happened.
 - An agreed chain is accepted exactly when its call may still cover the visit, and every handover still works as it was put.
 - A search finds a shortest chain whenever there's one of up to three colleagues that nobody in it has refused, at starts that are open or have been agreed to. Any chain that it finds is of that kind, and works. That it offers the nearest start, or keeps the agreed one when others work too, is only tested.

@@ -2,6 +2,7 @@
 // the order of the chain, so nobody is troubled about a visit that won't be passed on.
 import ./chains { Chain, Handover }
 import ./names { VisitId, WorkerId }
+import ./rota { Rota }
 
 // The rota never gives out a number twice, so an old answer can't match a new call's question.
 pub type CallNumber = distinct Int
@@ -13,7 +14,7 @@ pub data Question { id: QuestionId, handover: Handover, deadline: MonotonicTime 
 
 pub type Answer = yes | no | silence
 
-pub data Refusal { worker: WorkerId, visit: VisitId, was_silent: Bool }
+pub data Refusal { worker: WorkerId, hire_number: Int, visit: VisitId, was_silent: Bool }
 
 pub spec fn has_been_silent(name: WorkerId, refusals: [Refusal]) -> Bool {
   any refusal in refusals { refusal.was_silent and refusal.worker == name }
@@ -33,8 +34,10 @@ pub type Call {
   pub readonly is_canceled: Bool = false,
   questions_asked: Int = 0,
 }
-  // Only `answer` records a consent or a refusal.
-  claim every method except [answer] { @consents == old @consents and @refusals == old @refusals }
+  // Only `answer` records a consent or a refusal, and only `forget_dismissed` forgets one.
+  claim every method except [answer, forget_dismissed] {
+    @consents == old @consents and @refusals == old @refusals
+  }
 
   // Once a colleague has been silent, they aren't asked again, and no chain relies on them.
   claim if @question is some(question) { not has_been_silent(question.handover.worker, @refusals) }
@@ -86,6 +89,7 @@ pub fn Call.answer(edit self, id: QuestionId, answer: Answer) -> Bool {
       == old @refusals + [
         Refusal {
           worker: question.handover.worker,
+          hire_number: question.handover.hire_number,
           visit: question.handover.takes.id,
           was_silent: answer is :silence,
         },
@@ -99,13 +103,33 @@ pub fn Call.answer(edit self, id: QuestionId, answer: Answer) -> Bool {
   match answer {
     :yes => @consents.push(handover)
     :no | :silence => {
-      was_silent = answer is :silence
-      @refusals.push(Refusal { worker: handover.worker, visit: handover.takes.id, was_silent })
+      Handover { worker, hire_number, takes, .. } = handover
+      @refusals.push(Refusal {
+        worker,
+        hire_number,
+        visit: takes.id,
+        was_silent: answer is :silence,
+      })
+
       @chain = none
     }
   }
 
   true
+}
+
+// Afterward, the names in its answers all mean the workers who have them in this rota.
+pub fn Call.forget_dismissed(edit self, rota: Rota) {
+  claim every it: Handover {
+    @consents.has(it) == ((old @consents).has(it) and rota.employs(it.worker, it.hire_number))
+  }
+
+  claim every it: Refusal {
+    @refusals.has(it) == ((old @refusals).has(it) and rota.employs(it.worker, it.hire_number))
+  }
+
+  @consents.retain(it => rota.employs(it.worker, it.hire_number))
+  @refusals.retain(it => rota.employs(it.worker, it.hire_number))
 }
 
 // Returns how soon the call will need attention if nothing else happens: its question runs out of

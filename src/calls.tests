@@ -8,8 +8,8 @@ fn through_bo(second: WorkerId, passed: VisitId = "b1") -> Chain {
   passes = visit(passed, "north", "10:30-11:30")
   Chain {
     handovers: [
-      Handover { worker: "bo", takes: gap(), passes },
-      Handover { worker: second, takes: passes, passes: none },
+      Handover { worker: "bo", hire_number: 1, takes: gap(), passes },
+      Handover { worker: second, hire_number: 2, takes: passes, passes: none },
     ],
   }
 }
@@ -30,7 +30,7 @@ test "a consent outlasts a refusal further down the chain" {
   expect call.hear(through_bo("cy"), :yes) == "bo"
   expect call.hear(through_bo("cy"), :no) == "cy"
   expect call.chain is none
-    and call.refusals == [Refusal { worker: "cy", visit: "b1", was_silent: false }]
+    and call.refusals == [Refusal { worker: "cy", hire_number: 2, visit: "b1", was_silent: false }]
   expect call.hear(through_bo("di"), :yes) == "di"
   expect call.agreement()?.chain == through_bo("di")
 }

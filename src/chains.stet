@@ -3,8 +3,9 @@ import ./names { VisitId, WorkerId }
 import ./visits { Visit }
 
 // One colleague's part in a chain, and so all that they're asked to agree to. `takes` has the times
-// that they're offered, and `passes` its present ones.
-pub data Handover { worker: WorkerId, takes: Visit, passes: Visit? }
+// that they're offered, and `passes` its present ones. `hire_number` tells the colleague apart from
+// anyone who has their name later.
+pub data Handover { worker: WorkerId, hire_number: Int, takes: Visit, passes: Visit? }
 
 // The first colleague takes the uncovered visit. Each of the others takes what the one before
 // passes on, and the last passes on nothing. Nobody appears twice.

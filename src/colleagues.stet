@@ -32,13 +32,17 @@ pub spec fn Colleague.is_numbered_by(self, places: [Place]) -> Bool {
 
 // They suit the visit, and all that's in its way is the one that they pass on, which hasn't begun.
 pub spec fn Colleague.could_make(self, handover: Handover, routes: Routes, now: Moment) -> Bool {
-  Handover { worker, takes, passes } = handover
+  Handover { worker, hire_number, takes, passes } = handover
   has_room = every own in @round { routes.allows_both(takes, own) or passes == own }
   has_to_pass = if passes is some(own) {
     @round.has(own) and now < own.span.start and not routes.allows_both(takes, own)
   }
 
-  worker == @name and @worker.suits(takes) and has_room and has_to_pass
+  worker == @name
+    and hire_number == @worker.hire_number
+    and @worker.suits(takes)
+    and has_room
+    and has_to_pass
 }
 
 // What a colleague may pass on, to make room for the visit that they take.
@@ -175,7 +179,12 @@ fn Colleague.offers_at_open_starts(self, need: Need, edit journeys: Journeys) ->
 }
 
 fn Colleague.taking(self, visit: Visit, start: Moment, passes: Visit?) -> Handover {
-  Handover { worker: @name, takes: visit.starting_at(start), passes }
+  Handover {
+    worker: @name,
+    hire_number: @worker.hire_number,
+    takes: visit.starting_at(start),
+    passes,
+  }
 }
 
 // If the colleague is sick or off during `span`, returns the starts around it that are no better.

@@ -56,10 +56,10 @@ pub fn Rota.cancel_call(edit self, id: VisitId) {
 }
 
 // The visit to be taken is the rota's, at a start that its client accepts and that's still to come,
-// and the worker suits it. All that's in its way is the visit of their own that they pass on, if
-// any, which is just as the handover describes it and hasn't begun.
+// and the very worker in the handover suits it. All that's in its way is the visit of their own
+// that they pass on, if any, which is just as the handover describes it and hasn't begun.
 pub spec fn Rota.allows(self, handover: Handover, now: Moment) -> Bool {
-  Handover { worker: name, takes, passes } = handover
+  Handover { worker: name, hire_number, takes, passes } = handover
   has_room = every id: VisitId {
     if id != takes.id and @cover_of(id) == :by(name) and @visit_of(id) is some(own) {
       @routes.allows_both(takes, own) or passes == own
@@ -79,6 +79,7 @@ pub spec fn Rota.allows(self, handover: Handover, now: Moment) -> Bool {
     and @accepts(takes.id, takes.span.start)
     and now < takes.span.start
     and @workers.row(name) is some(worker)
+    and worker.hire_number == hire_number
     and worker.suits(takes)
     and has_room
     and has_to_pass
@@ -103,6 +104,7 @@ pub fn Rota.permits_handover(self, handover: Handover, now: Moment) -> Bool {
   if not visit.is_same_job(booking.visit(visit.id)) { return false }
   if visit.has_begun(now) or not booking.accepts(visit.span.start) { return false }
   worker = @workers.get(handover.worker) else return false
+  if worker.hire_number != handover.hire_number { return false }
   if worker.obstacle(visit) is not none { return false }
   clashes = @routes.clashes(visit, @round_near(handover.worker, visit.span))
   passed = handover.passes else return clashes.is_empty()
@@ -134,6 +136,11 @@ pub fn Rota.hand_over(edit self, agreement: Agreement, now: Moment) -> List<Move
       @cover_of(handover.takes.id) == :by(handover.worker)
         and @visit_of(handover.takes.id) == handover.takes
     }
+  }
+
+  // Those who get the visits are the very workers who agreed, and not others with their names.
+  claim if succeeds {
+    every handover in handovers { @hire_of(handover.worker)?.number == handover.hire_number }
   }
 
   // It returns both starts of just the visits that moved.

@@ -40,10 +40,17 @@ pub fn Desk.cancel(edit self, id: VisitId) {
 
 pub fn Desk.answer(edit self, id: QuestionId, answer: Answer) {
   for _, edit call in @calls {
+    // A dismissal ends a question, even if a search has held up the line that says so.
+    if call.question is some(asked) and asked.id == id and not is_employed(asked.handover) { break }
     if call.answer(id, answer) { return }
   }
 
   fail Rejection.not_asking
+}
+
+// Whether the colleague is still in the rota, as it is by now.
+fn is_employed(handover: Handover) -> Bool {
+  database.state().rota.employs(handover.worker, handover.hire_number)
 }
 
 // Whether each call can go on waiting for its answer, with the rota as it is.
@@ -99,11 +106,12 @@ fn Desk.work_on(edit self, id: VisitId) -> Ending? {
   var store_time = Moment.epoch()
   var searches_left = max_searches
   loop {
-    invariant searches_left == max_searches or last look_for_chain returned none
+    invariant searches_left > 0 or last look_for_chain returned none
 
     saved = database.state()
     now = max(Clock.now(), store_time)
     if endings.overtaken(saved.rota, @calls[id]) is some(ending) { return ending }
+    @calls[id].forget_dismissed(saved.rota)
     chain = usable_chain(saved.rota, @calls[id], now)
       else if searches_left > 0 {
         look_for_chain(saved.rota, @calls[id], @busy_except(id), now) else {
@@ -117,6 +125,8 @@ fn Desk.work_on(edit self, id: VisitId) -> Ending? {
           else return endings.given_up(saved.rota, @calls[id], gap_of(saved.rota, @calls[id]), now)
       }
 
+    // Someone in the chain may have been dismissed during the search.
+    if not chain.handovers.all(handover => is_employed(handover)) { continue }
     searches_left = max_searches
     @calls[id].try_chain(chain, deadline: Clock.monotonic() + @answer_within)
     agreement = @calls[id].agreement() else return none

@@ -222,6 +222,13 @@ pub fn Rota.worker(self, name: WorkerId) -> Worker {
   @workers.get(name) else fail Rejection.no_worker(name)
 }
 
+// Whether that very worker is still in the rota, and not just someone with their name.
+pub fn Rota.employs(self, name: WorkerId, hire_number: Int) -> Bool {
+  claim result == (@workers.row(name)?.hire_number == hire_number)
+
+  @workers.get(name)?.hire_number == hire_number
+}
+
 // Adds the worker if they're new.
 pub fn Rota.set_skills(edit self, name: WorkerId, skills: List<Skill>, now: Moment) {
   worker = @workers.get(name) else {

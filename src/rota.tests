@@ -45,6 +45,7 @@ type Upset =
   | gap_added_again
   | passed_visit_moved
   | passed_visit_released
+  | last_is_replaced
   | last_falls_sick
   | last_takes_another
   | first_takes_another
@@ -64,6 +65,11 @@ test "a chain is refused if the rota has changed under it" {
       book(edit rota, visit("b1", "north", "10:30-12:30"), "bo")
     }
     :passed_visit_released => rota.release("b1")
+    :last_is_replaced => {
+      rota.dismiss("cy", at("09:00"))
+      rota.set_skills("cy", ["hoist"], at("09:00"))
+      rota.add_shift("cy", span("08:00-20:00"), at("09:00"))
+    }
     :last_falls_sick => _ = rota.report_sick("cy", span("11:00-12:00"), at("09:00"))
     :last_takes_another => book(edit rota, visit("c1", "east", "12:00-13:00"), "cy")
     :first_takes_another => book(edit rota, visit("b2", "north", "09:30-10:30"), "bo")
@@ -84,8 +90,13 @@ fn agreed_later(edit rota: Rota) -> Call {
   rota.set_window("b1", window("10:00-11:00"))
   b1 = rota.listed("b1")
   handovers: List<Handover> = [
-    Handover { worker: "bo", takes: rota.listed("gap").starting_at(at("10:15")), passes: b1 },
-    Handover { worker: "cy", takes: b1.starting_at(at("11:00")), passes: none },
+    Handover {
+      worker: "bo",
+      hire_number: 1,
+      takes: rota.listed("gap").starting_at(at("10:15")),
+      passes: b1,
+    },
+    Handover { worker: "cy", hire_number: 2, takes: b1.starting_at(at("11:00")), passes: none },
   ]
   agree_to(edit rota, Chain { handovers })
 }

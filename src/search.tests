@@ -87,8 +87,9 @@ fn random_wishes(edit rng: random.Rng) -> Wishes {
   wishes
 }
 
-fn Part.handover(self) -> Handover {
-  Handover { worker: @carer, takes: @takes.visit(), passes: @passes?.visit() }
+fn Part.handover(self, rota: Rota) -> Handover {
+  hire_number = rota.worker(@carer).hire_number
+  Handover { worker: @carer, hire_number, takes: @takes.visit(), passes: @passes?.visit() }
 }
 
 // Some parts of chains that were possible earlier, and at starts that needn't be the nearest now.
@@ -105,7 +106,7 @@ fn random_consents(edit rng: random.Rng, day: Day) -> List<Part> {
 // Compares the search with trying every way, for each of a day's gaps. Returns the chains' sizes.
 fn compare_with_model(day: Day, preferences: Wishes, agreed: List<Part> = []) -> List<Int> {
   rota = day.rota()
-  wishes = Wishes { ..preferences, agreed: agreed.map(part => part.handover()) }
+  wishes = Wishes { ..preferences, agreed: agreed.map(part => part.handover(rota)) }
   var sizes = List<Int>()
   for gap in day.gaps() {
     terms = Terms { refused: wishes.refused, silent: wishes.silent, agreed }
@@ -116,7 +117,7 @@ fn compare_with_model(day: Day, preferences: Wishes, agreed: List<Part> = []) ->
       continue
     }
 
-    parts = rivals.first_where(rival => rival.map(part => part.handover()) == chain.handovers)
+    parts = rivals.first_where(rival => rival.map(part => part.handover(rota)) == chain.handovers)
       else panic("{chain} isn't a shortest chain at the nearest starts")
     sizes.push(chain.handovers.size)
 

@@ -24,6 +24,7 @@ spec fn Search.is_true_copy(self, colleague: Colleague, span: Span) -> Bool {
   }
 
   @rota.workers.row(name) is some(worker)
+    and colleague.worker.hire_number == worker.hire_number
     and has_only_own
     and has_each_near
     and has_agreed

@@ -187,6 +187,15 @@ def a_namesake_is_asked_afresh(search, has_agreed):
     assert caller.receive() == ["end", "easy", "covered", "yan:easy"]
 
 
+def nobody_is_asked_who_left_during_the_search():
+    """Zed has to move the gap furthest, so a search takes a while to reach his chain."""
+    caller, hours = Coordinator(), span(DAY, 810, 60)
+    caller.request(f"well zed {hours}")
+    caller.request(f"visit own {PLACE} {hours} z zed")
+    meanwhile(start_search(caller), ["release own", "dismiss zed"], after=0)
+    assert "zed" not in hear_stuck(caller)
+
+
 def run(case, *arguments):
     for _ in range(4):
         shutil.rmtree("data", ignore_errors=True)
@@ -221,6 +230,7 @@ def main():
     run(a_yes_on_a_lost_link_is_too_late_after_cancel, search)
     for has_agreed in [True, False]:
         run(a_namesake_is_asked_afresh, search, has_agreed)
+    run(nobody_is_asked_who_left_during_the_search)
 
 
 if __name__ == "__main__":
