@@ -88,6 +88,11 @@ def ask_yan(caller):
     return hear_question(caller, "easy", "yan")[2]
 
 
+def finish_with_yan(caller, question):
+    caller.request(f"yes {question}")
+    assert caller.receive() == ["end", "easy", "covered", "yan:easy"]
+
+
 def hear_stuck(caller):
     """Returns the obstacles of the call for `gap`, by worker."""
     obstacles = {}
@@ -183,8 +188,7 @@ def a_namesake_is_asked_afresh(search, has_agreed):
     if has_agreed:
         assert caller.receive() == ["error", "not_asking"]
     assert caller.receive() == ["withdraw", "easy", question]
-    caller.request(f"yes {hear_question(caller, 'easy', 'yan')[2]}")
-    assert caller.receive() == ["end", "easy", "covered", "yan:easy"]
+    finish_with_yan(caller, hear_question(caller, "easy", "yan")[2])
 
 
 def nobody_is_asked_who_left_during_the_search():
@@ -194,6 +198,20 @@ def nobody_is_asked_who_left_during_the_search():
     caller.request(f"visit own {PLACE} {hours} z zed")
     meanwhile(start_search(caller), ["release own", "dismiss zed"], after=0)
     assert "zed" not in hear_stuck(caller)
+
+
+def hang_up(coordinator):
+    coordinator.lines.close()
+    coordinator.socket.close()
+
+
+def a_closed_connection_does_not_end_a_new_call(search):
+    hang_up(start_search(waiting=["cover easy"]))
+    time.sleep(search / 8)
+    caller = Coordinator()
+    question = ask_yan(caller)
+    time.sleep(4 * search)  # Nothing shows when the old connection's searches are over.
+    finish_with_yan(caller, question)
 
 
 def run(case, *arguments):
@@ -231,6 +249,7 @@ def main():
     for has_agreed in [True, False]:
         run(a_namesake_is_asked_afresh, search, has_agreed)
     run(nobody_is_asked_who_left_during_the_search)
+    run(a_closed_connection_does_not_end_a_new_call, search)
 
 
 if __name__ == "__main__":
