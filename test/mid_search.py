@@ -7,6 +7,7 @@ import itertools
 import random
 import select
 import shutil
+import socket
 import threading
 import time
 from contextlib import contextmanager
@@ -91,6 +92,10 @@ def ask_yan(caller):
 def finish_with_yan(caller, question):
     caller.request(f"yes {question}")
     assert caller.receive() == ["end", "easy", "covered", "yan:easy"]
+
+
+def hear_replaced(caller):
+    assert caller.receive()[0] == "withdraw" and caller.receive() == ["end", "easy", "replaced"]
 
 
 def hear_stuck(caller):
@@ -214,6 +219,50 @@ def a_closed_connection_does_not_end_a_new_call(search):
     finish_with_yan(caller, question)
 
 
+def replies(coordinator):
+    """Reads until the server closes the connection."""
+    return [line.strip() for line in coordinator.lines if line.startswith(("ok", "error"))]
+
+
+def no_waiting_cover_ends_a_later_call(ahead, closes_first):
+    """Only the sending side is closed here, so that the replies show what was run."""
+    old = start_search(waiting=[*ahead, "cover easy", "cover easy", "dismiss zed"])
+    if closes_first:
+        old.socket.shutdown(socket.SHUT_WR)
+    caller = Coordinator()
+    question = ask_yan(caller)
+    if not closes_first:
+        old.socket.shutdown(socket.SHUT_WR)
+    if has_news(old):
+        raise TooLate
+
+    heard = replies(old)
+    assert heard == ["ok"] * len(ahead) + ["error already_open easy"] * 2 + ["ok"], heard
+    finish_with_yan(caller, question)
+
+
+def a_waiting_cover_runs_if_it_ends_no_later_call():
+    """A script can send all of its lines and close, whatever calls have been opened before."""
+    earlier = Coordinator()
+    ask_yan(earlier)
+    script = start_search(waiting=["cover easy", f"well zed {ALL_DAY}", "cover gap"])
+    script.socket.shutdown(socket.SHUT_WR)
+    assert replies(script) == ["ok"] * 3
+    hear_replaced(earlier)
+
+
+def an_open_connection_still_replaces_a_later_call():
+    old, caller = start_search(waiting=["cover easy"]), Coordinator()
+    ask_yan(caller)
+    if has_news(old):
+        raise TooLate
+
+    hear_stuck(old)
+    assert old.receive() == ["ok"]
+    hear_replaced(caller)
+    finish_with_yan(old, hear_question(old, "easy", "yan")[2])
+
+
 def run(case, *arguments):
     for _ in range(4):
         shutil.rmtree("data", ignore_errors=True)
@@ -250,6 +299,11 @@ def main():
         run(a_namesake_is_asked_afresh, search, has_agreed)
     run(nobody_is_asked_who_left_during_the_search)
     run(a_closed_connection_does_not_end_a_new_call, search)
+    for ahead in [[], [f"show gap{' ' * 2000}"] * 40]:  # That's more than the server reads at once.
+        for closes_first in [True, False]:
+            run(no_waiting_cover_ends_a_later_call, ahead, closes_first)
+    run(a_waiting_cover_runs_if_it_ends_no_later_call)
+    run(an_open_connection_still_replaces_a_later_call)
 
 
 if __name__ == "__main__":
