@@ -17,6 +17,7 @@
 14. A crash never saves only part of a `well`.
 15. A call never asks a colleague again after their silence.
 16. Once `cancel` has replied `ok` or `error covered`, the call that it was sent for never changes who has a visit, even through a restart.
+17. A `cover` that's still waiting when its connection is seen to close never ends a call that was opened since.
 
 ## Other rules
 - An unknown travel time counts as four hours, the longest there can be. Two visits in one place need none, unless `travel` gives that place a time to itself.
@@ -44,5 +45,6 @@
 - Only a yes keeps a start through a new search. Someone who is still being asked keeps their question only if the search would offer them the same again.
 - Being asked doesn't reserve a colleague. The first chain to finish gets them, and any call that this spoils searches again.
 - A call ends with its connection or a restart, and its answers are forgotten. Opening a call for the same visit on another connection replaces it.
+- The server doesn't record that a call has ended without cover. So a closed connection's `cover` gets `already_open` even if the other connection's call is over.
 - `cancel` of an uncovered visit succeeds whether or not it has a call. A connection's own call ends even if the cancellation can't be saved.
 - Every coordinator may do everything.

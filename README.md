@@ -88,6 +88,10 @@ An obstacle is `sick`, `lacks SKILL`, `off_shift` or `clashes ID:KIND …`, wher
 1. Send `cancel` for the call's visit until the reply is `ok` or `error covered`. While the disk fails, it's `error not_saved` or `error maybe_saved`. If the visit has been dropped, it's `error no_visit`, which is final too.
 2. Only then `show` the visits that were asked about. From that reply on, the old call changes nothing, even through a restart.
 
+A line that's waiting when its connection closes may still be run. But a `cover` among them doesn't end a call that another connection has opened since the closed one signed in, and gets `error already_open`. Closing just the sending side counts as closing.
+
+A dead link can look like a quiet one, so a `cover` that's waiting on it can still replace the call that you open on reconnecting. If a call then ends as `replaced`, and no other coordinator has taken it over, send `cover` again.
+
 ### Errors and limits
 The errors are `unknown_command`, `bad_arguments`, `no_worker NAME`, `no_visit ID`, `exists ID`, `covered ID WORKER`, `unfit WORKER ID OBSTACLE`, `outside ID`, `begun ID`, `already_open ID`, `not_asking`, `too_many`, `full`, `not_saved` and `maybe_saved`. The connection closes after `hello_first`, `bad_token` or `try_later`, and after the server says `bye stopping`, `bye full` or `bye too_long`. It closes without a word if a line is left unfinished for 30 seconds.
 

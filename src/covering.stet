@@ -24,9 +24,17 @@ spec fn Rota.only_changes_call(self, before: Rota, id: VisitId) -> Bool {
     }
 }
 
-// Any earlier call for the visit is over from now on.
-pub fn Rota.open_call(edit self, id: VisitId) -> CallNumber {
+pub fn Rota.last_call(self) -> CallNumber { CallNumber(@calls_opened) }
+
+// Any earlier call for the visit is over from now on. It fails rather than end one that was opened
+// after `last_known`.
+pub fn Rota.open_call(edit self, id: VisitId, last_known: CallNumber) -> CallNumber {
   claim if succeeds { @is_as_workable_as(old self) }
+  claim succeeds == match (old self).cover_of(id) {
+    some(:uncovered) => true
+    some(:sought(call)) => Int(call) <= Int(last_known)
+    some(:by(_)) | none => false
+  }
 
   claim if succeeds {
     @cover_of(id) == :sought(result) and @only_changes_call(old self, id)
@@ -38,6 +46,7 @@ pub fn Rota.open_call(edit self, id: VisitId) -> CallNumber {
   }
 
   booking = @uncovered_booking(id)
+  if booking.cover is :sought(call) and call > last_known { fail Rejection.already_open(id) }
   @calls_opened += 1
   number = CallNumber(@calls_opened)
   @bookings.put(id, Booking { ..booking, cover: :sought(number) })

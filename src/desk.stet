@@ -4,7 +4,7 @@ import cores
 import error
 import server/listener
 import server/saved_state
-import ./calls { Answer, Call, Question, QuestionId }
+import ./calls { Answer, Call, CallNumber, Question, QuestionId }
 import ./chains { Chain, Handover }
 import ./endings { Ending }
 import ./names { VisitId, WorkerId }
@@ -18,17 +18,39 @@ import ./wording
 const max_open_calls = 200
 const max_searches = 3  // in a row that find nothing, since the rota may never stop changing
 
-pub type Desk { answer_within: Duration, calls: Map<VisitId, Call> = Map() }
+pub type Desk {
+  answer_within: Duration,
+  calls: Map<VisitId, Call> = Map(),
+  last_call_at_sign_in: CallNumber,
+  last_own_calls: Map<VisitId, CallNumber> = Map(),  // even those that have ended
+}
 
-pub fn Desk.new(answer_within: Duration) -> Desk { Desk { answer_within } }
+pub fn Desk.new(answer_within: Duration) -> Desk {
+  Desk { answer_within, last_call_at_sign_in: database.state().rota.last_call() }
+}
 
 // The visits that have an open call, oldest call first.
 pub fn Desk.gaps(self) -> List<VisitId> { @calls.keys() }
 
-pub fn Desk.open(edit self, id: VisitId) {
+// The request may have waited while its coordinator hung up and began again elsewhere. So it ends a
+// call that could be newer than itself only if this connection is still open after that one began.
+pub fn Desk.open(edit self, id: VisitId, has_hung_up: fn() -> Bool fails listener.EndReason) {
   if @calls.has(id) { fail Rejection.already_open(id) }
   if @calls.size >= max_open_calls { fail Rejection.full }
-  @calls[id] = state.change((rota, _) => Call(rota.open_call(id), id))
+  var last_known = @last_own_calls.get(id) else @last_call_at_sign_in
+  loop {
+    number = state.change(
+      (rota, _) => rota.open_call(id, last_known)
+    ) catch Rejection(:already_open(_)) {
+      last_known = database.state().rota.last_call()
+      if has_hung_up() { fail Rejection.already_open(id) }
+      continue
+    }
+
+    @calls[id] = Call(number, id)
+    @last_own_calls[id] = number
+    return
+  }
 }
 
 // Cancels the visit's call, whichever connection it's on. One on this connection ends even if the

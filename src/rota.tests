@@ -12,7 +12,7 @@ fn short_staffed() -> Rota {
 
 // Opens a call for the gap, and has everyone in the chain say yes.
 fn agree_to(edit rota: Rota, chain: Chain) -> Call {
-  var call = Call(rota.open_call("gap"), "gap")
+  var call = Call(rota.open_call("gap", rota.last_call()), "gap")
   for _ in chain.handovers {
     call.try_chain(chain, MonotonicTime.distant_future())
     expect call.answer(call.question?.id else panic("nobody was asked"), :yes)
@@ -55,7 +55,7 @@ test "a chain is refused if the rota has changed under it" {
   call = agreed_call(edit rota)
   match each(Upset.all) {
     :canceled => rota.cancel_call("gap")
-    :replaced => _ = rota.open_call("gap")
+    :replaced => _ = rota.open_call("gap", rota.last_call())
     :gap_added_again => {
       rota.drop_visit("gap")
       rota.add_visit(short_staffed().listed("gap"))
@@ -76,6 +76,14 @@ test "a chain is refused if the rota has changed under it" {
   }
 
   expect finish(edit rota, call) fails :outdated(_)
+}
+
+test "opening a call doesn't end one that's newer than the caller knows of" {
+  var rota = short_staffed()
+  last_known = rota.last_call()
+  call = agreed_call(edit rota)
+  expect rota.open_call("gap", last_known) fails :already_open("gap")
+  expect finish(edit rota, call) == []
 }
 
 test "a chain is refused once one of its visits has begun" {
@@ -159,7 +167,7 @@ fn ids_lost_by(rota: Rota, name: WorkerId, times: Str = "08:00-20:00") -> List<V
 
 test "a visit remembers whose sickness uncovered it, for as long as it stays uncovered" {
   var rota = with_bo_sick()
-  _ = rota.open_call("b1")
+  _ = rota.open_call("b1", rota.last_call())
   rota.cancel_call("b1")
   rota.release("b1")
   rota.set_skills("bo", [], at("09:00"))

@@ -42,7 +42,7 @@ fn serve_coordinator(edit connection: listener.Connection, answer_within: Durati
   // It goes on until it fails with an EndReason. Returning would hang up, and end all of the calls.
   claim fails
 
-  var desk = Desk(answer_within)
+  var desk = Desk(answer_within), has_hung_up = false
 
   // Every line that had arrived by this time is in the buffer, or has had its reply.
   var read_until: MonotonicTime? = none
@@ -62,8 +62,12 @@ fn serve_coordinator(edit connection: listener.Connection, answer_within: Durati
     // Waiting for the rest of a line would hold up the calls.
     if not can_read_line(connection) { continue }
     line = connection.read_line(max_line_size)
-    reply = respond(edit desk, line) catch e {
+    reply = respond(edit desk, line, () => {
+      has_hung_up = has_hung_up or sees_hang_up(edit connection)
+      has_hung_up
+    }) catch e {
       match e {
+        listener.EndReason(reason) => fail reason
         Rejection(reason) => "error {wording.rejection(reason)}\n"
         error.Error(failure) => {
           Log.line("can't save a change: {failure}")
@@ -92,6 +96,12 @@ fn has_read_all(edit connection: listener.Connection) -> Bool {
   outcome is :timed_out
 }
 
+// Whether the peer has closed its sending side, even behind lines that haven't been read. It
+// doesn't wait, and is true only once.
+fn sees_hang_up(edit connection: listener.Connection) -> Bool {
+  connection.wait_for(never_notified, 0s, () => false) is :peer_closed
+}
+
 // Waits for more input, for a change to the rota that affects a call, or for a call's deadline.
 fn wait_for_news(edit connection: listener.Connection, desk: Desk) {
   now = Clock.now()
@@ -115,7 +125,11 @@ fn tell(edit connection: listener.Connection, lines: Str) {
   connection.flush()
 }
 
-fn respond(edit desk: Desk, line: [u8]) -> Text {
+fn respond(
+  edit desk: Desk,
+  line: [u8],
+  has_hung_up: fn() -> Bool fails listener.EndReason,
+) -> Text {
   // A line that can't be parsed changes no call, and makes no change to the rota.
   claim if protocol.parse failed _ { identical(desk, old desk) and state.change never called }
 
@@ -123,7 +137,7 @@ fn respond(edit desk: Desk, line: [u8]) -> Text {
   match protocol.parse(line) {
     :query(request) => rows = commands.query(database.state().rota, request)
     :update(request) => rows = state.change((rota, now) => commands.update(edit rota, request, now))
-    :cover(id) => desk.open(id)
+    :cover(id) => desk.open(id, has_hung_up)
     :cancel(id) => desk.cancel(id)
     :answer(question, answer) => desk.answer(question, answer)
   }
