@@ -12,7 +12,6 @@ import ./rejection { Rejection }
 import ./rota { Rota }
 import ./search
 import ./state { database, State }
-import ./visits { Visit }
 import ./wording
 
 const max_open_calls = 200
@@ -109,18 +108,19 @@ pub fn Desk.advance(edit self, id: VisitId, heard_until: MonotonicTime?) -> Text
 
 // Returns how the call ended, or none once it's waiting for an answer.
 fn Desk.work_on(edit self, id: VisitId) -> Ending? {
-  // A call gives up only if its last search found nothing, and by the rota as it is after that.
+  // The obstacles that a call ends with are those of a rota that's still the latest version once
+  // all searching is over.
   claim after look_for_chain returned _ {
-    if succeeds and result is some(:stuck(_, _) | :begun) {
-      saved_state.Database<State>.state called
-    }
+    if succeeds and result is some(:stuck(_, _)) { saved_state.Database<State>.state called }
   }
 
-  claim if succeeds and result is some(ending) and ending is :stuck(_, _) | :begun {
-    last look_for_chain returned none
-      and last saved_state.Database<State>.state(_) returned saved
-      and last endings.given_up(_, _, _, now) returned _
-      and may_give_up(ending, saved.rota, @calls[id], now)
+  claim if succeeds and result is some(ending) and ending is :stuck(_, _) {
+    last saved_state.Database<State>.state(_) returned latest
+      and any saved_state.Database<State>.state(_) returned saved {
+        saved.rota.version() == latest.rota.version() and any now: Moment {
+          may_give_up(ending, saved.rota, @calls[id], now, max_size: 1)
+        }
+      }
   }
 
   // After the clock steps back, the store's time is ahead of it for up to a minute. A chain that's
@@ -128,24 +128,27 @@ fn Desk.work_on(edit self, id: VisitId) -> Ending? {
   var store_time = Moment.epoch()
   var searches_left = max_searches
   loop {
-    invariant searches_left > 0 or last look_for_chain returned none
-
     saved = database.state()
     now = max(Clock.now(), store_time)
     if endings.overtaken(saved.rota, @calls[id]) is some(ending) { return ending }
     @calls[id].forget_dismissed(saved.rota)
-    chain = usable_chain(saved.rota, @calls[id], now)
-      else if searches_left > 0 {
-        look_for_chain(saved.rota, @calls[id], @busy_except(id), now) else {
-          has_changed = database.state().rota.version() != saved.rota.version()
-          searches_left = if has_changed { searches_left - 1 } else { 0 }
-          continue
-        }
-      } else {
-        // This last look doesn't wait, so nothing can change before the call ends.
-        next_chain(saved.rota, @calls[id], @busy_except(id), now, max_size: 1)
-          else return endings.given_up(saved.rota, @calls[id], gap_of(saved.rota, @calls[id]), now)
+    outcome = if usable_chain(saved.rota, @calls[id], now) is some(usable) {
+      Finding.found(usable)
+    } else if searches_left > 0 {
+      look_for_chain(saved.rota, @calls[id], @busy_except(id), now)
+    } else {
+      // This last look doesn't wait, so nothing can change meanwhile.
+      finding(saved.rota, @calls[id], @busy_except(id), now, max_size: 1)
+    }
+
+    chain = match outcome {
+      :found(found) => found
+      :ended(ending) => {
+        if database.state().rota.version() == saved.rota.version() { return ending }
+        searches_left -= 1
+        continue
       }
+    }
 
     // Someone in the chain may have been dismissed during the search.
     if not chain.handovers.all(handover => is_employed(handover)) { continue }
@@ -194,37 +197,27 @@ fn Desk.busy_except(self, id: VisitId) -> Set<WorkerId> {
   busy
 }
 
-// Other connections are served while this runs.
-fn look_for_chain(rota: Rota, call: Call, busy: Set<WorkerId>, now: Moment) -> Chain? {
-  claim if succeeds and rota.worker_of(call.gap) is none {
-    match result {
-      some(chain) => is_left_to_try(chain, rota, call, now)
-      none => every chain: Chain { not is_left_to_try(chain, rota, call, now) }
-    }
-  }
+type Finding = found(Chain) | ended(Ending)
 
-  found = cores.compute(() => next_chain(rota, call, busy, now, search.max_chain_size))
+// Other connections are served while this runs.
+fn look_for_chain(rota: Rota, call: Call, busy: Set<WorkerId>, now: Moment) -> Finding {
+  cores.compute(() => finding(rota, call, busy, now, search.max_chain_size))
     else fail listener.EndReason.aborted
-  found
 }
 
-fn next_chain(
+fn finding(
   rota: Rota,
   call: Call,
   busy: Set<WorkerId>,
   now: Moment,
   max_size: search.ChainSize,
-) -> Chain? {
+) -> Finding {
   spec is_gap = rota.worker_of(call.gap) is none
-  claim if is_gap and result is some(chain) { is_left_to_try(chain, rota, call, now) }
+  claim if is_gap and result is :found(chain) { is_left_to_try(chain, rota, call, now) }
+  claim if is_gap and result is :ended(ending) { may_give_up(ending, rota, call, now, max_size) }
 
-  // It misses no chain of that size or less.
-  claim if is_gap and result is none {
-    every chain: Chain {
-      chain.handovers.size > max_size or not is_left_to_try(chain, rota, call, now)
-    }
-  }
-
+  booking = rota.bookings.get(call.gap) else panic("a call for a dropped visit has been overtaken")
+  gap = booking.visit(call.gap)
   wishes = search.Wishes {
     refused: Set.of(call.refusals.map(refusal => (refusal.worker, refusal.visit))),
     silent: Set.of(call.refusals.filter(it => it.was_silent).map(refusal => refusal.worker)),
@@ -233,20 +226,16 @@ fn next_chain(
     agreed: call.consents,
   }
 
-  search.find_chain(rota, gap_of(rota, call), wishes, now, max_size)
+  if search.find_chain(rota, gap, wishes, now, max_size) is some(chain) { return :found(chain) }
+  :ended(endings.given_up(rota, call, gap, now))
 }
 
-fn gap_of(rota: Rota, call: Call) -> Visit {
-  booking = rota.bookings.get(call.gap) else panic("a call for a dropped visit has been overtaken")
-  booking.visit(call.gap)
-}
-
-// The ending is true of this rota, and no colleague is left who could take the visit outright.
-spec fn may_give_up(ending: Ending, rota: Rota, call: Call, now: Moment) -> Bool {
+// The ending is true of this rota, and no chain of up to `max_size` colleagues is left.
+spec fn may_give_up(ending: Ending, rota: Rota, call: Call, now: Moment, max_size: Int) -> Bool {
   rota.visit_of(call.gap) is some(gap)
     and ending.explains(rota, call, gap, now)
     and every chain: Chain {
-      chain.handovers.size > 1 or not is_left_to_try(chain, rota, call, now)
+      chain.handovers.size > max_size or not is_left_to_try(chain, rota, call, now)
     }
 }
 
