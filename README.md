@@ -110,7 +110,7 @@ With 1,000 workers and no room in anyone's day, a search has to try everything. 
 | About 50 visits of 10 minutes | an hour | 4.5 s |
 | Visits of 15 to 30 minutes, 15 minutes or more apart | four hours | 6 s |
 
-While others change the rota, a call can take three times as long to give up. A connection's own lines wait during its searches, but other connections' don't. Raising a travel time checks every coming visit at its two places, and holds up other changes for about a second for each 60,000 of them. `well` holds them up for about a second to give back 10,000 visits. If the worker already has a visit in every minute, it takes about 4 s for each 10,000 that it has to leave.
+While others change the rota, a call can take three times as long to give up. A connection's own lines wait during its searches, but other connections' don't, apart from the last look after a third search. That look takes milliseconds, or 0.4 s if everyone has a visit in every minute. Raising a travel time checks every coming visit at its two places, and holds up other changes for about a second for each 60,000 of them. `well` holds them up for about a second to give back 10,000 visits. If the worker already has a visit in every minute, it takes about 4 s for each 10,000 that it has to leave.
 
 ## What's proved
 These proofs assume that the store's tables and indexes are right, and that it discards a change that fails. They don't rule out a panic.
@@ -130,18 +130,21 @@ These proofs assume that the store's tables and indexes are right, and that it d
 - A `well` that's accepted takes no visit from anyone, and gives the worker only visits that are remembered as theirs, overlap the time given and haven't begun. Any of those that it leaves is one that they can't make, with the visits that they then have. Which of two clashing visits goes back, and that `well` is accepted when it should be, are only tested.
 - `assign` is accepted exactly when the visit is uncovered and the worker can make it. `window` is accepted exactly when it includes the visit's start, and `move` exactly when the client accepts the new start, it's still to come, and any worker has yet to begin and can make it.
 - An edit to a worker or a travel time is refused as `unfit` only for a visit that it would spoil, even after the clock is set back. `sick`, `well` and `shift` never are.
-- What `cover` and `cancel` save changes only which call, if any, may cover that visit. After `cancel`, none may.
+- What `cover` and `cancel` save changes only which call, if any, may cover that visit. After `cancel`, none may. `cover` never ends a call that's newer than the last that its connection knows of. Which that is, and so that a closed connection ends no later call, is only tested.
 
 **Of a connection that has signed in:**
 - Handling a line that can't be parsed changes no call and nothing in the rota.
 - The server goes on serving it until it's cut off, as by a limit, a shutdown or a failure. That a typo never cuts it off is only tested.
 
 **Of calls:**
-- A chain can only take effect if its call holds a yes to each of its handovers. A call records a yes or a refusal only for its open question, and for just what that asked.
+- A chain can only take effect if its call holds a yes to each of its handovers. A call records a yes or a refusal only for its open question, and for just what that asked. It forgets one only if that worker is no longer in the rota.
+- While a call remembers a colleague's silence, they're in neither its question nor its chain.
+- A chain takes effect only if each worker in it still has the number that they were given on joining, as they had when they agreed. That a new worker never gets an old one's number is only tested.
 - When a chain takes effect, everyone in it has the visit that they agreed to take, at just the times that they agreed to, and no other visit changes. Those starts are still to come, no visit that's passed on had begun, and nobody loses one that they didn't agree to pass on. The moves that are reported are just those that happened.
 - An agreed chain is accepted exactly when its call may still cover the visit, and every handover still works as it was put.
-- A search finds a shortest chain whenever there's one of up to three colleagues that nobody in it has refused, at starts that are open or have been agreed to. Any chain that it finds is of that kind, and works. That it offers the nearest start, or keeps the agreed one when others work too, is only tested.
+- A search finds a shortest chain whenever there's one of up to three colleagues in which nobody has refused their part or been silent, at starts that are open or have been agreed to. Any chain that it finds is of that kind, and works. That it offers the nearest start, or keeps the agreed one when others work too, is only tested.
 - A search that finds no chain gives `begun` if the visit has no open start. Otherwise it lists the refusals, and an obstacle for just the workers who can't make the nearest open start. That each obstacle gives the right reason is only tested.
+- A call ends as `stuck` only with the obstacles of a rota whose version is still the latest after its last search. That a change alters the version, and what a call does then, are only tested.
 
 What's proved of a search is about the rota as it was when that search began. The steps that take a call from search to question to change, and the other ways in which it ends, are only tested.
 
@@ -153,13 +156,15 @@ What's proved of a search is about the rota as it was when that search began. Th
 - Whole calls. On random days with and without windows, two coordinators run calls side by side while the rota changes, time passes and the power fails. A plain model judges every question, ending and obstacle, whether each request is accepted, and the visits that are saved. It also checks that no call is left idle.
 - The order in which colleagues are asked, the start that each is offered, and that it's still open when their turn comes.
 - That a call doesn't spin when the clock steps back.
-- That silence counts as a refusal on time however the clock is set, and that an answer which arrives in time counts however busy the server is.
+- That a dismissal withdraws a worker's question and that their refusals aren't listed, even when a new worker has their name.
+- That silence is counted on time however the clock is set, and that an answer which arrives in time counts however busy the server is.
 - That lines which aren't commands get one error each, and leave a call's answers, its question and its time to answer as they were.
 - That each line is read and written correctly, which error a request gets, the listings, and signing in.
-- That a confirmed change survives a crash or a power loss, that a chain or a `well` is then whole or absent, and what happens when the disk fails.
-- Races between connections, and on the built server, 600 calls at once among 1,000 workers, how long a search takes with and without windows, and a `well` that gives back 10,000 visits or comes during a search.
+- That a confirmed change survives a crash or a power loss, that a chain or a `well` is then whole or absent, and what happens when the disk fails. That includes the reply to `cancel` after `maybe_saved`, and that it holds through a restart.
+- Races between connections, and on the built server, 600 calls at once among 1,000 workers, how long a search takes with and without windows, and a `well` that gives back 10,000 visits.
+- Changes, dismissals, lost links and closed connections in the middle of a search, on the built server.
 
 ## The code
 src/rota.stet, src/moving.stet, src/returning.stet and src/covering.stet hold every change to the rota. src/search.stet proposes chains, from the open starts in src/openings.stet and what src/colleagues.stet finds that each colleague could take. src/calls.stet keeps one call's answers, src/desk.stet moves a connection's calls along, and src/talk.stet runs the connection.
 
-src/state.stet lists the rules that every change has to prove, and src/keeping.stet defines those on who keeps a visit and when it may move. The model is in src/model.tests, src/requests.tests and src/office.tests, and src/talk.tests runs the server against it.
+src/state.stet lists the rules that every change has to prove, and src/keeping.stet defines those on who keeps a visit and when it may move. The model is in src/model.tests, src/requests.tests and src/office.tests, and src/talk.tests runs the server against it. A search takes no time in those tests, so test/mid_search.py tries what can happen during one.
