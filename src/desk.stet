@@ -117,9 +117,9 @@ fn Desk.work_on(edit self, id: VisitId) -> Ending? {
   claim if succeeds and result is some(ending) and ending is :stuck(_, _) {
     last saved_state.Database<State>.state(_) returned latest
       and any saved_state.Database<State>.state(_) returned saved {
-        saved.rota.version() == latest.rota.version() and any now: Moment {
-          may_give_up(ending, saved.rota, @calls[id], now, max_size: 1)
-        }
+        saved.rota.version() == latest.rota.version()
+          and saved.rota.visit_of(@calls[id].gap) is some(gap)
+          and any now: Moment { ending.explains(saved.rota, @calls[id], gap, now) }
       }
   }
 
@@ -214,7 +214,17 @@ fn finding(
 ) -> Finding {
   spec is_gap = rota.worker_of(call.gap) is none
   claim if is_gap and result is :found(chain) { is_left_to_try(chain, rota, call, now) }
-  claim if is_gap and result is :ended(ending) { may_give_up(ending, rota, call, now, max_size) }
+
+  // A call doesn't give up while a chain of up to that size is left.
+  claim if is_gap and result is :ended(_) {
+    every chain: Chain {
+      chain.handovers.size > max_size or not is_left_to_try(chain, rota, call, now)
+    }
+  }
+
+  claim if result is :ended(ending) {
+    rota.visit_of(call.gap) is some(visit) and ending.explains(rota, call, visit, now)
+  }
 
   booking = rota.bookings.get(call.gap) else panic("a call for a dropped visit has been overtaken")
   gap = booking.visit(call.gap)
@@ -228,15 +238,6 @@ fn finding(
 
   if search.find_chain(rota, gap, wishes, now, max_size) is some(chain) { return :found(chain) }
   :ended(endings.given_up(rota, call, gap, now))
-}
-
-// The ending is true of this rota, and no chain of up to `max_size` colleagues is left.
-spec fn may_give_up(ending: Ending, rota: Rota, call: Call, now: Moment, max_size: Int) -> Bool {
-  rota.visit_of(call.gap) is some(gap)
-    and ending.explains(rota, call, gap, now)
-    and every chain: Chain {
-      chain.handovers.size > max_size or not is_left_to_try(chain, rota, call, now)
-    }
 }
 
 // A short chain for the call's visit, which the rota allows, and in which nobody has refused their

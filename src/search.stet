@@ -31,11 +31,8 @@ pub spec fn Wishes.allows(self, handover: Handover, rota: Rota, now: Moment) -> 
   rota.allows(handover, now)
     and (rota.is_open_at(handover.takes.id, handover.takes.span.start, now)
       or @agreed.has(handover))
-    and not @rules_out(handover)
-}
-
-fn Wishes.rules_out(self, handover: Handover) -> Bool {
-  @silent.has(handover.worker) or @refused.has((handover.worker, handover.takes.id))
+    and not @refused.has((handover.worker, handover.takes.id))
+    and not @silent.has(handover.worker)
 }
 
 // The chain is as short as NOTES.md says, covers `gap`, and could take effect if all in it agreed.
@@ -398,7 +395,8 @@ fn Lead.next_handovers(
     found.append(colleague.offers(need, edit journeys))
   }
 
-  found.retain(it => not @has(it.worker) and not wishes.rules_out(it))
+  found.retain(it => not @has(it.worker) and not wishes.refused.has((it.worker, it.takes.id)))
+  found.retain(it => not wishes.silent.has(it.worker))
   found.sort_by(it => {
     move = (it.takes.span.start - @open.visit.span.start).abs()
     (not wishes.willing.has(it.worker), wishes.busy.has(it.worker), move)
