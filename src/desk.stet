@@ -201,6 +201,14 @@ type Finding = found(Chain) | ended(Ending)
 
 // Other connections are served while this runs.
 fn look_for_chain(rota: Rota, call: Call, busy: Set<WorkerId>, now: Moment) -> Finding {
+  claim if succeeds and rota.worker_of(call.gap) is none and result is :found(chain) {
+    calls.leaves_out_the_silent(chain, call.refusals)
+  }
+
+  claim if succeeds and result is :ended(ending) {
+    rota.visit_of(call.gap) is some(visit) and ending.explains(rota, call, visit, now)
+  }
+
   cores.compute(() => finding(rota, call, busy, now, search.max_chain_size))
     else fail listener.EndReason.aborted
 }
