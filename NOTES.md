@@ -1,23 +1,17 @@
 # Notes
 
 ## Rules that must always hold
-1. Nobody is given overlapping visits, or too little time to travel between two, even when two chains finish together.
-2. Nobody is given a visit that they lack the skills for, that's outside their shifts, or that's while they're sick.
-3. A chain takes effect whole or not at all, and only after everyone in it has agreed to their own part. It never takes effect on the yes of an earlier worker with the same name.
-4. Covering one visit never uncovers another.
-5. Consent that arrives after a cancellation changes nothing.
-6. A call ends with the agreed changes or the obstacles that remain, and never lists one that has gone. It doesn't give up while some open starts would make a short chain work without those who have been silent, unless the rota has changed during three searches in a row. Even then, it asks anyone who could take the visit outright.
-7. A change that the server has confirmed survives a crash.
-8. A worker loses a visit only if it's released or dropped, they're sick during it, or they agreed to pass it on before it began.
-9. Reporting sickness never changes who has a visit that's over, and uncovers every other visit of that worker's that it overlaps.
-10. After signing in, a line that isn't a command changes nothing and ends no call.
-11. No visit ever starts outside its window, or changes its length, place or skills.
-12. A visit moves only by `move`, or as a chain takes effect, and then to just the times that its new worker agreed to. Every rule above holds at the new times.
-13. `well` never takes a visit from anyone, and never gives a worker one that their own sickness didn't take from them.
-14. A crash never saves only part of a `well`.
-15. A call never asks a colleague again after their silence.
-16. Once `cancel` has replied `ok` or `error covered`, the call that it was sent for never changes who has a visit, even through a restart.
-17. A `cover` that's still waiting when its connection is seen to close never ends a call that was opened since.
+1. Nobody is given overlapping visits, too little time to travel between two, or a visit that they lack the skills for, that's outside their shifts or that's while they're sick. That holds when a visit moves, and when two chains finish together.
+2. A change, such as a chain or a `well`, takes effect whole or not at all, even through a crash. One that the server has confirmed survives.
+3. A chain takes effect only after everyone in it has agreed to their own part, at just those times. The yes of an earlier worker with the same name never counts.
+4. A worker loses a visit only if it's released or dropped, they're sick during it, or they agreed to pass it on before it began. Covering one visit never uncovers another, and `well` never takes one from anyone.
+5. `sick` never changes who has a visit that's over, and uncovers every other visit of that worker's that it overlaps. `well` never gives a worker a visit that their own sickness didn't take from them.
+6. A visit moves only by `move`, or as a chain takes effect. It never starts outside its window, or changes its length, place or skills.
+7. A call ends with the agreed changes or the obstacles that remain, and never lists one that has gone. It doesn't give up while some open starts would make a short chain work without those who have been silent, unless the rota has changed during three searches in a row. Even then, it asks anyone who could take the visit outright.
+8. A call never asks a colleague again after their silence.
+9. Consent that arrives after a cancellation changes nothing. Once `cancel` has replied `ok` or `error covered`, the call that it was sent for never changes who has a visit, even through a restart.
+10. A `cover` that's still waiting when its connection is seen to close never ends a call that was opened since.
+11. After signing in, a line that isn't a command changes nothing and ends no call.
 
 ## Other rules
 - An unknown travel time counts as four hours, the longest there can be. Two visits in one place need none, unless `travel` gives that place a time to itself.
