@@ -4,7 +4,10 @@ import tasks
 import server/scenarios {
   close, kill, move_clock, power_loss, set_disk_fault, start, wait, write_bytes, write_bytes_until,
 }
-import ./scenes { accept, add_worker, receive, send, sign_in, today, token, with_server, worker_of }
+import ./scenes {
+  accept, add_worker, at_ten, hear, receive, send, sign_in, today, token, with_server,
+  with_small_rota, worker_of,
+}
 
 with scenarios
 
@@ -78,6 +81,20 @@ test "a call that runs out of chains ends with what's in each worker's way" {
       end gap stuck
       """
     expect is_untouched()
+  })
+}
+
+test "a colleague who refused has their clash listed too, though someone is free for that visit" {
+  with_small_rota(["bo m", "cy -"], ["pills m", "lunch - bo"], () => {
+    question = "ask pills 1.1 bo takes {at_ten("pills m")} passes {at_ten("lunch -")}"
+    hear("cover pills", ["ok", question])
+    hear("no 1.1", [
+      "ok",
+      "obstacle pills bo refused pills",
+      "obstacle pills bo clashes lunch:overlap",
+      "obstacle pills cy lacks m",
+      "end pills stuck",
+    ])
   })
 }
 

@@ -73,3 +73,15 @@ test "a change of skills forgets neither a yes nor a no" {
     }
   })
 }
+
+test "a dismissed worker's past visits keep their name, so a new worker's round lists them" {
+  day = "2020-03-01T00:00:00Z 2020-03-02T00:00:00Z"
+  past = "visit old north 2020-03-01T10:00:00Z 2020-03-01T10:30:00Z - bo"
+  with_small_rota([], [], () => {
+    for line in ["worker bo -", "shift bo {day}", past, "dismiss bo"] { hear(line) }
+    hear("round bo {day}", ["error no_worker bo"])
+    hear("show old", [past, "ok"])
+    hear("worker bo -")
+    hear("round bo {day}", [past, "ok"])
+  })
+}

@@ -3,7 +3,8 @@ import tasks
 import server/scenarios {
   checkpoint, move_clock, power_loss, send_sigterm, set_disk_fault, start, wait, write_bytes,
 }
-import ./scenes { accept, add_worker, receive, send, sign_in, today, with_server }
+import ./samples { at }
+import ./scenes { accept, add_worker, hear, receive, send, sign_in, today, with_server }
 
 with scenarios
 
@@ -209,5 +210,35 @@ test "a worker can leave once their visits are over" {
     move_clock(1h)
     accept("dismiss ann")
     expect send("desk", "dismiss ann") == "error no_worker ann"
+  })
+}
+
+test "a visit is listed in UTC, with each of its skills once" {
+  with_server(() => {
+    hear("visit v north 2030-03-01T11:00:00+01:00 2030-03-01T10:30:00Z m,hoist,m")
+    hear("show v", ["visit v north 2030-03-01T10:00:00Z 2030-03-01T10:30:00Z m,hoist", "ok"])
+  })
+}
+
+test "a worker can have 32 different skills" {
+  skills = List.filled_by(32, i => "s{i}").join(",")
+  with_server(() => {
+    hear("worker cy {skills},s32", ["error full"])
+    hear("worker cy {skills},s0")
+  })
+}
+
+// The words for a span between two minutes, counted from 10:00.
+fn minutes(first: Int, end: Int) -> Text { "{at("10:00") + 1m * first} {at("10:00") + 1m * end}" }
+
+test "a worker can have 1,000 shifts, and those that touch count as one" {
+  with_server(() => {
+    hear("worker bo -")
+    shifts = List.filled_by(1_001, i => "shift bo {minutes(120 * i, 120 * i + 60)}")
+    for line in shifts[..1_000] { hear(line) }
+    hear(shifts[1_000], ["error full"])
+    hear("off bo {minutes(20, 40)}", ["error full"])
+    hear("shift bo {minutes(60, 120)}")
+    hear(shifts[1_000])
   })
 }

@@ -75,3 +75,12 @@ test "whatever fails, a call changes nothing once cancel has replied ok or cover
     expect owners() == outcome
   })
 }
+
+test "cancel of a visit that has been dropped gives no_visit, and its call is over" {
+  with_small_rota(["bo m"], ["pills m"], () => {
+    hear("cover pills", ["ok", "ask pills 1.1 bo takes {at_ten("pills m")}"])
+    hear("drop pills", ["ok", "withdraw pills 1.1", "end pills dropped"])
+    hear("cancel pills", ["error no_visit pills"])
+    hear("yes 1.1", ["error not_asking"])
+  })
+}

@@ -1,7 +1,7 @@
 // A morning on which Ann is reported sick, and then well.
 import tasks
 import server/scenarios { set_disk_fault }
-import ./scenes { hear, in_full, receive, restart, send, sign_in, with_server }
+import ./scenes { hear, in_full, receive, restart, send, sign_in, with_server, with_small_rota }
 
 with scenarios
 
@@ -148,6 +148,21 @@ test "of two visits that now clash, just the one that starts first goes back" {
       "window tea 12:00 16:00",
       "ok",
     ])
+  })
+}
+
+test "of two that clash and start together, the one that ends first goes back, or else by id" {
+  (end, returned) = each<(Str, [Str])>(
+    ("12:30", ["visit b north 10:00 10:30 - ann", "window b 10:00 12:00", "ok"]),
+    ("13:00", ["visit a north 10:00 11:00 - ann", "ok"]),
+  )
+  with_small_rota(["ann -"], [], () => {
+    a = "visit a north 10:00 11:00 -"
+    b = "visit b north 12:00 {end} -"
+    for line in ["{b} ann", "window b 10:00 12:00", "{a} ann"] { hear(line) }
+    hear("sick ann {all_day}", [a, b, "window b 10:00 12:00", "ok"])
+    hear("move b 10:00")
+    hear("well ann {all_day}", returned)
   })
 }
 

@@ -90,3 +90,22 @@ test "a silent colleague is left out even of a chain that they had agreed to" {
     ])
   })
 }
+
+test "other calls may still ask a colleague who was silent in one" {
+  tea = "tea north 16:00 16:30 -"
+  with_small_rota(["bo -", "cy m"], ["pills m"], () => {
+    hear("visit {tea}")
+    hear("cover pills", ["ok", "ask pills 1.1 cy takes {pills}"])
+    wait(5m)
+    hear("cover tea", ["ok", "ask tea 2.1 bo takes {tea}"])
+    wait(5m)
+    expect receive("desk") == """
+      withdraw pills 1.1
+      obstacle pills cy silent pills
+      obstacle pills bo lacks m
+      end pills stuck
+      """
+    hear("no 2.1", ["ok", "ask tea 2.2 cy takes {tea}"])
+    hear("yes 2.2", ["ok", "end tea covered cy:tea"])
+  })
+}
