@@ -2,6 +2,15 @@
 // canceling a call and finishing it are changes to the same row, and only one of them can be first.
 part of rota
 
+// These two failures say that something else came first, so the caller has to look at the rota
+// again. Unlike a Rejection, neither is a reply.
+
+// The visit has a call that's newer than any that the caller knows of.
+pub data NewerCall {}
+
+// The call is over, or its chain no longer fits the rota at that time.
+pub data Outdated { as_of: Moment }
+
 pub spec fn Rota.cover_of(self, id: VisitId) -> Cover? { @bookings.row(id)?.cover }
 
 // A visit only ever starts waiting on a call with a new number, so one that has been canceled or
@@ -46,7 +55,7 @@ pub fn Rota.open_call(edit self, id: VisitId, last_known: CallNumber) -> CallNum
   }
 
   booking = @uncovered_booking(id)
-  if booking.cover is :sought(call) and call > last_known { fail Rejection.already_open(id) }
+  if booking.cover is :sought(call) and call > last_known { fail NewerCall {} }
   @calls_opened += 1
   number = CallNumber(@calls_opened)
   @bookings.put(id, Booking { ..booking, cover: :sought(number) })
@@ -135,7 +144,7 @@ pub fn Rota.hand_over(edit self, agreement: Agreement, now: Moment) -> List<Move
   claim if is_awaited and (old self).allows_all(handovers, now) {
     succeeds
   } else {
-    fails :outdated(_)
+    fails Outdated { .. }
   }
 
   // The chain takes effect whole: everyone in it has the visit that they agreed to take, at just
@@ -197,10 +206,10 @@ pub fn Rota.hand_over(edit self, agreement: Agreement, now: Moment) -> List<Move
 
   chain = agreement.chain
   if @bookings.get(chain.gap().id)?.cover != :sought(agreement.call) {
-    fail Rejection.outdated(now)
+    fail Outdated { as_of: now }
   }
 
-  if not @permits(chain, now) { fail Rejection.outdated(now) }
+  if not @permits(chain, now) { fail Outdated { as_of: now } }
   moves = chain.handovers.filter_map(handover => @move_to(handover.takes))
 
   // No visit is taken twice, since each is a different colleague's, or nobody's.

@@ -9,7 +9,7 @@ import ./chains { Chain, Handover }
 import ./endings { Ending }
 import ./names { VisitId, WorkerId }
 import ./rejection { Rejection }
-import ./rota { Rota }
+import ./rota { NewerCall, Outdated, Rota }
 import ./search
 import ./state { database, State }
 import ./wording
@@ -38,9 +38,7 @@ pub fn Desk.open(edit self, id: VisitId, has_hung_up: fn() -> Bool fails listene
   if @calls.size >= max_open_calls { fail Rejection.full }
   var last_known = @last_own_calls.get(id) else @last_call_at_sign_in
   loop {
-    number = state.change(
-      (rota, _) => rota.open_call(id, last_known)
-    ) catch Rejection(:already_open(_)) {
+    number = state.change((rota, _) => rota.open_call(id, last_known)) catch NewerCall(_) {
       last_known = database.state().rota.last_call()
       if has_hung_up() { fail Rejection.already_open(id) }
       continue
@@ -157,7 +155,7 @@ fn Desk.work_on(edit self, id: VisitId) -> Ending? {
     agreement = @calls[id].agreement() else return none
     moves = state.change((rota, time) => rota.hand_over(agreement, time)) catch e {
       match e {
-        Rejection(:outdated(as_of)) => {
+        Outdated(Outdated { as_of }) => {
           store_time = as_of
           continue  // Another change came first, or a visit has begun, so look at the rota again.
         }

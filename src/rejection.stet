@@ -14,6 +14,5 @@ pub type Rejection =
   | begun(VisitId)    // It's too late to move the visit, or to move it there.
   | already_open(VisitId)
   | not_asking  // The question has been answered or withdrawn, or was never asked here.
-  | too_many  // The reply would list too many visits, so ask about a shorter time.
-  | full  // The request would go over one of the server's limits.
-  | outdated(as_of: Moment)  // A call is over, or its chain no longer fits the rota.
+  | too_many    // The reply would list too many visits, so ask about a shorter time.
+  | full        // The request would go over one of the server's limits.

@@ -19,6 +19,8 @@ const max_workers = 1_000
 const max_visits = 1_000_000
 const max_spans = 1_000  // of shifts, and of sickness, for each worker
 
+// Without `max_history`, a table wouldn't count its edits, which `version` needs. Nothing reads the
+// history itself, so it's as short as it can be.
 pub type Rota {
   pub readonly workers: store.Table<WorkerId, Worker> =
     store.Table(max_rows: max_workers, max_history: 1),
@@ -32,7 +34,7 @@ pub Rota is store.Tables
 
 pub fn Rota.new() -> Rota { Rota {} }
 
-// Differs after each change that's saved. A table only counts its edits if it has a `max_history`.
+// Differs after each change that's saved, which is how a call notices one during its search.
 pub fn Rota.version(self) -> (Int, Int, Int) {
   (@workers.watch_position(), @bookings.watch_position(), @routes.version())
 }

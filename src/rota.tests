@@ -35,7 +35,7 @@ test "a chain moves each of its visits, once" {
   call = agreed_call(edit rota)
   expect finish(edit rota, call) == []
   expect rota.booking("gap").cover == :by("bo") and rota.booking("b1").cover == :by("cy")
-  expect finish(edit rota, call) fails :outdated(_)
+  expect finish(edit rota, call) fails Outdated { .. }
   expect rota.cancel_call("gap") fails :covered("gap", "bo")
 }
 
@@ -75,21 +75,21 @@ test "a chain is refused if the rota has changed under it" {
     :first_takes_another => book(edit rota, visit("b2", "north", "09:30-10:30"), "bo")
   }
 
-  expect finish(edit rota, call) fails :outdated(_)
+  expect finish(edit rota, call) fails Outdated { .. }
 }
 
 test "opening a call doesn't end one that's newer than the caller knows of" {
   var rota = short_staffed()
   last_known = rota.last_call()
   call = agreed_call(edit rota)
-  expect rota.open_call("gap", last_known) fails :already_open("gap")
+  expect rota.open_call("gap", last_known) fails NewerCall {}
   expect finish(edit rota, call) == []
 }
 
 test "a chain is refused once one of its visits has begun" {
   var rota = short_staffed()
   call = agreed_call(edit rota)
-  expect finish(edit rota, call, now: "10:00") fails :outdated(_)
+  expect finish(edit rota, call, now: "10:00") fails Outdated { .. }
 }
 
 // Bo agrees to take the gap at 10:15, and Cy to take b1 at 11:00.
@@ -133,7 +133,7 @@ test "a chain is refused if its times no longer work" {
     else => now = "10:15"
   }
 
-  expect finish(edit rota, call, now) fails :outdated(_)
+  expect finish(edit rota, call, now) fails Outdated { .. }
 }
 
 test "a visit can't be moved at the moment that it starts, or to this moment" {

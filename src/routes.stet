@@ -13,6 +13,7 @@ pub const max_travel: Duration = 1m * max_minutes
 pub type Minutes = Int where 0 <= it <= max_minutes
 
 pub type Routes {
+  // Without `max_history`, the table wouldn't count its edits, which `version` needs.
   minutes: store.Table<(Place, Place), Minutes> = store.Table(max_rows: max_routes, max_history: 1),
 }
 
@@ -20,6 +21,7 @@ pub Routes is store.Tables
 
 pub fn Routes.new() -> Routes { Routes {} }
 
+// Differs after each change to a travel time, so that a call notices one during its search.
 pub fn Routes.version(self) -> Int { @minutes.watch_position() }
 
 // A route takes as long in either direction, so it has one row.

@@ -2,7 +2,6 @@
 import server/rules
 import server/saved_state
 import server/store
-import ./rejection { Rejection }
 import ./rota { Rota }
 
 pub type State { pub rota: Rota = Rota() }
@@ -31,8 +30,8 @@ pub State is saved_state.Stored {
 
 // Runs `apply` on a draft of the rota, with the time, and waits until its edits are on disk. If it
 // fails, they're discarded. Changes run one after another, so each sees all the earlier ones.
-pub inline fn change<T: Copy + Owned>(
-  apply: pure fn(edit Rota, Moment) -> T fails Rejection uses nothing,
+pub inline fn change<T: Copy + Owned, E: Copy + Owned>(
+  apply: pure fn(edit Rota, Moment) -> T fails E uses nothing,
 ) -> T {
   database.change(rules.no_caller(), (state, tx) => apply(edit state.rota, tx.now))
 }

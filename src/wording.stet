@@ -21,7 +21,6 @@ pub fn rejection(reason: Rejection) -> Text {
     :begun(id) => "begun {id}"
     :already_open(id) => "already_open {id}"
     :not_asking => "not_asking"
-    :outdated(_) => "outdated"
     :too_many => "too_many"
     :full => "full"
   }
