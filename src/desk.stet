@@ -1,21 +1,15 @@
-// One connection's open calls, and the work that moves each toward its end. No call waits here for
-// an answer, so they all go on side by side.
-import cores
-import error
+// One connection's open calls. No call waits here for an answer, so they all go on side by side.
 import server/listener
-import server/saved_state
-import ./calls { Answer, Call, CallNumber, Question, QuestionId }
-import ./chains { Chain, Handover }
-import ./endings { Ending }
+import ./calls { Answer, Call, CallNumber, QuestionId }
+import ./choices
 import ./names { VisitId, WorkerId }
+import ./progress
 import ./rejection { Rejection }
-import ./rota { NewerCall, Outdated, Rota }
-import ./search
-import ./state { database, State }
+import ./rota { NewerCall, Rota }
+import ./state { database }
 import ./wording
 
 const max_open_calls = 200
-const max_searches = 3  // in a row that find nothing, since the rota may never stop changing
 
 pub type Desk {
   answer_within: Duration,
@@ -60,23 +54,21 @@ pub fn Desk.cancel(edit self, id: VisitId) {
 pub fn Desk.answer(edit self, id: QuestionId, answer: Answer) {
   for _, edit call in @calls {
     // A dismissal ends a question, even if a search has held up the line that says so.
-    if call.question is some(asked) and asked.id == id and not is_employed(asked.handover) { break }
+    if call.question is some(asked)
+        and asked.id == id
+        and not progress.is_employed(asked.handover) {
+      break
+    }
+
     if call.answer(id, answer) { return }
   }
 
   fail Rejection.not_asking
 }
 
-// Whether the colleague is still in the rota, as it is by now.
-fn is_employed(handover: Handover) -> Bool {
-  database.state().rota.employs(handover.worker, handover.hire_number)
-}
-
 // Whether each call can go on waiting for its answer, with the rota as it is.
 pub fn Desk.is_current(self, rota: Rota, now: Moment) -> Bool {
-  @calls.all((_, call) => {
-    endings.overtaken(rota, call) is none and usable_chain(rota, call, now) is not none
-  })
+  @calls.all((_, call) => choices.can_wait(rota, call, now))
 }
 
 // How soon the passing of time alone will change a call.
@@ -96,91 +88,14 @@ pub fn Desk.advance(edit self, id: VisitId, heard_until: MonotonicTime?) -> Text
     _ = @calls[id].answer(question.id, :silence)
   }
 
-  if @work_on(id) is some(ending) {
+  if choices.can_wait(database.state().rota, @calls[id], Clock.now()) { return "" }
+  busy = @busy_except(id)
+  if progress.advance(edit @calls[id], busy, @answer_within) is some(ending) {
     @calls.retain((other, _) => other != id)
     return wording.questions(id, asked, none) + wording.ending(id, ending)
   }
 
   wording.questions(id, asked, @calls[id].question)
-}
-
-// Returns how the call ended, or none once it's waiting for an answer.
-fn Desk.work_on(edit self, id: VisitId) -> Ending? {
-  // The obstacles that a call ends with are those of a rota that's still the latest version once
-  // all searching is over.
-  claim after look_for_chain returned _ {
-    if succeeds and result is some(:stuck(_, _)) { saved_state.Database<State>.state called }
-  }
-
-  claim if succeeds and result is some(ending) and ending is :stuck(_, _) {
-    last saved_state.Database<State>.state(_) returned latest
-      and any saved_state.Database<State>.state(_) returned saved {
-        saved.rota.version() == latest.rota.version()
-          and saved.rota.visit_of(@calls[id].gap) is some(gap)
-          and any now: Moment { ending.explains(saved.rota, @calls[id], gap, now) }
-      }
-  }
-
-  // After the clock steps back, the store's time is ahead of it for up to a minute. A chain that's
-  // too late by the store's time has to be too late here, or it would be tried again and again.
-  var store_time = Moment.epoch()
-  var searches_left = max_searches
-  loop {
-    saved = database.state()
-    now = max(Clock.now(), store_time)
-    if endings.overtaken(saved.rota, @calls[id]) is some(ending) { return ending }
-    @calls[id].forget_dismissed(saved.rota)
-    outcome = if usable_chain(saved.rota, @calls[id], now) is some(usable) {
-      Finding.found(usable)
-    } else if searches_left > 0 {
-      look_for_chain(saved.rota, @calls[id], @busy_except(id), now)
-    } else {
-      // This last look doesn't wait, so nothing can change meanwhile.
-      finding(saved.rota, @calls[id], @busy_except(id), now, max_size: 1)
-    }
-
-    chain = match outcome {
-      :found(found) => found
-      :ended(ending) => {
-        if database.state().rota.version() == saved.rota.version() { return ending }
-        searches_left -= 1
-        continue
-      }
-    }
-
-    // Someone in the chain may have been dismissed during the search.
-    if not chain.handovers.all(handover => is_employed(handover)) { continue }
-    searches_left = max_searches
-    @calls[id].try_chain(chain, deadline: Clock.monotonic() + @answer_within)
-    agreement = @calls[id].agreement() else return none
-    moves = state.change((rota, time) => rota.hand_over(agreement, time)) catch e {
-      match e {
-        Outdated(Outdated { as_of }) => {
-          store_time = as_of
-          continue  // Another change came first, or a visit has begun, so look at the rota again.
-        }
-        Rejection(_) => panic("hand_over has no other way to fail")
-        error.Error(failure) => {
-          Log.line("can't save a chain: {failure}")
-          return if failure.had_no_effect() { :not_saved } else { :maybe_saved }
-        }
-      }
-    }
-
-    return :covered(agreement.chain, moves)
-  }
-}
-
-// Returns the chain that the call is trying, if that could still take effect. Time passes and the
-// rota changes while one colleague is asked, so the starts that were planned for the rest are
-// looked at again before the next is.
-fn usable_chain(rota: Rota, call: Call, now: Moment) -> Chain? {
-  chain = try call.chain
-  if not rota.permits(chain, now) { return none }
-  if call.question is not none { return chain }
-  wishes = search.Wishes { agreed: call.consents }
-  planned = chain.handovers.filter(it => not call.consents.has(it))
-  if planned.all(it => search.would_offer(rota, it, wishes, now)) { chain } else { none }
 }
 
 // Returns the colleagues who are in the other calls' chains.
@@ -193,69 +108,4 @@ fn Desk.busy_except(self, id: VisitId) -> Set<WorkerId> {
   }
 
   busy
-}
-
-type Finding = found(Chain) | ended(Ending)
-
-// Other connections are served while this runs.
-fn look_for_chain(rota: Rota, call: Call, busy: Set<WorkerId>, now: Moment) -> Finding {
-  claim if succeeds and rota.worker_of(call.gap) is none and result is :found(chain) {
-    calls.leaves_out_the_silent(chain, call.refusals)
-  }
-
-  claim if succeeds and result is :ended(ending) {
-    rota.visit_of(call.gap) is some(visit) and ending.explains(rota, call, visit, now)
-  }
-
-  cores.compute(() => finding(rota, call, busy, now, search.max_chain_size))
-    else fail listener.EndReason.aborted
-}
-
-fn finding(
-  rota: Rota,
-  call: Call,
-  busy: Set<WorkerId>,
-  now: Moment,
-  max_size: search.ChainSize,
-) -> Finding {
-  spec is_gap = rota.worker_of(call.gap) is none
-  claim if is_gap and result is :found(chain) { is_left_to_try(chain, rota, call, now) }
-
-  // A call doesn't give up while a chain of up to that size is left.
-  claim if is_gap and result is :ended(_) {
-    every chain: Chain {
-      chain.handovers.size > max_size or not is_left_to_try(chain, rota, call, now)
-    }
-  }
-
-  claim if result is :ended(ending) {
-    rota.visit_of(call.gap) is some(visit) and ending.explains(rota, call, visit, now)
-  }
-
-  booking = rota.bookings.get(call.gap) else panic("a call for a dropped visit has been overtaken")
-  gap = booking.visit(call.gap)
-  wishes = search.Wishes {
-    refused: Set.of(call.refusals.map(refusal => (refusal.worker, refusal.visit))),
-    silent: Set.of(call.refusals.filter(it => it.was_silent).map(refusal => refusal.worker)),
-    willing: Set.of(call.consents.map(handover => handover.worker)),
-    busy,
-    agreed: call.consents,
-  }
-
-  if search.find_chain(rota, gap, wishes, now, max_size) is some(chain) { return :found(chain) }
-  :ended(endings.given_up(rota, call, gap, now))
-}
-
-// A short chain for the call's visit, which the rota allows, and in which nobody has refused their
-// part or been silent. Each start is open, or has been agreed to.
-spec fn is_left_to_try(chain: Chain, rota: Rota, call: Call, now: Moment) -> Bool {
-  chain.handovers.size <= 3
-    and chain.handovers[0].takes.id == call.gap
-    and rota.allows_all(chain.handovers, now)
-    and calls.leaves_out_the_silent(chain, call.refusals)
-    and every handover in chain.handovers {
-      Handover { worker, takes, .. } = handover
-      (rota.is_open_at(takes.id, takes.span.start, now) or call.consents.has(handover))
-        and not call.refusals.any(it => it.worker == worker and it.visit == takes.id)
-    }
 }

@@ -12,9 +12,7 @@ import ./routes { max_travel }
 import ./spans { Span }
 import ./visits { Visit }
 
-pub const max_chain_size = 3
-
-pub type ChainSize = Int where 1 <= it <= max_chain_size
+const max_chain_size = 3
 
 // Who mustn't be asked for what, and whom to ask first.
 pub data Wishes {
@@ -35,7 +33,7 @@ pub spec fn Wishes.allows(self, handover: Handover, rota: Rota, now: Moment) -> 
     and not @silent.has(handover.worker)
 }
 
-// The chain is as short as NOTES.md says, covers `gap`, and could take effect if all in it agreed.
+// The chain is as short as README.md says, covers `gap`, and could take effect if all in it agreed.
 pub spec fn is_worth_trying(
   chain: Chain,
   rota: Rota,
@@ -54,21 +52,13 @@ data Search { rota: read Rota, wishes: read Wishes, now: Moment }
 // The start of a chain, which still needs someone to take `open`.
 data Lead { handovers: List<Handover>, open: Opening }
 
-pub fn find_chain(
-  rota: Rota,
-  gap: Visit,
-  wishes: Wishes,
-  now: Moment,
-  max_size: ChainSize = max_chain_size,
-) -> Chain? {
+pub fn find_chain(rota: Rota, gap: Visit, wishes: Wishes, now: Moment) -> Chain? {
   spec is_gap = rota.visit_of(gap.id) == gap and rota.worker_of(gap.id) is none
   claim if is_gap and result is some(found) { is_worth_trying(found, rota, gap, wishes, now) }
 
-  // If any chain of up to `max_size` is worth trying, it finds one that's no longer.
+  // If any chain is worth trying, it finds one that's no longer.
   claim every chain: Chain {
-    if is_gap
-        and chain.handovers.size <= max_size
-        and is_worth_trying(chain, rota, gap, wishes, now) {
+    if is_gap and is_worth_trying(chain, rota, gap, wishes, now) {
       result is some(found) and found.handovers.size <= chain.handovers.size
     }
   }
@@ -78,7 +68,7 @@ pub fn find_chain(
   search = Search { rota, wishes, now }
   var journeys = Journeys(rota.routes)
   var leads: List<Lead> = [Lead { handovers: [], open: opening }]
-  for size in 1..=max_size {
+  for size in 1..=max_chain_size {
     invariant if is_gap {
       every lead in leads { lead.starts(gap, size - 1, search) }
     }
@@ -101,10 +91,31 @@ pub fn find_chain(
       every lead in leads { lead.is_ready(colleagues, search, journeys) }
     }
 
-    if size < max_size { leads = extend_all(leads, colleagues, search, edit journeys) }
+    if size < max_chain_size { leads = extend_all(leads, colleagues, search, edit journeys) }
   }
 
   none
+}
+
+// Looks only for someone who can take the visit without passing one on, which is always quick.
+pub fn find_outright(rota: Rota, gap: Visit, wishes: Wishes, now: Moment) -> Chain? {
+  spec is_gap = rota.visit_of(gap.id) == gap and rota.worker_of(gap.id) is none
+  claim if is_gap and result is some(found) {
+    found.handovers.size == 1 and is_worth_trying(found, rota, gap, wishes, now)
+  }
+
+  claim every chain: Chain {
+    if is_gap and chain.handovers.size == 1 and is_worth_trying(chain, rota, gap, wishes, now) {
+      result is not none
+    }
+  }
+
+  lead = Lead { handovers: [], open: rota.opening(gap) }
+  if lead.open.has_lapsed(now) { return none }
+  search = Search { rota, wishes, now }
+  var journeys = Journeys(rota.routes)
+  colleagues = search.colleagues_during(lead.open.reach(), gap.span, edit journeys)
+  finish_any([lead], colleagues, search, edit journeys)
 }
 
 // Whether a search would give the colleague just this start for this part.

@@ -111,8 +111,9 @@ fn compare_with_model(day: Day, preferences: Wishes, agreed: List<Part> = []) ->
   for gap in day.gaps() {
     terms = Terms { refused: wishes.refused, silent: wishes.silent, agreed }
     var rivals = model.shortest(day.chains(gap, terms))
+    outright = find_outright(rota, gap.visit(), wishes, day.now())
     chain = find_chain(rota, gap.visit(), wishes, day.now()) else {
-      expect rivals == []
+      expect rivals == [] and outright is none
       sizes.push(0)
       continue
     }
@@ -120,6 +121,7 @@ fn compare_with_model(day: Day, preferences: Wishes, agreed: List<Part> = []) ->
     parts = rivals.first_where(rival => rival.map(part => part.handover(rota)) == chain.handovers)
       else panic("{chain} isn't a shortest chain at the nearest starts")
     sizes.push(chain.handovers.size)
+    expect outright == if parts.size == 1 { some(chain) } else { none }
 
     // A call would go round in circles if the rota turned down a chain that was just found, and
     // would search again for nothing if its starts weren't those that it expects.
