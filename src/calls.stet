@@ -14,14 +14,12 @@ pub data Question { id: QuestionId, handover: Handover, deadline: MonotonicTime 
 
 pub type Answer = yes | no | silence
 
-pub data Refusal { worker: WorkerId, hire_number: Int, visit: VisitId, was_silent: Bool }
-
-pub spec fn has_been_silent(name: WorkerId, refusals: [Refusal]) -> Bool {
-  any refusal in refusals { refusal.was_silent and refusal.worker == name }
+pub spec fn has_been_silent(name: WorkerId, silences: [Question]) -> Bool {
+  any question in silences { question.handover.worker == name }
 }
 
-pub spec fn leaves_out_the_silent(chain: Chain, refusals: [Refusal]) -> Bool {
-  every handover in chain.handovers { not has_been_silent(handover.worker, refusals) }
+pub spec fn leaves_out_the_silent(chain: Chain, silences: [Question]) -> Bool {
+  every handover in chain.handovers { not has_been_silent(handover.worker, silences) }
 }
 
 pub type Call {
@@ -30,18 +28,19 @@ pub type Call {
   pub readonly chain: Chain? = none,        // the one that's being tried
   pub readonly question: Question? = none,  // the one that's waiting for an answer
   pub readonly consents: List<Handover> = [],
-  pub readonly refusals: List<Refusal> = [],
+  pub readonly refusals: List<Question> = [],  // Each rules out that visit, for that colleague.
+  pub readonly silences: List<Question> = [],  // Each rules out that colleague altogether.
   pub readonly is_canceled: Bool = false,
   questions_asked: Int = 0,
 }
-  // Only `answer` records a consent or a refusal, and only `forget_dismissed` forgets one.
+  // Only `answer` records an answer, and only `forget_dismissed` forgets one.
   claim every method except [answer, forget_dismissed] {
-    @consents == old @consents and @refusals == old @refusals
+    @consents == old @consents and @refusals == old @refusals and @silences == old @silences
   }
 
   // Once a colleague has been silent, they aren't asked again, and no chain relies on them.
-  claim if @question is some(question) { not has_been_silent(question.handover.worker, @refusals) }
-  claim if @chain is some(chain) { leaves_out_the_silent(chain, @refusals) }
+  claim if @question is some(question) { not has_been_silent(question.handover.worker, @silences) }
+  claim if @chain is some(chain) { leaves_out_the_silent(chain, @silences) }
 
   // A cancellation is final.
   claim every method {
@@ -49,7 +48,7 @@ pub type Call {
   }
 
 pub fn Call.new(number: CallNumber, gap: VisitId) -> Call {
-  claim result.consents.is_empty() and result.refusals.is_empty()
+  claim result.consents.is_empty() and result.refusals.is_empty() and result.silences.is_empty()
 
   Call { number, gap }
 }
@@ -57,7 +56,7 @@ pub fn Call.new(number: CallNumber, gap: VisitId) -> Call {
 // Makes this the chain that's being tried, and asks the first colleague who has yet to agree. A
 // consent or an open question carries over from an earlier chain if the handover is just the same.
 pub fn Call.try_chain(edit self, chain: Chain, deadline: MonotonicTime) {
-  proved require leaves_out_the_silent(chain, @refusals)
+  proved require leaves_out_the_silent(chain, @silences)
 
   @chain = chain
   handover = chain.handovers.first_where(it => not @consents.has(it)) else {
@@ -83,38 +82,28 @@ pub fn Call.answer(edit self, id: QuestionId, answer: Answer) -> Bool {
     @consents == old @consents
   }
 
-  // Only a no or a silence is a refusal, and only of the visit that was offered.
-  claim if result and answer is not :yes and old @question is some(question) {
-    @refusals
-      == old @refusals + [
-        Refusal {
-          worker: question.handover.worker,
-          hire_number: question.handover.hire_number,
-          visit: question.handover.takes.id,
-          was_silent: answer is :silence,
-        },
-      ]
+  // Only a no is a refusal, and only of the question that was open. The same goes for a silence.
+  claim if result and answer is :no and old @question is some(question) {
+    @refusals == old @refusals + [question]
   } else {
     @refusals == old @refusals
   }
 
-  if @question?.id != id { return false }
-  handover = @question.take()?.handover else panic("the question was just seen")
-  match answer {
-    :yes => @consents.push(handover)
-    :no | :silence => {
-      Handover { worker, hire_number, takes, .. } = handover
-      @refusals.push(Refusal {
-        worker,
-        hire_number,
-        visit: takes.id,
-        was_silent: answer is :silence,
-      })
-
-      @chain = none
-    }
+  claim if result and answer is :silence and old @question is some(question) {
+    @silences == old @silences + [question]
+  } else {
+    @silences == old @silences
   }
 
+  if @question?.id != id { return false }
+  question = @question.take() else panic("the question was just seen")
+  match answer {
+    :yes => @consents.push(question.handover)
+    :no => @refusals.push(question)
+    :silence => @silences.push(question)
+  }
+
+  if answer is not :yes { @chain = none }
   true
 }
 
@@ -124,12 +113,15 @@ pub fn Call.forget_dismissed(edit self, rota: Rota) {
     @consents.has(it) == ((old @consents).has(it) and rota.employs(it.worker, it.hire_number))
   }
 
-  claim every it: Refusal {
-    @refusals.has(it) == ((old @refusals).has(it) and rota.employs(it.worker, it.hire_number))
+  claim every it: Question {
+    is_employed = rota.employs(it.handover.worker, it.handover.hire_number)
+    @refusals.has(it) == ((old @refusals).has(it) and is_employed)
+      and @silences.has(it) == ((old @silences).has(it) and is_employed)
   }
 
   @consents.retain(it => rota.employs(it.worker, it.hire_number))
-  @refusals.retain(it => rota.employs(it.worker, it.hire_number))
+  @refusals.retain(it => rota.employs(it.handover.worker, it.handover.hire_number))
+  @silences.retain(it => rota.employs(it.handover.worker, it.handover.hire_number))
 }
 
 // Returns how soon the call will need attention if nothing else happens: its question runs out of

@@ -29,8 +29,8 @@ test "a consent outlasts a refusal further down the chain" {
   var call = Call(CallNumber(7), "gap")
   expect call.hear(through_bo("cy"), :yes) == "bo"
   expect call.hear(through_bo("cy"), :no) == "cy"
-  expect call.chain is none
-    and call.refusals == [Refusal { worker: "cy", hire_number: 2, visit: "b1", was_silent: false }]
+  expect call.chain is none and call.silences == []
+  expect call.refusals.map(it => it.handover) == [through_bo("cy").handovers[1]]
   expect call.hear(through_bo("di"), :yes) == "di"
   expect call.agreement()?.chain == through_bo("di")
 }

@@ -57,8 +57,8 @@ fn gap_of(rota: Rota, call: Call) -> Visit {
 
 fn wishes_of(call: Call, busy: Set<WorkerId>) -> Wishes {
   Wishes {
-    refused: Set.of(call.refusals.map(refusal => (refusal.worker, refusal.visit))),
-    silent: Set.of(call.refusals.filter(it => it.was_silent).map(refusal => refusal.worker)),
+    refused: Set.of(call.refusals.map(it => (it.handover.worker, it.handover.takes.id))),
+    silent: Set.of(call.silences.map(it => it.handover.worker)),
     willing: Set.of(call.consents.map(handover => handover.worker)),
     busy,
     agreed: call.consents,
@@ -85,10 +85,12 @@ spec fn is_left_to_try(chain: Chain, rota: Rota, call: Call, now: Moment) -> Boo
   chain.handovers.size <= 3
     and chain.handovers[0].takes.id == call.gap
     and rota.allows_all(chain.handovers, now)
-    and calls.leaves_out_the_silent(chain, call.refusals)
+    and calls.leaves_out_the_silent(chain, call.silences)
     and every handover in chain.handovers {
       Handover { worker, takes, .. } = handover
       (rota.is_open_at(takes.id, takes.span.start, now) or call.consents.has(handover))
-        and not call.refusals.any(it => it.worker == worker and it.visit == takes.id)
+        and not call.refusals.any(
+          it => it.handover.worker == worker and it.handover.takes.id == takes.id
+        )
     }
 }

@@ -315,7 +315,7 @@ test "lines that aren't commands leave a call's answers, question and deadline a
 
 // ## Time
 
-test "ten minutes of silence count as a refusal, and a later consent changes nothing" {
+test "a colleague is silent after ten minutes, and a later consent changes nothing" {
   with_gap(() => {
     accept("worker di -")
     reach_last_question()

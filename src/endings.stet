@@ -1,5 +1,5 @@
 // The ways in which a call ends.
-import ./calls { Call, Refusal }
+import ./calls { Call, Question }
 import ./chains { Chain, Move }
 import ./names { WorkerId }
 import ./openings { Opening }
@@ -8,7 +8,7 @@ import ./visits { Obstacle, Visit }
 
 pub type Ending =
   | covered(chain: Chain, moves: List<Move>)
-  | stuck(refusals: List<Refusal>, obstacles: List<(WorkerId, Obstacle)>)
+  | stuck(refusals: List<Question>, silences: List<Question>, obstacles: List<(WorkerId, Obstacle)>)
   | begun
   | canceled
   | replaced  // A newer call was opened for the visit.
@@ -31,12 +31,16 @@ pub fn overtaken(rota: Rota, call: Call) -> Ending? {
   }
 }
 
-// It has the call's refusals, and an obstacle for just the workers who can't make the visit.
+// It has the call's refusals and silences, and an obstacle for just the workers who can't make the
+// visit.
 pub spec fn Ending.lists_obstacles(self, rota: Rota, call: Call, gap: Visit) -> Bool {
-  self is :stuck(refusals, listed) and refusals == call.refusals and every name: WorkerId {
-    listed.any(it => it.0 == name)
-      == (rota.workers.row(name) is not none and not rota.can_make(name, gap))
-  }
+  self is :stuck(refusals, silences, listed)
+    and refusals == call.refusals
+    and silences == call.silences
+    and every name: WorkerId {
+      listed.any(it => it.0 == name)
+        == (rota.workers.row(name) is not none and not rota.can_make(name, gap))
+    }
 }
 
 // The ending of a call that has no chain left to try.
@@ -66,8 +70,8 @@ pub spec fn Ending.explains(self, rota: Rota, call: Call, gap: Visit, now: Momen
   }
 }
 
-// Every worker has either refused the visit or has an obstacle at these times, since otherwise
-// they'd be a chain by themselves.
+// Every worker has refused the visit, has been silent about this or another, or has an obstacle at
+// these times, since otherwise they'd be a chain by themselves.
 fn stuck(rota: Rota, call: Call, gap: Visit) -> Ending {
   claim result.lists_obstacles(rota, call, gap)
 
@@ -82,5 +86,5 @@ fn stuck(rota: Rota, call: Call, gap: Visit) -> Ending {
     if obstacle is some(why) { obstacles.push((name, why)) }
   }
 
-  :stuck(call.refusals, obstacles)
+  :stuck(call.refusals, call.silences, obstacles)
 }

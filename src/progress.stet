@@ -18,10 +18,10 @@ const max_searches = 3  // in a row that find nothing, since the rota may never 
 // Returns how the call ended, or none once it's waiting for an answer.
 pub fn advance(edit call: Call, busy: Set<WorkerId>, answer_within: Duration) -> Ending? {
   claim after search_aside returned _ {
-    if succeeds and result is some(:stuck(_, _)) { saved_state.Database<State>.state called }
+    if succeeds and result is some(:stuck(_, _, _)) { saved_state.Database<State>.state called }
   }
 
-  claim if succeeds and result is some(ending) and ending is :stuck(_, _) {
+  claim if succeeds and result is some(ending) and ending is :stuck(_, _, _) {
     is_up_to_date(ending, call)
   }
 
@@ -55,15 +55,15 @@ spec fn is_up_to_date(ending: Ending, call: Call) -> Bool {
 // Returns the chain to try or the call's ending, and searches again if the rota changes under it.
 fn choose(edit call: Call, busy: Set<WorkerId>, store_time: Moment) -> Choice {
   claim if succeeds and result is :chain(chain) {
-    calls.leaves_out_the_silent(chain, call.refusals)
+    calls.leaves_out_the_silent(chain, call.silences)
   }
 
   // The rota is read again once all searching is over, before the call gives up.
   claim after search_aside returned _ {
-    if succeeds and result is :ending(:stuck(_, _)) { saved_state.Database<State>.state called }
+    if succeeds and result is :ending(:stuck(_, _, _)) { saved_state.Database<State>.state called }
   }
 
-  claim if succeeds and result is :ending(ending) and ending is :stuck(_, _) {
+  claim if succeeds and result is :ending(ending) and ending is :stuck(_, _, _) {
     is_up_to_date(ending, call)
   }
 

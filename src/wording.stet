@@ -76,10 +76,11 @@ pub fn ending(gap: VisitId, how: Ending) -> Text {
 
       "covered " + chain.handovers.map(it => "{it.worker}:{it.takes.id}").join(" ")
     }
-    :stuck(refusals, obstacles) => {
-      for refusal in refusals {
-        word = if refusal.was_silent { "silent" } else { "refused" }
-        lines.add("obstacle {gap} {refusal.worker} {word} {refusal.visit}\n")
+    :stuck(refusals, silences, obstacles) => {
+      // These go in the order that they were asked.
+      answers = refusals.map(it => (it, "refused")) + silences.map(it => (it, "silent"))
+      for (Question { handover, .. }, word) in answers.sorted_by(it => it.0.id.number) {
+        lines.add("obstacle {gap} {handover.worker} {word} {handover.takes.id}\n")
       }
 
       for (worker, why) in obstacles { lines.add("obstacle {gap} {worker} {obstacle(why)}\n") }
