@@ -15,11 +15,11 @@ pub data Question { id: QuestionId, handover: Handover, deadline: MonotonicTime 
 pub type Answer = yes | no | silence
 
 pub spec fn has_been_silent(name: WorkerId, silences: [Question]) -> Bool {
-  any question in silences { question.handover.worker == name }
+  any question in silences { question.handover.hire.name == name }
 }
 
 pub spec fn leaves_out_the_silent(chain: Chain, silences: [Question]) -> Bool {
-  every handover in chain.handovers { not has_been_silent(handover.worker, silences) }
+  every handover in chain.handovers { not has_been_silent(handover.hire.name, silences) }
 }
 
 pub type Call {
@@ -39,7 +39,9 @@ pub type Call {
   }
 
   // Once a colleague has been silent, they aren't asked again, and no chain relies on them.
-  claim if @question is some(question) { not has_been_silent(question.handover.worker, @silences) }
+  claim if @question is some(question) {
+    not has_been_silent(question.handover.hire.name, @silences)
+  }
   claim if @chain is some(chain) { leaves_out_the_silent(chain, @silences) }
 
   // A cancellation is final.
@@ -110,18 +112,18 @@ pub fn Call.answer(edit self, id: QuestionId, answer: Answer) -> Bool {
 // Afterward, the names in its answers all mean the workers who have them in this rota.
 pub fn Call.forget_dismissed(edit self, rota: Rota) {
   claim every it: Handover {
-    @consents.has(it) == ((old @consents).has(it) and rota.employs(it.worker, it.hire_number))
+    @consents.has(it) == ((old @consents).has(it) and rota.employs(it.hire))
   }
 
   claim every it: Question {
-    is_employed = rota.employs(it.handover.worker, it.handover.hire_number)
+    is_employed = rota.employs(it.handover.hire)
     @refusals.has(it) == ((old @refusals).has(it) and is_employed)
       and @silences.has(it) == ((old @silences).has(it) and is_employed)
   }
 
-  @consents.retain(it => rota.employs(it.worker, it.hire_number))
-  @refusals.retain(it => rota.employs(it.handover.worker, it.handover.hire_number))
-  @silences.retain(it => rota.employs(it.handover.worker, it.handover.hire_number))
+  @consents.retain(it => rota.employs(it.hire))
+  @refusals.retain(it => rota.employs(it.handover.hire))
+  @silences.retain(it => rota.employs(it.handover.hire))
 }
 
 // Returns how soon the call will need attention if nothing else happens: its question runs out of

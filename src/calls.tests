@@ -1,5 +1,6 @@
 import ./samples { visit }
 import ./visits { Visit }
+import ./workers { Hire }
 
 fn gap() -> Visit { visit("gap", "north", "10:00-11:00") }
 
@@ -8,8 +9,8 @@ fn through_bo(second: WorkerId, passed: VisitId = "b1") -> Chain {
   passes = visit(passed, "north", "10:30-11:30")
   Chain {
     handovers: [
-      Handover { worker: "bo", hire_number: 1, takes: gap(), passes },
-      Handover { worker: second, hire_number: 2, takes: passes, passes: none },
+      Handover { hire: Hire { name: "bo", number: 1 }, takes: gap(), passes },
+      Handover { hire: Hire { name: second, number: 2 }, takes: passes, passes: none },
     ],
   }
 }
@@ -22,7 +23,7 @@ fn Call.hear(edit self, chain: Chain, answer: Answer) -> Text {
   question = copy (@question else panic("nobody was asked"))
   expect @agreement() is none
   expect @answer(question.id, answer)
-  question.handover.worker
+  question.handover.hire.name
 }
 
 test "a consent outlasts a refusal further down the chain" {

@@ -1,11 +1,11 @@
 // A chain of handovers, which covers one visit.
-import ./names { VisitId, WorkerId }
+import ./names { VisitId }
 import ./visits { Visit }
+import ./workers { Hire }
 
 // One colleague's part in a chain, and so all that they're asked to agree to. `takes` has the times
-// that they're offered, and `passes` its present ones. `hire_number` tells the colleague apart from
-// anyone who has their name later.
-pub data Handover { worker: WorkerId, hire_number: Int, takes: Visit, passes: Visit? }
+// that they're offered, and `passes` its present ones.
+pub data Handover { hire: Hire, takes: Visit, passes: Visit? }
 
 // The first colleague takes the uncovered visit. Each of the others takes what the one before
 // passes on, and the last passes on nothing. Nobody appears twice.
@@ -14,7 +14,7 @@ pub data Chain { handovers: List<Handover> }
     and handovers[handovers.size - 1].passes is none
     and (every i in 1..handovers.size { handovers[i - 1].passes?.id == handovers[i].takes.id })
     and (every i in 0..handovers.size {
-      every j in 0..i { handovers[i].worker != handovers[j].worker }
+      every j in 0..i { handovers[i].hire.name != handovers[j].hire.name }
     })
 
 // The visit that the chain covers, at the times that it would have.

@@ -57,9 +57,9 @@ fn gap_of(rota: Rota, call: Call) -> Visit {
 
 fn wishes_of(call: Call, busy: Set<WorkerId>) -> Wishes {
   Wishes {
-    refused: Set.of(call.refusals.map(it => (it.handover.worker, it.handover.takes.id))),
-    silent: Set.of(call.silences.map(it => it.handover.worker)),
-    willing: Set.of(call.consents.map(handover => handover.worker)),
+    refused: Set.of(call.refusals.map(it => (it.handover.hire.name, it.handover.takes.id))),
+    silent: Set.of(call.silences.map(it => it.handover.hire.name)),
+    willing: Set.of(call.consents.map(handover => handover.hire.name)),
     busy,
     agreed: call.consents,
   }
@@ -87,10 +87,10 @@ spec fn is_left_to_try(chain: Chain, rota: Rota, call: Call, now: Moment) -> Boo
     and rota.allows_all(chain.handovers, now)
     and calls.leaves_out_the_silent(chain, call.silences)
     and every handover in chain.handovers {
-      Handover { worker, takes, .. } = handover
+      Handover { hire, takes, .. } = handover
       (rota.is_open_at(takes.id, takes.span.start, now) or call.consents.has(handover))
         and not call.refusals.any(
-          it => it.handover.worker == worker and it.handover.takes.id == takes.id
+          it => it.handover.hire.name == hire.name and it.handover.takes.id == takes.id
         )
     }
 }

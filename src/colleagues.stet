@@ -7,7 +7,7 @@ import ./routes { Routes }
 import ./spans { Span }
 import ./visits { Visit }
 import ./windows { max_window_length }
-import ./workers { Worker }
+import ./workers { Hire, Worker }
 
 // When and where a visit is. A long search reads little else, so it's kept small and apart.
 pub data Stop { span: Span, place: PlaceNumber }
@@ -32,14 +32,13 @@ pub spec fn Colleague.is_numbered_by(self, places: [Place]) -> Bool {
 
 // They suit the visit, and all that's in its way is the one that they pass on, which hasn't begun.
 pub spec fn Colleague.could_make(self, handover: Handover, routes: Routes, now: Moment) -> Bool {
-  Handover { worker, hire_number, takes, passes } = handover
+  Handover { hire, takes, passes } = handover
   has_room = every own in @round { routes.allows_both(takes, own) or passes == own }
   has_to_pass = if passes is some(own) {
     @round.has(own) and now < own.span.start and not routes.allows_both(takes, own)
   }
 
-  worker == @name
-    and hire_number == @worker.hire_number
+  hire == Hire { name: @name, number: @worker.hire_number }
     and @worker.suits(takes)
     and has_room
     and has_to_pass
@@ -179,12 +178,7 @@ fn Colleague.offers_at_open_starts(self, need: Need, edit journeys: Journeys) ->
 }
 
 fn Colleague.taking(self, visit: Visit, start: Moment, passes: Visit?) -> Handover {
-  Handover {
-    worker: @name,
-    hire_number: @worker.hire_number,
-    takes: visit.starting_at(start),
-    passes,
-  }
+  Handover { hire: @worker.hire(@name), takes: visit.starting_at(start), passes }
 }
 
 // If the colleague is sick or off during `span`, returns the starts around it that are no better.

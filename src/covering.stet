@@ -77,7 +77,8 @@ pub fn Rota.cancel_call(edit self, id: VisitId) {
 // and the very worker in the handover suits it. All that's in its way is the visit of their own
 // that they pass on, if any, which is just as the handover describes it and hasn't begun.
 pub spec fn Rota.allows(self, handover: Handover, now: Moment) -> Bool {
-  Handover { worker: name, hire_number, takes, passes } = handover
+  Handover { hire, takes, passes } = handover
+  name = hire.name
   has_room = every id: VisitId {
     if id != takes.id and @cover_of(id) == :by(name) and @visit_of(id) is some(own) {
       @routes.allows_both(takes, own) or passes == own
@@ -96,8 +97,8 @@ pub spec fn Rota.allows(self, handover: Handover, now: Moment) -> Bool {
     and takes.is_same_job(present)
     and @accepts(takes.id, takes.span.start)
     and now < takes.span.start
+    and @hire_of(name) == hire
     and @workers.row(name) is some(worker)
-    and worker.hire_number == hire_number
     and worker.suits(takes)
     and has_room
     and has_to_pass
@@ -121,10 +122,11 @@ pub fn Rota.permits_handover(self, handover: Handover, now: Moment) -> Bool {
   booking = @bookings.get(visit.id) else return false
   if not visit.is_same_job(booking.visit(visit.id)) { return false }
   if visit.has_begun(now) or not booking.accepts(visit.span.start) { return false }
-  worker = @workers.get(handover.worker) else return false
-  if worker.hire_number != handover.hire_number { return false }
+  name = handover.hire.name
+  worker = @workers.get(name) else return false
+  if worker.hire(name) != handover.hire { return false }
   if worker.obstacle(visit) is not none { return false }
-  clashes = @routes.clashes(visit, @round_near(handover.worker, visit.span))
+  clashes = @routes.clashes(visit, @round_near(name, visit.span))
   passed = handover.passes else return clashes.is_empty()
   not passed.has_begun(now)
     and not clashes.is_empty()
@@ -151,14 +153,14 @@ pub fn Rota.hand_over(edit self, agreement: Agreement, now: Moment) -> List<Move
   // the times that they agreed to.
   claim if succeeds {
     every handover in handovers {
-      @cover_of(handover.takes.id) == :by(handover.worker)
+      @cover_of(handover.takes.id) == :by(handover.hire.name)
         and @visit_of(handover.takes.id) == handover.takes
     }
   }
 
   // Those who get the visits are the very workers who agreed, and not others with their names.
   claim if succeeds {
-    every handover in handovers { @hire_of(handover.worker)?.number == handover.hire_number }
+    every handover in handovers { @hire_of(handover.hire.name) == handover.hire }
   }
 
   // It returns both starts of just the visits that moved.
@@ -188,7 +190,7 @@ pub fn Rota.hand_over(edit self, agreement: Agreement, now: Moment) -> List<Move
       if (old self).cover_of(id) is some(:by(name)) {
         @cover_of(id) is some(:by(_))
           and (@cover_of(id) == :by(name)
-            or handovers.any(it => it.worker == name and it.passes?.id == id))
+            or handovers.any(it => it.hire.name == name and it.passes?.id == id))
       }
     }
   }
@@ -200,7 +202,7 @@ pub fn Rota.hand_over(edit self, agreement: Agreement, now: Moment) -> List<Move
   // Each of them can make that visit, and it hasn't begun.
   claim if succeeds {
     every handover in handovers {
-      @can_make(handover.worker, handover.takes) and now < handover.takes.span.start
+      @can_make(handover.hire.name, handover.takes) and now < handover.takes.span.start
     }
   }
 
@@ -214,7 +216,7 @@ pub fn Rota.hand_over(edit self, agreement: Agreement, now: Moment) -> List<Move
 
   // No visit is taken twice, since each is a different colleague's, or nobody's.
   prove every i in 1..handovers.size {
-    @cover_of(handovers[i].takes.id) == :by(handovers[i - 1].worker)
+    @cover_of(handovers[i].takes.id) == :by(handovers[i - 1].hire.name)
   }
 
   prove every i in 0..handovers.size {
@@ -230,22 +232,25 @@ pub fn Rota.hand_over(edit self, agreement: Agreement, now: Moment) -> List<Move
 
     invariant every i in 0..done { @visit_of(handovers[i].takes.id) == handovers[i].takes }
 
-    invariant every i in 0..done { @cover_of(handovers[i].takes.id) == :by(handovers[i].worker) }
-    invariant every i in 0..done { @can_make(handovers[i].worker, handovers[i].takes) }
+    invariant every i in 0..done {
+      @cover_of(handovers[i].takes.id) == :by(handovers[i].hire.name)
+    }
+
+    invariant every i in 0..done { @can_make(handovers[i].hire.name, handovers[i].takes) }
     invariant every id: VisitId {
       @bookings.row(id) == (old self).bookings.row(id)
         or any i in 0..min(done + 1, handovers.size) { handovers[i].takes.id == id }
     }
 
     invariant every i in done + 1..handovers.size {
-      @cover_of(handovers[i].takes.id) == :by(handovers[i - 1].worker)
+      @cover_of(handovers[i].takes.id) == :by(handovers[i - 1].hire.name)
     }
 
     invariant if done < handovers.size { @worker_of(handovers[done].takes.id) is none }
     invariant every id: VisitId {
       every i in done..handovers.size {
-        if @cover_of(id) == :by(handovers[i].worker) {
-          (old self).cover_of(id) == :by(handovers[i].worker)
+        if @cover_of(id) == :by(handovers[i].hire.name) {
+          (old self).cover_of(id) == :by(handovers[i].hire.name)
         }
       }
     }
@@ -253,7 +258,7 @@ pub fn Rota.hand_over(edit self, agreement: Agreement, now: Moment) -> List<Move
     prove (old self).allows(handover, now)
     prove @visit_of(handover.takes.id) == (old self).visit_of(handover.takes.id)
     prove every id: VisitId {
-      if @cover_of(id) == :by(handover.worker) { @visit_of(id) == (old self).visit_of(id) }
+      if @cover_of(id) == :by(handover.hire.name) { @visit_of(id) == (old self).visit_of(id) }
     }
 
     prove @allows(handover, now)
@@ -267,7 +272,7 @@ fn Rota.make_handover(edit self, handover: Handover, now: Moment) {
   spec is_allowed =
     (old self).allows(handover, now) and (old self).worker_of(handover.takes.id) is none
   claim if succeeds { @is_as_workable_as(old self) }
-  claim if is_allowed { succeeds and @can_make(handover.worker, handover.takes) }
+  claim if is_allowed { succeeds and @can_make(handover.hire.name, handover.takes) }
   claim if is_allowed {
     every id: VisitId {
       was = (old self).bookings.row(id)
@@ -275,7 +280,7 @@ fn Rota.make_handover(edit self, handover: Handover, now: Moment) {
         @bookings.row(id) == Booking {
           ..booking,
           span: handover.takes.span,
-          cover: :by(handover.worker),
+          cover: :by(handover.hire.name),
           taken_from: none,
         }
       } else if id == handover.passes?.id and was is some(booking) {
@@ -288,7 +293,7 @@ fn Rota.make_handover(edit self, handover: Handover, now: Moment) {
 
   if handover.passes is some(passed) { @release(passed.id) }
   @move_visit(handover.takes.id, handover.takes.span.start, now)
-  @assign(handover.takes.id, handover.worker)
+  @assign(handover.takes.id, handover.hire.name)
 }
 
 // Returns the move that would give a visit these times, unless it has them already.

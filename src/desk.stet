@@ -56,7 +56,7 @@ pub fn Desk.answer(edit self, id: QuestionId, answer: Answer) {
     // A dismissal ends a question, even if a search has held up the line that says so.
     if call.question is some(asked)
         and asked.id == id
-        and not progress.is_employed(asked.handover) {
+        and not progress.is_employed(asked.handover.hire) {
       break
     }
 
@@ -103,7 +103,7 @@ fn Desk.busy_except(self, id: VisitId) -> Set<WorkerId> {
   var busy = Set<WorkerId>()
   for other, call in @calls {
     if other != id and call.chain is some(chain) {
-      for handover in chain.handovers { busy.add(handover.worker) }
+      for handover in chain.handovers { busy.add(handover.hire.name) }
     }
   }
 

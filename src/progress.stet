@@ -5,13 +5,13 @@ import error
 import server/listener
 import server/saved_state
 import ./calls { Agreement, Call }
-import ./chains { Handover }
 import ./choices { Choice }
 import ./endings { Ending }
 import ./names { WorkerId }
 import ./rejection { Rejection }
 import ./rota { Outdated, Rota }
 import ./state { database, State }
+import ./workers { Hire }
 
 const max_searches = 3  // in a row that find nothing, since the rota may never stop changing
 
@@ -97,15 +97,13 @@ fn search_aside(rota: Rota, call: Call, busy: Set<WorkerId>, now: Moment) -> Cho
 // saved, so all that matters here is not to ask someone who has been dismissed.
 fn still_stands(choice: Choice, searched: Rota) -> Bool {
   match choice {
-    :chain(chain) => chain.handovers.all(handover => is_employed(handover))
+    :chain(chain) => chain.handovers.all(handover => is_employed(handover.hire))
     :ending(_) => database.state().rota.version() == searched.version()
   }
 }
 
 // Whether the colleague is still in the rota, as it is by now.
-pub fn is_employed(handover: Handover) -> Bool {
-  database.state().rota.employs(handover.worker, handover.hire_number)
-}
+pub fn is_employed(hire: Hire) -> Bool { database.state().rota.employs(hire) }
 
 // Fails with Outdated if the chain can no longer take effect.
 fn save(agreement: Agreement) -> Ending {

@@ -1,7 +1,7 @@
 // Giving a worker back the visits that their sickness uncovered.
 part of rota
 
-spec fn Rota.hire_of(self, name: WorkerId) -> Hire? {
+pub spec fn Rota.hire_of(self, name: WorkerId) -> Hire? {
   Hire { name, number: (try @workers.row(name)).hire_number }
 }
 
@@ -132,7 +132,7 @@ fn Rota.lost_by(self, name: WorkerId, span: Span) -> List<Visit> {
     }
   }
 
-  hire = Hire { name, number: @worker(name).hire_number }
+  hire = @worker(name).hire(name)
   ids = @lost_between(name, span.start, span.end + max_visit_length)
   own = ids.filter(id => @bookings.get(id)?.taken_from == hire)
   found = own.map(id => @listed(id)).filter(visit => visit.span.overlaps(span))

@@ -225,10 +225,10 @@ pub fn Rota.worker(self, name: WorkerId) -> Worker {
 }
 
 // Whether that very worker is still in the rota, and not just someone with their name.
-pub fn Rota.employs(self, name: WorkerId, hire_number: Int) -> Bool {
-  claim result == (@workers.row(name)?.hire_number == hire_number)
+pub fn Rota.employs(self, hire: Hire) -> Bool {
+  claim result == (@hire_of(hire.name) == hire)
 
-  @workers.get(name)?.hire_number == hire_number
+  @workers.get(hire.name)?.hire_number == hire.number
 }
 
 // Adds the worker if they're new.
@@ -290,7 +290,7 @@ pub fn Rota.report_sick(edit self, name: WorkerId, span: Span, now: Moment) -> L
     if before.suits(visit) and not visit.span.overlaps(span) { worker.suits(visit) }
   }
 
-  hire = Hire { name, number: worker.hire_number }
+  hire = worker.hire(name)
   missed = @round(name, span).filter(visit => now < visit.span.end)
   for done, visit in missed {
     invariant every id: VisitId {

@@ -99,12 +99,15 @@ fn agreed_later(edit rota: Rota) -> Call {
   b1 = rota.listed("b1")
   handovers: List<Handover> = [
     Handover {
-      worker: "bo",
-      hire_number: 1,
+      hire: Hire { name: "bo", number: 1 },
       takes: rota.listed("gap").starting_at(at("10:15")),
       passes: b1,
     },
-    Handover { worker: "cy", hire_number: 2, takes: b1.starting_at(at("11:00")), passes: none },
+    Handover {
+      hire: Hire { name: "cy", number: 2 },
+      takes: b1.starting_at(at("11:00")),
+      passes: none,
+    },
   ]
   agree_to(edit rota, Chain { handovers })
 }

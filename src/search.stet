@@ -29,8 +29,8 @@ pub spec fn Wishes.allows(self, handover: Handover, rota: Rota, now: Moment) -> 
   rota.allows(handover, now)
     and (rota.is_open_at(handover.takes.id, handover.takes.span.start, now)
       or @agreed.has(handover))
-    and not @refused.has((handover.worker, handover.takes.id))
-    and not @silent.has(handover.worker)
+    and not @refused.has((handover.hire.name, handover.takes.id))
+    and not @silent.has(handover.hire.name)
 }
 
 // The chain is as short as README.md says, covers `gap`, and could take effect if all in it agreed.
@@ -124,7 +124,7 @@ pub fn would_offer(rota: Rota, handover: Handover, wishes: Wishes, now: Moment) 
   opening = rota.opening(booking.visit(handover.takes.id))
   none_passed = Set<VisitId>()
   passing: Passing = if handover.passes is none { :nothing } else { :any_but(none_passed) }
-  Search { rota, wishes, now }.offers_to(handover.worker, opening, passing).has(handover)
+  Search { rota, wishes, now }.offers_to(handover.hire.name, opening, passing).has(handover)
 }
 
 // Returns all the time that the leads' visits take up as they stand, and all that they could.
@@ -183,7 +183,7 @@ fn Search.colleague(self, name: WorkerId, span: Span, edit journeys: Journeys) -
 
   worker = (try @rota.workers.get(name)).during(span)
   if not worker.shifts.overlaps(span) { return none }
-  agreed = @wishes.agreed.filter(it => it.worker == name and @rota.permits_handover(it, @now))
+  agreed = @wishes.agreed.filter(it => it.hire.name == name and @rota.permits_handover(it, @now))
   round = @rota.round_near(name, span)
   var stops = List<Stop>()
   for done, visit in round {
@@ -202,7 +202,7 @@ fn Search.colleague(self, name: WorkerId, span: Span, edit journeys: Journeys) -
 fn Search.offers_to(self, name: WorkerId, opening: Opening, passing: Passing) -> List<Handover> {
   claim if @has(opening) and @rota.worker_of(opening.visit.id) != name and result.is_empty() {
     every handover: Handover {
-      handover.worker != name or not @could_ask(handover, opening, passing)
+      handover.hire.name != name or not @could_ask(handover, opening, passing)
     }
   }
 
@@ -355,8 +355,8 @@ fn Lead.needs_another(self, others: [Lead], search: Search) -> Bool {
   }
 
   [first, _] = @handovers[..] else return false
-  not search.offers_to(first.worker, @open, :nothing).is_empty()
-    and not others.any(it => it.open.visit.id == @open.visit.id and not it.has(first.worker))
+  not search.offers_to(first.hire.name, @open, :nothing).is_empty()
+    and not others.any(it => it.open.visit.id == @open.visit.id and not it.has(first.hire.name))
 }
 
 // Returns the handovers that could come next in the lead, in the order that they're to be tried.
@@ -387,16 +387,16 @@ fn Lead.next_handovers(
   var found = List<Handover>()
   for done, colleague in colleagues {
     invariant if is_ready {
-      every it in found { @has(it.worker) or search.could_ask(it, @open, passing) }
+      every it in found { @has(it.hire.name) or search.could_ask(it, @open, passing) }
     }
 
     invariant if is_ready {
       every next: Handover {
         every i in 0..done {
-          if colleagues[i].name == next.worker
-              and not @has(next.worker)
+          if colleagues[i].name == next.hire.name
+              and not @has(next.hire.name)
               and search.could_ask(next, @open, passing) {
-            any it in found { it.worker == next.worker and it.passes == next.passes }
+            any it in found { it.hire.name == next.hire.name and it.passes == next.passes }
           }
         }
       }
@@ -406,14 +406,14 @@ fn Lead.next_handovers(
     found.append(colleague.offers(need, edit journeys))
   }
 
-  found.retain(it => not @has(it.worker) and not wishes.refused.has((it.worker, it.takes.id)))
-  found.retain(it => not wishes.silent.has(it.worker))
+  found.retain(it => not @has(it.hire.name) and not wishes.refused.has((it.hire.name, it.takes.id)))
+  found.retain(it => not wishes.silent.has(it.hire.name))
   found.sort_by(it => {
     move = (it.takes.span.start - @open.visit.span.start).abs()
-    (not wishes.willing.has(it.worker), wishes.busy.has(it.worker), move)
+    (not wishes.willing.has(it.hire.name), wishes.busy.has(it.hire.name), move)
   })
 
   found
 }
 
-fn Lead.has(self, name: WorkerId) -> Bool { @handovers.any(handover => handover.worker == name) }
+fn Lead.has(self, name: WorkerId) -> Bool { @handovers.any(handover => handover.hire.name == name) }

@@ -5,7 +5,7 @@ import ./samples { at, book, team, visit, window }
 // Returns the chain as words such as "bo:gap cy:b".
 fn chain_for(rota: Rota, gap: Visit, wishes: Wishes = Wishes {}, now: Str = "07:00") -> Text {
   chain = find_chain(rota, gap, wishes, at(now)) else return "none"
-  chain.handovers.map(it => "{it.worker}:{it.takes.id}").join(" ")
+  chain.handovers.map(it => "{it.hire.name}:{it.takes.id}").join(" ")
 }
 
 fn needing(skill: Text) -> Visit { visit("gap", "north", "10:00-11:00", [skill]) }
@@ -88,8 +88,8 @@ fn random_wishes(edit rng: random.Rng) -> Wishes {
 }
 
 fn Part.handover(self, rota: Rota) -> Handover {
-  hire_number = rota.worker(@carer).hire_number
-  Handover { worker: @carer, hire_number, takes: @takes.visit(), passes: @passes?.visit() }
+  hire = rota.worker(@carer).hire(@carer)
+  Handover { hire, takes: @takes.visit(), passes: @passes?.visit() }
 }
 
 // Some parts of chains that were possible earlier, and at starts that needn't be the nearest now.

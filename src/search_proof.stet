@@ -20,7 +20,9 @@ spec fn Search.is_true_copy(self, colleague: Colleague, span: Span) -> Bool {
 
   has_agreed = every handover: Handover {
     colleague.agreed.has(handover)
-      == (@wishes.agreed.has(handover) and handover.worker == name and @rota.allows(handover, @now))
+      == (@wishes.agreed.has(handover)
+        and handover.hire.name == name
+        and @rota.allows(handover, @now))
   }
 
   @rota.workers.row(name) is some(worker)
@@ -76,7 +78,7 @@ proof fn a_copy_answers_for_the_rota(search: Search, colleague: Colleague, need:
       and rota.worker_of(need.opening.visit.id) != colleague.name {
     every handover: Handover {
       (colleague.meets(need, handover, rota.routes) or colleague.keeps(need, handover))
-        == (handover.worker == colleague.name
+        == (handover.hire.name == colleague.name
           and search.could_ask(handover, need.opening, need.passing))
     }
   }
@@ -88,12 +90,12 @@ spec fn Search.allows(self, handover: Handover) -> Bool { @wishes.allows(handove
 
 // Whether this handover could come next in the lead.
 spec fn Lead.may_add(self, next: Handover, search: Search) -> Bool {
-  next.takes.id == @open.visit.id and search.allows(next) and not @has(next.worker)
+  next.takes.id == @open.visit.id and search.allows(next) and not @has(next.hire.name)
 }
 
 // The open visit is as the rota has it, and it's nobody's but the last colleague's.
 spec fn Lead.is_open(self, search: Search) -> Bool {
-  search.has(@open) and search.rota.worker_of(@open.visit.id) == @handovers.last()?.worker
+  search.has(@open) and search.rota.worker_of(@open.visit.id) == @handovers.last()?.hire.name
 }
 
 // It's the first `size` handovers of a chain for `gap`, and each of them could be asked for.
@@ -132,7 +134,7 @@ spec fn Lead.follows_any(self, leads: [Lead], search: Search) -> Bool {
 // The handover could be the next but one after a lead of this size, as far as the rota can tell.
 spec fn Search.could_follow(self, later: Handover, size: Int) -> Bool {
   @allows(later)
-    and @rota.worker_of(later.takes.id) != later.worker
+    and @rota.worker_of(later.takes.id) != later.hire.name
     and (size == 0 or later.passes is none)
 }
 
@@ -145,7 +147,7 @@ spec fn Lead.is_followed_through(self, next: Handover, longer: [Lead], search: S
   every later: Handover {
     if next.passes?.id == later.takes.id
         and search.could_follow(later, @handovers.size)
-        and not @has(later.worker) {
+        and not @has(later.hire.name) {
       any_may_add(longer, later, search)
     }
   }

@@ -56,7 +56,7 @@ pub fn questions(gap: VisitId, before: Question?, after: Question?) -> Text {
   var lines = ""
   if before is some(question) { lines.add("withdraw {gap} {question_id(question.id)}\n") }
   if after is some(Question { id, handover, .. }) {
-    lines.add("ask {gap} {question_id(id)} {handover.worker} takes {visit(handover.takes)}")
+    lines.add("ask {gap} {question_id(id)} {handover.hire.name} takes {visit(handover.takes)}")
     if handover.passes is some(passed) { lines.add(" passes {visit(passed)}") }
     lines.add("\n")
   }
@@ -74,13 +74,13 @@ pub fn ending(gap: VisitId, how: Ending) -> Text {
         lines.add("moved {gap} {id} {time.Timestamp.of(from)} {time.Timestamp.of(to)}\n")
       }
 
-      "covered " + chain.handovers.map(it => "{it.worker}:{it.takes.id}").join(" ")
+      "covered " + chain.handovers.map(it => "{it.hire.name}:{it.takes.id}").join(" ")
     }
     :stuck(refusals, silences, obstacles) => {
       // These go in the order that they were asked.
       answers = refusals.map(it => (it, "refused")) + silences.map(it => (it, "silent"))
       for (Question { handover, .. }, word) in answers.sorted_by(it => it.0.id.number) {
-        lines.add("obstacle {gap} {handover.worker} {word} {handover.takes.id}\n")
+        lines.add("obstacle {gap} {handover.hire.name} {word} {handover.takes.id}\n")
       }
 
       for (worker, why) in obstacles { lines.add("obstacle {gap} {worker} {obstacle(why)}\n") }

@@ -11,8 +11,10 @@ pub data Worker {
 }
 
 // A worker, until they're dismissed. Anyone who's added under that name later has a higher number,
-// so dismissing them needn't edit each visit that remembers them.
+// so dismissing them needn't edit each visit or call that refers to them.
 pub data Hire { name: WorkerId, number: Int }
+
+pub fn Worker.hire(self, name: WorkerId) -> Hire { Hire { name, number: @hire_number } }
 
 pub spec fn Worker.suits(self, visit: Visit) -> Bool {
   has_skills = every skill in visit.skills { @skills.has(skill) }
