@@ -2,13 +2,6 @@
 // the rota with how it was before the change, so it holds whichever request or call made that.
 part of rota
 
-pub spec fn Rota.worker_of(self, id: VisitId) -> WorkerId? {
-  if @cover_of(id) is some(:by(name)) { name } else { none }
-}
-
-// The visit itself, whoever has it.
-pub spec fn Rota.visit_of(self, id: VisitId) -> Visit? { @bookings.row(id)?.visit(id) }
-
 // A visit keeps its place, length and skills for as long as it's in the rota.
 pub spec fn Rota.alters_no_visit(self, before: Rota) -> Bool {
   every id: VisitId {

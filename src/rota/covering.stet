@@ -11,8 +11,6 @@ pub data NewerCall {}
 // The call is over, or its chain no longer fits the rota at that time.
 pub data Outdated { as_of: Moment }
 
-pub spec fn Rota.cover_of(self, id: VisitId) -> Cover? { @bookings.row(id)?.cover }
-
 // A visit only ever starts waiting on a call with a new number, so one that has been canceled or
 // replaced never gets its visit back.
 pub spec fn Rota.revives_no_call(self, before: Rota) -> Bool {

@@ -1,10 +1,6 @@
 // Windows, and moving a visit within its own.
 part of rota
 
-pub spec fn Rota.window_of(self, id: VisitId) -> Window? {
-  if @bookings.row(id) is some(booking) { booking.window } else { none }
-}
-
 pub fn Rota.opening(self, visit: Visit) -> Opening {
   claim result.visit == visit and result.window == @window_of(visit.id)
 

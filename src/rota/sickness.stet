@@ -1,9 +1,5 @@
-// Giving a worker back the visits that their sickness uncovered.
+// Sickness, which takes visits from a worker, and recovery, which gives them back.
 part of rota
-
-pub spec fn Rota.hire_of(self, name: WorkerId) -> Hire? {
-  Hire { name, number: (try @workers.row(name)).hire_number }
-}
 
 // The worker whose sickness uncovered the visit, unless it has had a worker since or they've left.
 pub spec fn Rota.owed_to(self, id: VisitId) -> WorkerId? {
@@ -38,6 +34,83 @@ pub spec fn Rota.remembers_just_sickness(self, before: Rota, now: Moment) -> Boo
         and @is_lost_to_sickness(name, visit, now)
     }
   }
+}
+
+// ## Falling sick
+
+// Takes from the worker each visit that overlaps `span` and isn't over, and returns those.
+pub fn Rota.report_sick(edit self, name: WorkerId, span: Span, now: Moment) -> List<Visit> {
+  claim if succeeds and (old self).is_workable(now) { @is_workable(now) }
+  claim @revives_no_call(old self)
+  claim never fails :unfit(_, _, _)
+
+  // It uncovers that worker's visits during the sickness that aren't over, remembers whose they
+  // were, lists just those, and changes no other.
+  spec taken_from = (old self).hire_of(name)
+  claim if succeeds {
+    every id: VisitId {
+      if (old self).bookings.row(id) is some(was)
+          and was.cover == :by(name)
+          and was.span.start < span.end
+          and span.start < was.span.end
+          and now < was.span.end {
+        @bookings.row(id) == Booking { ..was, cover: :uncovered, taken_from }
+          and result.has(was.visit(id))
+      } else {
+        @bookings.row(id) == (old self).bookings.row(id) and not result.any(visit => visit.id == id)
+      }
+    }
+  }
+
+  claim if succeeds {
+    every visit in result { @is_lost_to_sickness(name, visit, now) }
+  }
+
+  var worker = @worker(name)
+  spec before = worker
+  worker.sick.add(span)
+  prove every visit: Visit {
+    if before.suits(visit) and not visit.span.overlaps(span) { worker.suits(visit) }
+  }
+
+  hire = worker.hire(name)
+  missed = @round(name, span).filter(visit => now < visit.span.end)
+  for done, visit in missed {
+    invariant every id: VisitId {
+      if (any i in 0..done { missed[i].id == id }) and (old self).bookings.row(id) is some(was) {
+        @bookings.row(id) == Booking { ..was, cover: :uncovered, taken_from }
+      } else {
+        @bookings.row(id) == (old self).bookings.row(id)
+      }
+    }
+
+    @bookings.put(visit.id, Booking { ..@booking(visit.id), cover: :uncovered, taken_from: hire })
+  }
+
+  // Any visit that they keep during the sickness is over, so it can't be a reason to refuse.
+  prove every id: VisitId {
+    if @cover_of(id) == :by(name) and @visit_of(id) is some(kept) and kept.span.overlaps(span) {
+      kept.span.end <= now
+    }
+  }
+
+  @put_worker(name, worker, now)
+  prove every visit in missed {
+    first = max(visit.span.start, span.start)
+    visit.span.has(first) and span.has(first) and worker.sick.has(first) and @is_sick(name, first)
+  }
+
+  missed
+}
+
+// ## Getting well
+
+pub fn Rota.report_well(edit self, name: WorkerId, span: Span, now: Moment) {
+  claim never fails :unfit(_, _, _)
+
+  var worker = @worker(name)
+  worker.sick.remove(span)
+  @put_worker(name, worker, now)
 }
 
 // The visit is owed to this worker, overlaps `span` and hasn't begun.
