@@ -179,8 +179,7 @@ pub fn update(edit rota: Rota, request: Update, now: Moment) -> Text {
       return listing(rota, missed)
     }
     :well(name, span) => {
-      rota.report_well(name, span, now)
-      returned = rota.give_back(name, span, now, max_listing_size)
+      returned = rota.report_well(name, span, now, max_listing_size)
       return listing(rota, returned)
     }
     :travel(a, b, minutes) => rota.set_travel(a, b, minutes, now)

@@ -204,9 +204,8 @@ test "a visit forgets once it gets a worker or is dropped, or that worker is dis
 test "a visit doesn't go back at the moment that it starts" {
   var rota = with_bo_sick()
   day = span("08:00-20:00")
-  rota.report_well("bo", day, at("10:00"))
-  expect rota.give_back("bo", day, at("10:30"), max_count: 1) == []
-  expect rota.give_back("bo", day, at("10:30") - 1us, max_count: 1) == [rota.listed("b1")]
+  expect rota.report_well("bo", day, at("10:30"), max_count: 1) == []
+  expect rota.report_well("bo", day, at("10:30") - 1us, max_count: 1) == [rota.listed("b1")]
 }
 
 test "only the visits that go back count toward the limit" {
@@ -214,10 +213,8 @@ test "only the visits that go back count toward the limit" {
   day = span("08:00-20:00")
   book(edit rota, visit("b2", "north", "12:00-13:00"), "bo")
   _ = rota.report_sick("bo", day, at("09:00"))
-  rota.report_well("bo", span("08:00-12:59"), at("09:00"))
   var trial = copy rota
-  expect trial.give_back("bo", day, at("09:00"), max_count: 1) == [rota.listed("b1")]
-
-  rota.report_well("bo", day, at("09:00"))
-  expect rota.give_back("bo", day, at("09:00"), max_count: 1) fails :too_many
+  expect trial.report_well("bo", span("08:00-12:59"), at("09:00"), max_count: 1)
+    == [rota.listed("b1")]
+  expect rota.report_well("bo", day, at("09:00"), max_count: 1) fails :too_many
 }

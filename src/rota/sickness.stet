@@ -105,12 +105,21 @@ pub fn Rota.report_sick(edit self, name: WorkerId, span: Span, now: Moment) -> L
 
 // ## Getting well
 
-pub fn Rota.report_well(edit self, name: WorkerId, span: Span, now: Moment) {
+// Takes the sickness off, and returns the visits that go back to the worker. It fails if there are
+// more than `max_count` of those.
+pub fn Rota.report_well(
+  edit self,
+  name: WorkerId,
+  span: Span,
+  now: Moment,
+  max_count: Int,
+) -> List<Visit> {
   claim never fails :unfit(_, _, _)
 
   var worker = @worker(name)
   worker.sick.remove(span)
   @put_worker(name, worker, now)
+  @give_back(name, span, now, max_count)
 }
 
 // The visit is owed to this worker, overlaps `span` and hasn't begun.
@@ -124,7 +133,7 @@ pub spec fn Rota.is_due_back(self, id: VisitId, name: WorkerId, span: Span, now:
 
 // Gives the worker each visit that sickness took from them, if it overlaps `span`, hasn't begun and
 // is one that they can make. Returns those in order, and fails as soon as there are too many.
-pub fn Rota.give_back(
+fn Rota.give_back(
   edit self,
   name: WorkerId,
   span: Span,
