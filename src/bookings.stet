@@ -17,7 +17,7 @@ pub data Booking {
   skills: List<Skill>,
   cover: Cover,
   window: Window? = none,    // Without one, the visit can't move.
-  taken_from: Hire? = none,  // Their sickness uncovered it, and it has had no worker since.
+  taken_from: Hire? = none,  // Their sickness took it, and it has had no worker since.
 }
 
 pub fn Booking.visit(self, id: VisitId) -> Visit {
@@ -34,7 +34,7 @@ pub data BookingIndexes {
   worker: store.Index<(WorkerId, Moment)>,      // covered visits
   gap: store.Index<Moment>,                     // uncovered visits
   place: store.Index<(Place, Moment)>,          // covered visits
-  taken_from: store.Index<(WorkerId, Moment)>,  // visits that sickness uncovered
+  taken_from: store.Index<(WorkerId, Moment)>,  // visits that sickness took
 }
 
 pub BookingIndexes is store.Indexes<VisitId, Booking> {

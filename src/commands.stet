@@ -69,18 +69,18 @@ pub fn update(edit rota: Rota, request: Update, now: Moment) -> Text {
     every id: VisitId {
       rota.worker_of(id) == (old rota).worker_of(id)
         or ((old rota).worker_of(id) is none
-          and (old rota).owed_to(id) == name
+          and (old rota).taken_from(id) == name
           and rota.worker_of(id) == name)
     }
   }
 
-  // Only `sick` makes a visit owed to someone, and it does so for each one that it uncovers.
-  claim if succeeds and (old rota).has_sound_memory() {
+  // Only `sick` marks a visit as taken from someone, and it does so for each one that it uncovers.
+  claim if succeeds and (old rota).has_valid_taken_from() {
     every id: VisitId {
       if request is :sick(name, _) and rota.worker_of(id) != (old rota).worker_of(id) {
-        rota.owed_to(id) == name
+        rota.taken_from(id) == name
       } else {
-        rota.owed_to(id) is none or rota.owed_to(id) == (old rota).owed_to(id)
+        rota.taken_from(id) is none or rota.taken_from(id) == (old rota).taken_from(id)
       }
     }
   }

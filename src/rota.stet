@@ -78,7 +78,7 @@ spec fn Rota.is_as_workable_as(self, before: Rota) -> Bool {
 // The rules for every change assume these of the rota before it.
 pub proof fn a_new_rota_is_valid(now: Moment) {
   claim Rota().is_workable(now) and Rota().has_joined_up_shifts() and Rota().keeps_to_windows()
-  claim Rota().has_sound_memory()
+  claim Rota().has_valid_taken_from()
 }
 
 pub proof fn a_rota_stays_workable_as_time_passes(rota: Rota, now: Moment, later: Moment) {

@@ -156,7 +156,7 @@ test "a full rota has room for a new worker once another leaves" {
   rota.set_skills("new", [], at("09:00"))
 }
 
-// ## Whose a visit was
+// ## Visits that sickness took
 
 fn with_bo_sick() -> Rota {
   var rota = short_staffed()
@@ -164,11 +164,11 @@ fn with_bo_sick() -> Rota {
   rota
 }
 
-fn ids_lost_by(rota: Rota, name: WorkerId, times: Str = "08:00-20:00") -> List<VisitId> {
-  rota.lost_by(name, span(times)).map(it => it.id)
+fn taken_ids(rota: Rota, name: WorkerId, times: Str = "08:00-20:00") -> List<VisitId> {
+  rota.visits_taken_from(name, span(times)).map(it => it.id)
 }
 
-test "a visit remembers whose sickness uncovered it, for as long as it stays uncovered" {
+test "a visit is marked as taken from a sick worker, for as long as it stays uncovered" {
   var rota = with_bo_sick()
   _ = rota.open_call("b1", rota.last_call())
   rota.cancel_call("b1")
@@ -176,12 +176,12 @@ test "a visit remembers whose sickness uncovered it, for as long as it stays unc
   rota.set_skills("bo", [], at("09:00"))
   rota.set_window("b1", window("10:00-12:00"))
   rota.move_visit("b1", at("12:00"), at("09:00"))
-  expect ids_lost_by(rota, "bo") == ["b1"] and ids_lost_by(rota, "cy") == []
-  expect ids_lost_by(rota, "bo", each("08:00-12:01", "12:59-20:00")) == ["b1"]
-  expect ids_lost_by(rota, "bo", each("08:00-12:00", "13:00-20:00")) == []
+  expect taken_ids(rota, "bo") == ["b1"] and taken_ids(rota, "cy") == []
+  expect taken_ids(rota, "bo", each("08:00-12:01", "12:59-20:00")) == ["b1"]
+  expect taken_ids(rota, "bo", each("08:00-12:00", "13:00-20:00")) == []
 }
 
-test "a visit forgets once it gets a worker or is dropped, or that worker is dismissed" {
+test "the mark goes once the visit gets a worker or is dropped, or that worker is dismissed" {
   var rota = with_bo_sick()
   match each(0..3) {
     0 => {
@@ -198,7 +198,7 @@ test "a visit forgets once it gets a worker or is dropped, or that worker is dis
     }
   }
 
-  expect ids_lost_by(rota, "bo") == []
+  expect taken_ids(rota, "bo") == []
 }
 
 test "a visit doesn't go back at the moment that it starts" {

@@ -15,8 +15,8 @@ pub State is saved_state.Stored {
     proved require if before.rota.is_workable(tx.now) { after.rota.is_workable(tx.now) }
     proved require if before.rota.has_joined_up_shifts() { after.rota.has_joined_up_shifts() }
     proved require if before.rota.keeps_to_windows() { after.rota.keeps_to_windows() }
-    proved require if before.rota.has_sound_memory() {
-      after.rota.has_sound_memory() and after.rota.remembers_just_sickness(before.rota, tx.now)
+    proved require if before.rota.has_valid_taken_from() {
+      after.rota.has_valid_taken_from() and after.rota.tracks_taken_from(before.rota, tx.now)
     }
 
     proved require after.rota.revives_no_call(before.rota)

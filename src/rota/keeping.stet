@@ -68,7 +68,7 @@ pub spec fn Rota.takes_no_visit_without_cause(self, before: Rota, now: Moment) -
         and before.worker_of(id) is some(name)
         and @worker_of(id) != name {
       @only_removes(before, id)
-        or @is_lost_to_sickness(name, visit, now)
+        or @is_taken_by_sickness(name, visit, now)
         or @is_passed_on(before, visit, now)
     }
   }
@@ -86,7 +86,7 @@ spec fn Rota.changes_only(self, before: Rota, id: VisitId) -> Bool {
 }
 
 // The visit is left uncovered before it's over, and its worker is sick during it.
-spec fn Rota.is_lost_to_sickness(self, name: WorkerId, visit: Visit, now: Moment) -> Bool {
+spec fn Rota.is_taken_by_sickness(self, name: WorkerId, visit: Visit, now: Moment) -> Bool {
   @cover_of(visit.id) == :uncovered
     and now < visit.span.end
     and any moment: Moment { visit.span.has(moment) and @is_sick(name, moment) }

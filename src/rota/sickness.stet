@@ -1,14 +1,16 @@
-// Sickness, which takes visits from a worker, and recovery, which gives them back.
+// Sickness, which takes visits from a worker, and recovery, which gives them back. In between, a
+// visit is said to be taken from that worker.
 part of rota
 
-// The worker whose sickness uncovered the visit, unless it has had a worker since or they've left.
-pub spec fn Rota.owed_to(self, id: VisitId) -> WorkerId? {
+// The worker whose sickness took the visit, unless it has had a worker since or they've left. A
+// booking's field of this name isn't cleared when they leave.
+pub spec fn Rota.taken_from(self, id: VisitId) -> WorkerId? {
   hire = try (try @bookings.row(id)).taken_from
   if @hire_of(hire.name) == hire { hire.name } else { none }
 }
 
-// Only an uncovered visit remembers a worker, and the next hire's number is unused.
-pub spec fn Rota.has_sound_memory(self) -> Bool {
+// Only an uncovered visit has a `taken_from`, and the next hire's number is unused.
+pub spec fn Rota.has_valid_taken_from(self) -> Bool {
   are_counted = every name: WorkerId {
     if @workers.row(name) is some(worker) { worker.hire_number <= @workers_hired }
   }
@@ -20,18 +22,18 @@ pub spec fn Rota.has_sound_memory(self) -> Bool {
   }
 }
 
-// A visit only comes to be owed to the worker who has just lost it to sickness. It then stays so
+// A visit only comes to be taken from a worker as their sickness uncovers it. It then stays so
 // for exactly as long as it's uncovered and they're both in the rota.
-pub spec fn Rota.remembers_just_sickness(self, before: Rota, now: Moment) -> Bool {
+pub spec fn Rota.tracks_taken_from(self, before: Rota, now: Moment) -> Bool {
   every id: VisitId {
-    if before.owed_to(id) is some(name) {
+    if before.taken_from(id) is some(name) {
       is_kept =
         @visit_of(id) is not none and @worker_of(id) is none and @workers.row(name) is not none
-      @owed_to(id) == if is_kept { some(name) } else { none }
-    } else if @owed_to(id) is some(name) {
+      @taken_from(id) == if is_kept { some(name) } else { none }
+    } else if @taken_from(id) is some(name) {
       before.worker_of(id) == name
         and before.visit_of(id) is some(visit)
-        and @is_lost_to_sickness(name, visit, now)
+        and @is_taken_by_sickness(name, visit, now)
     }
   }
 }
@@ -44,8 +46,8 @@ pub fn Rota.report_sick(edit self, name: WorkerId, span: Span, now: Moment) -> L
   claim @revives_no_call(old self)
   claim never fails :unfit(_, _, _)
 
-  // It uncovers that worker's visits during the sickness that aren't over, remembers whose they
-  // were, lists just those, and changes no other.
+  // It uncovers that worker's visits during the sickness that aren't over, marks them as taken
+  // from the worker, lists just those, and changes no other.
   spec taken_from = (old self).hire_of(name)
   claim if succeeds {
     every id: VisitId {
@@ -63,7 +65,7 @@ pub fn Rota.report_sick(edit self, name: WorkerId, span: Span, now: Moment) -> L
   }
 
   claim if succeeds {
-    every visit in result { @is_lost_to_sickness(name, visit, now) }
+    every visit in result { @is_taken_by_sickness(name, visit, now) }
   }
 
   var worker = @worker(name)
@@ -122,9 +124,9 @@ pub fn Rota.report_well(
   @give_back(name, span, now, max_count)
 }
 
-// The visit is owed to this worker, overlaps `span` and hasn't begun.
+// The visit was taken from this worker, overlaps `span` and hasn't begun.
 pub spec fn Rota.is_due_back(self, id: VisitId, name: WorkerId, span: Span, now: Moment) -> Bool {
-  @owed_to(id) == name
+  @taken_from(id) == name
     and @visit_of(id) is some(visit)
     and visit.span.start < span.end
     and span.start < visit.span.end
@@ -161,8 +163,8 @@ fn Rota.give_back(
   }
 
   var returned = List<Visit>()
-  lost = @lost_by(name, span)
-  for done, visit in lost {
+  taken = @visits_taken_from(name, span)
+  for done, visit in taken {
     invariant @is_as_workable_as(old self)
     invariant @only_gives(old self, name, returned)
     invariant every given in returned {
@@ -170,7 +172,7 @@ fn Rota.give_back(
     }
 
     invariant every i in 0..done {
-      lost[i].span.start <= now or returned.has(lost[i]) or not @can_make(name, lost[i])
+      taken[i].span.start <= now or returned.has(taken[i]) or not @can_make(name, taken[i])
     }
 
     if visit.has_begun(now) or @obstacle(name, visit) is not none { continue }
@@ -199,10 +201,10 @@ spec fn Rota.only_gives(self, before: Rota, name: WorkerId, given: [Visit]) -> B
 
 // Returns the visits that overlap `span` and that sickness took from this worker, in the order that
 // they start.
-fn Rota.lost_by(self, name: WorkerId, span: Span) -> List<Visit> {
+fn Rota.visits_taken_from(self, name: WorkerId, span: Span) -> List<Visit> {
   claim if succeeds {
     every id: VisitId {
-      if @owed_to(id) == name and @visit_of(id) is some(visit) and visit.span.overlaps(span) {
+      if @taken_from(id) == name and @visit_of(id) is some(visit) and visit.span.overlaps(span) {
         result.has(visit)
       }
     }
@@ -210,19 +212,19 @@ fn Rota.lost_by(self, name: WorkerId, span: Span) -> List<Visit> {
 
   claim if succeeds {
     every visit in result {
-      @owed_to(visit.id) == name and @visit_of(visit.id) == visit and visit.span.overlaps(span)
+      @taken_from(visit.id) == name and @visit_of(visit.id) == visit and visit.span.overlaps(span)
     }
   }
 
   hire = @worker(name).hire(name)
-  ids = @lost_between(name, span.start, span.end + max_visit_length)
+  ids = @ids_taken_from(name, span.start, span.end + max_visit_length)
   own = ids.filter(id => @bookings.get(id)?.taken_from == hire)
   found = own.map(id => @listed(id)).filter(visit => visit.span.overlaps(span))
   found.sorted_by(visit => visit.span.start)
 }
 
 // Some of these may have been taken from an earlier worker who had the same name.
-fn Rota.lost_between(self, name: WorkerId, first: Moment, last: Moment) -> List<VisitId> {
+fn Rota.ids_taken_from(self, name: WorkerId, first: Moment, last: Moment) -> List<VisitId> {
   claim every id: VisitId {
     if @bookings.row(id) is some(booking)
         and booking.taken_from is some(hire)
