@@ -1,11 +1,9 @@
 // Calls, from end to end.
 import random
 import tasks
-import server/scenarios {
-  close, kill, move_clock, power_loss, set_disk_fault, start, wait, write_bytes, write_bytes_until,
-}
+import server/scenarios { close, move_clock, set_disk_fault, wait, write_bytes, write_bytes_until }
 import ./scenes {
-  accept, add_worker, at_ten, hear, receive, send, sign_in, today, token, with_server,
+  accept, add_worker, at_ten, hear, receive, restart, send, sign_in, today, token, with_server,
   with_small_rota, worker_of,
 }
 
@@ -149,8 +147,7 @@ test "whatever fails, a chain takes effect whole or not at all, and a confirmed 
   with_gap(() => {
     reach_last_question()
     reply = simulate(() => send("desk", "yes 1.2"))
-    power_loss()
-    start([])
+    restart()
 
     is_whole = worker_of("gap") == "bo" and worker_of("b1") == "cy"
     if reply.contains("end gap covered") { expect is_whole }
@@ -203,12 +200,7 @@ test "when a cancellation races the last consent, both coordinators hear the sam
 test "a call ends with its connection, and its questions can't be answered on a new one" {
   with_gap(() => {
     reach_last_question()
-    if each(true, false) {
-      close("desk")
-    } else {
-      kill()
-      start([])
-    }
+    if each(true, false) { close("desk") } else { restart(:kill) }
 
     sign_in("again")
     expect send("again", "cover gap") == "ok\nask gap 2.1 bo takes {gap()} passes {b1()}"
@@ -400,10 +392,7 @@ test "half a line doesn't hold up a call" {
 
 test "the time to answer can be set" {
   with_gap(() => {
-    kill()
-    start(["--listen", "127.0.0.1:8090", "--answer-within", "30s"])
-    close("desk")
-    sign_in("desk")
+    restart(:kill, ["--listen", "127.0.0.1:8090", "--answer-within", "30s"])
     reach_last_question()
     wait(30s)
     expect receive("desk") == "withdraw gap 1.2\nask gap 1.3 di takes {b1()}"

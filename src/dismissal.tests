@@ -1,6 +1,6 @@
 // A worker leaves during a call, and someone else joins under their name.
 import server/scenarios { wait }
-import ./scenes { at_ten, hear, hire, in_full, receive, send, sign_in, with_small_rota }
+import ./scenes { at_ten, hear, hear_news, hire, send, sign_in, with_small_rota }
 
 with scenarios
 
@@ -40,7 +40,7 @@ test "a new worker doesn't inherit a refusal or a silence" {
       hear("no 1.1", ["ok", ask_dan("1.2")])
     } else {
       wait(10m)
-      expect receive("desk") == "withdraw pills 1.1\n{in_full(ask_dan("1.2"))}"
+      hear_news(["withdraw pills 1.1", ask_dan("1.2")])
     }
 
     hear("sick bo 07:00 18:00", ["visit {lunch}", "ok"])

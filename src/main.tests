@@ -1,10 +1,8 @@
 // Connections, signing in, and keeping the rota.
 import tasks
-import server/scenarios {
-  checkpoint, move_clock, power_loss, send_sigterm, set_disk_fault, start, wait, write_bytes,
-}
+import server/scenarios { checkpoint, move_clock, send_sigterm, set_disk_fault, wait, write_bytes }
 import ./samples { at }
-import ./scenes { accept, add_worker, hear, receive, send, sign_in, today, with_server }
+import ./scenes { accept, add_worker, hear, receive, restart, send, sign_in, today, with_server }
 
 with scenarios
 
@@ -26,11 +24,9 @@ test "a worker is confirmed only once they're saved" {
     expect send("desk", "worker bo -") == "error not_saved"
 
     set_disk_fault(:ok)
-    power_loss()
-    start([])
-    sign_in("later")
-    expect send("later", "shift ann {today("09:00-17:00")}") == "ok"
-    expect send("later", "shift bo {today("09:00-17:00")}") == "error no_worker bo"
+    restart()
+    expect send("desk", "shift ann {today("09:00-17:00")}") == "ok"
+    expect send("desk", "shift bo {today("09:00-17:00")}") == "error no_worker bo"
   })
 }
 

@@ -1,17 +1,17 @@
 // One coordinator's morning, with visits that can move.
 import tasks
 import server/scenarios { set_disk_fault, wait }
-import ./scenes { hear, in_full, receive, restart, send, sign_in, with_server }
+import ./scenes {
+  hear, hear_news, hire, in_full, receive, restart, send, set_clock_just_before, sign_in,
+  with_server,
+}
 
 with scenarios
 
 fn in_the_morning(scenario: fn()) {
   with_server(() => {
-    for (name, skills) in [("ann", "meds"), ("bo", "meds"), ("cy", "-")] {
-      hear("worker {name} {skills}")
-      hear("shift {name} 07:00 18:00")
-    }
-
+    set_clock_just_before("08:05")
+    for worker in ["ann meds", "bo meds", "cy -"] { hire(worker) }
     hear("travel north south 20")
     for visit in [
       "early north 08:00 08:30 - ann",
@@ -93,31 +93,34 @@ fn a_visit_moves_as_it_is_passed_on() {
 }
 
 fn a_gap_that_has_begun_is_covered_later() {
+  set_clock_just_before("08:05")
   hear("cover early", ["ok", "ask early 4.1 cy takes early north 08:20 08:50 -"])
+  set_clock_just_before("08:05")
   hear("no 4.1", ["ok", "ask early 4.2 bo takes early north 08:20 08:50 -"])
   wait(5m)
-  expect receive("desk") == ""
-  hear("yes 4.2", ["ok", "moved early early 08:00 08:20", "end early covered bo:early"], "08:10")
+  hear_news([])
+  set_clock_just_before("08:10")
+  hear("yes 4.2", ["ok", "moved early early 08:00 08:20", "end early covered bo:early"])
 }
 
 fn a_canceled_call_moves_nothing() {
-  now = "08:10"
-  hear("window tea 15:00 17:00", now: now)
-  hear("cover tea", ["ok", "ask tea 5.1 cy takes tea north 16:10 16:40 -"], now)
-  hear("no 5.1", ["ok", "ask tea 5.2 bo takes tea north 15:30 16:00 -"], now)
-  hear("cancel tea", ["ok", "withdraw tea 5.2", "end tea canceled"], now)
-  hear("yes 5.2", ["error not_asking"], now)
-  hear("window tea 16:00 16:00", now: now)
-  hear("show tea", ["visit tea north 16:00 16:30 -", "ok"], now)
+  hear("window tea 15:00 17:00")
+  hear("cover tea", ["ok", "ask tea 5.1 cy takes tea north 16:10 16:40 -"])
+  hear("no 5.1", ["ok", "ask tea 5.2 bo takes tea north 15:30 16:00 -"])
+  hear("cancel tea", ["ok", "withdraw tea 5.2", "end tea canceled"])
+  hear("yes 5.2", ["error not_asking"])
+  hear("window tea 16:00 16:00")
+  hear("show tea", ["visit tea north 16:00 16:30 -", "ok"])
 }
 
 fn a_new_start_is_15_minutes_away() {
-  now = "08:10"
-  hear("visit late north 08:00 08:30 -", now: now)
-  hear("window late 08:00 08:24", now: now)
-  hear("cover late", ["ok", "end late begun"], now)
-  hear("window late 08:00 08:25", now: now)
-  hear("cover late", ["ok", "ask late 7.1 cy takes late north 08:25 08:55 -"], now)
+  hear("visit late north 08:00 08:30 -")
+  hear("window late 08:00 08:24")
+  set_clock_just_before("08:10")
+  hear("cover late", ["ok", "end late begun"])
+  hear("window late 08:00 08:25")
+  set_clock_just_before("08:10")
+  hear("cover late", ["ok", "ask late 7.1 cy takes late north 08:25 08:55 -"])
 }
 
 test "a morning of windows, moves and calls" {
@@ -163,9 +166,11 @@ test "a visit moves only to a start that's to come, and after it has begun only 
 
     // Its old times aren't in the way of its new ones.
     hear("move early 08:07")
-    hear("move early 09:00", ["error begun early"], now: "08:08")
-    hear("release early", now: "08:40")
-    hear("move early 09:00", now: "08:40")
+    set_clock_just_before("08:08")
+    hear("move early 09:00", ["error begun early"])
+    set_clock_just_before("08:40")
+    hear("release early")
+    hear("move early 09:00")
     restart()
     hear("gaps 07:00 18:00", ["visit early north 09:00 09:30 -", "window early 07:00 09:00", "ok"])
   })
@@ -182,14 +187,16 @@ fn with_noon_call(now: Str, scenario: fn()) {
     hear("release noon")
     hear("off ann 12:00 13:00")
     hear("window lunch 11:30 12:30")
-    hear("cover noon", ["ok", "ask noon 1.1 bo takes {noon} passes {lunch}"], now)
+    set_clock_just_before(now)
+    hear("cover noon", ["ok", "ask noon 1.1 bo takes {noon} passes {lunch}"])
     scenario()
   })
 }
 
 test "a colleague's start has to be 15 minutes away when they're asked, however it was planned" {
   with_noon_call("11:35", () => {
-    hear("yes 1.1", ["ok", "ask noon 1.2 cy takes lunch south 11:59 12:59 -"], "11:44")
+    set_clock_just_before("11:44")
+    hear("yes 1.1", ["ok", "ask noon 1.2 cy takes lunch south 11:59 12:59 -"])
   })
 }
 
@@ -216,7 +223,8 @@ test "a colleague is asked again if the visit that they'd pass on is moved" {
 
 test "a question is withdrawn when the visit to be passed on begins, though it would start later" {
   with_noon_call("11:39", () => {
-    hear("yes 1.1", ["ok", "ask noon 1.2 cy takes lunch south 11:55 12:55 -"], "11:39")
+    set_clock_just_before("11:39")
+    hear("yes 1.1", ["ok", "ask noon 1.2 cy takes lunch south 11:55 12:55 -"])
     wait(6m + 1s)
     lines = receive("desk")
     expect lines.starts_with("withdraw noon 1.2\n") and lines.ends_with("end noon stuck")
@@ -234,17 +242,20 @@ test "a start that was agreed to outlasts a new search, though the gap has no op
     hear("shift di 08:30 09:00")
     hear("worker ed -")
     hear("shift ed 08:30 09:00")
+    set_clock_just_before("08:05")
     hear("cover early", [
       "ok",
       "ask early 1.1 cy takes early north 08:20 08:50 - passes a north 08:30 08:40 -",
     ])
     hear("yes 1.1", ["ok", "ask early 1.2 di takes a north 08:30 08:40 -"])
-    hear("no 1.2", ["ok", "ask early 1.3 ed takes a north 08:30 08:40 -"], "08:12")
+    set_clock_just_before("08:12")
+    hear("no 1.2", ["ok", "ask early 1.3 ed takes a north 08:30 08:40 -"])
     if each(true, false) {
       ending = "end early covered cy:early ed:a"
-      hear("yes 1.3", ["ok", "moved early early 08:00 08:20", ending], "08:20")
+      set_clock_just_before("08:20")
+      hear("yes 1.3", ["ok", "moved early early 08:00 08:20", ending])
     } else {
-      hear("no 1.3", ["ok", "end early begun"], "08:12")
+      hear("no 1.3", ["ok", "end early begun"])
     }
   })
 }
@@ -255,7 +266,7 @@ test "when a move races the last consent, the visit ends up at times that someon
     sign_in("second")
     set_disk_fault(each(:ok, :slow(20ms)))
     (consented, moved) = simulate(only: [], () => {
-      tasks.all(() => send("desk", "yes 1.2"), () => send("second", in_full("move lunch 11:40")))
+      tasks.all(() => send("desk", "yes 1.2"), () => send("second", "move lunch 11:40"))
     })
 
     window = "window lunch 11:30 12:30"

@@ -1,6 +1,6 @@
 // One coordinator's day, at noon, when some of its visits have been made.
-import server/scenarios { close, move_clock, power_loss, start, write_bytes }
-import ./scenes { accept, send, sign_in, today, token, with_server }
+import server/scenarios { move_clock, write_bytes }
+import ./scenes { accept, restart, send, today, token, with_server }
 
 with scenarios
 
@@ -39,10 +39,7 @@ fn ann_goes_home() {
   expect send("desk", "sick ann {all_day()}") == listing(["lunch", "tea"])
   expect_only_anns_afternoon_uncovered()
 
-  power_loss()
-  start([])
-  close("desk")
-  sign_in("desk")
+  restart()
   expect_only_anns_afternoon_uncovered()
 }
 

@@ -1,6 +1,6 @@
 // Learning how a call came out, in the way that README.md gives.
-import server/scenarios { close, kill, power_loss, send_sigterm, set_disk_fault, start }
-import ./scenes { at_ten, hear, restart, send, sign_in, with_small_rota, worker_of }
+import server/scenarios { set_disk_fault }
+import ./scenes { at_ten, hear, restart, send, Stop, with_small_rota, worker_of }
 
 with scenarios
 
@@ -23,20 +23,6 @@ fn owners_after(reply: Str) -> Text {
   if reply == "ok" { "nobody bo" } else { "bo cy" }
 }
 
-type Stop = kill | sigterm | power_loss
-
-fn restart_after(stop: Stop) {
-  match stop {
-    :kill => kill()
-    :sigterm => send_sigterm()
-    :power_loss => power_loss()
-  }
-
-  start([])
-  close("desk")
-  sign_in("desk")
-}
-
 test "after maybe_saved, cancel has no answer until the disk works, and then a lasting one" {
   with_last_question(() => {
     set_disk_fault(:error)
@@ -46,10 +32,10 @@ test "after maybe_saved, cancel has no answer until the disk works, and then a l
     }
 
     set_disk_fault(:ok)
-    if each(true, false) { restart_after(each(Stop.all)) }
+    if each(true, false) { restart(each(Stop.all)) }
     settled = owners_after(send("desk", "cancel pills"))
     expect owners() == settled
-    restart_after(each(Stop.all))
+    restart(each(Stop.all))
     expect owners() == settled
   })
 }

@@ -1,7 +1,10 @@
 // A morning on which Ann is reported sick, and then well.
 import tasks
 import server/scenarios { set_disk_fault }
-import ./scenes { hear, in_full, receive, restart, send, sign_in, with_server, with_small_rota }
+import ./scenes {
+  hear, hear_news, hire, in_full, restart, send, set_clock_just_before, sign_in, with_server,
+  with_small_rota,
+}
 
 with scenarios
 
@@ -15,11 +18,8 @@ const tea = "visit tea north 16:00 16:30 -"
 
 fn with_ann_sick(scenario: fn()) {
   with_server(() => {
-    for name in ["ann", "bo"] {
-      hear("worker {name} -")
-      hear("shift {name} 07:00 18:00")
-    }
-
+    set_clock_just_before("08:05")
+    for worker in ["ann -", "bo -"] { hire(worker) }
     for visit in [early, pills, lunch, tea] { hear("{visit} ann") }
     hear("sick ann {all_day}", [early, pills, lunch, tea, "ok"])
     scenario()
@@ -45,8 +45,8 @@ fn only_those_in_the_time_given_go_back() {
 fn a_call_on_another_connection_ends() {
   hear("cover lunch", ["ok", "ask lunch 1.1 bo takes lunch north 12:00 12:30 -"])
   sign_in("second")
-  expect send("second", in_full("well ann 12:00 12:30")) == in_full("{lunch} ann") + "\nok"
-  expect receive("desk") == "withdraw lunch 1.1\nend lunch assigned ann"
+  expect send("second", "well ann 12:00 12:30") == in_full("{lunch} ann\nok")
+  hear_news(["withdraw lunch 1.1", "end lunch assigned ann"])
   hear("yes 1.1", ["error not_asking"])
 }
 
@@ -89,8 +89,7 @@ fn a_dismissed_worker_is_forgotten() {
   hear("sick bo {all_day}", [later_pills, pills_window, "ok"])
   hear("dismiss bo")
   hear("well bo {all_day}", ["error no_worker bo"])
-  hear("worker bo -")
-  hear("shift bo 07:00 18:00")
+  hire("bo -")
   hear("well bo {all_day}")
   hear("show pills", [later_pills, pills_window, "ok"])
 }
@@ -185,11 +184,11 @@ test "a visit that has begun goes back only once it's moved to a start that's to
 // This runs many times, with a crash, a power loss or a disk fault at each write and sync in turn.
 test "whatever fails, a well is saved whole or not at all, and a confirmed one is kept" {
   with_ann_sick(() => {
-    reply = simulate(() => send("desk", in_full("well ann {all_day}")))
+    reply = simulate(() => send("desk", "well ann {all_day}"))
     restart()
 
     // This shows whether the mark came off.
-    probe = send("desk", in_full("visit probe north 17:00 17:30 - ann"))
+    probe = send("desk", "visit probe north 17:00 17:30 - ann")
     if reply.ends_with("ok") { expect probe == "ok" }
     if reply == "error not_saved" { expect probe != "ok" }
     if probe == "ok" {
@@ -209,17 +208,14 @@ test "when a well races a colleague's consent, both coordinators hear the same w
     sign_in("second")
     set_disk_fault(each(:ok, :slow(20ms)))
     (consented, returned) = simulate(only: [], () => {
-      tasks.all(
-        () => send("desk", "yes 1.1"),
-        () => send("second", in_full("well ann 12:00 12:30")),
-      )
+      tasks.all(() => send("desk", "yes 1.1"), () => send("second", "well ann 12:00 12:30"))
     })
 
     if returned == "ok" {
       expect consented == "ok\nend lunch covered bo:lunch"
       hear("show lunch", ["{lunch} bo", "ok"])
     } else {
-      expect returned == in_full("{lunch} ann") + "\nok"
+      expect returned == in_full("{lunch} ann\nok")
       expect consented is "ok\nend lunch assigned ann"
         | "withdraw lunch 1.1\nend lunch assigned ann\nerror not_asking"
         | "error not_asking\nwithdraw lunch 1.1\nend lunch assigned ann"

@@ -1,5 +1,6 @@
-// Helpers for the tests that run the real main on a simulated network, disk and clock.
-import server/scenarios { close, move_clock, power_loss, start, write_bytes }
+// Helpers for the tests that run the real main on a simulated network, disk and clock. A line's
+// times can be short, as in "10:30", and are then on the server's first day.
+import server/scenarios { close, kill, move_clock, power_loss, send_sigterm, start, write_bytes }
 import ./main
 import ./samples { at }
 
@@ -18,12 +19,49 @@ pub fn sign_in(connection: Str) { expect send(connection, "hello {token}") == "o
 
 // Sends a line on the named connection, which stays open, and returns what arrives.
 pub fn send(connection: Str, line: Str) -> Text {
-  write_bytes(connection, "{line}\n", 1s).bytes().utf8_lossy().trim_end()
+  write_bytes(connection, "{in_full(line)}\n", 1s).bytes().utf8_lossy().trim_end()
 }
 
 // Returns what the server has sent unasked.
 pub fn receive(connection: Str) -> Text {
   write_bytes(connection, "", 1s).bytes().utf8_lossy().trim_end()
+}
+
+// Sends a line on "desk", and expects just these lines back.
+pub fn hear(line: Str, replies: [Str] = ["ok"]) {
+  expect send("desk", line) == in_full(replies.join("\n"))
+}
+
+// Expects "desk" to have been sent just these lines unasked.
+pub fn hear_news(lines: [Str]) { expect receive("desk") == in_full(lines.join("\n")) }
+
+// Writes each short time as the server does, and leaves all else as it is.
+pub fn in_full(text: Str) -> Text {
+  text.split('\n').map(line => line.split(' ').map(word => word_in_full(word)).join(" ")).join("\n")
+}
+
+fn word_in_full(word: Str) -> Text {
+  is_time = word.size == 5 and word[0].is_digit() and word[2] == ':'
+  if is_time { "2027-03-01T{word}:00Z" } else { word }
+}
+
+// Leaves time for one more line, since saving a change takes a moment. A start that's 15 minutes
+// from `time` is no longer open once that has passed.
+pub fn set_clock_just_before(time: Str) { move_clock(at(time) - 500ms - Clock.now()) }
+
+pub type Stop = power_loss | kill | sigterm
+
+// Stops the server, starts it again and signs "desk" in afresh. Any `flags` replace the old ones.
+pub fn restart(stop: Stop = :power_loss, flags: [Text] = []) {
+  match stop {
+    :power_loss => power_loss()
+    :kill => kill()
+    :sigterm => send_sigterm()
+  }
+
+  start(flags)
+  close("desk")
+  sign_in("desk")
 }
 
 // The two words for a span of the server's first day, given as in "10:00-11:30".
@@ -46,29 +84,6 @@ pub fn worker_of(id: Str) -> Text {
   words = send("reader", "show {id}").lines()[0].words().list()
   close("reader")
   words.get(6) else "nobody"
-}
-
-// Writes each time such as "10:30" in full.
-pub fn in_full(line: Str) -> Text {
-  line.words()
-    .map(word => if is_time(word) { "2027-03-01T{word}:00Z" } else { Text(word) })
-    .join(" ")
-}
-
-fn is_time(word: Str) -> Bool { word.size == 5 and word[0].is_digit() and word[2] == ':' }
-
-// Sends the line just before `now`, and expects just these lines back. Saving a change takes a
-// moment, and a start that's 15 minutes from `now` is no longer open once that has passed.
-pub fn hear(line: Str, replies: [Str] = ["ok"], now: Str = "08:05") {
-  move_clock(at(now) - 500ms - Clock.now())
-  expect send("desk", in_full(line)) == replies.map(reply => in_full(reply)).join("\n")
-}
-
-pub fn restart() {
-  power_loss()
-  start([])
-  close("desk")
-  sign_in("desk")
 }
 
 // Starts the server with these workers, as in "bo meds", who work from 07:00 to 18:00. The visits,

@@ -1,6 +1,6 @@
 // A colleague whose phone is off.
 import server/scenarios { wait }
-import ./scenes { at_ten, hear, hire, in_full, receive, with_small_rota }
+import ./scenes { at_ten, hear, hear_news, hire, with_small_rota }
 
 with scenarios
 
@@ -21,7 +21,7 @@ fn with_cy_asked(busy: Int, scenario: fn()) {
 
 fn hear_after_silence(lines: [Str]) {
   wait(10m)
-  expect receive("desk") == lines.map(line => in_full(line)).join("\n")
+  hear_news(lines)
 }
 
 test "one silence is all the time that a colleague can cost a call" {
@@ -99,12 +99,12 @@ test "other calls may still ask a colleague who was silent in one" {
     wait(5m)
     hear("cover tea", ["ok", "ask tea 2.1 bo takes {tea}"])
     wait(5m)
-    expect receive("desk") == """
-      withdraw pills 1.1
-      obstacle pills cy silent pills
-      obstacle pills bo lacks m
-      end pills stuck
-      """
+    hear_news([
+      "withdraw pills 1.1",
+      "obstacle pills cy silent pills",
+      "obstacle pills bo lacks m",
+      "end pills stuck",
+    ])
     hear("no 2.1", ["ok", "ask tea 2.2 cy takes {tea}"])
     hear("yes 2.2", ["ok", "end tea covered cy:tea"])
   })

@@ -2,16 +2,17 @@
 // time passes and the power fails, and office.tests judges all that they hear.
 import random
 import tasks
-import server/scenarios { close, move_clock, power_loss, set_disk_fault, start, wait, write_bytes }
+import server/scenarios { close, move_clock, set_disk_fault, wait, write_bytes }
 import ./model { Day, Job }
 import ./names { Name }
 import ./office { Exchange, Office, Request }
 import ./requests { Edit }
-import ./scenes { send, sign_in, with_server }
+import ./scenes { restart, send, sign_in, with_server }
 
 with scenarios
 
 const desks: List<Text> = ["desk", "second"]
+const other_connections: List<Text> = ["second", "reader"]  // The scene opens "desk" itself.
 
 // ## Choosing requests
 
@@ -111,16 +112,9 @@ fn step(edit office: Office, sent: [Request?]) -> Text {
   heard.join("")
 }
 
-fn reconnect() {
-  for name in desks + ["reader"] {
-    close(name)
-    sign_in(name)
-  }
-}
-
 // Gives an empty server this day.
 fn set_up(day: Day) {
-  for name in ["second", "reader"] { sign_in(name) }
+  for name in other_connections { sign_in(name) }
   setup = requests.edits_for(day).map(change => change.line())
   expect send("desk", setup.join("\n")).lines() == setup.map(_ => "ok")
 }
@@ -146,9 +140,12 @@ fn take_random_step(edit rng: random.Rng, edit office: Office) -> Text {
   desk = rng.below(2)
   match rng.below(40) {
     0 => {
-      power_loss()
-      start([])
-      reconnect()
+      restart()
+      for name in other_connections {
+        close(name)
+        sign_in(name)
+      }
+
       office.calls.clear()
     }
     1..=3 => {
