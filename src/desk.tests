@@ -3,40 +3,31 @@ import random
 import tasks
 import server/scenarios { close, move_clock, set_disk_fault, wait, write_bytes, write_bytes_until }
 import ./scenes {
-  accept, add_worker, at_ten, hear, receive, restart, send, sign_in, today, token, with_server,
+  at_ten, hear, hear_news, hire, receive, restart, send, sign_in, token, with_server,
   with_small_rota, worker_of,
 }
 
 with scenarios
 
-fn gap() -> Text { "gap north {today("10:00-11:00")} meds" }
-
-fn b1() -> Text { "b1 south {today("11:10-12:00")} hoist" }
+const gap = "gap north 10:00 11:00 meds"
+const b1 = "b1 south 11:10 12:00 hoist"
 
 // Ann is sick. Only Bo can take her visit, and then can't reach b1, which Cy or Di could take.
 fn with_gap(scenario: fn()) {
   with_server(() => {
-    for (name, skills) in [
-      ("ann", "meds"),
-      ("bo", "meds,hoist"),
-      ("cy", "hoist"),
-      ("di", "hoist"),
-    ] {
-      add_worker(name, skills)
-    }
-
-    accept("travel north south 20")
-    accept("visit {gap()} ann")
-    accept("visit {b1()} bo")
-    expect send("desk", "sick ann {today("08:00-20:00")}") == "visit {gap()}\nok"
+    for worker in ["ann meds", "bo meds,hoist", "cy hoist", "di hoist"] { hire(worker) }
+    hear("travel north south 20")
+    hear("visit {gap} ann")
+    hear("visit {b1} bo")
+    hear("sick ann 07:00 18:00", ["visit {gap}", "ok"])
     scenario()
   })
 }
 
 // Takes the call as far as its last question, which is 1.2.
 fn reach_last_question() {
-  expect send("desk", "cover gap") == "ok\nask gap 1.1 bo takes {gap()} passes {b1()}"
-  expect send("desk", "yes 1.1") == "ok\nask gap 1.2 cy takes {b1()}"
+  hear("cover gap", ["ok", "ask gap 1.1 bo takes {gap} passes {b1}"])
+  hear("yes 1.1", ["ok", "ask gap 1.2 cy takes {b1}"])
 }
 
 fn is_untouched() -> Bool { worker_of("gap") == "nobody" and worker_of("b1") == "bo" }
@@ -44,23 +35,23 @@ fn is_untouched() -> Bool { worker_of("gap") == "nobody" and worker_of("b1") == 
 test "a refusal starts another search, and nothing changes until everyone has agreed" {
   with_gap(() => {
     reach_last_question()
-    expect send("desk", "cover gap") == "error already_open gap"
-    expect send("desk", "no 1.2") == "ok\nask gap 1.3 di takes {b1()}"
-    expect send("desk", "yes 1.2") == "error not_asking"
+    hear("cover gap", ["error already_open gap"])
+    hear("no 1.2", ["ok", "ask gap 1.3 di takes {b1}"])
+    hear("yes 1.2", ["error not_asking"])
     expect is_untouched()
 
-    expect send("desk", "yes 1.3") == "ok\nend gap covered bo:gap di:b1"
+    hear("yes 1.3", ["ok", "end gap covered bo:gap di:b1"])
     expect worker_of("gap") == "bo" and worker_of("b1") == "di"
-    expect send("desk", "cover gap") == "error covered gap bo"
+    hear("cover gap", ["error covered gap bo"])
   })
 }
 
 test "after a refusal, a chain through someone who has said yes is tried first" {
   with_gap(() => {
     reach_last_question()
-    add_worker("al", "meds")  // Al would otherwise come before Bo, by name.
-    accept("visit a1 south {today("11:10-12:00")} - al")
-    expect send("desk", "no 1.2") == "ok\nask gap 1.3 di takes {b1()}"
+    hire("al meds")  // Al would otherwise come before Bo, by name.
+    hear("visit a1 south 11:10 12:00 - al")
+    hear("no 1.2", ["ok", "ask gap 1.3 di takes {b1}"])
   })
 }
 
@@ -68,16 +59,16 @@ test "a call that runs out of chains ends with what's in each worker's way" {
   with_gap(() => {
     reach_last_question()
     _ = send("desk", "no 1.2")
-    expect send("desk", "no 1.3") == """
-      ok
-      obstacle gap cy refused b1
-      obstacle gap di refused b1
-      obstacle gap ann sick
-      obstacle gap bo clashes b1:travel
-      obstacle gap cy lacks meds
-      obstacle gap di lacks meds
-      end gap stuck
-      """
+    hear("no 1.3", [
+      "ok",
+      "obstacle gap cy refused b1",
+      "obstacle gap di refused b1",
+      "obstacle gap ann sick",
+      "obstacle gap bo clashes b1:travel",
+      "obstacle gap cy lacks meds",
+      "obstacle gap di lacks meds",
+      "end gap stuck",
+    ])
     expect is_untouched()
   })
 }
@@ -99,23 +90,23 @@ test "a colleague who refused has their clash listed too, though someone is free
 test "calls go on side by side, and ask different colleagues where they can" {
   with_gap(() => {
     reach_last_question()
-    other = "other east {today("18:00-19:00")} hoist"
-    accept("visit {other}")
-    expect send("desk", "cover other") == "ok\nask other 2.1 di takes {other}"
-    expect send("desk", "yes 2.1") == "ok\nend other covered di:other"
-    expect send("desk", "yes 1.2") == "ok\nend gap covered bo:gap cy:b1"
+    other = "other east 17:00 18:00 hoist"
+    hear("visit {other}")
+    hear("cover other", ["ok", "ask other 2.1 di takes {other}"])
+    hear("yes 2.1", ["ok", "end other covered di:other"])
+    hear("yes 1.2", ["ok", "end gap covered bo:gap cy:b1"])
   })
 }
 
 test "when two chains that need the same colleague finish together, only one takes effect" {
   with_gap(() => {
-    accept("off di {today("08:00-20:00")}")
+    hear("off di 07:00 18:00")
     reach_last_question()
-    other = "other north {today("12:10-13:00")} hoist"  // It's ten minutes after b1, and 20 away.
-    accept("off bo {today("12:00-20:00")}")
-    accept("visit {other}")
+    other = "other north 12:10 13:00 hoist"  // It's ten minutes after b1, and 20 away.
+    hear("off bo 12:00 18:00")
+    hear("visit {other}")
     sign_in("second")
-    expect send("second", "cover other") == "ok\nask other 2.1 cy takes {other}"
+    hear("cover other", ["ok", "ask other 2.1 cy takes {other}"], on: "second")
 
     // On a slow disk, the second chain is turned down before the first can be read back.
     set_disk_fault(each(:ok, :slow(20ms)))
@@ -137,7 +128,7 @@ test "a chain that can't be saved changes nothing, and its call says so" {
   with_gap(() => {
     reach_last_question()
     set_disk_fault(:full)
-    expect send("desk", "yes 1.2") == "ok\nend gap not_saved"
+    hear("yes 1.2", ["ok", "end gap not_saved"])
     expect is_untouched()
   })
 }
@@ -161,10 +152,9 @@ test "whatever fails, a chain takes effect whole or not at all, and a confirmed 
 test "consent that arrives after a cancellation changes nothing, even in a new call" {
   with_gap(() => {
     reach_last_question()
-    expect send("desk", "cancel gap\nyes 1.2")
-      == "ok\nwithdraw gap 1.2\nend gap canceled\nerror not_asking"
-    expect send("desk", "cover gap") == "ok\nask gap 2.1 bo takes {gap()} passes {b1()}"
-    expect send("desk", "yes 1.1\nyes 1.2") == "error not_asking\nerror not_asking"
+    hear("cancel gap\nyes 1.2", ["ok", "withdraw gap 1.2", "end gap canceled", "error not_asking"])
+    hear("cover gap", ["ok", "ask gap 2.1 bo takes {gap} passes {b1}"])
+    hear("yes 1.1\nyes 1.2", ["error not_asking", "error not_asking"])
     expect is_untouched()
   })
 }
@@ -173,9 +163,9 @@ test "a cancellation holds even if it can't be saved" {
   with_gap(() => {
     reach_last_question()
     set_disk_fault(:full)
-    expect send("desk", "cancel gap") == "error not_saved\nwithdraw gap 1.2\nend gap canceled"
+    hear("cancel gap", ["error not_saved", "withdraw gap 1.2", "end gap canceled"])
     set_disk_fault(:ok)
-    expect send("desk", "yes 1.2") == "error not_asking"
+    hear("yes 1.2", ["error not_asking"])
     expect is_untouched()
   })
 }
@@ -203,8 +193,8 @@ test "a call ends with its connection, and its questions can't be answered on a 
     if each(true, false) { close("desk") } else { restart(:kill) }
 
     sign_in("again")
-    expect send("again", "cover gap") == "ok\nask gap 2.1 bo takes {gap()} passes {b1()}"
-    expect send("again", "yes 1.1\nyes 1.2") == "error not_asking\nerror not_asking"
+    hear("cover gap", ["ok", "ask gap 2.1 bo takes {gap} passes {b1}"], on: "again")
+    hear("yes 1.1\nyes 1.2", ["error not_asking", "error not_asking"], on: "again")
     expect is_untouched()
   })
 }
@@ -215,14 +205,10 @@ test "a question is withdrawn as soon as another coordinator spoils its chain" {
   with_gap(() => {
     reach_last_question()
     sign_in("second")
-    change = each(
-      "sick cy {today("11:00-12:00")}",
-      "worker cy -",
-      "dismiss cy",
-      "visit c1 east {today("12:00-13:00")} - cy",
-    )
-    expect send("second", change) == "ok"
-    expect receive("desk") == "withdraw gap 1.2\nask gap 1.3 di takes {b1()}"
+    change =
+      each("sick cy 11:00 12:00", "worker cy -", "dismiss cy", "visit c1 east 12:00 13:00 - cy")
+    hear(change, on: "second")
+    hear_news(["withdraw gap 1.2", "ask gap 1.3 di takes {b1}"])
   })
 }
 
@@ -230,22 +216,22 @@ test "a colleague who no longer needs to pass a visit on is asked again" {
   with_gap(() => {
     reach_last_question()
     sign_in("second")
-    expect send("second", each("travel north south 10", "drop b1")) == "ok"
-    expect receive("desk") == "withdraw gap 1.2\nask gap 1.3 bo takes {gap()}"
+    hear(each("travel north south 10", "drop b1"), on: "second")
+    hear_news(["withdraw gap 1.2", "ask gap 1.3 bo takes {gap}"])
   })
 }
 
 test "a change that leaves the chain alone leaves its question open" {
   with_gap(() => {
     reach_last_question()
-    accept("visit c1 south {today("12:00-13:00")} - cy")
-    expect send("desk", "yes 1.2") == "ok\nend gap covered bo:gap cy:b1"
+    hear("visit c1 south 12:00 13:00 - cy")
+    hear("yes 1.2", ["ok", "end gap covered bo:gap cy:b1"])
   })
 }
 
 test "a call ends as soon as another coordinator deals with its visit" {
   with_gap(() => {
-    add_worker("ed")
+    hire("ed -")
     reach_last_question()
     sign_in("second")
     (lines, ending) = each(
@@ -255,8 +241,8 @@ test "a call ends as soon as another coordinator deals with its visit" {
       ("worker ed meds\nassign gap ed", "assigned ed"),
     )
     expect send("second", lines).starts_with("ok")
-    expect receive("desk") == "withdraw gap 1.2\nend gap {ending}"
-    expect send("desk", "yes 1.2") == "error not_asking"
+    hear_news(["withdraw gap 1.2", "end gap {ending}"])
+    hear("yes 1.2", ["error not_asking"])
   })
 }
 
@@ -284,7 +270,7 @@ test "lines that aren't commands leave a call's answers, question and deadline a
   var rng = random.new(seed)
   with_gap(() => {
     reach_last_question()
-    expect send("desk", "no 1.2") == "ok\nask gap 1.3 di takes {b1()}"
+    hear("no 1.2", ["ok", "ask gap 1.3 di takes {b1}"])
     deadline = Clock.monotonic() + 10m
     for _ in 0..9 {
       wait(1m)
@@ -296,7 +282,7 @@ test "lines that aren't commands leave a call's answers, question and deadline a
     wait(deadline - Clock.monotonic() - 2s)
     expect receive("desk") == "" and is_untouched()
     if rng.below(2) == 0 {
-      expect send("desk", "yes 1.3") == "ok\nend gap covered bo:gap di:b1"
+      hear("yes 1.3", ["ok", "end gap covered bo:gap di:b1"])
     } else {
       wait(1s)
       expect receive("desk")
@@ -309,15 +295,15 @@ test "lines that aren't commands leave a call's answers, question and deadline a
 
 test "a colleague is silent after ten minutes, and a later consent changes nothing" {
   with_gap(() => {
-    accept("worker di -")
+    hear("worker di -")
     reach_last_question()
     wait(9m + 55s)
-    expect receive("desk") == ""
+    hear_news([])
     wait(5s)
     lines = receive("desk")
     expect lines.starts_with("withdraw gap 1.2\nobstacle gap cy silent b1\n")
     expect lines.ends_with("end gap stuck")
-    expect send("desk", "yes 1.2") == "error not_asking"
+    hear("yes 1.2", ["error not_asking"])
     expect is_untouched()
   })
 }
@@ -337,8 +323,8 @@ test "a colleague who was just asked isn't silent because the clock is put forwa
   with_gap(() => {
     reach_last_question()
     move_clock(15m)
-    accept("worker ed -")
-    expect send("desk", "yes 1.2") == "ok\nend gap covered bo:gap cy:b1"
+    hear("worker ed -")
+    hear("yes 1.2", ["ok", "end gap covered bo:gap cy:b1"])
   })
 }
 
@@ -347,17 +333,17 @@ test "a call ends when its visit begins" {
     move_clock(58m)
     reach_last_question()
     wait(2m)
-    expect receive("desk") == "withdraw gap 1.2\nend gap begun"
-    expect send("desk", "cover gap") == "ok\nend gap begun"
+    hear_news(["withdraw gap 1.2", "end gap begun"])
+    hear("cover gap", ["ok", "end gap begun"])
     expect is_untouched()
   })
 }
 
 test "a question is withdrawn when the visit that would be passed on begins" {
   with_gap(() => {
-    early = "b0 north {today("09:05-10:30")} hoist"
-    for line in ["drop b1", "visit {early} bo"] { accept(line) }
-    expect send("desk", "cover gap") == "ok\nask gap 1.1 bo takes {gap()} passes {early}"
+    early = "b0 north 09:05 10:30 hoist"
+    for line in ["drop b1", "visit {early} bo"] { hear(line) }
+    hear("cover gap", ["ok", "ask gap 1.1 bo takes {gap} passes {early}"])
     wait(5m)
     lines = receive("desk")
     expect lines.starts_with("withdraw gap 1.1\n") and lines.ends_with("end gap stuck")
@@ -372,9 +358,9 @@ test "a visit that had begun at the last change has still begun if the clock ste
     reach_last_question()
     sign_in("second")
     move_clock(2m + 20s)
-    expect send("second", "visit other east {today("18:00-19:00")} -") == "ok"
+    hear("visit other east 17:00 18:00 -", on: "second")
     move_clock(-50s)
-    expect send("desk", "yes 1.2") == "ok\nend gap begun"
+    hear("yes 1.2", ["ok", "end gap begun"])
     expect is_untouched()
   })
 }
@@ -384,9 +370,9 @@ test "half a line doesn't hold up a call" {
     reach_last_question()
     sign_in("second")
     expect write_bytes("desk", "yes 1", 1s).bytes() == ""
-    expect send("second", "worker cy -") == "ok"
-    expect receive("desk") == "withdraw gap 1.2\nask gap 1.3 di takes {b1()}"
-    expect send("desk", ".3") == "ok\nend gap covered bo:gap di:b1"
+    hear("worker cy -", on: "second")
+    hear_news(["withdraw gap 1.2", "ask gap 1.3 di takes {b1}"])
+    hear(".3", ["ok", "end gap covered bo:gap di:b1"])
   })
 }
 
@@ -395,14 +381,14 @@ test "the time to answer can be set" {
     restart(:kill, ["--listen", "127.0.0.1:8090", "--answer-within", "30s"])
     reach_last_question()
     wait(30s)
-    expect receive("desk") == "withdraw gap 1.2\nask gap 1.3 di takes {b1()}"
+    hear_news(["withdraw gap 1.2", "ask gap 1.3 di takes {b1}"])
   })
 }
 
 test "a connection can have 200 calls open" {
   with_server(() => {
-    add_worker("bo")
-    for i in 0..=200 { accept("visit v{i} north {today("18:00-19:00")} -") }
+    hire("bo -")
+    for i in 0..=200 { hear("visit v{i} north 17:00 18:00 -") }
     lines = send("desk", List.filled_by(201, i => "cover v{i}").join("\n")).lines()
     expect lines.count(line => line.starts_with("ask ")) == 200 and lines.last() == "error full"
 

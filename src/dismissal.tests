@@ -54,7 +54,7 @@ test "a call doesn't list the refusal of a worker who has left" {
     hear("cover pills", ["ok", "ask pills 1.1 bo takes {pills}"])
     hear("no 1.1", ["ok", "ask pills 1.2 dan takes {pills}"])
     sign_in("second")
-    expect send("second", "dismiss bo") == "ok"
+    hear("dismiss bo", on: "second")
     hear("no 1.2", ["ok", "obstacle pills dan refused pills", "end pills stuck"])
   })
 }

@@ -2,7 +2,7 @@
 import tasks
 import server/scenarios { checkpoint, move_clock, send_sigterm, set_disk_fault, wait, write_bytes }
 import ./samples { at }
-import ./scenes { accept, add_worker, hear, receive, restart, send, sign_in, today, with_server }
+import ./scenes { hear, hear_news, hire, restart, send, sign_in, with_server }
 
 with scenarios
 
@@ -18,15 +18,15 @@ test "nothing is run for a client that hasn't signed in" {
 
 test "a worker is confirmed only once they're saved" {
   with_server(() => {
-    expect send("desk", "worker ann meds,hoist") == "ok"
-    expect send("desk", "worker b:o -") == "error bad_arguments"
+    hear("worker ann meds,hoist")
+    hear("worker b:o -", ["error bad_arguments"])
     set_disk_fault(:full)
-    expect send("desk", "worker bo -") == "error not_saved"
+    hear("worker bo -", ["error not_saved"])
 
     set_disk_fault(:ok)
     restart()
-    expect send("desk", "shift ann {today("09:00-17:00")}") == "ok"
-    expect send("desk", "shift bo {today("09:00-17:00")}") == "error no_worker bo"
+    hear("shift ann 09:00 17:00")
+    hear("shift bo 09:00 17:00", ["error no_worker bo"])
   })
 }
 
@@ -60,65 +60,63 @@ test "a line that's left unfinished closes the connection, even after a typo" {
 test "a coordinator stays connected through a quiet hour, and is told of a shutdown" {
   with_server(() => {
     wait(1h)
-    accept("worker ann -")
+    hear("worker ann -")
     since = checkpoint()
     send_sigterm()
-    expect receive("desk") == "bye stopping"
+    hear_news(["bye stopping"])
     expect since.exit_codes() == [0]
   })
 }
 
 test "a visit is only given to someone who can make it, or else isn't added" {
   with_server(() => {
-    add_worker("ann", "meds")
-    accept("travel north south 20")
-    accept("visit a north {today("10:00-11:00")} meds ann")
+    hire("ann meds")
+    hear("travel north south 20")
+    hear("visit a north 10:00 11:00 meds ann")
     for (place, times, skills, why) in [
-      ("north", "12:00-13:00", "meds,hoist", "lacks hoist"),
-      ("north", "19:30-20:01", "-", "off_shift"),
-      ("north", "10:59-12:00", "-", "clashes a:overlap"),
-      ("south", "11:19-12:00", "-", "clashes a:travel"),
-      ("east", "14:00-15:00", "-", "clashes a:no_route"),
+      ("north", "12:00 13:00", "meds,hoist", "lacks hoist"),
+      ("north", "17:30 18:01", "-", "off_shift"),
+      ("north", "10:59 12:00", "-", "clashes a:overlap"),
+      ("south", "11:19 12:00", "-", "clashes a:travel"),
+      ("east", "14:00 15:00", "-", "clashes a:no_route"),
     ] {
-      expect send("desk", "visit b {place} {today(times)} {skills} ann")
-        == "error unfit ann b {why}"
+      hear("visit b {place} {times} {skills} ann", ["error unfit ann b {why}"])
     }
 
-    accept("visit b south {today("11:20-12:00")} - ann")
-    expect send("desk", "visit b south {today("15:00-16:00")} -") == "error exists b"
-    expect send("desk", "assign b ann") == "error covered b ann"
+    hear("visit b south 11:20 12:00 - ann")
+    hear("visit b south 15:00 16:00 -", ["error exists b"])
+    hear("assign b ann", ["error covered b ann"])
   })
 }
 
 test "releasing or dropping a visit frees its worker" {
   with_server(() => {
-    add_worker("ann")
-    accept("visit a north {today("10:00-11:00")} - ann")
-    accept("{each("release", "drop")} a")
-    accept("visit b north {today("10:00-11:00")} - ann")
-    expect send("desk", "drop c") == "error no_visit c"
+    hire("ann -")
+    hear("visit a north 10:00 11:00 - ann")
+    hear("{each("release", "drop")} a")
+    hear("visit b north 10:00 11:00 - ann")
+    hear("drop c", ["error no_visit c"])
   })
 }
 
 test "a visit that lasts all day clashes with one at either end of it" {
   with_server(() => {
-    accept("worker ann -")
-    accept("shift ann 2027-03-02T00:00:00Z 2027-03-05T00:00:00Z")
-    accept("visit long north 2027-03-03T00:00:00Z 2027-03-04T00:00:00Z - ann")
+    hear("worker ann -")
+    hear("shift ann 2027-03-02T00:00:00Z 2027-03-05T00:00:00Z")
+    hear("visit long north 2027-03-03T00:00:00Z 2027-03-04T00:00:00Z - ann")
     times =
       each("2027-03-02T20:00:00Z 2027-03-02T20:01:00Z", "2027-03-04T03:59:00Z 2027-03-04T05:00:00Z")
-    expect send("desk", "visit b east {times} - ann") == "error unfit ann b clashes long:no_route"
-    expect send("desk", "visit b east 2027-03-03T00:00:00Z 2027-03-04T00:01:00Z -")
-      == "error bad_arguments"
+    hear("visit b east {times} - ann", ["error unfit ann b clashes long:no_route"])
+    hear("visit b east 2027-03-03T00:00:00Z 2027-03-04T00:01:00Z -", ["error bad_arguments"])
   })
 }
 
 test "when two coordinators give one worker clashing visits at once, only one succeeds" {
   with_server(() => {
-    add_worker("ann")
+    hire("ann -")
     for name in ["a", "b"] { sign_in(name) }
     replies = simulate(only: [], () => {
-      tasks.map(["a", "b"], name => send(name, "visit {name} north {today("10:00-11:00")} - ann"))
+      tasks.map(["a", "b"], name => send(name, "visit {name} north 10:00 11:00 - ann"))
     })
 
     expect replies.count(reply => reply == "ok") == 1
@@ -127,85 +125,82 @@ test "when two coordinators give one worker clashing visits at once, only one su
 
 test "sickness uncovers just the visits that it overlaps, and lasts until the worker is well" {
   with_server(() => {
-    add_worker("ann", "meds")
-    accept("visit a north {today("10:00-11:00")} - ann")
-    accept("visit b north {today("11:00-12:00")} meds ann")
-    accept("visit c north {today("13:00-14:00")} - ann")
-    expect send("desk", "sick ann {today("11:00-13:00")}")
-      == "visit b north {today("11:00-12:00")} meds\nok"
+    hire("ann meds")
+    hear("visit a north 10:00 11:00 - ann")
+    hear("visit b north 11:00 12:00 meds ann")
+    hear("visit c north 13:00 14:00 - ann")
+    hear("sick ann 11:00 13:00", ["visit b north 11:00 12:00 meds", "ok"])
 
-    accept("shift ann {today("08:00-20:00")}")
-    expect send("desk", "assign b ann") == "error unfit ann b sick"
-    expect send("desk", "well ann {today("11:00-12:00")}")
-      == "visit b north {today("11:00-12:00")} meds ann\nok"
-    accept("release b")
-    accept("assign b ann")
+    hear("shift ann 07:00 18:00")
+    hear("assign b ann", ["error unfit ann b sick"])
+    hear("well ann 11:00 12:00", ["visit b north 11:00 12:00 meds ann", "ok"])
+    hear("release b")
+    hear("assign b ann")
   })
 }
 
 test "no change may leave a worker with a visit that they can't make, unless it's over" {
   with_server(() => {
-    add_worker("ann", "meds")
-    accept("travel north south 20")
-    accept("visit a north {today("08:00-09:00")} meds ann")
-    accept("visit b south {today("09:30-10:00")} meds ann")
-    accept("travel north south 30")
+    hire("ann meds")
+    hear("travel north south 20")
+    hear("visit a north 08:00 09:00 meds ann")
+    hear("visit b south 09:30 10:00 meds ann")
+    hear("travel north south 30")
     changes = [
       ("worker ann hoist", "lacks meds"),
-      ("off ann {today("08:00-09:31")}", "off_shift"),
+      ("off ann 08:00 09:31", "off_shift"),
       ("travel north south 31", "clashes a:travel"),
     ]
-    for (line, why) in changes { expect send("desk", line) == "error unfit ann b {why}" }
+    for (line, why) in changes { hear(line, ["error unfit ann b {why}"]) }
 
     move_clock(1h)
-    for (line, _) in changes { accept(line) }
+    for (line, _) in changes { hear(line) }
   })
 }
 
 test "a visit that's coming again after the clock is set back doesn't block other changes" {
   with_server(() => {
-    add_worker("ann", "meds")
-    accept("travel north south 10")
-    accept("visit a north {today("09:30-10:00")} meds ann")
-    accept("visit b south {today("14:00-15:00")} - ann")
+    hire("ann meds")
+    hear("travel north south 10")
+    hear("visit a north 09:30 10:00 meds ann")
+    hear("visit b south 14:00 15:00 - ann")
     move_clock(70m)
-    accept("worker ann -")
+    hear("worker ann -")
     move_clock(-1h)
 
-    accept("travel north south 11")
-    accept("shift ann {today("20:00-21:00")}")
-    expect send("desk", "off ann {today("14:00-21:00")}") == "error unfit ann b off_shift"
-    expect send("desk", "sick ann {today("13:00-20:00")}")
-      == "visit b south {today("14:00-15:00")} -\nok"
+    hear("travel north south 11")
+    hear("shift ann 18:00 19:00")
+    hear("off ann 14:00 19:00", ["error unfit ann b off_shift"])
+    hear("sick ann 13:00 18:00", ["visit b south 14:00 15:00 -", "ok"])
   })
 }
 
 test "rounds and gaps list the visits that overlap a span, in order" {
   with_server(() => {
-    add_worker("ann")
-    late = "visit a north {today("14:00-15:00")} - ann"
-    early = "visit b north {today("10:00-11:00")} - ann"
-    short_gap = "visit c north {today("11:00-11:30")} meds,hoist"
-    long_gap = "visit d north {today("10:00-19:00")} -"
-    for line in [late, early, short_gap, long_gap] { accept(line) }
+    hire("ann -")
+    late = "visit a north 14:00 15:00 - ann"
+    early = "visit b north 10:00 11:00 - ann"
+    short_gap = "visit c north 11:00 11:30 meds,hoist"
+    long_gap = "visit d north 10:00 19:00 -"
+    for line in [late, early, short_gap, long_gap] { hear(line) }
 
-    expect send("desk", "round ann {today("10:59-14:01")}") == "{early}\n{late}\nok"
-    expect send("desk", "round ann {today("11:00-14:00")}") == "ok"
-    expect send("desk", "round bo {today("11:00-14:00")}") == "error no_worker bo"
-    expect send("desk", "gaps {today("09:00-12:00")}") == "{long_gap}\n{short_gap}\nok"
-    expect send("desk", "gaps {today("11:30-12:00")}") == "{long_gap}\nok"
-    expect send("desk", "show a") == "{late}\nok"
+    hear("round ann 10:59 14:01", [early, late, "ok"])
+    hear("round ann 11:00 14:00")
+    hear("round bo 11:00 14:00", ["error no_worker bo"])
+    hear("gaps 09:00 12:00", [long_gap, short_gap, "ok"])
+    hear("gaps 11:30 12:00", [long_gap, "ok"])
+    hear("show a", [late, "ok"])
   })
 }
 
 test "a worker can leave once their visits are over" {
   with_server(() => {
-    add_worker("ann")
-    accept("visit a north {today("09:00-10:00")} - ann")
-    expect send("desk", "dismiss ann") == "error covered a ann"
+    hire("ann -")
+    hear("visit a north 09:00 10:00 - ann")
+    hear("dismiss ann", ["error covered a ann"])
     move_clock(1h)
-    accept("dismiss ann")
-    expect send("desk", "dismiss ann") == "error no_worker ann"
+    hear("dismiss ann")
+    hear("dismiss ann", ["error no_worker ann"])
   })
 }
 

@@ -1,42 +1,38 @@
 // One coordinator's day, at noon, when some of its visits have been made.
 import server/scenarios { move_clock, write_bytes }
-import ./scenes { accept, restart, send, today, token, with_server }
+import ./scenes { hear, hire, restart, send, token, with_server }
 
 with scenarios
 
 const times_of: Map<Text, Text> = Map.of_pairs([
-  ("early", "08:00-08:30"),
-  ("mid", "11:30-12:00"),
-  ("lunch", "12:00-12:30"),
-  ("tea", "16:00-16:30"),
-  ("long", "11:00-13:00"),
+  ("early", "08:00 08:30"),
+  ("mid", "11:30 12:00"),
+  ("lunch", "12:00 12:30"),
+  ("tea", "16:00 16:30"),
+  ("long", "11:00 13:00"),
 ])
 
-fn words(id: Str) -> Text { "{id} home {today(times_of[id])} -" }
+fn words(id: Str) -> Text { "{id} home {times_of[id]} -" }
 
 // The reply that lists these visits. `worker` has them, if anyone does.
-fn listing(ids: [Str], worker: Str = "") -> Text {
-  ids.map(id => "{"visit {words(id)} {worker}".trim_end()}\n").join("") + "ok"
+fn listing(ids: [Str], worker: Str = "") -> List<Text> {
+  ids.map(id => Text("visit {words(id)} {worker}".trim_end())) + ["ok"]
 }
 
-fn all_day() -> Text { today("00:00-23:59") }
+const all_day = "00:00 23:59"
 
 fn at_noon(scenario: fn()) {
   with_server(() => {
-    for name in ["ann", "bo", "cy"] {
-      accept("worker {name} -")
-      accept("shift {name} {today("07:00-18:00")}")
-    }
-
-    for id in ["early", "mid", "lunch", "tea"] { accept("visit {words(id)} ann") }
-    accept("visit {words("long")} cy")
+    for worker in ["ann -", "bo -", "cy -"] { hire(worker) }
+    for id in ["early", "mid", "lunch", "tea"] { hear("visit {words(id)} ann") }
+    hear("visit {words("long")} cy")
     move_clock(3h)
     scenario()
   })
 }
 
 fn ann_goes_home() {
-  expect send("desk", "sick ann {all_day()}") == listing(["lunch", "tea"])
+  hear("sick ann {all_day}", listing(["lunch", "tea"]))
   expect_only_anns_afternoon_uncovered()
 
   restart()
@@ -44,21 +40,21 @@ fn ann_goes_home() {
 }
 
 fn expect_only_anns_afternoon_uncovered() {
-  expect send("desk", "gaps {all_day()}") == listing(["lunch", "tea"])
-  expect send("desk", "round ann {all_day()}") == listing(["early", "mid"], "ann")
+  hear("gaps {all_day}", listing(["lunch", "tea"]))
+  hear("round ann {all_day}", listing(["early", "mid"], "ann"))
 }
 
 fn the_morning_is_put_right() {
   // This visit isn't over, though the sickness is.
-  expect send("desk", "sick cy {today("11:00-11:30")}") == listing(["long"])
+  hear("sick cy 11:00 11:30", listing(["long"]))
 
-  accept("sick ann {today("08:00-09:00")}")
-  expect send("desk", "show early") == listing(["early"], "ann")
+  hear("sick ann 08:00 09:00")
+  hear("show early", listing(["early"], "ann"))
 
-  accept("release early")
-  expect send("desk", "gaps {all_day()}") == listing(["early", "long", "lunch", "tea"])
-  expect send("desk", "assign early ann") == "error unfit ann early sick"
-  accept("assign early bo")
+  hear("release early")
+  hear("gaps {all_day}", listing(["early", "long", "lunch", "tea"]))
+  hear("assign early ann", ["error unfit ann early sick"])
+  hear("assign early bo")
 }
 
 test "sickness leaves a visit that's over with its worker, until it's released" {
@@ -73,13 +69,13 @@ test "a call goes on after a typo, a blank line, a second hello and a line that 
     ann_goes_home()
     the_morning_is_put_right()
 
-    expect send("desk", "cover tea") == "ok\nask tea 1.1 bo takes {words("tea")}"
+    hear("cover tea", ["ok", "ask tea 1.1 bo takes {words("tea")}"])
     expect write_bytes("desk", "yse 1.1\n\nhello {token}\n", 1s).bytes()
       == "error unknown_command\n".repeat(3)
-    expect send("desk", "no 1.1") == "ok\nask tea 1.2 cy takes {words("tea")}"
+    hear("no 1.1", ["ok", "ask tea 1.2 cy takes {words("tea")}"])
 
     expect write_bytes("desk", [0xFF, 0xFE, '\n'], 1s).bytes() == "error unknown_command\n"
-    expect send("desk", "yes 1.2") == "ok\nend tea covered cy:tea"
+    hear("yes 1.2", ["ok", "end tea covered cy:tea"])
 
     reply = write_bytes("new", "\n", 1s)
     expect reply.bytes() == "error hello_first\n"

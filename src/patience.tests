@@ -1,7 +1,7 @@
 // A colleague has ten minutes to answer, however busy the server is and whatever its clock says.
 import random
 import server/scenarios { move_clock, set_disk_fault, wait, write_bytes_until }
-import ./scenes { accept, add_worker, receive, send, today, with_server }
+import ./scenes { hear, hear_news, hire, receive, send, with_server }
 
 with scenarios
 
@@ -10,8 +10,8 @@ const gaps: List<Text> = ["a", "b", "c", "d"]
 // Each gap has one colleague who could take it, and who has its name. Returns their questions.
 fn ask_everyone() -> List<Text> {
   for gap in gaps {
-    add_worker(gap, gap)
-    accept("visit {gap} north {today("18:00-19:00")} {gap}")
+    hire("{gap} {gap}")
+    hear("visit {gap} north 17:00 18:00 {gap}")
   }
 
   heard = send("desk", gaps.map(gap => "cover {gap}").join("\n")).lines()
@@ -44,7 +44,7 @@ test "each answer that's sent in time counts, and only the others are silent" (s
     }
 
     wait(9m + 1s * rng.below(58))
-    expect receive("desk") == ""
+    hear_news([])
 
     rng.shuffle(edit lines)
     set_disk_fault(:slow(100ms * rng.below(20)), optional: true)
@@ -84,7 +84,7 @@ test "a call ends within a minute if the clock is put forward past its visit" {
   with_server(() => {
     _ = ask_everyone()
     wait(1m * each(0, 1, 7))
-    move_clock(9h)
+    move_clock(8h)
     wait(1m)
     heard = receive("desk").lines()
     for gap in gaps { expect heard.has("end {gap} begun") }

@@ -45,7 +45,7 @@ fn only_those_in_the_time_given_go_back() {
 fn a_call_on_another_connection_ends() {
   hear("cover lunch", ["ok", "ask lunch 1.1 bo takes lunch north 12:00 12:30 -"])
   sign_in("second")
-  expect send("second", "well ann 12:00 12:30") == in_full("{lunch} ann\nok")
+  hear("well ann 12:00 12:30", ["{lunch} ann", "ok"], on: "second")
   hear_news(["withdraw lunch 1.1", "end lunch assigned ann"])
   hear("yes 1.1", ["error not_asking"])
 }

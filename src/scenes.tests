@@ -27,9 +27,9 @@ pub fn receive(connection: Str) -> Text {
   write_bytes(connection, "", 1s).bytes().utf8_lossy().trim_end()
 }
 
-// Sends a line on "desk", and expects just these lines back.
-pub fn hear(line: Str, replies: [Str] = ["ok"]) {
-  expect send("desk", line) == in_full(replies.join("\n"))
+// Sends a line on that connection, and expects just these lines back.
+pub fn hear(line: Str, replies: [Str] = ["ok"], on: Str = "desk") {
+  expect send(on, line) == in_full(replies.join("\n"))
 }
 
 // Expects "desk" to have been sent just these lines unasked.
@@ -64,20 +64,6 @@ pub fn restart(stop: Stop = :power_loss, flags: [Text] = []) {
   sign_in("desk")
 }
 
-// The two words for a span of the server's first day, given as in "10:00-11:30".
-pub fn today(times: Str) -> Text {
-  times.split('-').map(time => "2027-03-01T{time}:00Z").join(" ")
-}
-
-// Sends a line that has to be accepted.
-pub fn accept(line: Str) { expect send("desk", line) == "ok" }
-
-// Adds a worker who is on shift from 08:00 to 20:00.
-pub fn add_worker(name: Str, skills: Str = "-") {
-  accept("worker {name} {skills}")
-  accept("shift {name} {today("08:00-20:00")}")
-}
-
 // Returns the worker who has a visit, or "nobody".
 pub fn worker_of(id: Str) -> Text {
   sign_in("reader")
@@ -86,8 +72,8 @@ pub fn worker_of(id: Str) -> Text {
   words.get(6) else "nobody"
 }
 
-// Starts the server with these workers, as in "bo meds", who work from 07:00 to 18:00. The visits,
-// as in "lunch - bo", are all in the north from 10:00 to 10:30.
+// Starts the server with these workers, as `hire` takes them. The visits, as in "lunch - bo", are
+// all in the north from 10:00 to 10:30.
 pub fn with_small_rota(workers: [Text], visits: [Text], scenario: fn()) {
   with_server(() => {
     for worker in workers { hire(worker) }
@@ -96,6 +82,7 @@ pub fn with_small_rota(workers: [Text], visits: [Text], scenario: fn()) {
   })
 }
 
+// Adds a worker with their skills, as in "bo meds" or "cy -", who works from 07:00 to 18:00.
 pub fn hire(worker: Str) {
   hear("worker {worker}")
   hear("shift {worker.cut(' ').0} 07:00 18:00")
