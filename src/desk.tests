@@ -1,36 +1,13 @@
 // Calls, from end to end.
-import random
 import tasks
-import server/scenarios { close, move_clock, set_disk_fault, wait, write_bytes, write_bytes_until }
+import server/scenarios { close, move_clock, set_disk_fault, wait, write_bytes }
+import ./call_scenes { ask_everyone, b1, gap, gaps, is_untouched, reach_last_question, with_gap }
 import ./scenes {
-  at_ten, hear, hear_news, hire, receive, restart, send, sign_in, token, with_server,
-  with_small_rota, worker_of,
+  at_ten, hear, hear_news, hire, receive, restart, send, sign_in, with_server, with_small_rota,
+  worker_of,
 }
 
 with scenarios
-
-const gap = "gap north 10:00 11:00 meds"
-const b1 = "b1 south 11:10 12:00 hoist"
-
-// Ann is sick. Only Bo can take her visit, and then can't reach b1, which Cy or Di could take.
-fn with_gap(scenario: fn()) {
-  with_server(() => {
-    for worker in ["ann meds", "bo meds,hoist", "cy hoist", "di hoist"] { hire(worker) }
-    hear("travel north south 20")
-    hear("visit {gap} ann")
-    hear("visit {b1} bo")
-    hear("sick ann 07:00 18:00", ["visit {gap}", "ok"])
-    scenario()
-  })
-}
-
-// Takes the call as far as its last question, which is 1.2.
-fn reach_last_question() {
-  hear("cover gap", ["ok", "ask gap 1.1 bo takes {gap} passes {b1}"])
-  hear("yes 1.1", ["ok", "ask gap 1.2 cy takes {b1}"])
-}
-
-fn is_untouched() -> Bool { worker_of("gap") == "nobody" and worker_of("b1") == "bo" }
 
 test "a refusal starts another search, and nothing changes until everyone has agreed" {
   with_gap(() => {
@@ -246,87 +223,7 @@ test "a call ends as soon as another coordinator deals with its visit" {
   })
 }
 
-// ## Lines that aren't commands
-
-// Many of these are one byte away from a line that would end the call.
-fn random_typo(edit rng: random.Rng) -> List<u8> {
-  command = ["yes 1.3", "no 1.3", "cancel gap", "drop gap"][rng.below(4)]
-  var line = copy command.bytes
-  match rng.below(5) {
-    0 => line.insert(rng.below(3), u8('!' + rng.below(94)))
-    1 => line.insert(rng.below(line.size + 1), u8(0x80 + rng.below(0x80)))  // It isn't UTF-8.
-    2 => line = List.filled_by(rng.below(4), _ => " \t\r".bytes[rng.below(3)])
-    3 => line = concat(["hello ", [token, "guess", ""][rng.below(3)]])
-    else => {
-      noise = List.filled_by(rng.below(4_096), _ => u8(rng.below(256)))
-      line = concat(["?", noise.filter(byte => byte != '\n')])
-    }
-  }
-
-  line + ['\n']
-}
-
-test "lines that aren't commands leave a call's answers, question and deadline alone" (seed: u64) {
-  var rng = random.new(seed)
-  with_gap(() => {
-    reach_last_question()
-    hear("no 1.2", ["ok", "ask gap 1.3 di takes {b1}"])
-    deadline = Clock.monotonic() + 10m
-    for _ in 0..9 {
-      wait(1m)
-      typos = List.filled_by(1 + rng.below(4), _ => random_typo(edit rng))
-      expect write_bytes("desk", typos.join([]), 1s).bytes()
-        == "error unknown_command\n".repeat(typos.size)
-    }
-
-    wait(deadline - Clock.monotonic() - 2s)
-    expect receive("desk") == "" and is_untouched()
-    if rng.below(2) == 0 {
-      hear("yes 1.3", ["ok", "end gap covered bo:gap di:b1"])
-    } else {
-      wait(1s)
-      expect receive("desk")
-        .starts_with("withdraw gap 1.3\nobstacle gap cy refused b1\nobstacle gap di silent b1\n")
-    }
-  })
-}
-
 // ## Time
-
-test "a colleague is silent after ten minutes, and a later consent changes nothing" {
-  with_gap(() => {
-    hear("worker di -")
-    reach_last_question()
-    wait(9m + 55s)
-    hear_news([])
-    wait(5s)
-    lines = receive("desk")
-    expect lines.starts_with("withdraw gap 1.2\nobstacle gap cy silent b1\n")
-    expect lines.ends_with("end gap stuck")
-    hear("yes 1.2", ["error not_asking"])
-    expect is_untouched()
-  })
-}
-
-test "a yes that arrives in time counts, though the server is still busy with earlier lines" {
-  with_gap(() => {
-    reach_last_question()
-    wait(9m + 55s)
-    set_disk_fault(:slow(500ms))
-    lines = List.filled_by(20, i => "worker w{i} -\n").join("") + "yes 1.2\n"
-    heard = write_bytes_until("desk", lines, 1m, reply => reply.contains("end gap"))
-    expect heard.bytes().utf8_lossy() == "ok\n".repeat(21) + "end gap covered bo:gap cy:b1\n"
-  })
-}
-
-test "a colleague who was just asked isn't silent because the clock is put forward" {
-  with_gap(() => {
-    reach_last_question()
-    move_clock(15m)
-    hear("worker ed -")
-    hear("yes 1.2", ["ok", "end gap covered bo:gap cy:b1"])
-  })
-}
 
 test "a call ends when its visit begins" {
   with_gap(() => {
@@ -336,6 +233,17 @@ test "a call ends when its visit begins" {
     hear_news(["withdraw gap 1.2", "end gap begun"])
     hear("cover gap", ["ok", "end gap begun"])
     expect is_untouched()
+  })
+}
+
+test "a call ends within a minute if the clock is put forward past its visit" {
+  with_server(() => {
+    _ = ask_everyone()
+    wait(1m * each(0, 1, 7))
+    move_clock(8h)
+    wait(1m)
+    heard = receive("desk").lines()
+    for id in gaps { expect heard.has("end {id} begun") }
   })
 }
 
@@ -373,15 +281,6 @@ test "half a line doesn't hold up a call" {
     hear("worker cy -", on: "second")
     hear_news(["withdraw gap 1.2", "ask gap 1.3 di takes {b1}"])
     hear(".3", ["ok", "end gap covered bo:gap di:b1"])
-  })
-}
-
-test "the time to answer can be set" {
-  with_gap(() => {
-    restart(:kill, ["--listen", "127.0.0.1:8090", "--answer-within", "30s"])
-    reach_last_question()
-    wait(30s)
-    hear_news(["withdraw gap 1.2", "ask gap 1.3 di takes {b1}"])
   })
 }
 

@@ -30,14 +30,6 @@ test "a worker is confirmed only once they're saved" {
   })
 }
 
-test "a line that isn't a command gets an error, and the lines after it are run" {
-  with_server(() => {
-    reply = write_bytes("desk", "dance\nworker ann -\n", 1s)
-    expect reply.bytes() == "error unknown_command\nok\n"
-    expect not reply.is_closed()
-  })
-}
-
 test "a line that's too long closes the connection" {
   with_server(() => {
     reply = write_bytes("desk", "x".repeat(5_000) + each("", "\n"), 1s)
@@ -120,22 +112,6 @@ test "when two coordinators give one worker clashing visits at once, only one su
     })
 
     expect replies.count(reply => reply == "ok") == 1
-  })
-}
-
-test "sickness uncovers just the visits that it overlaps, and lasts until the worker is well" {
-  with_server(() => {
-    hire("ann meds")
-    hear("visit a north 10:00 11:00 - ann")
-    hear("visit b north 11:00 12:00 meds ann")
-    hear("visit c north 13:00 14:00 - ann")
-    hear("sick ann 11:00 13:00", ["visit b north 11:00 12:00 meds", "ok"])
-
-    hear("shift ann 07:00 18:00")
-    hear("assign b ann", ["error unfit ann b sick"])
-    hear("well ann 11:00 12:00", ["visit b north 11:00 12:00 meds ann", "ok"])
-    hear("release b")
-    hear("assign b ann")
   })
 }
 

@@ -1,8 +1,124 @@
-// A colleague whose phone is off.
-import server/scenarios { wait }
-import ./scenes { at_ten, hear, hear_news, hire, with_small_rota }
+// A colleague who doesn't answer in time.
+import random
+import server/scenarios { move_clock, set_disk_fault, wait, write_bytes_until }
+import ./call_scenes { ask_everyone, b1, gaps, is_untouched, reach_last_question, with_gap }
+import ./scenes {
+  at_ten, hear, hear_news, hire, receive, restart, send, with_server, with_small_rota,
+}
 
 with scenarios
+
+// ## When a colleague is silent
+
+// They have ten minutes to answer, however busy the server is and whatever its clock says.
+
+test "a colleague is silent after ten minutes, and a later consent changes nothing" {
+  with_gap(() => {
+    hear("worker di -")
+    reach_last_question()
+    wait(9m + 55s)
+    hear_news([])
+    wait(5s)
+    lines = receive("desk")
+    expect lines.starts_with("withdraw gap 1.2\nobstacle gap cy silent b1\n")
+    expect lines.ends_with("end gap stuck")
+    hear("yes 1.2", ["error not_asking"])
+    expect is_untouched()
+  })
+}
+
+test "the time to answer can be set" {
+  with_gap(() => {
+    restart(:kill, ["--listen", "127.0.0.1:8090", "--answer-within", "30s"])
+    reach_last_question()
+    wait(30s)
+    hear_news(["withdraw gap 1.2", "ask gap 1.3 di takes {b1}"])
+  })
+}
+
+test "a yes that arrives in time counts, though the server is still busy with earlier lines" {
+  with_gap(() => {
+    reach_last_question()
+    wait(9m + 55s)
+    set_disk_fault(:slow(500ms))
+    lines = List.filled_by(20, i => "worker w{i} -\n").join("") + "yes 1.2\n"
+    heard = write_bytes_until("desk", lines, 1m, reply => reply.contains("end gap"))
+    expect heard.bytes().utf8_lossy() == "ok\n".repeat(21) + "end gap covered bo:gap cy:b1\n"
+  })
+}
+
+test "a colleague who was just asked isn't silent because the clock is put forward" {
+  with_gap(() => {
+    reach_last_question()
+    move_clock(15m)
+    hear("worker ed -")
+    hear("yes 1.2", ["ok", "end gap covered bo:gap cy:b1"])
+  })
+}
+
+// Each takes a sync, and some are so long that the server can't read them all at once.
+fn random_edits(edit rng: random.Rng) -> List<Text> {
+  padding = " ".repeat(rng.choice([0, 2_000]) else 0)
+  List.filled_by(rng.below(25), i => "travel north p{i} 10{padding}")
+}
+
+test "each answer that's sent in time counts, and only the others are silent" (seed: u64) {
+  var rng = random.new(seed)
+  with_server(() => {
+    var lines = random_edits(edit rng), outcomes = List<Text>()
+    for i, question in ask_everyone() {
+      gap = gaps[i]
+      match rng.below(3) {
+        0 => {
+          lines.push("yes {question}")
+          outcomes.push("end {gap} covered {gap}:{gap}")
+        }
+        1 => {
+          lines.push("no {question}")
+          outcomes.push("obstacle {gap} {gap} refused {gap}")
+        }
+        else => outcomes.push("obstacle {gap} {gap} silent {gap}")
+      }
+    }
+
+    wait(9m + 1s * rng.below(58))
+    hear_news([])
+
+    rng.shuffle(edit lines)
+    set_disk_fault(:slow(100ms * rng.below(20)), optional: true)
+    heard = write_bytes_until("desk", lines.map(line => "{line}\n").join(""), 2m, reply => {
+      so_far = reply.bytes().utf8_lossy()
+      so_far.count("end ") == gaps.size and so_far.count("ok\n") == lines.size
+    })
+      .bytes()
+      .utf8_lossy()
+
+    expect heard.count("ok\n") == lines.size
+    for outcome in outcomes { expect heard.lines().has(outcome) }
+  })
+}
+
+test "silence takes ten minutes, however the clock is set meanwhile" (seed: u64) {
+  var rng = random.new(seed)
+  with_server(() => {
+    _ = ask_everyone()
+    for _ in 0..5 {
+      move_clock(1m * (rng.below(181) - 90))
+      wait(115s)
+      expect if rng.below(2) == 0 {
+        send("desk", "worker e -") == "ok"
+      } else {
+        receive("desk") == ""
+      }
+    }
+
+    wait(25s)
+    heard = receive("desk").lines()
+    for gap in gaps { expect heard.has("obstacle {gap} {gap} silent {gap}") }
+  })
+}
+
+// ## What a call does without them
 
 const pills: Text = at_ten("pills m")
 const walk: Text = at_ten("walk -")

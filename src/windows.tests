@@ -1,4 +1,4 @@
-// One coordinator's morning, with visits that can move.
+// Windows, and the visits that move within them, by hand or as a call covers them.
 import tasks
 import server/scenarios { set_disk_fault, wait }
 import ./scenes {

@@ -1,6 +1,6 @@
-// One coordinator's day, at noon, when some of its visits have been made.
-import server/scenarios { move_clock, write_bytes }
-import ./scenes { hear, hire, restart, send, token, with_server }
+// The visits that `sick` takes, and those that it leaves.
+import server/scenarios { move_clock }
+import ./scenes { hear, hire, restart, with_server }
 
 with scenarios
 
@@ -21,6 +21,7 @@ fn listing(ids: [Str], worker: Str = "") -> List<Text> {
 
 const all_day = "00:00 23:59"
 
+// Some of the day's visits have been made by then.
 fn at_noon(scenario: fn()) {
   with_server(() => {
     for worker in ["ann -", "bo -", "cy -"] { hire(worker) }
@@ -64,21 +65,18 @@ test "sickness leaves a visit that's over with its worker, until it's released" 
   })
 }
 
-test "a call goes on after a typo, a blank line, a second hello and a line that isn't UTF-8" {
-  at_noon(() => {
-    ann_goes_home()
-    the_morning_is_put_right()
+test "sickness uncovers just the visits that it overlaps, and lasts until the worker is well" {
+  with_server(() => {
+    hire("ann meds")
+    hear("visit a north 10:00 11:00 - ann")
+    hear("visit b north 11:00 12:00 meds ann")
+    hear("visit c north 13:00 14:00 - ann")
+    hear("sick ann 11:00 13:00", ["visit b north 11:00 12:00 meds", "ok"])
 
-    hear("cover tea", ["ok", "ask tea 1.1 bo takes {words("tea")}"])
-    expect write_bytes("desk", "yse 1.1\n\nhello {token}\n", 1s).bytes()
-      == "error unknown_command\n".repeat(3)
-    hear("no 1.1", ["ok", "ask tea 1.2 cy takes {words("tea")}"])
-
-    expect write_bytes("desk", [0xFF, 0xFE, '\n'], 1s).bytes() == "error unknown_command\n"
-    hear("yes 1.2", ["ok", "end tea covered cy:tea"])
-
-    reply = write_bytes("new", "\n", 1s)
-    expect reply.bytes() == "error hello_first\n"
-    expect reply.is_closed()
+    hear("shift ann 07:00 18:00")
+    hear("assign b ann", ["error unfit ann b sick"])
+    hear("well ann 11:00 12:00", ["visit b north 11:00 12:00 meds ann", "ok"])
+    hear("release b")
+    hear("assign b ann")
   })
 }

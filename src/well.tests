@@ -1,4 +1,4 @@
-// A morning on which Ann is reported sick, and then well.
+// The visits that `well` gives back.
 import tasks
 import server/scenarios { set_disk_fault }
 import ./scenes {
@@ -50,7 +50,7 @@ fn a_call_on_another_connection_ends() {
   hear("yes 1.1", ["error not_asking"])
 }
 
-fn a_visit_is_remembered_while_uncovered() {
+fn a_visit_goes_back_if_it_stayed_uncovered() {
   hear("move pills 10:15")
   hear("cover pills", ["ok", "ask pills 2.1 bo takes pills north 10:15 10:45 -"])
   hear("cancel pills", ["ok", "withdraw pills 2.1", "end pills canceled"])
@@ -99,7 +99,7 @@ test "a worker who is well gets back the visits that their sickness took, and no
     all_that_are_to_come_go_back()
     only_those_in_the_time_given_go_back()
     a_call_on_another_connection_ends()
-    a_visit_is_remembered_while_uncovered()
+    a_visit_goes_back_if_it_stayed_uncovered()
     a_visit_that_had_another_worker_is_forgotten()
     a_visit_goes_back_to_its_last_worker()
     a_dropped_visit_is_forgotten()
