@@ -67,10 +67,26 @@ fn random_request(edit rng: random.Rng, office: Office, desk: Int) -> Request {
   }
 }
 
+// ## Choosing days
+
 // Most random days need no long chain, so this takes the hardest of several.
-fn hard_day(edit rng: random.Rng) -> Day {
+fn hard_day(edit rng: random.Rng, has_windows: Bool) -> Day {
   days = List.filled_by(30, _ => model.random_day(edit rng))
-  days.max_by(day => day.gaps().sum(gap => chain_size(day, gap).pow(3))) else panic("no days")
+  hardest =
+    days.max_by(day => day.gaps().sum(gap => chain_size(day, gap).pow(3))) else panic("no days")
+  if has_windows { model.with_windows(edit rng, hardest) } else { hardest }
+}
+
+fn day_with_windows(edit rng: random.Rng) -> Day {
+  day = model.random_day(edit rng)
+  model.with_windows(edit rng, day)
+}
+
+// With more skills there are more chains, so a call can outlast someone who leaves.
+fn day_with_all_skills(edit rng: random.Rng) -> Day {
+  var day = model.random_day(edit rng)
+  for edit carer in day.carers { carer.skills = model.all_skills }
+  day
 }
 
 // ## Running them
@@ -112,25 +128,35 @@ fn step(edit office: Office, sent: [Request?]) -> Text {
   heard.join("")
 }
 
-// Gives an empty server this day.
-fn set_up(day: Day) {
-  for name in other_connections { sign_in(name) }
-  setup = requests.edits_for(day).map(change => change.line())
-  expect send("desk", setup.join("\n")).lines() == setup.map(_ => "ok")
+// Starts a server that has a day drawn from this seed.
+fn with_random_day(
+  seed: u64,
+  draw_day: fn(edit random.Rng) -> Day,
+  scenario: fn(edit random.Rng, edit Office),
+) {
+  var rng = random.new(seed)
+  var office = Office { day: draw_day(edit rng) }
+  with_server(() => {
+    for name in other_connections { sign_in(name) }
+    setup = requests.edits_for(office.day).map(change => change.line())
+    expect send("desk", setup.join("\n")).lines() == setup.map(_ => "ok")
+
+    // On a slow disk, one connection searches while the other's change is being saved.
+    if rng.below(2) == 0 { set_disk_fault(:slow(10ms)) }
+    scenario(edit rng, edit office)
+  })
 }
 
 // Returns all that the coordinators heard.
 fn run_day(seed: u64, has_windows: Bool) -> Text {
-  var rng = random.new(seed), heard = ""
-  var office = Office { day: hard_day(edit rng) }
-  if has_windows { office.day = model.with_windows(edit rng, office.day) }
-  with_server(() => {
-    set_up(office.day)
-
-    // On a slow disk, one connection searches while the other's change is being saved.
-    if rng.below(2) == 0 { set_disk_fault(:slow(10ms)) }
-    for _ in 0..60 { heard.add(take_random_step(edit rng, edit office)) }
-  })
+  var heard = ""
+  with_random_day(
+    seed,
+    rng => hard_day(edit rng, has_windows),
+    (rng, office) => {
+      for _ in 0..60 { heard.add(take_random_step(edit rng, edit office)) }
+    },
+  )
 
   heard
 }
@@ -200,11 +226,7 @@ test "calls and edits agree with the model on other days too" (seed: u64, has_wi
 
 // The days above stop before most of their visits are over.
 test "sickness agrees with the model from the day's first visit to its last" (seed: u64) {
-  var rng = random.new(seed)
-  day = model.random_day(edit rng)
-  var office = Office { day: model.with_windows(edit rng, day) }
-  with_server(() => {
-    set_up(office.day)
+  with_random_day(seed, day_with_windows, (rng, office) => {
     for _ in 0..20 {
       office.day.minute += 15
       first = rng.below(20)
@@ -217,12 +239,8 @@ test "sickness agrees with the model from the day's first visit to its last" (se
 
 // The days above seldom have a worker recover, so here many do, among all of the other steps.
 fn run_day_of_recoveries(seed: u64) -> Text {
-  var rng = random.new(seed), heard = ""
-  day = model.random_day(edit rng)
-  var office = Office { day: model.with_windows(edit rng, day) }
-  with_server(() => {
-    set_up(office.day)
-    if rng.below(2) == 0 { set_disk_fault(:slow(10ms)) }
+  var heard = ""
+  with_random_day(seed, day_with_windows, (rng, office) => {
     for _ in 0..12 {
       _ = step(edit office, [random_mark(edit rng, :sick, "w{rng.below(6)}"), none])
       for _ in 0..3 { _ = take_random_step(edit rng, edit office) }
@@ -257,14 +275,8 @@ test "the visits that go back agree with the model on other days too" (seed: u64
 
 // The days above seldom reuse a name, so here those who have answered keep being replaced.
 fn run_day_of_turnover(seed: u64) -> Int {
-  var rng = random.new(seed), replaced = 0
-  var office = Office { day: model.random_day(edit rng) }
-
-  // With more skills there are more chains, so a call can outlast someone who leaves.
-  for edit carer in office.day.carers { carer.skills = model.all_skills }
-  with_server(() => {
-    set_up(office.day)
-    if rng.below(2) == 0 { set_disk_fault(:slow(10ms)) }
+  var replaced = 0
+  with_random_day(seed, day_with_all_skills, (rng, office) => {
     for _ in 0..6 {
       for _ in 0..6 { _ = take_random_step(edit rng, edit office) }
 
