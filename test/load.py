@@ -1,104 +1,17 @@
 #!/usr/bin/env python3
-"""Runs the built server with as many workers and open calls as it allows, over real sockets.
-
-The test runner sets PROGRAM and PORT.
-"""
-import os
+"""Runs the built server with as many workers and open calls as it allows, over real sockets."""
 import random
 import signal
 import socket
-import subprocess
 import time
-from concurrent.futures import ThreadPoolExecutor
-from datetime import datetime, timedelta, timezone
+from datetime import datetime, timedelta
 
-TOKEN = "0123456789abcdef0123456789abcdef"
-PORT = int(os.environ["PORT"])
-WORKERS = [f"w{i}" for i in range(1000)]
-PLACES = [f"p{i}" for i in range(20)]
+from harness import Coordinator, in_parallel, load, running_server, span, timed
+from large_rotas import (
+    PLACES, SPREAD_OUT_DAYS, WORKERS, hire_everyone, hopeless_day, spread_out_day,
+)
+
 TRAVEL = timedelta(minutes=10)
-# How long each visit lasts, and the travel times to draw from. An unknown one counts as 240.
-SPREAD_OUT_DAYS = [(30, range(15, 26)), (20, range(40, 61)), (30, [240]), (15, [30])]
-MIDNIGHT = datetime.now(timezone.utc).replace(hour=0, minute=0, second=0, microsecond=0)
-
-
-def start_server(*flags):
-    server = subprocess.Popen(
-        [os.environ["PROGRAM"], "--listen", f"127.0.0.1:{PORT}", "--data", "data", *flags],
-        env={**os.environ, "TOKENS": f"office:{TOKEN}"},
-        stdout=subprocess.PIPE,
-    )
-    assert server.stdout.readline().startswith(b"listening")
-    return server
-
-
-class Coordinator:
-    def __init__(self):
-        self.socket = socket.create_connection(("127.0.0.1", PORT), timeout=120)
-        self.lines = self.socket.makefile("r")
-        self.request(f"hello {TOKEN}")
-
-    def send(self, line):
-        self.socket.sendall(f"{line}\n".encode())
-
-    def receive(self):
-        words = self.lines.readline().split()
-        assert words, "the server closed the connection"
-        return words
-
-    def request(self, line):
-        """Returns the rows that come before the reply's "ok"."""
-        self.send(line)
-        rows = []
-        while (words := self.receive()) != ["ok"]:
-            assert words[0] in ("visit", "window"), (line, words)
-            rows.append(words)
-        return rows
-
-    def cover(self, gaps, agrees):
-        """Opens all of the calls at once, and answers each question. Returns how each ended."""
-        self.send("\n".join(f"cover {gap}" for gap in gaps))
-        consents, endings = set(), {}
-        while len(endings) < len(gaps):
-            match self.receive():
-                case ["ask", gap, question, worker, "takes", visit, *_]:
-                    if answer := agrees():
-                        consents.add((gap, f"{worker}:{visit}"))
-                    self.send(f"{'yes' if answer else 'no'} {question}")
-                case ["end", gap, how, *moves]:
-                    assert all((gap, move) in consents for move in moves), (gap, moves)
-                    endings[gap] = (how, moves)
-                case ["ok"] | ["withdraw", *_] | ["obstacle", *_] | ["error", "not_asking"]:
-                    pass
-                case words:
-                    raise AssertionError(words)
-        return endings
-
-
-def span(day, start, minutes):
-    first = MIDNIGHT + timedelta(days=day, minutes=start)
-    return f"{first.isoformat()} {(first + timedelta(minutes=minutes)).isoformat()}"
-
-
-def window(visit, day, start, leeway):
-    return f"window {visit} {span(day, start - leeway, 2 * leeway)}"
-
-
-def in_parallel(jobs, work):
-    with ThreadPoolExecutor(len(jobs)) as pool:
-        return list(pool.map(lambda job: work(Coordinator(), job), jobs))
-
-
-def load(lines):
-    parts = [lines[i::32] for i in range(32)]
-    in_parallel(parts, lambda coordinator, part: [coordinator.request(line) for line in part])
-
-
-def timed(name, work):
-    began = time.monotonic()
-    result = work()
-    print(f"{name}: {time.monotonic() - began:.2f} s", flush=True)
-    return result
 
 
 def read_rota(day):
@@ -111,12 +24,6 @@ def read_rota(day):
             assert free >= (timedelta(0) if first[2] == second[2] else TRAVEL), (first, second)
         owners.update({visit[1]: worker for visit in visits})
     return owners
-
-
-def hire(rng):
-    load([f"worker {worker} care" for worker in WORKERS])
-    load([f"shift {worker} {span(day, 420, 720)}" for worker in WORKERS for day in (2, 3)])
-    load([f"travel {a} {b} 10" for a in PLACES for b in PLACES if a < b])
 
 
 def busy_day(rng):
@@ -151,59 +58,6 @@ def busy_day(rng):
     return after
 
 
-def hopeless_day(rng):
-    """Everyone could swap a visit for another, but nobody has room, so every lead is followed."""
-    load([
-        f"visit {worker}-h{hour} {rng.choice(PLACES)} {span(3, hour * 60 + i % 50, 45)} care {worker}"
-        for i, worker in enumerate(WORKERS) for hour in range(7, 18)
-    ])
-    coordinator = Coordinator()
-    coordinator.request(f"visit hopeless p0 {span(3, 750, 30)} care")
-    seconds = min(search_in_vain(coordinator, "hopeless") for _ in range(3))
-    print(f"a search that overlaps decide: {seconds:.2f} s", flush=True)
-    return seconds
-
-
-def search_in_vain(coordinator, gap):
-    """Returns how long the call took to give up."""
-    began = time.monotonic()
-    assert coordinator.cover([gap], lambda: True) == {gap: ("stuck", [])}
-    return time.monotonic() - began
-
-
-def fill_day(rng, workers, day, minutes, journeys, leeway, place_count=100):
-    """There's time between everyone's visits, but never enough for one more and its journeys."""
-    places = [f"d{day}p{i}" for i in range(place_count)]
-    load([f"travel {a} {b} {rng.choice(journeys)}" for a in places for b in places if a <= b])
-    shifts, visits, windows = [], [], []
-    for worker in workers:
-        first = start = 360 + rng.randrange(60)
-        while start < 1320:
-            place, end = rng.choice(places), start + minutes
-            times = span(day, start, minutes)
-            visits.append(f"visit {worker}-{day}-{start} {place} {times} care {worker}")
-            windows.append(window(f"{worker}-{day}-{start}", day, start, leeway))
-            start = end + rng.randrange(max(journeys), minutes + 2 * min(journeys))
-        shifts.append(f"shift {worker} {span(day, first, end - first)}")
-    load(shifts)
-    load(visits)
-    if leeway:
-        load(windows)
-
-
-def spread_out_day(rng, day, minutes, journeys, limit, leeway=0, place_count=100):
-    fill_day(rng, WORKERS, day, minutes, journeys, leeway, place_count)
-    coordinator = Coordinator()
-    coordinator.request(f"visit gap{day} d{day}p0 {span(day, 780, minutes)} care")
-    coordinator.request(window(f"gap{day}", day, 780, leeway))
-    for _ in range(3):  # The machine may be busy with something else.
-        seconds = search_in_vain(coordinator, f"gap{day}")
-        print(f"a search among {minutes}-minute visits: {seconds:.2f} s", flush=True)
-        if seconds < limit:
-            return
-    raise AssertionError(f"it should take under {limit:.2f} s")
-
-
 def busy_connections(server):
     """With two seconds to answer, silence neither overtakes an answer nor waits for a lull."""
     load([f"shift {worker} {span(9, 0, 60)}" for worker in WORKERS[:200]])
@@ -233,24 +87,18 @@ def busy_connections(server):
 
 def main():
     rng = random.Random(1)
-    server = start_server()
-    try:
-        hire(rng)
+    with running_server():
+        hire_everyone()
         owners = busy_day(rng)
         limit = 20 * hopeless_day(rng)  # This allows for the machine's speed.
         for day, (minutes, journeys) in enumerate(SPREAD_OUT_DAYS, start=4):
             spread_out_day(rng, day, minutes, journeys, limit)
 
-        server.kill()
-        server.wait()
-        server = start_server("--answer-within", "2s")
+    with running_server("--answer-within", "2s") as server:
         assert read_rota(2) == owners
         busy_connections(server)
         server.terminate()
         assert server.wait(20) == 0
-    finally:
-        server.kill()
 
 
-if __name__ == "__main__":
-    main()
+main()

@@ -1,12 +1,10 @@
 #!/usr/bin/env python3
-"""Gives back as many visits as a reply can list, and one whose call is in the middle of a search.
-
-The test runner sets PROGRAM and PORT.
-"""
+"""Gives back as many visits as a reply can list, and one whose call is in the middle of a search."""
 import random
 import select
 
-from load import Coordinator, hire, load, span, spread_out_day, start_server, timed
+from harness import Coordinator, load, running_server, span, timed
+from large_rotas import hire_everyone, spread_out_day
 
 LIMIT = 10_000
 
@@ -32,7 +30,7 @@ def longest_listing():
 
 def well_during_a_search(rng):
     """Nobody else has room for w0's visit, and it takes a while to find that out."""
-    hire(rng)
+    hire_everyone()
     spread_out_day(rng, 4, 30, range(15, 26), limit=60, leeway=30)
     caller, other, day = Coordinator(), Coordinator(), span(4, 0, 1440)
     load([f"drop {row[1]}" for row in other.request(f"round w0 {day}") if row[0] == "visit"])
@@ -48,12 +46,9 @@ def well_during_a_search(rng):
 
 
 def main():
-    server = start_server()
-    try:
+    with running_server():
         well_during_a_search(random.Random(1))
         longest_listing()
-    finally:
-        server.kill()
 
 
 main()

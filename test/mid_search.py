@@ -1,8 +1,5 @@
 #!/usr/bin/env python3
-"""What happens in the middle of a search. A search takes no time in a scene, so these run here.
-
-The test runner sets PROGRAM and PORT.
-"""
+"""What happens in the middle of a search. A search takes no time in a scene, so these run here."""
 import itertools
 import random
 import select
@@ -12,7 +9,8 @@ import threading
 import time
 from contextlib import contextmanager
 
-from load import WORKERS, Coordinator, fill_day, load, search_in_vain, span, start_server, window
+from harness import Coordinator, load, running_server, span, window
+from large_rotas import WORKERS, fill_day, search_in_vain
 
 DAY = 4
 PLACE = f"d{DAY}p0"
@@ -21,16 +19,6 @@ ALL_DAY = span(DAY, 0, 1440)
 
 class TooLate(Exception):
     """The search ended first, as it may on a busy machine, so there's nothing to judge."""
-
-
-@contextmanager
-def running_server():
-    server = start_server()
-    try:
-        yield
-    finally:
-        server.kill()
-        server.wait()
 
 
 def save_large_rota():
@@ -306,5 +294,4 @@ def main():
     run(an_open_connection_still_replaces_a_later_call)
 
 
-if __name__ == "__main__":
-    main()
+main()
