@@ -1,10 +1,7 @@
 #!/usr/bin/env python3
-"""Gives back as many visits as a reply can list, and one whose call is in the middle of a search."""
-import random
-import select
-
+"""Gives back as many visits as a reply can list, among 1,000 workers."""
 from harness import Coordinator, load, running_server, span, timed
-from large_rotas import hire_everyone, spread_out_day
+from large_rotas import hire_everyone
 
 LIMIT = 10_000
 
@@ -28,26 +25,9 @@ def longest_listing():
     assert coordinator.request(f"round w1 {week}") == rows
 
 
-def well_during_a_search(rng):
-    """Nobody else has room for w0's visit, and it takes a while to find that out."""
-    hire_everyone()
-    spread_out_day(rng, 4, 30, range(15, 26), limit=60, leeway=30)
-    caller, other, day = Coordinator(), Coordinator(), span(4, 0, 1440)
-    load([f"drop {row[1]}" for row in other.request(f"round w0 {day}") if row[0] == "visit"])
-    other.request("assign gap4 w0")
-    other.request(f"sick w0 {day}")
-
-    caller.request("cover gap4")
-    assert other.request(f"well w0 {day}")[0][1] == "gap4"
-    has_ended, _, _ = select.select([caller.socket], [], [], 0)
-    if not has_ended:  # On a slow disk, the search may really have been first.
-        words = caller.receive()
-        assert words == ["end", "gap4", "assigned", "w0"], words
-
-
 def main():
     with running_server():
-        well_during_a_search(random.Random(1))
+        hire_everyone()
         longest_listing()
 
 

@@ -18,7 +18,11 @@ ALL_DAY = span(DAY, 0, 1440)
 
 
 class TooLate(Exception):
-    """The search ended first, as it may on a busy machine, so there's nothing to judge."""
+    """The search ended before the case had acted, so there's nothing to judge."""
+
+
+class TooSlow(Exception):
+    """A call took longer than it should, which may only mean that the machine was busy."""
 
 
 def save_large_rota():
@@ -43,25 +47,29 @@ def save_large_rota():
     return seconds
 
 
-def has_news(coordinator):
-    return bool(select.select([coordinator.socket], [], [], 0)[0])
+def check_still_searching(caller):
+    has_news, _, _ = select.select([caller.socket], [], [], 0)
+    if has_news:
+        raise TooLate
 
 
 def meanwhile(caller, lines, after):
-    """Another connection has these lines confirmed, before the caller hears any more."""
+    """Another connection has these lines confirmed, before the caller hears any more.
+
+    Returns the rows of their replies.
+    """
     other = Coordinator()
     time.sleep(after)
-    for line in lines:
-        other.request(line)
-    if has_news(caller):
-        raise TooLate
+    rows = [row for line in lines for row in other.request(line)]
+    check_still_searching(caller)
+    return rows
 
 
 def start_search(caller=None, waiting=()):
     """Returns a connection whose search for `gap` has just begun, with these lines behind it."""
     caller = caller or Coordinator()
     caller.send("\n".join(["cover gap", *waiting]))
-    assert caller.socket.recv(3) == b"ok\n"  # Reading ahead would hide lines from `has_news`.
+    assert caller.socket.recv(3) == b"ok\n"  # Reading ahead would hide the end of the search.
     return caller
 
 
@@ -130,6 +138,15 @@ def a_freed_chain_is_tried(search, hinder, free):
     assert hear_question(caller, "gap", "zed")[10:12] == ["passes", "own"]
 
 
+def a_visit_that_goes_back_ends_its_call(search):
+    coordinator = Coordinator()
+    for line in [f"well zed {ALL_DAY}", "assign gap zed", f"sick zed {ALL_DAY}"]:
+        coordinator.request(line)
+    caller = start_search()
+    assert meanwhile(caller, [f"well zed {ALL_DAY}"], after=search / 8)[0][1] == "gap"
+    assert caller.receive() == ["end", "gap", "assigned", "zed"]
+
+
 def a_call_ends_while_changes_keep_coming():
     search = search_in_vain(Coordinator(), "gap")  # The machine may be busier than it was.
     with endless_changes():
@@ -138,17 +155,21 @@ def a_call_ends_while_changes_keep_coming():
         seconds = time.monotonic() - began
     print(f"one search took {search:.2f} s, and a call among changes {seconds:.2f} s", flush=True)
     if seconds > 5 * search:
-        raise TooLate
+        raise TooSlow
 
 
-def a_late_change_still_counts(search, share, lines, obstacle):
+def ever_shorter(delay):
+    """A delay for each try, since the searches may be quicker than when they were timed."""
+    while True:
+        yield delay
+        delay *= 0.6
+
+
+def a_late_change_still_counts(delays, lines, obstacle):
     """Zed ends up with this obstacle, or is asked if there's none, whichever search is running."""
     with endless_changes():
         caller = start_search()
-        try:
-            meanwhile(caller, lines, after=share * search)
-        except TooLate:
-            return  # A call needn't use all three searches.
+        meanwhile(caller, lines, after=next(delays))
         if obstacle:
             assert hear_stuck(caller)["zed"] == obstacle
         else:
@@ -221,8 +242,7 @@ def no_waiting_cover_ends_a_later_call(ahead, closes_first):
     question = ask_yan(caller)
     if not closes_first:
         old.socket.shutdown(socket.SHUT_WR)
-    if has_news(old):
-        raise TooLate
+    check_still_searching(old)
 
     heard = replies(old)
     assert heard == ["ok"] * len(ahead) + ["error already_open easy"] * 2 + ["ok"], heard
@@ -242,8 +262,7 @@ def a_waiting_cover_runs_if_it_ends_no_later_call():
 def an_open_connection_still_replaces_a_later_call():
     old, caller = start_search(waiting=["cover easy"]), Coordinator()
     ask_yan(caller)
-    if has_news(old):
-        raise TooLate
+    check_still_searching(old)
 
     hear_stuck(old)
     assert old.receive() == ["ok"]
@@ -252,6 +271,7 @@ def an_open_connection_still_replaces_a_later_call():
 
 
 def run(case, *arguments):
+    """A case passes only once it has been judged. A busy machine may take a few tries."""
     for _ in range(4):
         shutil.rmtree("data", ignore_errors=True)
         shutil.copytree("large_rota", "data")
@@ -259,8 +279,10 @@ def run(case, *arguments):
             try:
                 return case(*arguments)
             except TooLate:
-                pass
-    raise AssertionError(f"{case.__name__} was too late every time")
+                print(f"{case.__name__} judged nothing, since the search ended first", flush=True)
+            except TooSlow:
+                print(f"{case.__name__} was too slow", flush=True)
+    raise AssertionError(f"{case.__name__} didn't pass in four tries")
 
 
 def main():
@@ -274,13 +296,14 @@ def main():
     ]:
         run(a_freed_chain_is_tried, search, hinder, free)
 
+    run(a_visit_that_goes_back_ends_its_call, search)
     run(a_call_ends_while_changes_keep_coming)
     for share, (lines, obstacle) in itertools.product([0.4, 2.5], [
         ([f"well zed {ALL_DAY}"], None),
         (["worker zed z", f"well zed {ALL_DAY}"], "lacks care"),
         (["dismiss zed", "worker zed care"], "off_shift"),
     ]):
-        run(a_late_change_still_counts, search, share, lines, obstacle)
+        run(a_late_change_still_counts, ever_shorter(share * search), lines, obstacle)
 
     run(a_yes_on_a_lost_link_is_too_late_after_cancel, search)
     for has_agreed in [True, False]:
