@@ -16,19 +16,26 @@ MIDNIGHT = datetime.now(timezone.utc).replace(hour=0, minute=0, second=0, micros
 
 
 @contextmanager
-def running_server(*flags):
-    """Its data is in the folder `data`. It's killed at the end, as in a crash."""
+def server_process(*flags, port=PORT, data="data"):
+    """It's killed at the end, as in a crash."""
     server = subprocess.Popen(
-        [os.environ["PROGRAM"], "--listen", f"127.0.0.1:{PORT}", "--data", "data", *flags],
+        [os.environ["PROGRAM"], "--listen", f"127.0.0.1:{port}", "--data", data, *flags],
         env={**os.environ, "TOKENS": f"office:{TOKEN}"},
         stdout=subprocess.PIPE,
     )
     try:
-        assert server.stdout.readline().startswith(b"listening")
         yield server
     finally:
         server.kill()
         server.wait()
+
+
+@contextmanager
+def running_server(*flags):
+    """Also waits until it's listening."""
+    with server_process(*flags) as server:
+        assert server.stdout.readline().startswith(b"listening")
+        yield server
 
 
 class Coordinator:
