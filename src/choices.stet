@@ -34,7 +34,7 @@ fn usable_chain(rota: Rota, call: Call, now: Moment) -> Chain? {
 
 // The ordinary search, which can take seconds. `busy` has the colleagues who are to be asked last.
 pub fn by_search(rota: Rota, call: Call, busy: Set<WorkerId>, now: Moment) -> Choice {
-  claim is_right(result, rota, call, now, longest: 3)
+  claim is_justified(result, rota, call, now, longest: 3)
 
   gap = gap_of(rota, call)
   if search.find_chain(rota, gap, wishes_of(call, busy), now) is some(it) { return :chain(it) }
@@ -43,7 +43,7 @@ pub fn by_search(rota: Rota, call: Call, busy: Set<WorkerId>, now: Moment) -> Ch
 
 // A quick look for someone who can take the visit outright.
 pub fn by_last_look(rota: Rota, call: Call, busy: Set<WorkerId>, now: Moment) -> Choice {
-  claim is_right(result, rota, call, now, longest: 1)
+  claim is_justified(result, rota, call, now, longest: 1)
 
   gap = gap_of(rota, call)
   if search.find_outright(rota, gap, wishes_of(call, busy), now) is some(it) { return :chain(it) }
@@ -67,7 +67,13 @@ fn wishes_of(call: Call, busy: Set<WorkerId>) -> Wishes {
 
 // A chain is one that's left to try. An ending gives the reasons, and means that no chain of up to
 // `longest` colleagues is left.
-pub spec fn is_right(choice: Choice, rota: Rota, call: Call, now: Moment, longest: Int) -> Bool {
+pub spec fn is_justified(
+  choice: Choice,
+  rota: Rota,
+  call: Call,
+  now: Moment,
+  longest: Int,
+) -> Bool {
   is_gap = rota.worker_of(call.gap) is none
   match choice {
     :chain(chain) => if is_gap { is_left_to_try(chain, rota, call, now) }

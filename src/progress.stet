@@ -17,6 +17,7 @@ const max_searches = 3  // in a row that find nothing, since the rota may never 
 
 // Returns how the call ended, or none once it's waiting for an answer.
 pub fn advance(edit call: Call, busy: Set<WorkerId>, answer_within: Duration) -> Ending? {
+  // A call ends as stuck only by the rota as it is once all searching is over.
   claim after search_aside returned _ {
     if succeeds and result is some(:stuck(_, _, _)) { saved_state.Database<State>.state called }
   }
@@ -58,7 +59,7 @@ fn choose(edit call: Call, busy: Set<WorkerId>, store_time: Moment) -> Choice {
     calls.leaves_out_the_silent(chain, call.silences)
   }
 
-  // The rota is read again once all searching is over, before the call gives up.
+  // These two are what `advance` claims of a call that's stuck.
   claim after search_aside returned _ {
     if succeeds and result is :ending(:stuck(_, _, _)) { saved_state.Database<State>.state called }
   }
@@ -88,7 +89,7 @@ fn choose(edit call: Call, busy: Set<WorkerId>, store_time: Moment) -> Choice {
 // Other connections are served while this runs.
 fn search_aside(rota: Rota, call: Call, busy: Set<WorkerId>, now: Moment) -> Choice {
   // A call's ordinary search tries every chain of up to three colleagues.
-  claim if succeeds { choices.is_right(result, rota, call, now, longest: 3) }
+  claim if succeeds { choices.is_justified(result, rota, call, now, longest: 3) }
 
   cores.compute(() => choices.by_search(rota, call, busy, now)) else fail listener.EndReason.aborted
 }
